@@ -1,0 +1,80 @@
+// Values that don't change while the loop runs, in terms of the registers as the setup left them.
+//
+// A formula is a sum of multiples, so like terms cancel, and two addresses that are a constant
+// apart are seen to be. Only identities that survive wraparound are used.
+
+import ../isa { Op, Register, Word }
+import ./bounds { Bounds }
+
+pub type Atom = register(Register) | computed(Op, Formula, Formula)
+pub data Term { coefficient: Word, atom: Atom }
+pub data Formula { terms: List<Term>, constant: Word }
+
+pub const minus_one: Word = 0xffff
+
+pub fn Formula.of_word(value: Word) -> Formula { Formula { terms: [], constant: value } }
+
+pub fn Formula.of_atom(take atom: Atom) -> Formula {
+  Formula { terms: [Term { coefficient: 1, atom }], constant: 0 }
+}
+
+pub fn Formula.as_word(self) -> Word? {
+  if @terms.is_empty() { @constant } else { none }
+}
+
+pub fn Formula.is_zero(self) -> Bool { @as_word() == 0 }
+
+// self + factor * other
+pub fn Formula.plus_times(self, factor: Word, other: Formula) -> Formula {
+  var terms = @terms
+  for term in other.terms { add_term(edit terms, factor *% term.coefficient, term.atom) }
+  Formula { terms, constant: @constant +% factor *% other.constant }
+}
+
+fn add_term(edit terms: List<Term>, coefficient: Word, atom: Atom) {
+  if terms.find_where(term => term.atom == atom) is some(at) {
+    terms[at].coefficient = terms[at].coefficient +% coefficient
+    if terms[at].coefficient == 0 { _ = terms.remove(at) }
+  } else if coefficient != 0 {
+    terms.push(Term { coefficient, atom })
+  }
+}
+
+pub fn Formula.plus(self, other: Formula) -> Formula { @plus_times(1, other) }
+pub fn Formula.minus(self, other: Formula) -> Formula { @plus_times(minus_one, other) }
+pub fn Formula.times(self, other: Formula) -> Formula { Formula.apply(:mul, self, other) }
+
+fn Formula.scaled(self, factor: Word) -> Formula { Formula.of_word(0).plus_times(factor, self) }
+
+// The formula for an operation's result, simplified.
+pub fn Formula.apply(op: Op, a: Formula, b: Formula) -> Formula {
+  match (op, a.as_word(), b.as_word()) {
+    (_, some(x), some(y)) => Formula.of_word(op.apply(x, y))
+    (:add, _, _) => a.plus(b)
+    (:sub, _, _) => a.minus(b)
+    (:mul, some(factor), _) => b.scaled(factor)
+    (:mul, _, some(factor)) => a.scaled(factor)
+    (:shift_left, _, some(bits)) => a.scaled(op.apply(1, bits))
+    (:div, _, some(1)) | (:saturating_sub, _, some(0)) => a
+    else => Formula.of_atom(:computed(op, a, b))
+  }
+}
+
+// Counts the terms at every depth.
+pub fn Formula.size(self) -> Int {
+  @terms.sum(term => if term.atom is :computed(_, a, b) { 1 + a.size() + b.size() } else { 1 })
+}
+
+pub fn Formula.bounds(self, registers: [Bounds]) -> Bounds {
+  var total = Bounds.exactly(@constant)
+  for term in @terms {
+    atom = match term.atom {
+      :register(register) => registers[register]
+      :computed(op, a, b) => Bounds.apply(op, a.bounds(registers), b.bounds(registers))
+    }
+
+    total = Bounds.apply(:add, total, Bounds.apply(:mul, Bounds.exactly(term.coefficient), atom))
+  }
+
+  total
+}
