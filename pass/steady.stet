@@ -1,0 +1,113 @@
+// Finds the values in a loop's body that advance by the same amount on every iteration.
+
+import ../isa { Instruction, Op, Operand, Register }
+import ./bounds { Bounds }
+import ./formula { Formula }
+
+// Formulas can double in size with each instruction. A value whose formulas outgrow this is left
+// for the body to compute, as if it weren't steady.
+const max_formula_size = 64
+
+// On iteration k, counting from 0, the value is start + k * step.
+pub data Steady { start: Formula, step: Formula }
+
+pub fn Steady.fixed(take value: Formula) -> Steady {
+  Steady { start: value, step: Formula.of_word(0) }
+}
+
+pub fn Steady.is_fixed(self) -> Bool { @step.is_zero() }
+
+// The value after that many iterations.
+pub fn Steady.after(self, iterations: Formula) -> Formula { @start.plus(@step.times(iterations)) }
+
+// The result of an operation on two steady values, if that's steady too.
+pub fn Steady.apply(op: Op, a: Steady, b: Steady) -> Steady? {
+  step = match (op, a.is_fixed(), b.is_fixed()) {
+    (_, true, true) => Formula.of_word(0)
+    (:add | :sub, _, _) => Formula.apply(op, a.step, b.step)
+    (:mul | :shift_left, _, true) => Formula.apply(op, a.step, b.start)
+    (:mul, true, _) => a.start.times(b.step)
+    else => return none
+  }
+
+  Steady { start: Formula.apply(op, a.start, b.start), step }
+}
+
+// What each register holds at one point in the body, or none if that isn't steady.
+pub data Values { registers: List<Steady?> }
+
+pub fn Values.of(self, operand: Operand) -> Steady? {
+  match operand {
+    :register(register) => @registers[register]
+    :constant(value) => Steady.fixed(Formula.of_word(value))
+  }
+}
+
+pub fn Values.of_operation(self, op: Op, a: Operand, b: Operand) -> Steady? {
+  value = try Steady.apply(op, try @of(a), try @of(b))
+  if value.start.size() + value.step.size() <= max_formula_size { value } else { none }
+}
+
+// Moves past an instruction.
+pub fn Values.advance(edit self, instruction: Instruction) {
+  match instruction {
+    :move(to, from) => @registers[to] = @of(from)
+    :compute(op, to, a, b) => @registers[to] = @of_operation(op, a, b)
+    :load(_, to, _) => @registers[to] = none
+    :store(_, _, _) => {}
+  }
+}
+
+// The registers as each iteration finds them. A counter is a register that the body writes, and
+// leaves a fixed amount from where it found it.
+pub data Top { values: Values, counters: List<Register> }
+
+pub fn at_top(body: [Instruction], after_setup: [Bounds]) -> Top {
+  var is_written = List.filled(after_setup.size, false)
+  for instruction in body {
+    if instruction.written() is some(register) { is_written[register] = true }
+  }
+
+  // Runs the body once, with an unknown in each register that it writes, so that the outcome holds
+  // for any iteration.
+  before = List.filled_by(after_setup.size, register => {
+    formula_for(
+      register,
+      if is_written[register] { bounds.any_word } else { after_setup[register] },
+    )
+  })
+
+  var after = Values { registers: before.map(value => some(Steady.fixed(value))) }
+  for instruction in body { after.advance(instruction) }
+
+  var top = Top { values: Values { registers: [] }, counters: [] }
+  for register, value in after.registers {
+    if value?.start.minus(before[register]) is some(step) and not mentions(step, is_written) {
+      top.values.registers.push(Steady {
+        start: formula_for(register, after_setup[register]),
+        step,
+      })
+
+      if is_written[register] { top.counters.push(register) }
+    } else {
+      top.values.registers.push(none)
+    }
+  }
+
+  top
+}
+
+fn formula_for(register: Register, known: Bounds) -> Formula {
+  if known.low == known.high {
+    Formula.of_word(known.low)
+  } else {
+    Formula.of_atom(:register(register))
+  }
+}
+
+fn mentions(value: Formula, is_marked: [Bool]) -> Bool {
+  value.terms.any(term => match term.atom {
+    :register(register) => is_marked[register]
+    :computed(_, a, b) => mentions(a, is_marked) or mentions(b, is_marked)
+  })
+}
