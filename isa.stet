@@ -146,6 +146,10 @@ pub fn Operand.as_register(self) -> Register? {
   if self is :register(register) { register } else { none }
 }
 
+pub fn Condition.registers(self) -> List<Register> {
+  [@left, @right].filter_map(operand => operand.as_register())
+}
+
 pub fn Instruction.written(self) -> Register? {
   match self {
     :move(to, _) | :compute(_, to, _, _) | :load(_, to, _) => to

@@ -20,6 +20,10 @@ pub fn Steady.is_fixed(self) -> Bool { @step.is_zero() }
 // The value after that many iterations.
 pub fn Steady.after(self, iterations: Formula) -> Formula { @start.plus(@step.times(iterations)) }
 
+pub fn Steady.plus(self, other: Steady) -> Steady {
+  Steady { start: @start.plus(other.start), step: @step.plus(other.step) }
+}
+
 // The result of an operation on two steady values, if that's steady too.
 pub fn Steady.apply(op: Op, a: Steady, b: Steady) -> Steady? {
   step = match (op, a.is_fixed(), b.is_fixed()) {
