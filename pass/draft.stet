@@ -1,0 +1,129 @@
+// New code that may use any number of virtual registers, and its fitting into the real ones.
+
+import ../isa { Address, Code, Condition, Instruction, Line, Operand, Register, RegisterCount }
+
+// Registers from this number up are virtual.
+pub const first_virtual = isa.max_registers
+
+pub data While { condition: Condition, body: List<Instruction> }
+
+// The loops run one after the other. A virtual register that's first written in a loop mustn't
+// carry a value from one trip to the next, or out of the loop.
+pub data Draft { setup: List<Instruction>, loops: List<While>, keep: List<Register> }
+
+// Removes the setup's arithmetic that nothing reads, such as the start of a counter that was
+// dropped.
+pub fn Draft.prune_setup(edit self) {
+  var live = Set.of(@keep), needed = List<Instruction>()
+  for each_loop in @loops {
+    live.extend(each_loop.condition.registers())
+    for instruction in each_loop.body { add_reads(edit live, instruction) }
+  }
+
+  for instruction in reverse @setup {
+    is_read = instruction.written() is some(register) and live.swap_remove(register)
+    if is_read or instruction is :load(_, _, _) | :store(_, _, _) {
+      add_reads(edit live, instruction)
+      needed.push(instruction)
+    }
+  }
+
+  @setup = needed.reversed()
+}
+
+fn add_reads(edit live: Set<Register>, instruction: Instruction) {
+  for named in Line.run(instruction).reads() {
+    if named is some(register) { live.add(register) }
+  }
+}
+
+// Returns none if `count` registers aren't enough.
+pub fn Draft.allocate(self, count: RegisterCount) -> Code? {
+  homes = try find_homes(@code(register => register), @keep, count)
+  @code(register => homes[register])
+}
+
+// Lays the draft out with each register renamed, and without the moves that this makes pointless.
+fn Draft.code(self, home: fn(Register) -> Register) -> Code {
+  var code = Code {}
+  code.add_all(rename_all(@setup, home))
+  for While { condition, body } in @loops {
+    left = rename_operand(condition.left, home)
+    right = rename_operand(condition.right, home)
+    code.add_while(Condition { ..condition, left, right }, rename_all(body, home))
+  }
+
+  code
+}
+
+// The lines over which a register holds a value that matters.
+data Span { first: Int, last: Int }
+
+// A real register may come with a value, so its span starts before the code.
+fn find_spans(code: Code, keep: [Register]) -> List<Span?> {
+  var spans = List<Span?>.filled(first_virtual, Span { first: -1, last: -1 })
+  for at, line in code.lines {
+    for named in line.registers() {
+      register = named else continue
+      spans.grow_to(register + 1, none)
+      spans[register] = Span { first: spans[register]?.first else at, last: at }
+    }
+
+    // What a loop uses from before it has to last until its final branch.
+    if line is :branch(_, top) and top <= at {
+      for edit entry in spans {
+        if edit entry is some(span) and span.first < top <= span.last { span.last = at }
+      }
+    }
+  }
+
+  for register in keep { spans[register] = Span { first: -1, last: code.lines.size } }
+  spans
+}
+
+// A linear scan, which returns the real register for each register in the code.
+fn find_homes(code: Code, keep: [Register], count: RegisterCount) -> List<Register>? {
+  last_uses = find_spans(code, keep).map(span => span?.last else -1)
+  var busy_until = copy last_uses[..count]
+  var homes = List<Register>.filled_by(last_uses.size, register => register)
+  for at, line in code.lines {
+    register = line.written() else continue
+    if homes[register] < first_virtual { continue }
+
+    // A move needs no instruction if its target can take over its source's register.
+    home = if line is :run(:move(_, :register(from))) and busy_until[homes[from]] <= at {
+      homes[from]
+    } else {
+      try busy_until.find_where(last => last <= at)
+    }
+
+    homes[register] = home
+    busy_until[home] = last_uses[register]
+  }
+
+  homes
+}
+
+fn rename_all(instructions: [Instruction], home: fn(Register) -> Register) -> List<Instruction> {
+  var renamed = instructions.map(instruction => rename(instruction, home))
+  renamed.retain(instruction => not (instruction is :move(to, :register(from)) and to == from))
+  renamed
+}
+
+fn rename(instruction: Instruction, home: fn(Register) -> Register) -> Instruction {
+  match instruction {
+    :move(to, from) => :move(home(to), rename_operand(from, home))
+    :compute(op, to, a, b) =>
+      :compute(op, home(to), rename_operand(a, home), rename_operand(b, home))
+    :load(width, to, from) => :load(width, home(to), rename_address(from, home))
+    :store(width, to, from) => :store(width, rename_address(to, home), rename_operand(from, home))
+  }
+}
+
+fn rename_address(address: Address, home: fn(Register) -> Register) -> Address {
+  Address { base: home(address.base), offset: rename_operand(address.offset, home) }
+}
+
+fn rename_operand(operand: Operand, home: fn(Register) -> Register) -> Operand {
+  if operand is :register(register) { :register(home(register)) } else { operand }
+}
