@@ -38,6 +38,11 @@ pub fn Setup.register(edit self, value: Formula) -> Register {
   operand.as_register() else @copy_of(operand)
 }
 
+pub fn Setup.assign(edit self, to: Register, value: Formula) {
+  from = @compute(value)
+  @instructions.push(:move(to, from))
+}
+
 fn Setup.copy_of(edit self, operand: Operand) -> Register {
   if @copied.get(operand) is some(known) { return known }
   register = @fresh_register()

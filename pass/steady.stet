@@ -62,11 +62,19 @@ pub fn Values.advance(edit self, instruction: Instruction) {
   }
 }
 
-// The registers as each iteration finds them. A counter is a register that the body writes, and
-// leaves a fixed amount from where it found it.
-pub data Top { values: Values, counters: List<Register> }
+// The registers that advance. At the top of the body, those are the loop's counters.
+pub fn Values.counters(self) -> Map<Register, Steady> {
+  var found = Map<Register, Steady>()
+  for register, entry in @registers {
+    if entry is some(value) and not value.is_fixed() { found[register] = value }
+  }
 
-pub fn at_top(body: [Instruction], after_setup: [Bounds]) -> Top {
+  found
+}
+
+// The registers as each iteration finds them. One is steady if the body leaves it a fixed amount
+// from where it found it.
+pub fn at_top(body: [Instruction], after_setup: [Bounds]) -> Values {
   var is_written = List.filled(after_setup.size, false)
   for instruction in body {
     if instruction.written() is some(register) { is_written[register] = true }
@@ -84,21 +92,13 @@ pub fn at_top(body: [Instruction], after_setup: [Bounds]) -> Top {
   var after = Values { registers: before.map(value => some(Steady.fixed(value))) }
   for instruction in body { after.advance(instruction) }
 
-  var top = Top { values: Values { registers: [] }, counters: [] }
-  for register, value in after.registers {
-    if value?.start.minus(before[register]) is some(step) and not mentions(step, is_written) {
-      top.values.registers.push(Steady {
-        start: formula_for(register, after_setup[register]),
-        step,
-      })
-
-      if is_written[register] { top.counters.push(register) }
-    } else {
-      top.values.registers.push(none)
-    }
+  Values {
+    registers: List.filled_by(before.size, register => {
+      step = (try after.registers[register]).start.minus(before[register])
+      if mentions(step, is_written) { return none }
+      Steady { start: formula_for(register, after_setup[register]), step }
+    }),
   }
-
-  top
 }
 
 fn formula_for(register: Register, known: Bounds) -> Formula {

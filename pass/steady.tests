@@ -1,15 +1,15 @@
 import ../assembly { parse }
 
 // Returns the top of a loop with this body, and the values at its bottom.
-fn analyze(body: Str) -> (Top, Values) {
+fn analyze(body: Str) -> (Values, Values) {
   source = parse("mov r2, 0\nmov r7, 3\nwhile r2 < r1\n{body}\nend")
   top = at_top(source.body, bounds.after_setup(source.setup, 8))
-  var bottom = top.values
+  var bottom = top
   for instruction in source.body { bottom.advance(instruction) }
   (top, bottom)
 }
 
-fn counters(body: Str) -> List<Register> { analyze(body).0.counters }
+fn counters(body: Str) -> List<Register> { analyze(body).0.counters().keys() }
 
 test counters {
   "add r2, r2, 1"                 => [2]

@@ -3,7 +3,7 @@ import ../assembly { parse }
 fn trips_of(setup: Str, condition: Str, update: Str) -> Trips? {
   source = parse("{setup}\nwhile {condition}\n{update}\nend")
   registers = bounds.after_setup(source.setup, 4)
-  find(source.condition, steady.at_top(source.body, registers).values, registers)
+  find(source.condition, steady.at_top(source.body, registers), registers)
 }
 
 fn is_exact(setup: Str, condition: Str, update: Str) -> Bool? {

@@ -3,7 +3,7 @@ import ./bounds
 
 fn work_of(text: Str) -> Work {
   source = parse(text)
-  extract(source, steady.at_top(source.body, bounds.after_setup(source.setup, 8)).values)
+  extract(source, steady.at_top(source.body, bounds.after_setup(source.setup, 8)))
 }
 
 test "address arithmetic drops out, and an unused load stays" {

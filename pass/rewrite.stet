@@ -1,0 +1,129 @@
+// Writes the new loop that a plan describes, with virtual registers.
+
+import ../isa { Address, Instruction, Operand, Register }
+import ./draft { Draft, While }
+import ./formula { Formula }
+import ./plan { Analysis, Plan }
+import ./pointers { Pointers }
+import ./setup { Setup }
+import ./steady { Steady }
+import ./work { Action, Input, Place, Work }
+
+pub fn write(analysis: Analysis, chosen: Plan) -> Draft {
+  var writer = Writer.new(analysis, chosen.pointers)
+  loops: List<While> = [While { condition: analysis.source.condition, body: writer.trip() }]
+
+  // This comes last, so that a pointer can take over the register that it starts from.
+  writer.start_pointers()
+  Draft { setup: writer.setup.instructions, loops, keep: analysis.source.keep }
+}
+
+type Writer {
+  work: read Work,
+  pointers: read Pointers,
+  pointer_registers: List<Register>,
+  setup: Setup,
+  // The trip that's being written.
+  body: List<Instruction> = [],
+  // Where the current copy of the body has the source's temporaries, and its steady operands.
+  temporaries: Map<Register, Register> = Map(),
+  operands: Map<Address, Register> = Map(),
+}
+
+fn Writer.new(analysis: Analysis, shared: Pointers) -> Writer {
+  var ahead = Setup.new(analysis.source.setup, analysis.counters.keys())
+  pointer_registers = shared.all.map(pointer => pointer.counter else ahead.fresh_register())
+  Writer { work: analysis.work, pointers: shared, pointer_registers, setup: ahead }
+}
+
+fn Writer.start_pointers(edit self) {
+  for index, pointer in @pointers.all {
+    if pointer.counter is none {
+      @setup.assign(@pointer_registers[index], pointer.value.start)
+    }
+  }
+}
+
+// The work, followed by one step of each pointer.
+fn Writer.trip(edit self) -> List<Instruction> {
+  for action in @work.actions {
+    instruction = @instruction(action)
+    @body.push(instruction)
+  }
+
+  for index, pointer in @pointers.all {
+    register = @pointer_registers[index]
+    @body.push(:compute(:add, register, :register(register), @setup.operand(pointer.value.step)))
+  }
+
+  replace(edit @body, [])
+}
+
+// The inputs are looked up before the target is renamed, since an action may read what it writes.
+fn Writer.instruction(edit self, action: Action) -> Instruction {
+  match action {
+    :move(to, :steady(value)) if not value.is_fixed() => {
+      sum = @route(value)
+      :compute(:add, @target(to), :register(sum.base), sum.offset)
+    }
+    :move(to, from) => {
+      value = @operand(from)
+      :move(@target(to), value)
+    }
+    :compute(op, to, a, b) => {
+      (left, right) = (@operand(a), @operand(b))
+      :compute(op, @target(to), left, right)
+    }
+    :load(width, to, from) => {
+      address = @address(from)
+      :load(width, @target(to), address)
+    }
+    :store(width, to, from) => :store(width, @address(to), @operand(from))
+  }
+}
+
+fn Writer.target(edit self, register: Register) -> Register {
+  if @work.carried.has(register) { return register }
+  renamed = @setup.fresh_register()
+  @temporaries[register] = renamed
+  renamed
+}
+
+fn Writer.source(self, register: Register) -> Register {
+  if @work.carried.has(register) { register } else { @temporaries[register] }
+}
+
+fn Writer.operand(edit self, input: Input) -> Operand {
+  match input {
+    :varying(register) => :register(@source(register))
+    :steady(value) if value.is_fixed() => @setup.operand(value.start)
+    :steady(value) => :register(@add_up(@route(value)))
+  }
+}
+
+// A register that holds a pointer plus an offset.
+fn Writer.add_up(edit self, sum: Address) -> Register {
+  if sum.offset == :constant(0) { return sum.base }
+  if @operands.get(sum) is some(known) { return known }
+  register = @setup.fresh_register()
+  @body.push(:compute(:add, register, :register(sum.base), sum.offset))
+  @operands[sum] = register
+  register
+}
+
+fn Writer.address(edit self, place: Place) -> Address {
+  match place {
+    :indexed(index, offset) => Address { base: @source(index), offset: @operand(offset) }
+    :steady(value) if value.is_fixed() => Address {
+      base: @setup.register(Formula { ..value.start, constant: 0 }),
+      offset: :constant(value.start.constant),
+    }
+    :steady(value) => @route(value)
+  }
+}
+
+// An advancing value, as a pointer and an offset.
+fn Writer.route(edit self, value: Steady) -> Address {
+  route = @pointers.routes[value]
+  Address { base: @pointer_registers[route.pointer], offset: @setup.operand(route.offset) }
+}
