@@ -1,8 +1,8 @@
-import ../assembly { parse }
+import ./helpers { parse_checked }
 
 // Returns the top of a loop with this body, and the values at its bottom.
 fn analyze(body: Str) -> (Values, Values) {
-  source = parse("mov r2, 0\nmov r7, 3\nwhile r2 < r1\n{body}\nend")
+  source = parse_checked("mov r2, 0\nmov r7, 3\nwhile r2 < r1\n{body}\nend", 8)
   top = at_top(source.body, bounds.after_setup(source.setup, 8))
   var bottom = top
   for instruction in source.body { bottom.advance(instruction) }

@@ -1,8 +1,8 @@
-import ../assembly { parse }
+import ./helpers { parse_checked }
 
 fn trips_of(setup: Str, condition: Str, update: Str) -> Trips? {
-  source = parse("{setup}\nwhile {condition}\n{update}\nend")
-  registers = bounds.after_setup(source.setup, 4)
+  source = parse_checked("{setup}\nwhile {condition}\n{update}\nend", 8)
+  registers = bounds.after_setup(source.setup, 8)
   find(source.condition, steady.at_top(source.body, registers), registers)
 }
 

@@ -1,8 +1,8 @@
-import ../assembly { parse }
+import ./helpers { parse_checked }
 import ./bounds
 
 fn work_of(text: Str) -> Work {
-  source = parse(text)
+  source = parse_checked(text, 8)
   extract(source, steady.at_top(source.body, bounds.after_setup(source.setup, 8)))
 }
 
