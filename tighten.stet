@@ -1,5 +1,5 @@
 // A loop pass for the grading camera's processor. It replaces index multiplications with stepping
-// pointers.
+// pointers, and rewrites the exit test.
 
 pub module
 
@@ -11,12 +11,16 @@ import ./pass/rewrite
 // The code may use the registers below `registers`. `size` counts all of its instructions.
 pub data Limits { registers: RegisterCount, size: CodeSize }
 
+// What became of the exit test. Each case has a `description`.
+pub type ExitTest = plan.ExitTest
+
 pub data Tightened {
   code: Code,
   // The instructions in one trip round the main loop, including its branch.
   trip_size: Size,
   // The counters that are no longer stepped.
   dropped_counters: List<Register>,
+  exit_test: ExitTest,
 }
 
 pub type TightenError = no_such_register(Register) | too_large
@@ -40,7 +44,12 @@ pub fn tighten(source: Loop, limits: Limits) -> Tightened fails TightenError {
 
   var best: Tightened? = none
   if plain.lines.size <= limits.size {
-    best = Tightened { code: plain, trip_size: source.body.size + 1, dropped_counters: [] }
+    best = Tightened {
+      code: plain,
+      trip_size: source.body.size + 1,
+      dropped_counters: [],
+      exit_test: :loop_unchanged,
+    }
   }
 
   analysis = plan.analyze(source, limits.registers)
@@ -68,6 +77,7 @@ fn attempt(analysis: Analysis, chosen: Plan, limits: Limits) -> Tightened? {
     trip_size: first_trip_size(code),
     code,
     dropped_counters: analysis.dropped_counters(chosen),
+    exit_test: chosen.exit_test,
   }
 }
 

@@ -1,29 +1,91 @@
 // What the pass learns about a loop, and what it decides before it writes any code.
 
 import ../isa { Loop, Register, RegisterCount }
-import ./bounds
+import ./bounds { Bounds }
+import ./formula { Formula }
 import ./pointers { Pointer, Pointers, Sharing }
 import ./steady { Steady }
+import ./trips { Trips }
 import ./work { Work }
 
-pub data Analysis { source: Loop, counters: Map<Register, Steady>, work: Work }
-
-pub fn analyze(source: Loop, registers: RegisterCount) -> Analysis {
-  known = bounds.after_setup(source.setup, registers)
-  top = steady.at_top(source.body, known)
-  Analysis { source, counters: top.counters(), work: work.extract(source, top) }
+pub data Analysis {
+  source: Loop,
+  after_setup: List<Bounds>,
+  counters: Map<Register, Steady>,
+  work: Work,
+  trips: Trips?,
 }
 
-pub data Plan { pointers: Pointers }
+pub fn analyze(source: Loop, registers: RegisterCount) -> Analysis {
+  after_setup = bounds.after_setup(source.setup, registers)
+  top = steady.at_top(source.body, after_setup)
+  counted = trips.find(source.condition, top, after_setup)
+  Analysis {
+    source,
+    after_setup,
+    counters: top.counters(),
+    work: work.extract(source, top),
+    trips: counted,
+  }
+}
+
+pub table ExitTest    | description: Str {
+  rewritten           | "rewritten to compare a pointer with its final value"
+  not_counted         | "kept, since it doesn't compare a counter that has a constant step with a limit"
+  counter_might_wrap  | "kept, since the counter might step over its limit and wrap around"
+  pointers_might_wrap | "kept, since no pointer is sure not to come full circle"
+  loop_unchanged      | "kept with the rest of the loop, since nothing better fits the limits"
+}
+
+// Whether this value is different at each of the counted iterations, so that it can tell when to
+// stop.
+fn Analysis.can_count_with(self, value: Steady) -> Bool {
+  @trips is some(counted)
+    and value.step.as_word() is some(step)
+    and trips.never_repeats(step, counted.count.bounds(@after_setup).high)
+}
+
+fn Analysis.exit_test(self, advancing: [Steady]) -> ExitTest {
+  counted = @trips else return :not_counted
+  if not counted.is_exact { return :counter_might_wrap }
+  if advancing.any(value => @can_count_with(value)) { :rewritten } else { :pointers_might_wrap }
+}
+
+// The pointer that new exit tests compare, and the iterations that it can count.
+pub data Driver { pointer: Size, iterations: Formula }
+
+pub data Plan {
+  pointers: Pointers,
+  exit_test: ExitTest,
+  driver: Driver?,
+  // The counters that later code reads, and that are given their final values without being
+  // stepped.
+  final_values: Map<Register, Formula>,
+}
 
 // Returns none if the pointers alone would need too many registers.
 pub fn Analysis.plan(self, sharing: Sharing, registers: RegisterCount) -> Plan? {
-  needed = @source.condition.registers() + @source.keep
-  required = @counters.filter_map((counter, value) => {
-    if needed.has(counter) { Pointer { value, counter } } else { none }
-  })
+  advancing = @work.advancing()
+  exit_test = @exit_test(advancing)
 
-  Plan { pointers: try pointers.share(required, @work.advancing(), sharing, registers) }
+  var required = List<Pointer>(), final_values = Map<Register, Formula>()
+  for counter, value in @counters {
+    is_tested = exit_test != :rewritten and @source.condition.registers().has(counter)
+    if not is_tested and not @source.keep.has(counter) { continue }
+    if not is_tested and @trips is some(counted) and counted.is_exact {
+      final_values[counter] = value.after(counted.count)
+    } else {
+      required.push(Pointer { value, counter })
+    }
+  }
+
+  shared = try pointers.share(required, advancing, sharing, registers)
+  Plan { driver: @driver(shared), pointers: shared, exit_test, final_values }
+}
+
+fn Analysis.driver(self, shared: Pointers) -> Driver? {
+  pointer = try shared.all.find_where(known => @can_count_with(known.value))
+  Driver { pointer, iterations: (try @trips).count }
 }
 
 pub fn Analysis.dropped_counters(self, chosen: Plan) -> List<Register> {

@@ -1,6 +1,6 @@
 // Writes the new loop that a plan describes, with virtual registers.
 
-import ../isa { Address, Instruction, Operand, Register }
+import ../isa { Address, Condition, Instruction, Operand, Register }
 import ./draft { Draft, While }
 import ./formula { Formula }
 import ./plan { Analysis, Plan }
@@ -11,10 +11,15 @@ import ./work { Action, Input, Place, Work }
 
 pub fn write(analysis: Analysis, chosen: Plan) -> Draft {
   var writer = Writer.new(analysis, chosen.pointers)
-  loops: List<While> = [While { condition: analysis.source.condition, body: writer.trip() }]
+  exit_test = if chosen.exit_test == :rewritten {
+    driver = chosen.driver else panic("a test is rewritten only if a pointer can count")
+    writer.is_short_of(driver.pointer, driver.iterations)
+  } else {
+    analysis.source.condition
+  }
 
-  // This comes last, so that a pointer can take over the register that it starts from.
-  writer.start_pointers()
+  loops: List<While> = [While { condition: exit_test, body: writer.trip() }]
+  writer.finish_setup(chosen.final_values)
   Draft { setup: writer.setup.instructions, loops, keep: analysis.source.keep }
 }
 
@@ -36,12 +41,23 @@ fn Writer.new(analysis: Analysis, shared: Pointers) -> Writer {
   Writer { work: analysis.work, pointers: shared, pointer_registers, setup: ahead }
 }
 
-fn Writer.start_pointers(edit self) {
+// The pointers start late, so that each can take over the register that it starts from. The
+// counters are overwritten last, once nothing needs their first values.
+fn Writer.finish_setup(edit self, final_values: Map<Register, Formula>) {
+  finals = final_values.map((counter, value) => (counter, @setup.operand(value)))
   for index, pointer in @pointers.all {
-    if pointer.counter is none {
-      @setup.assign(@pointer_registers[index], pointer.value.start)
-    }
+    if pointer.counter is not none { continue }
+    start = @setup.operand(pointer.value.start)
+    @setup.move(@pointer_registers[index], start)
   }
+
+  for (counter, value) in finals { @setup.move(counter, value) }
+}
+
+// A condition that holds until a pointer has advanced by that many iterations.
+fn Writer.is_short_of(edit self, pointer: Size, iterations: Formula) -> Condition {
+  end = @setup.operand(@pointers.all[pointer].value.after(iterations))
+  Condition { left: :register(@pointer_registers[pointer]), relation: :not_equal, right: end }
 }
 
 // The work, followed by one step of each pointer.

@@ -38,15 +38,12 @@ pub fn Setup.register(edit self, value: Formula) -> Register {
   operand.as_register() else @copy_of(operand)
 }
 
-pub fn Setup.assign(edit self, to: Register, value: Formula) {
-  from = @compute(value)
-  @instructions.push(:move(to, from))
-}
+pub fn Setup.move(edit self, to: Register, from: Operand) { @instructions.push(:move(to, from)) }
 
 fn Setup.copy_of(edit self, operand: Operand) -> Register {
   if @copied.get(operand) is some(known) { return known }
   register = @fresh_register()
-  @instructions.push(:move(register, operand))
+  @move(register, operand)
   @copied[operand] = register
   register
 }
