@@ -1,5 +1,5 @@
 // A loop pass for the grading camera's processor. It replaces index multiplications with stepping
-// pointers, and rewrites the exit test.
+// pointers, rewrites the exit test and unrolls the body.
 
 pub module
 
@@ -7,6 +7,7 @@ import ./isa { Code, CodeSize, Loop, Register, RegisterCount }
 import ./pass/plan { Analysis, Plan }
 import ./pass/pointers { Sharing }
 import ./pass/rewrite
+import ./pass/trips { Copies }
 
 // The code may use the registers below `registers`. `size` counts all of its instructions.
 pub data Limits { registers: RegisterCount, size: CodeSize }
@@ -16,7 +17,8 @@ pub type ExitTest = plan.ExitTest
 
 pub data Tightened {
   code: Code,
-  // The instructions in one trip round the main loop, including its branch.
+  // One trip round the main loop does `copies` pixels in `trip_size` instructions, with its branch.
+  copies: Size,
   trip_size: Size,
   // The counters that are no longer stepped.
   dropped_counters: List<Register>,
@@ -46,6 +48,7 @@ pub fn tighten(source: Loop, limits: Limits) -> Tightened fails TightenError {
   if plain.lines.size <= limits.size {
     best = Tightened {
       code: plain,
+      copies: 1,
       trip_size: source.body.size + 1,
       dropped_counters: [],
       exit_test: :loop_unchanged,
@@ -55,7 +58,7 @@ pub fn tighten(source: Loop, limits: Limits) -> Tightened fails TightenError {
   analysis = plan.analyze(source, limits.registers)
   for sharing in Sharing.all {
     chosen = analysis.plan(sharing, limits.registers) else continue
-    candidate = attempt(analysis, chosen, limits) else continue
+    candidate = unroll(analysis, chosen, limits) else continue
     if best is some(known) and not candidate.beats(known) { continue }
     best = candidate
   }
@@ -63,17 +66,41 @@ pub fn tighten(source: Loop, limits: Limits) -> Tightened fails TightenError {
   best else fail :too_large
 }
 
+pub fn Tightened.instructions_per_pixel(self) -> F64 { F64(@trip_size) / F64(@copies) }
+
+// The one with fewer instructions per pixel wins, or else the shorter one.
 fn Tightened.beats(self, other: Tightened) -> Bool {
-  (@trip_size, @code.lines.size) < (other.trip_size, other.code.lines.size)
+  (@trip_size * other.copies, @code.lines.size) < (other.trip_size * @copies, other.code.lines.size)
+}
+
+// A binary search for the most copies that fit. It begins at the top, since a loop of a known
+// length needs no tail there, and so may fit when one with a copy less doesn't.
+fn unroll(analysis: Analysis, chosen: Plan, limits: Limits) -> Tightened? {
+  room = min(limits.size, isa.max_code_size / max(analysis.work.actions.size, 1))
+  var low = 1, high = min(room, max(Int(chosen.driver?.most else 1), 1))
+  var best: Tightened? = none, copies = high
+  while low <= high {
+    if attempt(analysis, chosen, Copies(copies), limits) is some(candidate) {
+      best = candidate
+      low = copies + 1
+    } else {
+      high = copies - 1
+    }
+
+    copies = (low + high) / 2
+  }
+
+  best
 }
 
 // Returns none if the code would break a limit.
-fn attempt(analysis: Analysis, chosen: Plan, limits: Limits) -> Tightened? {
-  var written = rewrite.write(analysis, chosen)
+fn attempt(analysis: Analysis, chosen: Plan, copies: Copies, limits: Limits) -> Tightened? {
+  var written = rewrite.write(analysis, chosen, copies)
   written.prune_setup()
   code = try written.allocate(limits.registers)
   if code.lines.size > limits.size { return none }
   Tightened {
+    copies,
     trip_size: first_trip_size(code),
     code,
     dropped_counters: analysis.dropped_counters(chosen),

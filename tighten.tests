@@ -1,17 +1,60 @@
 import ./assembly { parse }
 import ./isa { Word }
+import ./machine { Machine }
 import ./tests/model { compare, row_registers }
 import ./tests/samples
 
 const roomy = Limits { registers: 16, size: 48 }
 
-test "every sample gets no longer trips, and does the same for every short row" {
+test "every sample does the same for every short row, with any number of registers" {
   source = parse(each(samples.all))
-  tightened = tighten(source, roomy)
-  expect tightened.trip_size <= source.body.size + 1
+  registers = each(7..=16)
+  code = tighten(source, Limits { registers, size: 48 }).code
   for length in 0..50 {
-    expect compare(source, tightened.code, row_registers(16, Word(length)), 50) == :same
+    expect compare(source, code, row_registers(registers, Word(length)), 50) == :same
   }
+}
+
+fn steps_for(code: Code, length: Int) -> Int {
+  var processor = Machine { ..Machine.new(16), registers: row_registers(16, Word(length)) }
+  processor.run(code, max_steps: 1_000_000)
+}
+
+test "every sample runs fewer instructions, and as many per trip as is reported" {
+  source = parse(each(samples.all))
+  Tightened { code, copies, trip_size, .. } = tighten(source, roomy)
+  expect steps_for(code, 640) < steps_for(source.code(), 640)
+  expect steps_for(code, 640 + copies) - steps_for(code, 640) == trip_size
+}
+
+fn copies_of(text: Str, registers: RegisterCount, size: CodeSize) -> Int {
+  tighten(parse(text), Limits { registers, size }).copies
+}
+
+test "unrolling goes up to the size limit" {
+  // Each copy has 4 instructions, and the rest of the unrolled code has 16.
+  expect [23, 24, 27, 28].map(size => copies_of(samples.ripeness, 7, size)) == [1, 2, 2, 3]
+}
+
+test "unrolling goes up to the register count, when each copy needs an offset" {
+  // Each copy needs a multiple of the stride, and the rest of the loop needs 6 registers.
+  expect [8, 9, 16].map(count => copies_of(samples.brightest, count, 200)) == [2, 3, 10]
+}
+
+test "a loop of a known, short length needs no tail" {
+  source = parse("mov r1, 8\n{samples.ripeness}")
+  tightened = tighten(source, Limits { registers: 7, size: 37 })
+  expect tightened.copies == 8
+  expect compare(source, tightened.code, row_registers(7, 0), 8) == :same
+}
+
+test "a loop whose counter might wrap is unrolled, and still runs on when it does" {
+  set_time_limit(120s)
+  source = parse(samples.ripeness.replace("r2, r2, 1", "r2, r2, 2"))
+  tightened = tighten(source, roomy)
+  expect tightened.exit_test == :counter_might_wrap and tightened.copies > 1
+  expect compare(source, tightened.code, row_registers(16, each(0, 31, 65_534, 65_535)), 40_000)
+    == :same
 }
 
 test "a loop with nothing to gain comes back as it was" {
@@ -33,6 +76,7 @@ test exit_test_of {
   samples.opaque                                      => :pointers_might_wrap
   "min r1, r1, 16383\n{samples.opaque}"               => :rewritten
   "min r1, r1, 16384\n{samples.opaque}"               => :pointers_might_wrap
+  samples.brightest                                   => :pointers_might_wrap
   samples.ripeness.replace("r2 < r1", "r2 <= r1")     => :counter_might_wrap
   samples.ripeness.replace("r2, r2, 1", "r2, r2, r7") => :not_counted
 }

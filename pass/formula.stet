@@ -44,7 +44,7 @@ pub fn Formula.plus(self, other: Formula) -> Formula { @plus_times(1, other) }
 pub fn Formula.minus(self, other: Formula) -> Formula { @plus_times(minus_one, other) }
 pub fn Formula.times(self, other: Formula) -> Formula { Formula.apply(:mul, self, other) }
 
-fn Formula.scaled(self, factor: Word) -> Formula { Formula.of_word(0).plus_times(factor, self) }
+pub fn Formula.scaled(self, factor: Word) -> Formula { Formula.of_word(0).plus_times(factor, self) }
 
 // The formula for an operation's result, simplified.
 pub fn Formula.apply(op: Op, a: Formula, b: Formula) -> Formula {

@@ -1,6 +1,6 @@
 // What the pass learns about a loop, and what it decides before it writes any code.
 
-import ../isa { Loop, Register, RegisterCount }
+import ../isa { Loop, Register, RegisterCount, Word }
 import ./bounds { Bounds }
 import ./formula { Formula }
 import ./pointers { Pointer, Pointers, Sharing }
@@ -51,8 +51,9 @@ fn Analysis.exit_test(self, advancing: [Steady]) -> ExitTest {
   if advancing.any(value => @can_count_with(value)) { :rewritten } else { :pointers_might_wrap }
 }
 
-// The pointer that new exit tests compare, and the iterations that it can count.
-pub data Driver { pointer: Size, iterations: Formula }
+// The pointer that new exit tests compare, and the iterations that it counts, which are never more
+// than `most`.
+pub data Driver { pointer: Size, trips: Trips, most: Word }
 
 pub data Plan {
   pointers: Pointers,
@@ -85,7 +86,8 @@ pub fn Analysis.plan(self, sharing: Sharing, registers: RegisterCount) -> Plan? 
 
 fn Analysis.driver(self, shared: Pointers) -> Driver? {
   pointer = try shared.all.find_where(known => @can_count_with(known.value))
-  Driver { pointer, iterations: (try @trips).count }
+  counted = try @trips
+  Driver { pointer, trips: counted, most: counted.count.bounds(@after_setup).high }
 }
 
 pub fn Analysis.dropped_counters(self, chosen: Plan) -> List<Register> {

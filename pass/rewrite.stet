@@ -1,24 +1,39 @@
 // Writes the new loop that a plan describes, with virtual registers.
 
-import ../isa { Address, Condition, Instruction, Operand, Register }
+import ../isa { Address, Condition, Instruction, Operand, Register, Word }
 import ./draft { Draft, While }
 import ./formula { Formula }
-import ./plan { Analysis, Plan }
+import ./plan { Analysis, Driver, Plan }
 import ./pointers { Pointers }
 import ./setup { Setup }
 import ./steady { Steady }
+import ./trips { Copies }
 import ./work { Action, Input, Place, Work }
 
-pub fn write(analysis: Analysis, chosen: Plan) -> Draft {
-  var writer = Writer.new(analysis, chosen.pointers)
-  exit_test = if chosen.exit_test == :rewritten {
-    driver = chosen.driver else panic("a test is rewritten only if a pointer can count")
-    writer.is_short_of(driver.pointer, driver.iterations)
-  } else {
-    analysis.source.condition
+// With more than one copy, the main loop does as many whole trips as are certain to be needed, and
+// a tail with a single copy does the rest.
+pub fn write(analysis: Analysis, chosen: Plan, copies: Copies) -> Draft {
+  require copies == 1 or chosen.driver is not none
+
+  var writer = Writer.new(analysis, chosen.pointers), loops = List<While>()
+  var exit_test = analysis.source.condition, needs_tail = true
+  if chosen.driver is some(Driver { pointer, trips, .. }) {
+    if chosen.exit_test == :rewritten { exit_test = writer.is_short_of(pointer, trips.count) }
+    if copies > 1 {
+      unrolled = trips.rounded_down(copies)
+      loops.push(While {
+        condition: writer.is_short_of(pointer, unrolled),
+        body: writer.trip(copies),
+      })
+
+      needs_tail = not (trips.is_exact and unrolled == trips.count)
+    }
   }
 
-  loops: List<While> = [While { condition: exit_test, body: writer.trip() }]
+  if needs_tail {
+    loops.push(While { condition: exit_test, body: writer.trip(1) })
+  }
+
   writer.finish_setup(chosen.final_values)
   Draft { setup: writer.setup.instructions, loops, keep: analysis.source.keep }
 }
@@ -28,8 +43,9 @@ type Writer {
   pointers: read Pointers,
   pointer_registers: List<Register>,
   setup: Setup,
-  // The trip that's being written.
+  // The trip that's being written, and the copy of the body that it has reached.
   body: List<Instruction> = [],
+  copy_index: Word = 0,
   // Where the current copy of the body has the source's temporaries, and its steady operands.
   temporaries: Map<Register, Register> = Map(),
   operands: Map<Address, Register> = Map(),
@@ -60,16 +76,21 @@ fn Writer.is_short_of(edit self, pointer: Size, iterations: Formula) -> Conditio
   Condition { left: :register(@pointer_registers[pointer]), relation: :not_equal, right: end }
 }
 
-// The work, followed by one step of each pointer.
-fn Writer.trip(edit self) -> List<Instruction> {
-  for action in @work.actions {
-    instruction = @instruction(action)
-    @body.push(instruction)
+// That many copies of the work, followed by one step of each pointer.
+fn Writer.trip(edit self, copies: Copies) -> List<Instruction> {
+  for index in 0..copies {
+    @copy_index = Word(index)
+    @operands.clear()
+    for action in @work.actions {
+      instruction = @instruction(action)
+      @body.push(instruction)
+    }
   }
 
   for index, pointer in @pointers.all {
     register = @pointer_registers[index]
-    @body.push(:compute(:add, register, :register(register), @setup.operand(pointer.value.step)))
+    step = @setup.operand(pointer.value.step.scaled(copies))
+    @body.push(:compute(:add, register, :register(register), step))
   }
 
   replace(edit @body, [])
@@ -141,5 +162,6 @@ fn Writer.address(edit self, place: Place) -> Address {
 // An advancing value, as a pointer and an offset.
 fn Writer.route(edit self, value: Steady) -> Address {
   route = @pointers.routes[value]
-  Address { base: @pointer_registers[route.pointer], offset: @setup.operand(route.offset) }
+  offset = route.offset.plus_times(@copy_index, value.step)
+  Address { base: @pointer_registers[route.pointer], offset: @setup.operand(offset) }
 }

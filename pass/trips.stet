@@ -9,6 +9,14 @@ import ./steady { Values }
 // step over the limit and wrap around, and only the loop's own test knows what happens next.
 pub data Trips { count: Formula, is_exact: Bool }
 
+// How many times the body is repeated in one trip.
+pub type Copies = Word where it >= 1
+
+// The iterations that fill whole trips.
+pub fn Trips.rounded_down(self, copies: Copies) -> Formula {
+  Formula.apply(:div, @count, Formula.of_word(copies)).scaled(copies)
+}
+
 // Returns none unless the test compares a counter that has a constant step with a fixed limit.
 pub fn find(condition: Condition, top: Values, registers: [Bounds]) -> Trips? {
   var counter = try top.of(condition.left), limit = try top.of(condition.right)

@@ -101,7 +101,7 @@ fn Maker.try_one(edit self) {
 
   tightened = tighten(source, limits)
   expect tightened.code.lines.size <= limits.size
-  expect tightened.trip_size <= source.body.size + 1
+  expect tightened.trip_size <= (source.body.size + 1) * tightened.copies
   for _ in 0..6 {
     var registers = List.filled_by(limits.registers, _ => @word())
     if @rng.chance(0.6) { registers[1] = Word.wrap(registers[0] + @rng.below(80) - 30) }
