@@ -189,6 +189,10 @@ pub fn Code.missing_register(self, count: RegisterCount) -> Register? {
   none
 }
 
+pub fn Loop.missing_register(self, count: RegisterCount) -> Register? {
+  @code().missing_register(count) else @keep.first_where(register => register >= count)
+}
+
 pub Operand is Shown {
   fn text(self) -> Text {
     match self {

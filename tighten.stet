@@ -39,11 +39,11 @@ pub TightenError is Shown {
 // Returns the code with the fewest instructions per pixel that it finds within the limits. That's
 // the loop as it stands if nothing better fits.
 pub fn tighten(source: Loop, limits: Limits) -> Tightened fails TightenError {
-  plain = source.code()
-  missing = plain.missing_register(limits.registers)
-    else source.keep.first_where(register => register >= limits.registers)
-  if missing is some(register) { fail :no_such_register(register) }
+  if source.missing_register(limits.registers) is some(register) {
+    fail :no_such_register(register)
+  }
 
+  plain = source.code()
   var best: Tightened? = none
   if plain.lines.size <= limits.size {
     best = Tightened {

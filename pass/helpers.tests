@@ -6,7 +6,7 @@ import ../tighten { TightenError }
 // too.
 pub fn parse_checked(text: Str, registers: RegisterCount) -> Loop {
   source = assembly.parse(text)
-  if source.code().missing_register(registers) is some(register) {
+  if source.missing_register(registers) is some(register) {
     fail TightenError.no_such_register(register)
   }
 
