@@ -178,8 +178,18 @@ pub fn Line.registers(self) -> [Register?; 4] {
   [a, b, c, @written()]
 }
 
+pub spec fn Code.uses_only(self, count: Int) -> Bool {
+  every line in @lines {
+    every named in line.registers() {
+      if named is some(register) { register < count }
+    }
+  }
+}
+
 // Finds a register that the code names, and that a processor with `count` registers lacks.
 pub fn Code.missing_register(self, count: RegisterCount) -> Register? {
+  claim (result is none) == @uses_only(count)
+
   for line in @lines {
     for named in line.registers() {
       if named is some(register) and register >= count { return register }

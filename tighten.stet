@@ -12,6 +12,10 @@ import ./pass/trips { Copies }
 // The code may use the registers below `registers`. `size` counts all of its instructions.
 pub data Limits { registers: RegisterCount, size: CodeSize }
 
+pub spec fn fits(code: Code, limits: Limits) -> Bool {
+  code.lines.size <= limits.size and code.uses_only(limits.registers)
+}
+
 // What became of the exit test. Each case has a `description`.
 pub type ExitTest = plan.ExitTest
 
@@ -39,6 +43,12 @@ pub TightenError is Shown {
 // Returns the code with the fewest instructions per pixel that it finds within the limits. That's
 // the loop as it stands if nothing better fits.
 pub fn tighten(source: Loop, limits: Limits) -> Tightened fails TightenError {
+  claim if succeeds { fits(result.code, limits) }
+  claim if fits(source.code(), limits)
+      and source.keep.all(register => register < limits.registers) {
+    succeeds and result.trip_size <= (source.body.size + 1) * result.copies
+  }
+
   if source.missing_register(limits.registers) is some(register) {
     fail :no_such_register(register)
   }
@@ -57,6 +67,12 @@ pub fn tighten(source: Loop, limits: Limits) -> Tightened fails TightenError {
 
   analysis = plan.analyze(source, limits.registers)
   for sharing in Sharing.all {
+    invariant if fits(source.code(), limits) {
+      best is some(known)
+        and known.copies >= 1
+        and known.trip_size <= (source.body.size + 1) * known.copies
+    }
+
     chosen = analysis.plan(sharing, limits.registers) else continue
     candidate = unroll(analysis, chosen, limits) else continue
     if best is some(known) and not candidate.beats(known) { continue }
@@ -76,6 +92,8 @@ fn Tightened.beats(self, other: Tightened) -> Bool {
 // A binary search for the most copies that fit. It begins at the top, since a loop of a known
 // length needs no tail there, and so may fit when one with a copy less doesn't.
 fn unroll(analysis: Analysis, chosen: Plan, limits: Limits) -> Tightened? {
+  claim if result is some(found) { fits(found.code, limits) and found.copies >= 1 }
+
   room = min(limits.size, isa.max_code_size / max(analysis.work.actions.size, 1))
   var low = 1, high = min(room, max(Int(chosen.driver?.most else 1), 1))
   var best: Tightened? = none, copies = high
@@ -95,10 +113,13 @@ fn unroll(analysis: Analysis, chosen: Plan, limits: Limits) -> Tightened? {
 
 // Returns none if the code would break a limit.
 fn attempt(analysis: Analysis, chosen: Plan, copies: Copies, limits: Limits) -> Tightened? {
+  claim if result is some(found) { fits(found.code, limits) and found.copies == copies }
+
   var written = rewrite.write(analysis, chosen, copies)
   written.prune_setup()
   code = try written.allocate(limits.registers)
   if code.lines.size > limits.size { return none }
+  if code.missing_register(limits.registers) is not none { panic("a virtual register got no home") }
   Tightened {
     copies,
     trip_size: first_trip_size(code),

@@ -48,6 +48,7 @@ fn Setup.copy_of(edit self, operand: Operand) -> Register {
   register
 }
 
+// allow(may-not-terminate): each step leaves simpler formulas, and the analysis limits their size
 fn Setup.compute(edit self, value: Formula) -> Operand {
   if @computed.get(value) is some(known) { return :register(known) }
   match last_step(value) {
