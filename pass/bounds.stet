@@ -10,6 +10,10 @@ pub fn Bounds.exactly(value: Word) -> Bounds { Bounds { low: value, high: value 
 
 pub fn Bounds.has(self, value: Word) -> Bool { @low <= value <= @high }
 
+pub spec fn hold(known: [Bounds], registers: [Word]) -> Bool {
+  known.size == registers.size and every at, value in registers { known[at].has(value) }
+}
+
 // The bounds of an operation's result, from those of its operands.
 pub fn Bounds.apply(op: Op, a: Bounds, b: Bounds) -> Bounds {
   claim every x: Word {

@@ -12,26 +12,71 @@ pub data Formula { terms: List<Term>, constant: Word }
 
 pub const minus_one: Word = 0xffff
 
-pub fn Formula.of_word(value: Word) -> Formula { Formula { terms: [], constant: value } }
+// What a formula comes to, if the setup leaves these values in the registers.
+pub spec fn Formula.value(self, registers: [Word]) -> Word {
+  Word.wrap(@constant + total(@terms, registers))
+}
+
+spec fn total(terms: [Term], registers: [Word]) -> Int {
+  terms.sum(term => term.coefficient * term.atom.value(registers))
+}
+
+spec fn Atom.value(self, registers: [Word]) -> Word {
+  match self {
+    :register(register) => registers.get(register) else 0
+    :computed(op, a, b) => op.apply(a.value(registers), b.value(registers))
+  }
+}
+
+pub fn Formula.of_word(value: Word) -> Formula {
+  claim every registers: List<Word> { result.value(registers) == value }
+
+  Formula { terms: [], constant: value }
+}
 
 pub fn Formula.of_atom(take atom: Atom) -> Formula {
+  claim every registers: List<Word> { result.value(registers) == (old atom).value(registers) }
+
   Formula { terms: [Term { coefficient: 1, atom }], constant: 0 }
 }
 
 pub fn Formula.as_word(self) -> Word? {
+  claim if result is some(word) {
+    every registers: List<Word> { @value(registers) == word }
+  }
+
   if @terms.is_empty() { @constant } else { none }
 }
 
 pub fn Formula.is_zero(self) -> Bool { @as_word() == 0 }
 
-// self + factor * other
 pub fn Formula.plus_times(self, factor: Word, other: Formula) -> Formula {
+  claim every registers: List<Word> {
+    result.value(registers) == @value(registers) +% factor *% other.value(registers)
+  }
+
   var terms = @terms
-  for term in other.terms { add_term(edit terms, factor *% term.coefficient, term.atom) }
+  for at, term in other.terms {
+    invariant every registers: List<Word> {
+      (
+        total(terms, registers) - total(@terms, registers)
+          - factor * total(other.terms[..at], registers)
+      ) % 65_536 == 0
+    }
+
+    add_term(edit terms, factor *% term.coefficient, term.atom)
+  }
+
   Formula { terms, constant: @constant +% factor *% other.constant }
 }
 
 fn add_term(edit terms: List<Term>, coefficient: Word, atom: Atom) {
+  claim every registers: List<Word> {
+    (total(terms, registers) - total(old terms, registers) - coefficient * atom.value(registers))
+        % 65_536
+      == 0
+  }
+
   if terms.find_where(term => term.atom == atom) is some(at) {
     terms[at].coefficient = terms[at].coefficient +% coefficient
     if terms[at].coefficient == 0 { _ = terms.remove(at) }
@@ -48,6 +93,10 @@ pub fn Formula.scaled(self, factor: Word) -> Formula { Formula.of_word(0).plus_t
 
 // The formula for an operation's result, simplified.
 pub fn Formula.apply(op: Op, a: Formula, b: Formula) -> Formula {
+  claim every registers: List<Word> {
+    result.value(registers) == op.apply(a.value(registers), b.value(registers))
+  }
+
   match (op, a.as_word(), b.as_word()) {
     (_, some(x), some(y)) => Formula.of_word(op.apply(x, y))
     (:add, _, _) => a.plus(b)
@@ -65,16 +114,33 @@ pub fn Formula.size(self) -> Int {
   @terms.sum(term => if term.atom is :computed(_, a, b) { 1 + a.size() + b.size() } else { 1 })
 }
 
-pub fn Formula.bounds(self, registers: [Bounds]) -> Bounds {
-  var total = Bounds.exactly(@constant)
-  for term in @terms {
-    atom = match term.atom {
-      :register(register) => registers[register]
-      :computed(op, a, b) => Bounds.apply(op, a.bounds(registers), b.bounds(registers))
-    }
-
-    total = Bounds.apply(:add, total, Bounds.apply(:mul, Bounds.exactly(term.coefficient), atom))
+pub fn Formula.bounds(self, known: [Bounds]) -> Bounds {
+  claim every registers: List<Word> {
+    if bounds.hold(known, registers) { result.has(@value(registers)) }
   }
 
-  total
+  var sum = Bounds.exactly(@constant)
+  for at, term in @terms {
+    invariant every registers: List<Word> {
+      if bounds.hold(known, registers) {
+        sum.has(Word.wrap(@constant + total(@terms[..at], registers)))
+      }
+    }
+
+    product = Bounds.apply(:mul, Bounds.exactly(term.coefficient), term.atom.bounds(known))
+    sum = Bounds.apply(:add, sum, product)
+  }
+
+  sum
+}
+
+fn Atom.bounds(self, known: [Bounds]) -> Bounds {
+  claim every registers: List<Word> {
+    if bounds.hold(known, registers) { result.has(@value(registers)) }
+  }
+
+  match self {
+    :register(register) => known[register]
+    :computed(op, a, b) => Bounds.apply(op, a.bounds(known), b.bounds(known))
+  }
 }

@@ -1,6 +1,6 @@
 // Finds the values in a loop's body that advance by the same amount on every iteration.
 
-import ../isa { Instruction, Op, Operand, Register }
+import ../isa { Instruction, Op, Operand, Register, Word }
 import ./bounds { Bounds }
 import ./formula { Formula }
 
@@ -11,6 +11,10 @@ const max_formula_size = 64
 // On iteration k, counting from 0, the value is start + k * step.
 pub data Steady { start: Formula, step: Formula }
 
+pub spec fn Steady.at(self, registers: [Word], iteration: Word) -> Word {
+  @start.value(registers) +% @step.value(registers) *% iteration
+}
+
 pub fn Steady.fixed(take value: Formula) -> Steady {
   Steady { start: value, step: Formula.of_word(0) }
 }
@@ -18,23 +22,53 @@ pub fn Steady.fixed(take value: Formula) -> Steady {
 pub fn Steady.is_fixed(self) -> Bool { @step.is_zero() }
 
 // The value after that many iterations.
-pub fn Steady.after(self, iterations: Formula) -> Formula { @start.plus(@step.times(iterations)) }
+pub fn Steady.after(self, iterations: Formula) -> Formula {
+  claim every registers: List<Word> {
+    result.value(registers) == @at(registers, iterations.value(registers))
+  }
+
+  @start.plus(@step.times(iterations))
+}
 
 pub fn Steady.plus(self, other: Steady) -> Steady {
+  claim every registers: List<Word> {
+    every k: Word {
+      result.at(registers, k) == @at(registers, k) +% other.at(registers, k)
+    }
+  }
+
   Steady { start: @start.plus(other.start), step: @step.plus(other.step) }
+}
+
+fn Steady.times(self, factor: Formula) -> Steady {
+  claim every registers: List<Word> {
+    every k: Word {
+      result.at(registers, k) == @at(registers, k) *% factor.value(registers)
+    }
+  }
+
+  Steady { start: @start.times(factor), step: @step.times(factor) }
 }
 
 // The result of an operation on two steady values, if that's steady too.
 pub fn Steady.apply(op: Op, a: Steady, b: Steady) -> Steady? {
-  step = match (op, a.is_fixed(), b.is_fixed()) {
-    (_, true, true) => Formula.of_word(0)
-    (:add | :sub, _, _) => Formula.apply(op, a.step, b.step)
-    (:mul | :shift_left, _, true) => Formula.apply(op, a.step, b.start)
-    (:mul, true, _) => a.start.times(b.step)
-    else => return none
+  claim if result is some(value) {
+    every registers: List<Word> {
+      every k: Word {
+        value.at(registers, k) == op.apply(a.at(registers, k), b.at(registers, k))
+      }
+    }
   }
 
-  Steady { start: Formula.apply(op, a.start, b.start), step }
+  match (op, a.is_fixed(), b.is_fixed()) {
+    (_, true, true) => Steady.fixed(Formula.apply(op, a.start, b.start))
+    (:add, _, _) => a.plus(b)
+    (:sub, _, _) => a.plus(b.times(Formula.of_word(formula.minus_one)))
+    (:mul, _, true) => a.times(b.start)
+    (:mul, true, _) => b.times(a.start)
+    (:shift_left, _, true) => a.times(Formula.apply(:shift_left, Formula.of_word(1), b.start))
+    else => none
+  }
 }
 
 // What each register holds at one point in the body, or none if that isn't steady.
