@@ -1,12 +1,13 @@
 // What the pass learns about a loop, and what it decides before it writes any code.
 
-import ../isa { Loop, Register, RegisterCount, Word }
+import ../isa { Condition, Loop, Register, RegisterCount, Word }
 import ./bounds { Bounds }
 import ./formula { Formula }
 import ./pointers { Pointer, Pointers, Sharing }
-import ./steady { Steady }
-import ./trips { Trips }
+import ./steady { Steady, Values }
+import ./trips { Comparison, Trips }
 import ./work { Work }
+import ./wrapping
 
 pub data Analysis {
   source: Loop,
@@ -19,7 +20,7 @@ pub data Analysis {
 pub fn analyze(source: Loop, registers: RegisterCount) -> Analysis {
   after_setup = bounds.after_setup(source.setup, registers)
   top = steady.at_top(source.body, after_setup)
-  counted = trips.find(source.condition, top, after_setup)
+  counted = count_trips(source.condition, top, after_setup)
   Analysis {
     source,
     after_setup,
@@ -29,20 +30,39 @@ pub fn analyze(source: Loop, registers: RegisterCount) -> Analysis {
   }
 }
 
+fn count_trips(condition: Condition, top: Values, known: [Bounds]) -> Trips? {
+  (left, right) = (try top.of(condition.left), try top.of(condition.right))
+  Comparison { left, relation: condition.relation, right }.trips(known)
+}
+
 pub table ExitTest    | description: Str {
   rewritten           | "rewritten to compare a pointer with its final value"
-  not_counted         | "kept, since it doesn't compare a counter that has a constant step with a limit"
+  not_counted         | "kept, since the iterations can't be counted ahead of time"
   counter_might_wrap  | "kept, since the counter might step over its limit and wrap around"
   pointers_might_wrap | "kept, since no pointer is sure not to come full circle"
   loop_unchanged      | "kept with the rest of the loop, since nothing better fits the limits"
 }
 
+pub spec fn is_distinct(value: Steady, registers: [Word], last: Word) -> Bool {
+  every later: Word {
+    every earlier: Word {
+      if earlier < later <= last { value.at(registers, earlier) != value.at(registers, later) }
+    }
+  }
+}
+
 // Whether this value is different at each of the counted iterations, so that it can tell when to
 // stop.
 fn Analysis.can_count_with(self, value: Steady) -> Bool {
+  claim every registers: List<Word> {
+    if result and @trips is some(counted) and bounds.hold(@after_setup, registers) {
+      is_distinct(value, registers, counted.count.value(registers))
+    }
+  }
+
   @trips is some(counted)
     and value.step.as_word() is some(step)
-    and trips.never_repeats(step, counted.count.bounds(@after_setup).high)
+    and wrapping.never_repeats(step, counted.count.bounds(@after_setup).high)
 }
 
 fn Analysis.exit_test(self, advancing: [Steady]) -> ExitTest {
@@ -65,7 +85,25 @@ pub data Plan {
 }
 
 // Returns none if the pointers alone would need too many registers.
-pub fn Analysis.plan(self, sharing: Sharing, registers: RegisterCount) -> Plan? {
+pub fn Analysis.plan(self, sharing: Sharing, register_count: RegisterCount) -> Plan? {
+  // A test on the driver can't stop early, whichever of the counted iterations it's set to stop at.
+  claim every registers: List<Word> {
+    if result is some(chosen)
+        and chosen.driver is some(driver)
+        and bounds.hold(@after_setup, registers) {
+      is_distinct(
+        chosen.pointers.all[driver.pointer].value,
+        registers,
+        driver.trips.count.value(registers),
+      )
+    }
+  }
+
+  // The loop's own test is given up only if the loop surely ends when it's counted out.
+  claim if result is some(chosen) and chosen.driver is some(driver) {
+    @trips == driver.trips and (driver.trips.is_exact or chosen.exit_test != :rewritten)
+  }
+
   advancing = @work.advancing()
   exit_test = @exit_test(advancing)
 
@@ -80,7 +118,7 @@ pub fn Analysis.plan(self, sharing: Sharing, registers: RegisterCount) -> Plan? 
     }
   }
 
-  shared = try pointers.share(required, advancing, sharing, registers)
+  shared = try pointers.share(required, advancing, sharing, register_count)
   Plan { driver: @driver(shared), pointers: shared, exit_test, final_values }
 }
 

@@ -3,7 +3,8 @@
 import ../isa { Condition, Relation, Word }
 import ./bounds { Bounds }
 import ./formula { Formula, minus_one }
-import ./steady { Values }
+import ./steady { Steady }
+import ./wrapping
 
 // The loop runs at least `count` times. If `is_exact`, it then ends. Otherwise its counter might
 // step over the limit and wrap around, and only the loop's own test knows what happens next.
@@ -14,20 +15,35 @@ pub type Copies = Word where it >= 1
 
 // The iterations that fill whole trips.
 pub fn Trips.rounded_down(self, copies: Copies) -> Formula {
+  claim every registers: List<Word> {
+    result.value(registers) == @count.value(registers) - @count.value(registers) % copies
+  }
+
   Formula.apply(:div, @count, Formula.of_word(copies)).scaled(copies)
 }
 
-// Returns none unless the test compares a counter that has a constant step with a fixed limit.
-pub fn find(condition: Condition, top: Values, registers: [Bounds]) -> Trips? {
-  var counter = try top.of(condition.left), limit = try top.of(condition.right)
-  var relation = condition.relation
-  if counter.is_fixed() {
-    swap(edit counter, edit limit)
-    relation = mirrored(relation)
+// A loop's condition, if both of its sides are steady.
+pub data Comparison { left: Steady, relation: Relation, right: Steady }
+
+pub spec fn Comparison.holds(self, registers: [Word], iteration: Word) -> Bool {
+  @relation.holds(@left.at(registers, iteration), @right.at(registers, iteration))
+}
+
+pub spec fn Comparison.runs(self, trips: Trips, registers: [Word]) -> Bool {
+  count = trips.count.value(registers)
+  (every k: Word {
+    if k < count { @holds(registers, k) }
+  }) and not (trips.is_exact and @holds(registers, count))
+}
+
+// Returns none unless it compares a counter that has a constant step with a fixed limit.
+pub fn Comparison.trips(self, known: [Bounds]) -> Trips? {
+  claim every registers: List<Word> {
+    if result is some(found) and bounds.hold(known, registers) { @runs(found, registers) }
   }
 
-  if not limit.is_fixed() { return none }
-  count(counter.start, try counter.step.as_word(), relation, limit.start, registers)
+  if @right.is_fixed() { return @count(known) }
+  Comparison { left: @right, relation: mirrored(@relation), right: @left }.count(known)
 }
 
 table mirrored(relation: Relation) -> Relation {
@@ -39,43 +55,37 @@ table mirrored(relation: Relation) -> Relation {
   :not_equal => :not_equal
 }
 
-// Counts the iterations of `counter = start; while counter RELATION limit { counter += step }`.
-fn count(
-  start: Formula,
-  step: Word,
-  relation: Relation,
-  limit: Formula,
-  registers: [Bounds],
-) -> Trips? {
-  if step == 0 { return none }
-  known = limit.bounds(registers)
-  match relation {
-    :less | :at_most => count_up(start, step, limit, relation == :at_most, 0xffff - known.high)
-    :greater | :at_least => count_down(start, 0 -% step, limit, relation == :at_least, known.low)
-    :not_equal => count_until_equal(start, step, limit)
+// From here on, the counter is on the left and its limit is on the right.
+fn Comparison.count(self, known: [Bounds]) -> Trips? {
+  claim every registers: List<Word> {
+    if result is some(found) and bounds.hold(known, registers) { @runs(found, registers) }
+  }
+
+  step = try @left.step.as_word()
+  if step == 0 or not @right.is_fixed() { return none }
+  (start, limit) = (@left.start, @right.start)
+  Bounds { low, high } = limit.bounds(known)
+  match @relation {
+    :less | :at_most => {
+      end = if @relation == :at_most and high < 0xffff {
+        limit.plus(Formula.of_word(1))
+      } else {
+        limit
+      }
+
+      cover(Formula.apply(:saturating_sub, end, start), step, @relation == :at_most, 0xffff - high)
+    }
+    :greater | :at_least => {
+      end = if @relation == :at_least and low > 0 { limit.minus(Formula.of_word(1)) } else { limit }
+      cover(Formula.apply(:saturating_sub, start, end), 0 -% step, @relation == :at_least, low)
+    }
+    :not_equal => meet(limit.minus(start), step)
     :equal => none
   }
 }
 
-// The limit has at least `room` words above it.
-fn count_up(start: Formula, stride: Word, limit: Formula, is_inclusive: Bool, room: Word) -> Trips {
-  end = if is_inclusive and room > 0 { limit.plus(Formula.of_word(1)) } else { limit }
-  cover(Formula.apply(:saturating_sub, end, start), stride, is_inclusive, room)
-}
-
-// The limit has at least `room` words below it.
-fn count_down(
-  start: Formula,
-  stride: Word,
-  limit: Formula,
-  is_inclusive: Bool,
-  room: Word,
-) -> Trips {
-  end = if is_inclusive and room > 0 { limit.minus(Formula.of_word(1)) } else { limit }
-  cover(Formula.apply(:saturating_sub, start, end), stride, is_inclusive, room)
-}
-
-// The last stride overshoots the limit, and that ends the loop only if there's room for it.
+// The last stride overshoots the limit, and that ends the loop only if it lands in the `room`
+// between the limit and the end of the words.
 fn cover(distance: Formula, stride: Word, is_inclusive: Bool, room: Word) -> Trips {
   require stride > 0
 
@@ -85,27 +95,36 @@ fn cover(distance: Formula, stride: Word, is_inclusive: Bool, room: Word) -> Tri
 }
 
 // An odd step visits every word, so it always meets the limit. An even one may miss it.
-fn count_until_equal(start: Formula, step: Word, limit: Formula) -> Trips {
+fn meet(gap: Formula, step: Word) -> Trips {
+  require step > 0
+  claim every registers: List<Word> {
+    every k: Word {
+      if k < result.count.value(registers) { step *% k != gap.value(registers) }
+    }
+  }
+
+  claim every registers: List<Word> {
+    if result.is_exact {
+      step *% result.count.value(registers) == gap.value(registers)
+    }
+  }
+
   if step % 2 == 1 {
-    return Trips { count: limit.minus(start).times(Formula.of_word(inverse(step))), is_exact: true }
+    return Trips { count: gap.scaled(wrapping.inverse(step)), is_exact: true }
   }
 
-  (distance, stride) = if step < 0x8000 {
-    (limit.minus(start), step)
-  } else {
-    (start.minus(limit), 0 -% step)
+  if step > 0x8000 { return approach(gap.scaled(minus_one), 0 -% step) }
+  approach(gap, step)
+}
+
+fn approach(gap: Formula, stride: Word) -> Trips {
+  require stride > 0
+  claim not result.is_exact
+  claim every registers: List<Word> {
+    every k: Word {
+      if k < result.count.value(registers) { stride * k < gap.value(registers) }
+    }
   }
 
-  Trips { count: Formula.apply(:div, distance, Formula.of_word(stride)), is_exact: false }
+  Trips { count: Formula.apply(:div, gap, Formula.of_word(stride)), is_exact: false }
 }
-
-// Newton's method. An odd number is its own inverse in the low 3 bits, and each round doubles that.
-fn inverse(odd: Word) -> Word {
-  var guess = odd
-  for _ in 0..3 { guess = guess *% (2 -% odd *% guess) }
-  guess
-}
-
-// Whether a pointer can take `most` steps without returning to a value that it has had. If it
-// can't, a test against its final value might end the loop early.
-pub fn never_repeats(step: Word, most: Word) -> Bool { most < 65_536 >> step.trailing_zeros() }

@@ -1,9 +1,9 @@
 import ./helpers { parse_checked }
+import ./plan
 
 fn trips_of(setup: Str, condition: Str, update: Str) -> Trips? {
   source = parse_checked("{setup}\nwhile {condition}\n{update}\nend", 8)
-  registers = bounds.after_setup(source.setup, 8)
-  find(source.condition, steady.at_top(source.body, registers), registers)
+  plan.analyze(source, 8).trips
 }
 
 fn is_exact(setup: Str, condition: Str, update: Str) -> Bool? {
@@ -33,8 +33,9 @@ test "the count agrees with running the counter, near both ends of the word" {
   step: Word = each(1, 2, 3, 4, 32_768, 65_532, 65_533, 65_535)
   for start in edges {
     for limit in edges {
-      trips =
-        count(Formula.of_word(start), step, relation, Formula.of_word(limit), []) else continue
+      left = Steady { start: Formula.of_word(start), step: Formula.of_word(step) }
+      right = Steady.fixed(Formula.of_word(limit))
+      trips = Comparison { left, relation, right }.trips([]) else continue
       counted = trips.count.as_word() else panic("constants fold")
       var counter = start, ran = 0
       while ran <= counted and relation.holds(counter, limit) {
@@ -46,14 +47,3 @@ test "the count agrees with running the counter, near both ends of the word" {
     }
   }
 }
-
-test never_repeats {
-  3, 65_535      => true
-  4, 16_383      => true
-  4, 16_384      => false
-  6, 32_767      => true
-  65_534, 32_768 => false
-  0, 1           => false
-}
-
-expect every half in 0..32_768 { Word(2 * half + 1) *% inverse(Word(2 * half + 1)) == 1 }
