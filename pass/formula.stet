@@ -6,7 +6,7 @@
 import ../isa { Op, Register, Word }
 import ./bounds { Bounds }
 
-pub type Atom = register(Register) | computed(Op, Formula, Formula)
+pub type Atom = register(Register) | computed(Op, Frozen<Formula>, Frozen<Formula>)
 pub data Term { coefficient: Word, atom: Atom }
 pub data Formula { terms: List<Term>, constant: Word }
 
@@ -105,7 +105,7 @@ pub fn Formula.apply(op: Op, a: Formula, b: Formula) -> Formula {
     (:mul, _, some(factor)) => a.scaled(factor)
     (:shift_left, _, some(bits)) => a.scaled(op.apply(1, bits))
     (:div, _, some(1)) | (:saturating_sub, _, some(0)) => a
-    else => Formula.of_atom(:computed(op, a, b))
+    else => Formula.of_atom(:computed(op, Frozen.of(a), Frozen.of(b)))
   }
 }
 

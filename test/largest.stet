@@ -1,0 +1,58 @@
+// Tightens loops that fill the processor's program space, in the shapes that make the pass work
+// hardest.
+
+import tighten { Limits }
+import tighten/assembly
+import tighten/isa { Code, Word }
+import tighten/machine { Access, Machine }
+
+const limits = Limits { registers: isa.max_registers, size: isa.max_code_size }
+
+// The counter and the two branches take the rest.
+const body_size = isa.max_code_size - 3
+
+type Shape = one_store | many_fields | many_steps | growing_formula | carried_chain | many_moves
+
+fn line(shape: Shape, at: Int) -> Text {
+  match shape {
+    :one_store => if at == 0 { "stb [r0 + r2], 0" } else { "" }
+    :many_fields => if at % 2 == 0 { "mul r3, r2, 3" } else { "ldb r4, [r3 + {at}]" }
+    :many_steps => if at % 2 == 0 { "mul r3, r2, {at % 400}" } else { "ldb r4, [r0 + r3]" }
+    :growing_formula => if at % 50 == 49 {
+      "ldb r4, [r3 + r2]"
+    } else {
+      "xor r3, r{if at % 50 == 0 { 0 } else { 3 }}, {at}"
+    }
+    :carried_chain => if at % 251 == 0 {
+      "stb [r2], r4"
+    } else {
+      "add r{3 + at % 251}, r{4 + at % 251}, r2"
+    }
+    :many_moves => if at == 0 {
+      "ldb r3, [r2]"
+    } else if at == body_size - 1 {
+      "stb [r2], r3"
+    } else {
+      "mov r3, r3"
+    }
+  }
+}
+
+fn accesses(code: Code) -> List<Access> {
+  var camera = Machine.new(limits.registers), seen = List<Access>()
+  for at in 0..limits.registers { camera.registers[at] = Word(at * 101) }
+  camera.registers[1] = camera.registers[2] + 5
+  _ = camera.watch(code, 10 * limits.size, access => seen.push(access))
+  seen
+}
+
+fn main() {
+  for shape in Shape.all {
+    body = List.filled_by(body_size, at => line(shape, at)).join("\n")
+    source = assembly.parse("while r2 < r1\n{body}\nadd r2, r2, 1\nend")
+    started = Clock.monotonic()
+    tightened = tighten.tighten(source, limits)
+    Console.print("{shape}: {tightened.copies} copies in {Clock.monotonic() - started}")
+    if accesses(tightened.code) != accesses(source.code()) { panic("the accesses differ") }
+  }
+}
