@@ -106,3 +106,5 @@ test "counters that later code reads get their final values without being steppe
   expect tightened.dropped_counters == [1, 2]
   expect compare(source, tightened.code, row_registers(16, each(0, 1, 99)), 99) == :same
 }
+
+expect tighten(parse(samples.ripeness), roomy).instructions_per_pixel() == 4.25
