@@ -108,3 +108,31 @@ test "counters that later code reads get their final values without being steppe
 }
 
 expect tighten(parse(samples.ripeness), roomy).instructions_per_pixel() == 4.25
+
+test "a counter's first value can serve as an offset, though the counter is overwritten" {
+  source = parse("""
+    mov r2, 0
+    while r2 < r1
+      ldb r3, [r2]
+      stb [r0], r3
+      add r0, r0, 1
+      add r2, r2, 1
+    end keep r0
+    """)
+
+  tightened = tighten(source, Limits { registers: 16, size: 24 })
+  expect tightened.dropped_counters == [0]
+  expect compare(source, tightened.code, row_registers(16, each(0, 1, 99)), 99) == :same
+}
+
+test "the tail stays if the counter skips its limit, even after a whole number of trips" {
+  source = parse("mov r2, 0\nwhile r2 != 9\nstb [r0 + r2], 1\nadd r2, r2, 2\nend")
+  tightened = tighten(source, roomy)
+  expect tightened.copies == 4
+  expect compare(source, tightened.code, row_registers(16, 0), 99) == :same
+}
+
+test "a length that's loaded as a byte is short enough for RGBA pixels, and a word isn't" {
+  expect exit_test_of("ldb r1, [r0]\n{samples.opaque}") == :rewritten
+  expect exit_test_of("mov r1, 2\nldw r1, [r1]\n{samples.opaque}") == :pointers_might_wrap
+}
