@@ -44,7 +44,6 @@ pub fn never_repeats(step: Word, most: Word) -> Bool {
   }
 
   spec undo = inverse(odd)
-  prove step *% undo == power
   prove every k: Word { (step *% k) *% undo == power * k % 65_536 }
   power * most <= 0xffff
 }
