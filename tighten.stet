@@ -9,8 +9,16 @@ import ./pass/pointers { Sharing }
 import ./pass/rewrite
 import ./pass/trips { Copies }
 
-// The code may use the registers below `registers`. `size` counts all of its instructions.
-pub data Limits { registers: RegisterCount, size: CodeSize }
+pub data Limits {
+  // The code may use the registers below this number.
+  registers: RegisterCount,
+  // This counts every instruction, including the setup and the tail.
+  size: CodeSize,
+  // Without this, a generous size would make a trip longer than a row, leaving it all to the tail.
+  copies: CopyCount = 32,
+}
+
+pub type CopyCount = Int where 1 <= it <= 65_535
 
 pub spec fn fits(code: Code, limits: Limits) -> Bool {
   code.lines.size <= limits.size and code.uses_only(limits.registers)
@@ -44,6 +52,8 @@ pub TightenError is Shown {
 // the loop as it stands if nothing better fits.
 pub fn tighten(source: Loop, limits: Limits) -> Tightened fails TightenError {
   claim if succeeds { fits(result.code, limits) }
+
+  // A loop that fits as it stands is never refused, and never gets more instructions per pixel.
   claim if fits(source.code(), limits)
       and source.keep.all(register => register < limits.registers) {
     succeeds and result.trip_size <= (source.body.size + 1) * result.copies
@@ -94,8 +104,10 @@ fn Tightened.beats(self, other: Tightened) -> Bool {
 fn unroll(analysis: Analysis, chosen: Plan, limits: Limits) -> Tightened? {
   claim if result is some(found) { fits(found.code, limits) and found.copies >= 1 }
 
-  room = min(limits.size, isa.max_code_size / max(analysis.work.actions.size, 1))
-  var low = 1, high = min(room, max(Int(chosen.driver?.most else 1), 1))
+  // Only a counted loop is unrolled, and no further than it can run or the processor could hold.
+  longest_run = Int(chosen.driver?.most else 1)
+  room = isa.max_code_size / max(analysis.work.actions.size, 1)
+  var low = 1, high = min(limits.copies, max(min(longest_run, room), 1))
   var best: Tightened? = none, copies = high
   while low <= high {
     if attempt(analysis, chosen, Copies(copies), limits) is some(candidate) {

@@ -41,6 +41,15 @@ test "unrolling goes up to the register count, when each copy needs an offset" {
   expect [8, 9, 16].map(count => copies_of(samples.brightest, count, 200)) == [2, 3, 10]
 }
 
+test "a generous size limit doesn't leave an ordinary row to the tail" {
+  source =
+    parse("mov r2, 0\nwhile r2 < r1\nldb r3, [r0 + r2]\nstb [r4 + r2], r3\nadd r2, r2, 1\nend")
+  limits = Limits { registers: 16, size: 4096 }
+  expect steps_for(source.code(), 640) > 4 * 640
+  expect steps_for(tighten(source, limits).code, 640) < 1400
+  expect tighten(source, Limits { ..limits, copies: 500 }).copies == 500
+}
+
 test "a loop of a known, short length needs no tail" {
   source = parse("mov r1, 8\n{samples.ripeness}")
   tightened = tighten(source, Limits { registers: 7, size: 37 })

@@ -1,6 +1,6 @@
-// Counts a loop's iterations, and says which steps can stand in for its counter.
+// Counts a loop's iterations, allowing for wraparound.
 
-import ../isa { Condition, Relation, Word }
+import ../isa { Relation, Word }
 import ./bounds { Bounds }
 import ./formula { Formula, minus_one }
 import ./steady { Steady }
@@ -55,7 +55,7 @@ table mirrored(relation: Relation) -> Relation {
   :not_equal => :not_equal
 }
 
-// From here on, the counter is on the left and its limit is on the right.
+// The counter is on the left and its limit is on the right.
 fn Comparison.count(self, known: [Bounds]) -> Trips? {
   claim every registers: List<Word> {
     if result is some(found) and bounds.hold(known, registers) { @runs(found, registers) }
@@ -117,6 +117,7 @@ fn meet(gap: Formula, step: Word) -> Trips {
   approach(gap, step)
 }
 
+// Counts the whole strides that fit in the gap.
 fn approach(gap: Formula, stride: Word) -> Trips {
   require stride > 0
   claim not result.is_exact

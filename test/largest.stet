@@ -6,7 +6,7 @@ import tighten/assembly
 import tighten/isa { Code, Word }
 import tighten/machine { Access, Machine }
 
-const limits = Limits { registers: isa.max_registers, size: isa.max_code_size }
+const limits = Limits { registers: isa.max_registers, size: isa.max_code_size, copies: 65_535 }
 
 // The counter and the two branches take the rest.
 const body_size = isa.max_code_size - 3
