@@ -4,6 +4,7 @@
 - SPEC.md doesn't describe the processor. This package takes it to have unsigned 16-bit words that wrap, 64 KiB of data, room for 65,536 instructions, and addresses that add a constant or a register to a register. Is that the camera's?
 - Does a loop's body ever branch? Here it's straight-line code, with `min`, `max` and `less` for thresholds.
 - Should each copy of the body get temporaries of its own, for a later scheduler? Here the copies reuse them, since the goal is fewer instructions. So registers limit unrolling only where a copy needs an offset that isn't a constant.
+- How long are real rows? Unrolling stops at 32 copies unless the caller raises `Limits.copies`, since a trip that's longer than the row leaves every pixel to the tail. That suits rows of some hundreds of pixels.
 
 ## Rules that always hold
 1. The new loop touches exactly the same addresses in the same order, for every row length, including zero.
@@ -11,3 +12,11 @@
 3. The exit test is rewritten only when wraparound can't change it.
 4. The code never uses a register that the processor lacks, and is never longer than the size limit.
 5. If my loop fits the limits, I get code back, and its main loop takes no more instructions per pixel than mine.
+
+## Other rules
+- A loop that never ends still never ends, and makes the same accesses as it goes.
+- A load stays even if nothing reads its value. Arithmetic that nothing reads is removed.
+- A loop is unrolled only if its test compares a counter that has a constant step with a fixed limit, by any relation but `==`. Other loops still get stepping pointers.
+- Registers are never spilled, since that would touch other addresses. If nothing better fits, the loop comes back as it was.
+- A loop that's over the size limit is accepted if it fits once it's tightened.
+- A value whose formula has more than 64 terms is left for the body to compute.
