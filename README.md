@@ -61,4 +61,4 @@ Proved, for calls that return:
 
 Checked on every call: the code uses only registers below the count.
 
-Only tested: that the whole new loop touches the same addresses in the same order, stores the same values and leaves the kept registers the same, and that the pass finds the savings and doesn't panic. Sample and random loops are compared with an independent model, and three loops are run at all 65,536 row lengths.
+Only tested: that the whole new loop touches the same addresses in the same order, stores the same values and leaves the kept registers the same, and that the pass finds the savings and doesn't panic. Sample and random loops are compared with an independent model, and slow/every_length.stet runs three loops at all 65,536 row lengths.
