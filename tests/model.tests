@@ -14,7 +14,12 @@ fn noise_bytes() -> List<u8> {
   List.filled_by(words, at => pattern[at % 1021])
 }
 
-type Model { registers: List<Int>, memory: List<u8>, accesses: List<Access> = [] }
+type Model {
+  registers: List<Int>,
+  memory: List<u8>,
+  accesses: List<Access> = [],
+  iterations: Size = 0,
+}
 
 fn calculate(op: Op, a: Int, b: Int) -> Int {
   exact = match op {
@@ -77,38 +82,57 @@ fn Model.run(edit self, instructions: [Instruction]) {
   }
 }
 
-pub type Verdict = same | other_accesses | other_registers | never_ends
+// Stops early if the loop ends.
+fn Model.iterate(edit self, source: Loop, most: Size) {
+  for _ in 0..most {
+    if not @holds(source.condition) { break }
+    @run(source.body)
+    @iterations += 1
+  }
+}
 
-// If the source hasn't ended after `max_iterations`, the code has to match it up to there.
-pub fn compare(source: Loop, code: Code, registers: [Word], max_iterations: Size) -> Verdict {
+pub type Verdict = same | other_accesses | other_registers | never_ends | ends_early
+
+// What a comparison found. `ended` is none if the source was still running.
+pub data Report { verdict: Verdict, ended: Cost? = none }
+pub data Cost { iterations: Size, instructions: Size }
+
+// If neither has ended after `max_iterations`, the code has to match the source up to there.
+pub fn report(source: Loop, code: Code, registers: [Word], max_iterations: Size) -> Report {
   var model = Model { registers: registers.map(value => Int(value)), memory: noise }
   model.run(source.setup)
-  for _ in 0..max_iterations {
-    if not model.holds(source.condition) { break }
-    model.run(source.body)
-  }
+  model.iterate(source, max_iterations)
 
-  var processor = Machine { registers, memory: noise }, accesses = List<Access>(), has_ended = true
+  var processor = Machine { registers, memory: noise }, accesses = List<Access>()
   max_steps = code.lines.size + max_iterations * (2 * source.body.size + 2)
-  _ = processor.watch(code, max_steps, access => accesses.push(access)) catch :out_of_steps {
-    has_ended = false
+  instructions = processor.watch(
+    code,
+    max_steps,
+    access => accesses.push(access),
+  ) catch :out_of_steps {
+    if not model.holds(source.condition) { return Report { verdict: :never_ends } }
+    is_same = accesses.first_items(model.accesses.size) == model.accesses
+    return Report { verdict: if is_same { :same } else { :other_accesses } }
   }
 
-  if model.holds(source.condition) {
-    return if accesses.first_items(model.accesses.size) == model.accesses {
-      :same
-    } else {
-      :other_accesses
-    }
+  // Faster code may have ended further on, so the model catches up. Unrolled trips cover less than
+  // a word's worth of iterations, and each other iteration takes an instruction.
+  model.iterate(source, words + instructions)
+  verdict: Verdict = if model.holds(source.condition) {
+    :ends_early
+  } else if accesses != model.accesses or processor.memory != model.memory {
+    :other_accesses
+  } else if source.keep.any(at => processor.registers[at] != model.registers[at]) {
+    :other_registers
+  } else {
+    :same
   }
 
-  if not has_ended { return :never_ends }
-  if accesses != model.accesses or processor.memory != model.memory { return :other_accesses }
-  if source.keep.any(at => processor.registers[at] != model.registers[at]) {
-    return :other_registers
-  }
+  Report { verdict, ended: Cost { iterations: model.iterations, instructions } }
+}
 
-  :same
+pub fn compare(source: Loop, code: Code, registers: [Word], max_iterations: Size) -> Verdict {
+  report(source, code, registers, max_iterations).verdict
 }
 
 // Registers for one of the samples, with a row of this length.

@@ -92,7 +92,7 @@ fn Maker.source(edit self) -> Loop {
 }
 
 // Tightens a random loop under random limits, which it fits as it stands, and checks every rule.
-fn Maker.try_one(edit self) {
+fn Maker.try_one(edit self, runs: Size, max_iterations: Size) {
   source = @source()
   limits = Limits {
     registers: source_registers + @rng.below(12),
@@ -102,10 +102,13 @@ fn Maker.try_one(edit self) {
   tightened = tighten(source, limits)
   expect tightened.code.lines.size <= limits.size
   expect tightened.trip_size <= (source.body.size + 1) * tightened.copies
-  for _ in 0..6 {
+  for _ in 0..runs {
     var registers = List.filled_by(limits.registers, _ => @word())
-    if @rng.chance(0.6) { registers[1] = Word.wrap(registers[0] + @rng.below(80) - 30) }
-    verdict = model.compare(source, tightened.code, registers, 80)
+    if @rng.chance(0.6) {
+      registers[1] = Word.wrap(registers[0] + @rng.below(max_iterations) - 30)
+    }
+
+    verdict = model.compare(source, tightened.code, registers, max_iterations)
     if verdict != :same {
       panic(
         "{verdict} from {registers}, keeping {source.keep}:\n{source.code()}\n\n{tightened.code}"
@@ -117,5 +120,11 @@ fn Maker.try_one(edit self) {
 test "random loops touch the same addresses, and give the same results" (seed: u64) {
   set_time_limit(300s)
   var maker = Maker { rng: random.new(seed) }
-  for _ in 0..30 { maker.try_one() }
+  for _ in 0..30 { maker.try_one(6, 80) }
+}
+
+test "random loops are followed until every counter has come full circle" (seed: u64) {
+  set_time_limit(300s)
+  var maker = Maker { rng: random.new(seed) }
+  maker.try_one(2, 70_000)
 }
