@@ -1,5 +1,6 @@
 // Works out the lowest and highest value that each register can have after a loop's setup.
 
+import ../behavior { Registers, State }
 import ../isa { Instruction, Op, Operand, RegisterCount, Word }
 
 pub data Bounds { low: Word, high: Word }
@@ -10,8 +11,8 @@ pub fn Bounds.exactly(value: Word) -> Bounds { Bounds { low: value, high: value 
 
 pub fn Bounds.has(self, value: Word) -> Bool { @low <= value <= @high }
 
-pub spec fn hold(known: [Bounds], registers: [Word]) -> Bool {
-  known.size == registers.size and every at, value in registers { known[at].has(value) }
+pub spec fn hold(known: [Bounds], registers: Registers) -> Bool {
+  every at in 0..known.size { known[at].has(registers.get(at)) }
 }
 
 // The bounds of an operation's result, from those of its operands.
@@ -50,8 +51,14 @@ pub fn of_operand(operand: Operand, registers: [Bounds]) -> Bounds {
 
 // Assumes nothing about the registers or the memory that the setup starts with.
 pub fn after_setup(setup: [Instruction], count: RegisterCount) -> List<Bounds> {
+  claim result.size == count
+  claim every start: State { hold(result, start.run(setup).registers) }
+
   var registers = List.filled(count, any_word)
-  for instruction in setup {
+  for at, instruction in setup {
+    invariant registers.size == count
+    invariant every start: State { hold(registers, start.run(setup[..at]).registers) }
+
     match instruction {
       :move(to, from) => registers[to] = of_operand(from, registers)
       :compute(op, to, a, b) => {

@@ -3,6 +3,7 @@
 // A formula is a sum of multiples, so like terms cancel, and two addresses that are a constant
 // apart are seen to be. Only identities that survive wraparound are used.
 
+import ../behavior { Registers }
 import ../isa { Op, Register, Word }
 import ./bounds { Bounds }
 
@@ -13,36 +14,36 @@ pub data Formula { terms: List<Term>, constant: Word }
 pub const minus_one: Word = 0xffff
 
 // What a formula comes to, if the setup leaves these values in the registers.
-pub spec fn Formula.value(self, registers: [Word]) -> Word {
+pub spec fn Formula.value(self, registers: Registers) -> Word {
   Word.wrap(@constant + total(@terms, registers))
 }
 
-spec fn total(terms: [Term], registers: [Word]) -> Int {
+spec fn total(terms: [Term], registers: Registers) -> Int {
   terms.sum(term => term.coefficient * term.atom.value(registers))
 }
 
-spec fn Atom.value(self, registers: [Word]) -> Word {
+spec fn Atom.value(self, registers: Registers) -> Word {
   match self {
-    :register(register) => registers.get(register) else 0
+    :register(register) => registers.get(register)
     :computed(op, a, b) => op.apply(a.value(registers), b.value(registers))
   }
 }
 
 pub fn Formula.of_word(value: Word) -> Formula {
-  claim every registers: List<Word> { result.value(registers) == value }
+  claim every registers: Registers { result.value(registers) == value }
 
   Formula { terms: [], constant: value }
 }
 
 pub fn Formula.of_atom(take atom: Atom) -> Formula {
-  claim every registers: List<Word> { result.value(registers) == (old atom).value(registers) }
+  claim every registers: Registers { result.value(registers) == (old atom).value(registers) }
 
   Formula { terms: [Term { coefficient: 1, atom }], constant: 0 }
 }
 
 pub fn Formula.as_word(self) -> Word? {
   claim if result is some(word) {
-    every registers: List<Word> { @value(registers) == word }
+    every registers: Registers { @value(registers) == word }
   }
 
   if @terms.is_empty() { @constant } else { none }
@@ -51,13 +52,13 @@ pub fn Formula.as_word(self) -> Word? {
 pub fn Formula.is_zero(self) -> Bool { @as_word() == 0 }
 
 pub fn Formula.plus_times(self, factor: Word, other: Formula) -> Formula {
-  claim every registers: List<Word> {
+  claim every registers: Registers {
     result.value(registers) == @value(registers) +% factor *% other.value(registers)
   }
 
   var terms = @terms
   for at, term in other.terms {
-    invariant every registers: List<Word> {
+    invariant every registers: Registers {
       (
         total(terms, registers) - total(@terms, registers)
           - factor * total(other.terms[..at], registers)
@@ -71,7 +72,7 @@ pub fn Formula.plus_times(self, factor: Word, other: Formula) -> Formula {
 }
 
 fn add_term(edit terms: List<Term>, coefficient: Word, atom: Atom) {
-  claim every registers: List<Word> {
+  claim every registers: Registers {
     (total(terms, registers) - total(old terms, registers) - coefficient * atom.value(registers))
         % 65_536
       == 0
@@ -93,7 +94,7 @@ pub fn Formula.scaled(self, factor: Word) -> Formula { Formula.of_word(0).plus_t
 
 // The formula for an operation's result, simplified.
 pub fn Formula.apply(op: Op, a: Formula, b: Formula) -> Formula {
-  claim every registers: List<Word> {
+  claim every registers: Registers {
     result.value(registers) == op.apply(a.value(registers), b.value(registers))
   }
 
@@ -115,13 +116,13 @@ pub fn Formula.size(self) -> Int {
 }
 
 pub fn Formula.bounds(self, known: [Bounds]) -> Bounds {
-  claim every registers: List<Word> {
+  claim every registers: Registers {
     if bounds.hold(known, registers) { result.has(@value(registers)) }
   }
 
   var sum = Bounds.exactly(@constant)
   for at, term in @terms {
-    invariant every registers: List<Word> {
+    invariant every registers: Registers {
       if bounds.hold(known, registers) {
         sum.has(Word.wrap(@constant + total(@terms[..at], registers)))
       }
@@ -135,7 +136,7 @@ pub fn Formula.bounds(self, known: [Bounds]) -> Bounds {
 }
 
 fn Atom.bounds(self, known: [Bounds]) -> Bounds {
-  claim every registers: List<Word> {
+  claim every registers: Registers {
     if bounds.hold(known, registers) { result.has(@value(registers)) }
   }
 

@@ -1,5 +1,6 @@
 // What the pass learns about a loop, and what it decides before it writes any code.
 
+import ../behavior { Registers }
 import ../isa { Condition, Loop, Register, RegisterCount, Word }
 import ./bounds { Bounds }
 import ./formula { Formula }
@@ -43,7 +44,7 @@ pub table ExitTest    | description: Str {
   loop_unchanged      | "kept with the rest of the loop, since nothing better fits the limits"
 }
 
-pub spec fn is_distinct(value: Steady, registers: [Word], last: Word) -> Bool {
+pub spec fn is_distinct(value: Steady, registers: Registers, last: Word) -> Bool {
   every later: Word {
     every earlier: Word {
       if earlier < later <= last { value.at(registers, earlier) != value.at(registers, later) }
@@ -54,7 +55,7 @@ pub spec fn is_distinct(value: Steady, registers: [Word], last: Word) -> Bool {
 // Whether this value is different at each of the counted iterations, so that it can tell when to
 // stop.
 fn Analysis.can_count_with(self, value: Steady) -> Bool {
-  claim every registers: List<Word> {
+  claim every registers: Registers {
     if result and @trips is some(counted) and bounds.hold(@after_setup, registers) {
       is_distinct(value, registers, counted.count.value(registers))
     }
@@ -87,7 +88,7 @@ pub data Plan {
 // Returns none if the pointers alone would need too many registers.
 pub fn Analysis.plan(self, sharing: Sharing, register_count: RegisterCount) -> Plan? {
   // A test on the driver can't stop early, whichever of the counted iterations it's set to stop at.
-  claim every registers: List<Word> {
+  claim every registers: Registers {
     if result is some(chosen)
         and chosen.driver is some(driver)
         and bounds.hold(@after_setup, registers) {

@@ -1,5 +1,6 @@
 // Finds the values in a loop's body that advance by the same amount on every iteration.
 
+import ../behavior { Registers }
 import ../isa { Instruction, Op, Operand, Register, Word }
 import ./bounds { Bounds }
 import ./formula { Formula }
@@ -11,7 +12,7 @@ const max_formula_size = 64
 // On iteration k, counting from 0, the value is start + k * step.
 pub data Steady { start: Formula, step: Formula }
 
-pub spec fn Steady.at(self, registers: [Word], iteration: Word) -> Word {
+pub spec fn Steady.at(self, registers: Registers, iteration: Word) -> Word {
   @start.value(registers) +% @step.value(registers) *% iteration
 }
 
@@ -23,7 +24,7 @@ pub fn Steady.is_fixed(self) -> Bool { @step.is_zero() }
 
 // The value after that many iterations.
 pub fn Steady.after(self, iterations: Formula) -> Formula {
-  claim every registers: List<Word> {
+  claim every registers: Registers {
     result.value(registers) == @at(registers, iterations.value(registers))
   }
 
@@ -31,7 +32,7 @@ pub fn Steady.after(self, iterations: Formula) -> Formula {
 }
 
 pub fn Steady.plus(self, other: Steady) -> Steady {
-  claim every registers: List<Word> {
+  claim every registers: Registers {
     every k: Word {
       result.at(registers, k) == @at(registers, k) +% other.at(registers, k)
     }
@@ -41,7 +42,7 @@ pub fn Steady.plus(self, other: Steady) -> Steady {
 }
 
 fn Steady.times(self, factor: Formula) -> Steady {
-  claim every registers: List<Word> {
+  claim every registers: Registers {
     every k: Word {
       result.at(registers, k) == @at(registers, k) *% factor.value(registers)
     }
@@ -53,7 +54,7 @@ fn Steady.times(self, factor: Formula) -> Steady {
 // The result of an operation on two steady values, if that's steady too.
 pub fn Steady.apply(op: Op, a: Steady, b: Steady) -> Steady? {
   claim if result is some(value) {
-    every registers: List<Word> {
+    every registers: Registers {
       every k: Word {
         value.at(registers, k) == op.apply(a.at(registers, k), b.at(registers, k))
       }

@@ -1,5 +1,6 @@
 // Counts a loop's iterations, allowing for wraparound.
 
+import ../behavior { Registers }
 import ../isa { Relation, Word }
 import ./bounds { Bounds }
 import ./formula { Formula, minus_one }
@@ -15,7 +16,7 @@ pub type Copies = Word where it >= 1
 
 // The iterations that fill whole trips.
 pub fn Trips.rounded_down(self, copies: Copies) -> Formula {
-  claim every registers: List<Word> {
+  claim every registers: Registers {
     result.value(registers) == @count.value(registers) - @count.value(registers) % copies
   }
 
@@ -25,11 +26,11 @@ pub fn Trips.rounded_down(self, copies: Copies) -> Formula {
 // A loop's condition, if both of its sides are steady.
 pub data Comparison { left: Steady, relation: Relation, right: Steady }
 
-pub spec fn Comparison.holds(self, registers: [Word], iteration: Word) -> Bool {
+pub spec fn Comparison.holds(self, registers: Registers, iteration: Word) -> Bool {
   @relation.holds(@left.at(registers, iteration), @right.at(registers, iteration))
 }
 
-pub spec fn Comparison.runs(self, trips: Trips, registers: [Word]) -> Bool {
+pub spec fn Comparison.runs(self, trips: Trips, registers: Registers) -> Bool {
   count = trips.count.value(registers)
   (every k: Word {
     if k < count { @holds(registers, k) }
@@ -38,7 +39,7 @@ pub spec fn Comparison.runs(self, trips: Trips, registers: [Word]) -> Bool {
 
 // Returns none unless it compares a counter that has a constant step with a fixed limit.
 pub fn Comparison.trips(self, known: [Bounds]) -> Trips? {
-  claim every registers: List<Word> {
+  claim every registers: Registers {
     if result is some(found) and bounds.hold(known, registers) { @runs(found, registers) }
   }
 
@@ -57,7 +58,7 @@ table mirrored(relation: Relation) -> Relation {
 
 // The counter is on the left and its limit is on the right.
 fn Comparison.count(self, known: [Bounds]) -> Trips? {
-  claim every registers: List<Word> {
+  claim every registers: Registers {
     if result is some(found) and bounds.hold(known, registers) { @runs(found, registers) }
   }
 
@@ -97,13 +98,13 @@ fn cover(distance: Formula, stride: Word, is_inclusive: Bool, room: Word) -> Tri
 // An odd step visits every word, so it always meets the limit. An even one may miss it.
 fn meet(gap: Formula, step: Word) -> Trips {
   require step > 0
-  claim every registers: List<Word> {
+  claim every registers: Registers {
     every k: Word {
       if k < result.count.value(registers) { step *% k != gap.value(registers) }
     }
   }
 
-  claim every registers: List<Word> {
+  claim every registers: Registers {
     if result.is_exact {
       step *% result.count.value(registers) == gap.value(registers)
     }
@@ -121,7 +122,7 @@ fn meet(gap: Formula, step: Word) -> Trips {
 fn approach(gap: Formula, stride: Word) -> Trips {
   require stride > 0
   claim not result.is_exact
-  claim every registers: List<Word> {
+  claim every registers: Registers {
     every k: Word {
       if k < result.count.value(registers) { stride * k < gap.value(registers) }
     }
