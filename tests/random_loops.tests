@@ -114,7 +114,7 @@ pub fn Maker.limits(edit self, source: Loop) -> Limits {
   Limits {
     registers: min(highest + 1 + @rng.below(12), isa.max_registers),
     size: source.setup.size + source.body.size + 2 + @rng.below(@pick([60, 60, 400])),
-    copies: @pick([1, 2, 3, 5, 32, 32, 32, 65_535]),
+    copies: if @rng.chance(0.01) { 65_535 } else { @pick([1, 2, 3, 5, 32, 32, 32, 200]) },
   }
 }
 
