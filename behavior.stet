@@ -101,3 +101,6 @@ pub spec fn State.run(self, instructions: [Instruction]) -> State {
 pub spec fn State.repeat(self, body: [Instruction], times: Int) -> State {
   if times <= 0 { self } else { @repeat(body, times - 1).run(body) }
 }
+
+// A number of steps or iterations, with no upper limit.
+pub spec data Count { value: Int } where value >= 0

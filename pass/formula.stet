@@ -145,3 +145,33 @@ fn Atom.bounds(self, known: [Bounds]) -> Bounds {
     :computed(op, a, b) => Bounds.apply(op, a.bounds(known), b.bounds(known))
   }
 }
+
+// Whether the two have the same value in each register that's listed and isn't marked.
+pub spec fn agree_unless(is_marked: [Bool], a: Registers, b: Registers) -> Bool {
+  every at in 0..is_marked.size { is_marked[at] or a.get(at) == b.get(at) }
+}
+
+pub fn Formula.mentions(self, is_marked: [Bool]) -> Bool {
+  claim every a: Registers {
+    every b: Registers {
+      if not result and agree_unless(is_marked, a, b) { @value(a) == @value(b) }
+    }
+  }
+
+  for at, term in @terms {
+    invariant every a: Registers {
+      every b: Registers {
+        if agree_unless(is_marked, a, b) { total(@terms[..at], a) == total(@terms[..at], b) }
+      }
+    }
+
+    is_found = match term.atom {
+      :register(register) => is_marked[register]
+      :computed(_, a, b) => a.mentions(is_marked) or b.mentions(is_marked)
+    }
+
+    if is_found { return true }
+  }
+
+  false
+}

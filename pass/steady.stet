@@ -1,9 +1,9 @@
 // Finds the values in a loop's body that advance by the same amount on every iteration.
 
-import ../behavior { Registers }
+import ../behavior { Count, Registers, State }
 import ../isa { Instruction, Op, Operand, Register, Word }
 import ./bounds { Bounds }
-import ./formula { Formula }
+import ./formula { Formula, agree_unless }
 
 // Formulas can double in size with each instruction. A value whose formulas outgrow this is left
 // for the body to compute, as if it weren't steady.
@@ -75,6 +75,20 @@ pub fn Steady.apply(op: Op, a: Steady, b: Steady) -> Steady? {
 // What each register holds at one point in the body, or none if that isn't steady.
 pub data Values { registers: List<Steady?> }
 
+// Whether these are right about `now`, on that iteration, if the setup left `base`.
+pub spec fn Values.describe(self, base: Registers, iteration: Word, now: Registers) -> Bool {
+  every register in 0..@registers.size {
+    if @registers[register] is some(value) { value.at(base, iteration) == now.get(register) }
+  }
+}
+
+// Whether these are right each time that the body is about to run.
+pub spec fn Values.hold_at_top(self, body: [Instruction], entry: State) -> Bool {
+  every done: Count {
+    @describe(entry.registers, Word.wrap(done.value), entry.repeat(body, done.value).registers)
+  }
+}
+
 pub fn Values.of(self, operand: Operand) -> Steady? {
   match operand {
     :register(register) => @registers[register]
@@ -83,12 +97,37 @@ pub fn Values.of(self, operand: Operand) -> Steady? {
 }
 
 pub fn Values.of_operation(self, op: Op, a: Operand, b: Operand) -> Steady? {
+  claim every base: Registers {
+    every k: Word {
+      every now: Registers {
+        if result is some(value) and @describe(base, k, now) {
+          value.at(base, k) == op.apply(now.value(a), now.value(b))
+        }
+      }
+    }
+  }
+
   value = try Steady.apply(op, try @of(a), try @of(b))
   if value.start.size() + value.step.size() <= max_formula_size { value } else { none }
 }
 
 // Moves past an instruction.
 pub fn Values.advance(edit self, instruction: Instruction) {
+  claim @registers.size == old @registers.size
+  claim every register in 0..@registers.size {
+    instruction.written() == register or @registers[register] == (old @registers)[register]
+  }
+
+  claim every base: Registers {
+    every k: Word {
+      every state: State {
+        if (old self).describe(base, k, state.registers) {
+          @describe(base, k, state.execute(instruction).registers)
+        }
+      }
+    }
+  }
+
   match instruction {
     :move(to, from) => @registers[to] = @of(from)
     :compute(op, to, a, b) => @registers[to] = @of_operation(op, a, b)
@@ -97,10 +136,20 @@ pub fn Values.advance(edit self, instruction: Instruction) {
   }
 }
 
+pub spec fn Values.counter(self, register: Register) -> Steady? {
+  if @registers.get(register) is some(some(value)) and not value.is_fixed() { value } else { none }
+}
+
 // The registers that advance. At the top of the body, those are the loop's counters.
 pub fn Values.counters(self) -> Map<Register, Steady> {
+  claim every register: Register { result.get(register) == @counter(register) }
+
   var found = Map<Register, Steady>()
   for register, entry in @registers {
+    invariant every other: Register {
+      found.get(other) == if other < register { @counter(other) } else { none }
+    }
+
     if entry is some(value) and not value.is_fixed() { found[register] = value }
   }
 
@@ -110,10 +159,12 @@ pub fn Values.counters(self) -> Map<Register, Steady> {
 // The registers as each iteration finds them. One is steady if the body leaves it a fixed amount
 // from where it found it.
 pub fn at_top(body: [Instruction], after_setup: [Bounds]) -> Values {
-  var is_written = List.filled(after_setup.size, false)
-  for instruction in body {
-    if instruction.written() is some(register) { is_written[register] = true }
+  claim result.registers.size == after_setup.size
+  claim every entry: State {
+    if bounds.hold(after_setup, entry.registers) { result.hold_at_top(body, entry) }
   }
+
+  is_written = written_in(body, after_setup.size)
 
   // Runs the body once, with an unknown in each register that it writes, so that the outcome holds
   // for any iteration.
@@ -124,19 +175,85 @@ pub fn at_top(body: [Instruction], after_setup: [Bounds]) -> Values {
     )
   })
 
-  var after = Values { registers: before.map(value => some(Steady.fixed(value))) }
-  for instruction in body { after.advance(instruction) }
-
-  Values {
+  after = run_once(body, before)
+  top = Values {
     registers: List.filled_by(before.size, register => {
       step = (try after.registers[register]).start.minus(before[register])
-      if mentions(step, is_written) { return none }
+      if step.mentions(is_written) { return none }
       Steady { start: formula_for(register, after_setup[register]), step }
     }),
   }
+
+  prove every entry: State {
+    if bounds.hold(after_setup, entry.registers) { top.hold_at_top(body, entry) }
+  } by {
+    prove every state: State {
+      if agree_unless(is_written, entry.registers, state.registers) {
+        top.steps_from(entry.registers, state.registers, state.run(body).registers)
+      }
+    } by {
+      prove are_values_of(before, state.registers)
+      prove after.describe(state.registers, 0, state.run(body).registers)
+    }
+
+    prove top.describe(entry.registers, 0, entry.registers)
+    prove every done: Count {
+      top.describe(entry.registers, Word.wrap(done.value), entry.repeat(body, done.value).registers)
+    } by {
+      steps_add_up(top, body, is_written, entry, done.value)
+    }
+  }
+
+  top
+}
+
+fn written_in(body: [Instruction], count: Size) -> List<Bool> {
+  claim result.size == count
+  claim every state: State {
+    agree_unless(result, state.registers, state.run(body).registers)
+  }
+
+  var is_written = List.filled(count, false)
+  for at, instruction in body {
+    invariant is_written.size == count
+    invariant every state: State {
+      agree_unless(is_written, state.registers, state.run(body[..at]).registers)
+    }
+
+    if instruction.written() is some(register) { is_written[register] = true }
+  }
+
+  is_written
+}
+
+fn run_once(body: [Instruction], before: [Formula]) -> Values {
+  claim result.registers.size == before.size
+  claim every state: State {
+    if are_values_of(before, state.registers) {
+      result.describe(state.registers, 0, state.run(body).registers)
+    }
+  }
+
+  var values = Values { registers: before.map(value => some(Steady.fixed(value))) }
+  for at, instruction in body {
+    invariant values.registers.size == before.size
+    invariant every state: State {
+      if are_values_of(before, state.registers) {
+        values.describe(state.registers, 0, state.run(body[..at]).registers)
+      }
+    }
+
+    values.advance(instruction)
+  }
+
+  values
 }
 
 fn formula_for(register: Register, known: Bounds) -> Formula {
+  claim every registers: Registers {
+    if known.has(registers.get(register)) { result.value(registers) == registers.get(register) }
+  }
+
   if known.low == known.high {
     Formula.of_word(known.low)
   } else {
@@ -144,9 +261,54 @@ fn formula_for(register: Register, known: Bounds) -> Formula {
   }
 }
 
-fn mentions(value: Formula, is_marked: [Bool]) -> Bool {
-  value.terms.any(term => match term.atom {
-    :register(register) => is_marked[register]
-    :computed(_, a, b) => mentions(a, is_marked) or mentions(b, is_marked)
-  })
+spec fn are_values_of(formulas: [Formula], registers: Registers) -> Bool {
+  every at in 0..formulas.size { formulas[at].value(registers) == registers.get(at) }
+}
+
+// Whether each steady register has moved by its step.
+spec fn Values.steps_from(self, base: Registers, before: Registers, after: Registers) -> Bool {
+  every register in 0..@registers.size {
+    if @registers[register] is some(value) {
+      after.get(register) == before.get(register) +% value.step.value(base)
+    }
+  }
+}
+
+pub proof fn Steady.advances(self, base: Registers, done: Int, more: Word) {
+  require done >= 0
+  claim @at(base, Word.wrap(done + more)) == @at(base, Word.wrap(done)) +% @step.value(base) *% more
+}
+
+proof fn steps_add_up(
+  top: Values,
+  body: [Instruction],
+  is_written: [Bool],
+  entry: State,
+  done: Int,
+) {
+  require done >= 0 and top.describe(entry.registers, 0, entry.registers)
+  require every state: State {
+    agree_unless(is_written, state.registers, state.run(body).registers)
+  }
+
+  require every state: State {
+    if agree_unless(is_written, entry.registers, state.registers) {
+      top.steps_from(entry.registers, state.registers, state.run(body).registers)
+    }
+  }
+
+  claim agree_unless(is_written, entry.registers, entry.repeat(body, done).registers)
+  claim top.describe(entry.registers, Word.wrap(done), entry.repeat(body, done).registers)
+
+  if done > 0 {
+    steps_add_up(top, body, is_written, entry, done - 1)
+    prove every register in 0..top.registers.size {
+      if top.registers[register] is some(value) {
+        value.at(entry.registers, Word.wrap(done))
+          == entry.repeat(body, done).registers.get(register)
+      }
+    } by {
+      if top.registers[register] is some(value) { value.advances(entry.registers, done - 1, 1) }
+    }
+  }
 }
