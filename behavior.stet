@@ -104,3 +104,10 @@ pub spec fn State.repeat(self, body: [Instruction], times: Int) -> State {
 
 // A number of steps or iterations, with no upper limit.
 pub spec data Count { value: Int } where value >= 0
+
+// Whether the two have made the same accesses, and hold the same in memory and in these registers.
+pub spec fn State.agrees(self, other: State, registers: Set<Register>) -> Bool {
+  identical(@memory, other.memory) and every register: Register {
+    if registers.has(register) { @registers.get(register) == other.registers.get(register) }
+  }
+}

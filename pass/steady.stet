@@ -136,6 +136,10 @@ pub fn Values.advance(edit self, instruction: Instruction) {
   }
 }
 
+pub spec fn Values.is_varying(self, register: Register) -> Bool {
+  register < @registers.size and @registers[register] is none
+}
+
 pub spec fn Values.counter(self, register: Register) -> Steady? {
   if @registers.get(register) is some(some(value)) and not value.is_fixed() { value } else { none }
 }

@@ -2,7 +2,8 @@
 // order, and the arithmetic on what was loaded. Steady values become operands, so the instructions
 // that computed them drop out.
 
-import ../isa { Address, Instruction, Loop, Op, Operand, Register, Width }
+import ../behavior { Count, Registers, State }
+import ../isa { Address, Instruction, Loop, Op, Operand, Register, Width, Word }
 import ./steady { Steady, Values }
 
 pub type Input = steady(Steady) | varying(Register)
@@ -22,25 +23,265 @@ pub data Work {
   carried: Set<Register>,
 }
 
+// One iteration of a loop whose setup left `base` in the registers.
+pub spec data Turn { base: Registers, index: Word }
+
+pub spec fn Turn.input(self, input: Input, now: Registers) -> Word {
+  match input {
+    :steady(value) => value.at(@base, @index)
+    :varying(register) => now.get(register)
+  }
+}
+
+pub spec fn Turn.place(self, place: Place, now: Registers) -> Word {
+  match place {
+    :steady(value) => value.at(@base, @index)
+    :indexed(index, offset) => now.get(index) +% @input(offset, now)
+  }
+}
+
+pub spec fn Turn.perform(self, action: Action, state: State) -> State {
+  now = state.registers
+  match action {
+    :move(to, from) => state.set(to, @input(from, now))
+    :compute(op, to, a, b) => state.set(to, op.apply(@input(a, now), @input(b, now)))
+    :load(width, to, from) => state.load(width, to, @place(from, now))
+    :store(width, to, from) => state.store(width, @place(to, now), @input(from, now))
+  }
+}
+
+pub spec fn Turn.run(self, actions: [Action], state: State) -> State {
+  last = actions.last() else return state
+  @perform(last, @run(actions[..actions.size - 1], state))
+}
+
+pub spec fn turn(entry: State, done: Int) -> Turn {
+  Turn { base: entry.registers, index: Word.wrap(done) }
+}
+
+// The state after that many iterations of the work alone, which steps no counter.
+pub spec fn Work.after(self, entry: State, done: Int) -> State {
+  if done <= 0 { entry } else { turn(entry, done - 1).run(@actions, @after(entry, done - 1)) }
+}
+
+// Whether the work does all that the body does, apart from the registers that aren't carried.
+pub spec fn Work.stands_for(self, body: [Instruction], entry: State) -> Bool {
+  every done: Count {
+    @after(entry, done.value).agrees(entry.repeat(body, done.value), @carried)
+  }
+}
+
 pub fn extract(source: Loop, top: Values) -> Work {
-  var values = top, actions = List<Action>()
-  for instruction in source.body {
-    actions.push(action_for(instruction, values))
-    values.advance(instruction)
+  claim every entry: State {
+    if top.hold_at_top(source.body, entry) { result.stands_for(source.body, entry) }
   }
 
+  claim every register: Register {
+    if result.carried.has(register) { top.is_varying(register) }
+  }
+
+  claim every register: Register {
+    if source.keep.has(register) or source.condition.registers().has(register) {
+      result.carried.has(register) == top.is_varying(register)
+    }
+  }
+
+  claim every register: Register {
+    if needs(result.actions, register) { result.carried.has(register) }
+  }
+
+  actions = actions_for(source.body, top)
   read_later = source.keep + source.condition.registers()
   var carried = Set.of(read_later.filter(register => top.registers[register] is none))
 
   // What one iteration reads on entry, the one before has to leave, which may take more actions.
   loop {
+    invariant every register: Register {
+      if carried.has(register) { top.is_varying(register) }
+    }
+
+    invariant every register: Register {
+      if read_later.has(register) and top.is_varying(register) { carried.has(register) }
+    }
+
     (needed, read_on_entry) = prune(actions, carried)
-    if carried.has_all(read_on_entry) { return Work { actions: needed, carried } }
+    if carried.has_all(read_on_entry) {
+      work = Work { actions: needed, carried }
+      prove every entry: State {
+        if top.hold_at_top(source.body, entry) { work.stands_for(source.body, entry) }
+      } by {
+        prove every done: Count {
+          work.after(entry, done.value).agrees(entry.repeat(source.body, done.value), work.carried)
+        } by {
+          keeps_pace(work, actions, source.body, top, entry, done.value)
+        }
+      }
+
+      return work
+    }
+
     carried.add_all(read_on_entry)
   }
 }
 
+spec fn translates(actions: [Action], body: [Instruction], top: Values) -> Bool {
+  every each_turn: Turn {
+    every state: State {
+      if top.describe(each_turn.base, each_turn.index, state.registers) {
+        identical(each_turn.run(actions, state), state.run(body))
+      }
+    }
+  }
+}
+
+// Whether `needed` gives the `wanted` registers what `actions` does, from the `live` ones alone.
+spec fn suffices(
+  needed: [Action],
+  live: Set<Register>,
+  actions: [Action],
+  wanted: Set<Register>,
+) -> Bool {
+  every each_turn: Turn {
+    every a: State {
+      every b: State {
+        if a.agrees(b, live) {
+          each_turn.run(needed, a).agrees(each_turn.run(actions, b), wanted)
+        }
+      }
+    }
+  }
+}
+
+proof fn keeps_pace(
+  work: Work,
+  actions: [Action],
+  body: [Instruction],
+  top: Values,
+  entry: State,
+  done: Int,
+) {
+  require done >= 0 and top.hold_at_top(body, entry) and translates(actions, body, top)
+  require suffices(work.actions, work.carried, actions, work.carried)
+  claim work.after(entry, done).agrees(entry.repeat(body, done), work.carried)
+
+  if done > 0 {
+    keeps_pace(work, actions, body, top, entry, done - 1)
+    before = Count { value: done - 1 }
+    prove top.describe(
+      entry.registers,
+      Word.wrap(before.value),
+      entry.repeat(body, before.value).registers,
+    )
+  }
+}
+
+fn actions_for(body: [Instruction], top: Values) -> List<Action> {
+  claim translates(result, body, top)
+  claim every register: Register {
+    if needs(result, register) { top.is_varying(register) }
+  }
+
+  var values = top, actions = List<Action>()
+  for at, instruction in body {
+    invariant values.registers.size == top.registers.size
+    invariant translates(actions, body[..at], top)
+    invariant every each_turn: Turn {
+      every state: State {
+        if top.describe(each_turn.base, each_turn.index, state.registers) {
+          values.describe(each_turn.base, each_turn.index, state.run(body[..at]).registers)
+        }
+      }
+    }
+
+    invariant every register: Register {
+      (if needs(actions, register) { top.is_varying(register) })
+        and (if values.is_varying(register) {
+          top.is_varying(register) or writes(actions, register)
+        })
+    }
+
+    actions.push(action_for(instruction, values))
+    values.advance(instruction)
+  }
+
+  actions
+}
+
+pub spec fn Action.written(self) -> Register? {
+  match self {
+    :move(to, _) | :compute(_, to, _, _) | :load(_, to, _) => to
+    :store(_, _, _) => none
+  }
+}
+
+pub spec fn Place.reads(self, register: Register) -> Bool {
+  self is :indexed(index, offset) and (index == register or offset.reads(register))
+}
+
+pub spec fn Input.reads(self, register: Register) -> Bool {
+  self is :varying(found) and found == register
+}
+
+pub spec fn Action.reads(self, register: Register) -> Bool {
+  match self {
+    :move(_, from) => from.reads(register)
+    :compute(_, _, a, b) => a.reads(register) or b.reads(register)
+    :load(_, _, from) => from.reads(register)
+    :store(_, to, from) => to.reads(register) or from.reads(register)
+  }
+}
+
+pub spec fn writes(actions: [Action], register: Register) -> Bool {
+  last = actions.last() else return false
+  writes(actions[..actions.size - 1], register) or last.written() == register
+}
+
+// Whether the actions read the register before they write it.
+pub spec fn needs(actions: [Action], register: Register) -> Bool {
+  last = actions.last() else return false
+  earlier = actions[..actions.size - 1]
+  needs(earlier, register) or (last.reads(register) and not writes(earlier, register))
+}
+
+proof fn first_runs_first(first: Action, rest: [Action]) {
+  claim every each_turn: Turn {
+    every state: State {
+      identical(
+        each_turn.run([first] + rest, state),
+        each_turn.run(rest, each_turn.perform(first, state)),
+      )
+    }
+  }
+
+  claim every register: Register {
+    writes([first] + rest, register) == (first.written() == register or writes(rest, register))
+  }
+
+  claim every register: Register {
+    needs([first] + rest, register)
+      == (first.reads(register) or (first.written() != register and needs(rest, register)))
+  }
+
+  if rest.size > 0 {
+    first_runs_first(first, rest[..rest.size - 1])
+    prove ([first] + rest)[..rest.size] == [first] + rest[..rest.size - 1]
+  }
+}
+
 fn action_for(instruction: Instruction, values: Values) -> Action {
+  claim result.written() == instruction.written()
+  claim every register: Register {
+    if result.reads(register) { values.is_varying(register) }
+  }
+
+  claim every each_turn: Turn {
+    every state: State {
+      if values.describe(each_turn.base, each_turn.index, state.registers) {
+        identical(each_turn.perform(result, state), state.execute(instruction))
+      }
+    }
+  }
+
   match instruction {
     :move(to, from) => :move(to, input_for(from, values))
     :compute(op, to, a, b) if values.of_operation(op, a, b) is some(value) =>
@@ -66,23 +307,46 @@ fn place_for(address: Address, values: Values) -> Place {
 // Returns the actions that touch memory or lead to a wanted register, and the registers that they
 // read before writing. Even a load whose value is unused stays, since it touches an address.
 fn prune(actions: [Action], wanted: Set<Register>) -> (List<Action>, Set<Register>) {
+  claim suffices(result.0, result.1, actions, wanted)
+  claim every register: Register {
+    (if needs(result.0, register) { result.1.has(register) })
+      and (if result.1.has(register) { wanted.has(register) or needs(actions, register) })
+  }
+
   var live = wanted, needed = List<Action>()
-  for action in reverse actions {
+  for at, action in reverse actions {
+    invariant suffices(needed.reversed(), live, actions[at..], wanted)
+    invariant every register: Register {
+      (if needs(needed.reversed(), register) { live.has(register) })
+        and (if live.has(register) { wanted.has(register) or needs(actions[at..], register) })
+    }
+
+    prove actions[at..] == [action] + actions[at + 1..]
+    proof first_runs_first(action, actions[at + 1..])
+    proof first_runs_first(action, needed.reversed())
+    prove (needed + [action]).reversed() == [action] + needed.reversed()
     match action {
       :move(to, _) | :compute(_, to, _, _) => if not live.swap_remove(to) { continue }
       :load(_, to, _) => _ = live.swap_remove(to)
       :store(_, _, _) => {}
     }
 
-    for input in action.inputs() {
-      if input is :varying(register) { live.add(register) }
-    }
-
+    add_reads(edit live, action)
     needed.push(action)
   }
 
   needed.reverse()
   (needed, live)
+}
+
+fn add_reads(edit live: Set<Register>, action: Action) {
+  claim every register: Register {
+    live.has(register) == ((old live).has(register) or action.reads(register))
+  }
+
+  for input in action.inputs() {
+    if input is :varying(register) { live.add(register) }
+  }
 }
 
 // All that an action reads, apart from a steady address.
