@@ -199,7 +199,20 @@ pub fn Code.missing_register(self, count: RegisterCount) -> Register? {
   none
 }
 
+pub spec fn Line.uses_only(self, count: Int) -> Bool {
+  every named in @registers() {
+    if named is some(register) { register < count }
+  }
+}
+
+pub spec fn Loop.uses_only(self, count: Int) -> Bool {
+  (every instruction in @setup + @body { Line.run(instruction).uses_only(count) })
+    and every register in @condition.registers() + @keep { register < count }
+}
+
 pub fn Loop.missing_register(self, count: RegisterCount) -> Register? {
+  claim (result is none) == @uses_only(count)
+
   @code().missing_register(count) else @keep.first_where(register => register >= count)
 }
 

@@ -56,8 +56,11 @@ pub fn Formula.plus_times(self, factor: Word, other: Formula) -> Formula {
     result.value(registers) == @value(registers) +% factor *% other.value(registers)
   }
 
+  claim if other.terms.is_empty() { result.terms == @terms }
+
   var terms = @terms
   for at, term in other.terms {
+    invariant if at == 0 { terms == @terms }
     invariant every registers: Registers {
       (
         total(terms, registers) - total(@terms, registers)

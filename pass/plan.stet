@@ -1,6 +1,6 @@
 // What the pass learns about a loop, and what it decides before it writes any code.
 
-import ../behavior { Registers }
+import ../behavior { Count, Registers, State }
 import ../isa { Condition, Loop, Register, RegisterCount, Word }
 import ./bounds { Bounds }
 import ./formula { Formula }
@@ -18,20 +18,114 @@ pub data Analysis {
   trips: Trips?,
 }
 
+// The registers that the loop's test or later code reads.
+pub spec fn Analysis.is_observed(self, register: Register) -> Bool {
+  @source.keep.has(register) or @source.condition.registers().has(register)
+}
+
+// The source's state after that many iterations.
+pub spec fn Analysis.state(self, entry: State, done: Int) -> State {
+  entry.repeat(@source.body, done)
+}
+
+// Each register that matters is a counter, is carried by the work, or keeps its value.
+pub spec fn Analysis.explains(self, entry: State, done: Int) -> Bool {
+  now = @state(entry, done).registers
+  @work.after(entry, done).agrees(@state(entry, done), @work.carried) and every register: Register {
+    if @counters.get(register) is some(value) {
+      now.get(register) == value.at(entry.registers, Word.wrap(done))
+    } else if @is_observed(register) and not @work.carried.has(register) {
+      now.get(register) == entry.registers.get(register)
+    } else {
+      true
+    }
+  }
+}
+
+pub spec fn Analysis.is_counted_by(self, counted: Trips, entry: State) -> Bool {
+  count = counted.count.value(entry.registers)
+  (every done in 0..Int(count) { @state(entry, done).registers.meet(@source.condition) })
+    and not (counted.is_exact and @state(entry, count).registers.meet(@source.condition))
+}
+
+// Whether all that was learned is true of a run whose setup leaves this state.
+pub spec fn Analysis.is_true_of(self, entry: State) -> Bool {
+  bounds.hold(@after_setup, entry.registers)
+    and (every done: Count { @explains(entry, done.value) })
+    and (@trips is not some(counted) or @is_counted_by(counted, entry))
+}
+
+pub spec fn Analysis.is_well_formed(self) -> Bool {
+  (every register: Register {
+    if @counters.has(register) or @work.carried.has(register) or @is_observed(register) {
+      register < isa.max_registers and not (@counters.has(register) and @work.carried.has(register))
+    }
+  })
+    and every register: Register {
+      if work.needs(@work.actions, register) { @work.carried.has(register) }
+    }
+}
+
 pub fn analyze(source: Loop, registers: RegisterCount) -> Analysis {
+  proved require source.uses_only(registers)
+  claim result.source == source and result.is_well_formed()
+  claim every start: State { result.is_true_of(start.run(source.setup)) }
+
   after_setup = bounds.after_setup(source.setup, registers)
   top = steady.at_top(source.body, after_setup)
   counted = count_trips(source.condition, top, after_setup)
-  Analysis {
+  analysis = Analysis {
     source,
     after_setup,
     counters: top.counters(),
     work: work.extract(source, top),
     trips: counted,
   }
+
+  prove every entry: State {
+    if bounds.hold(analysis.after_setup, entry.registers) { analysis.is_true_of(entry) }
+  } by {
+    prove top.hold_at_top(source.body, entry)
+    prove top.describe(entry.registers, 0, entry.registers) by {
+      first = Count { value: 0 }
+      prove top.describe(
+        entry.registers,
+        Word.wrap(first.value),
+        entry.repeat(source.body, first.value).registers,
+      )
+    }
+
+    prove every done: Count { analysis.explains(entry, done.value) }
+    prove every k in 0..65_536 {
+      top.describe(entry.registers, Word(k), analysis.state(entry, k).registers)
+    } by {
+      done = Count { value: k }
+      prove top.describe(
+        entry.registers,
+        Word.wrap(done.value),
+        entry.repeat(source.body, done.value).registers,
+      )
+    }
+  }
+
+  analysis
 }
 
 fn count_trips(condition: Condition, top: Values, known: [Bounds]) -> Trips? {
+  claim every base: Registers {
+    every k: Word {
+      every now: Registers {
+        if result is some(counted) and bounds.hold(known, base) and top.describe(base, k, now) {
+          if k < counted.count.value(base) {
+            now.meet(condition)
+          } else {
+            not (counted.is_exact and k == counted.count.value(base) and now.meet(condition))
+          }
+        }
+      }
+    }
+  }
+
   (left, right) = (try top.of(condition.left), try top.of(condition.right))
   Comparison { left, relation: condition.relation, right }.trips(known)
 }
@@ -85,6 +179,49 @@ pub data Plan {
   final_values: Map<Register, Formula>,
 }
 
+pub spec fn is_stepped(all: [Pointer], counter: Register) -> Bool {
+  any pointer in all { pointer.counter == counter }
+}
+
+// Whether the loop's own test is kept, and reads this counter.
+pub spec fn Analysis.tests(self, exit_test: ExitTest, counter: Register) -> Bool {
+  exit_test != :rewritten and @source.condition.registers().has(counter)
+}
+
+// A pointer that's a counter has that counter's values, and is the only one in its register.
+pub spec fn Analysis.has_counters(self, all: [Pointer]) -> Bool {
+  every at, pointer in all {
+    if pointer.counter is some(counter) {
+      @counters.get(counter) == pointer.value
+        and every earlier in 0..at { all[earlier].counter != counter }
+    }
+  }
+}
+
+// Whether this is a counter's value when the loop ends.
+pub spec fn Analysis.ends_with(self, counter: Register, last: Formula) -> Bool {
+  @counters.get(counter) is some(value)
+    and @trips is some(counted)
+    and counted.is_exact
+    and every base: Registers {
+      last.value(base) == value.at(base, counted.count.value(base))
+    }
+}
+
+// No counter that's read is lost: it's either stepped, or given its final value.
+pub spec fn Analysis.provides(self, chosen: Plan) -> Bool {
+  @has_counters(chosen.pointers.all)
+    and (every counter, last in chosen.final_values {
+      @ends_with(counter, last) and not is_stepped(chosen.pointers.all, counter)
+    })
+    and every counter: Register {
+      if @counters.has(counter) and not is_stepped(chosen.pointers.all, counter) {
+        not @tests(chosen.exit_test, counter)
+          and (chosen.final_values.has(counter) or not @source.keep.has(counter))
+      }
+    }
+}
+
 // Returns none if the pointers alone would need too many registers.
 pub fn Analysis.plan(self, sharing: Sharing, register_count: RegisterCount) -> Plan? {
   // A test on the driver can't stop early, whichever of the counted iterations it's set to stop at.
@@ -105,11 +242,38 @@ pub fn Analysis.plan(self, sharing: Sharing, register_count: RegisterCount) -> P
     @trips == driver.trips and (driver.trips.is_exact or chosen.exit_test != :rewritten)
   }
 
+  claim if result is some(chosen) {
+    @provides(chosen)
+      and chosen.pointers.routes_are_right()
+      and (chosen.exit_test != :rewritten or chosen.driver is not none)
+  }
+
+  claim if result is some(chosen) and chosen.driver is some(driver) {
+    driver.pointer < chosen.pointers.all.size
+  }
+
   advancing = @work.advancing()
   exit_test = @exit_test(advancing)
 
   var required = List<Pointer>(), final_values = Map<Register, Formula>()
   for counter, value in @counters {
+    invariant @has_counters(required)
+    invariant every other: Register {
+      if _rest.has(other) {
+        not is_stepped(required, other) and not final_values.has(other)
+      }
+    }
+
+    invariant every other, last in final_values {
+      @ends_with(other, last) and not is_stepped(required, other)
+    }
+
+    invariant every other: Register {
+      if @counters.has(other) and not _rest.has(other) and not is_stepped(required, other) {
+        not @tests(exit_test, other) and (final_values.has(other) or not @source.keep.has(other))
+      }
+    }
+
     is_tested = exit_test != :rewritten and @source.condition.registers().has(counter)
     if not is_tested and not @source.keep.has(counter) { continue }
     if not is_tested and @trips is some(counted) and counted.is_exact {
