@@ -4,10 +4,13 @@
 // apart are seen to be. Only identities that survive wraparound are used.
 
 import ../behavior { Registers }
-import ../isa { Op, Register, Word }
+import ../isa { Op, Word }
 import ./bounds { Bounds }
 
-pub type Atom = register(Register) | computed(Op, Frozen<Formula>, Frozen<Formula>)
+// A formula never mentions a virtual register.
+pub type RealRegister = Int where 0 <= it < isa.max_registers
+
+pub type Atom = register(RealRegister) | computed(Op, Frozen<Formula>, Frozen<Formula>)
 pub data Term { coefficient: Word, atom: Atom }
 pub data Formula { terms: List<Term>, constant: Word }
 

@@ -1,6 +1,6 @@
 import ../isa { Word }
 
-fn address(base: Register, field: Word, step: Word) -> Steady {
+fn address(base: formula.RealRegister, field: Word, step: Word) -> Steady {
   start = Formula.of_atom(:register(base)).plus(Formula.of_word(field))
   Steady { start, step: Formula.of_word(step) }
 }

@@ -34,8 +34,8 @@ pub fn write(analysis: Analysis, chosen: Plan, copies: Copies) -> Draft {
     loops.push(While { condition: exit_test, body: writer.trip(1) })
   }
 
-  writer.finish_setup(chosen.final_values)
-  Draft { setup: writer.setup.instructions, loops, keep: analysis.source.keep }
+  added = writer.finish_setup(chosen.final_values)
+  Draft { setup: analysis.source.setup + added, loops, keep: analysis.source.keep }
 }
 
 type Writer {
@@ -50,24 +50,45 @@ type Writer {
   temporaries: Map<Register, Register> = Map(),
   operands: Map<Address, Register> = Map(),
 }
+  claim @pointer_registers.size == @pointers.all.size
+  claim every index, register in @pointer_registers {
+    if @pointers.all[index].counter is some(counter) {
+      register == counter
+    } else {
+      @setup.lent.has(register)
+    }
+  }
 
 fn Writer.new(analysis: Analysis, shared: Pointers) -> Writer {
-  var ahead = Setup.new(analysis.source.setup, analysis.counters.keys())
-  pointer_registers = shared.all.map(pointer => pointer.counter else ahead.fresh_register())
+  var ahead = Setup.new(analysis.counters.keys() + analysis.work.carried.keys())
+  var pointer_registers = List<Register>()
+  for at, pointer in shared.all {
+    invariant pointer_registers.size == at
+    invariant every index, register in pointer_registers {
+      if shared.all[index].counter is some(counter) {
+        register == counter
+      } else {
+        ahead.lent.has(register)
+      }
+    }
+
+    pointer_registers.push(pointer.counter else ahead.fresh_register())
+  }
+
   Writer { work: analysis.work, pointers: shared, pointer_registers, setup: ahead }
 }
 
 // The pointers start late, so that each can take over the register that it starts from. The
 // counters are overwritten last, once nothing needs their first values.
-fn Writer.finish_setup(edit self, final_values: Map<Register, Formula>) {
+fn Writer.finish_setup(edit self, final_values: Map<Register, Formula>) -> List<Instruction> {
   finals = final_values.map((counter, value) => (counter, @setup.operand(value)))
   for index, pointer in @pointers.all {
     if pointer.counter is not none { continue }
     start = @setup.operand(pointer.value.start)
-    @setup.move(@pointer_registers[index], start)
+    @setup.start(@pointer_registers[index], start)
   }
 
-  for (counter, value) in finals { @setup.move(counter, value) }
+  @setup.instructions + finals.map(((counter, value)) => Instruction.move(counter, value))
 }
 
 // A condition that holds until a pointer has advanced by that many iterations.

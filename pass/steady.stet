@@ -3,7 +3,7 @@
 import ../behavior { Count, Registers, State }
 import ../isa { Instruction, Op, Operand, Register, Word }
 import ./bounds { Bounds }
-import ./formula { Formula, agree_unless }
+import ./formula { Formula, RealRegister, agree_unless }
 
 // Formulas can double in size with each instruction. A value whose formulas outgrow this is left
 // for the body to compute, as if it weren't steady.
@@ -261,7 +261,7 @@ fn formula_for(register: Register, known: Bounds) -> Formula {
   if known.low == known.high {
     Formula.of_word(known.low)
   } else {
-    Formula.of_atom(:register(register))
+    Formula.of_atom(:register(RealRegister(register)))
   }
 }
 
