@@ -97,6 +97,16 @@ pub spec fn State.run(self, instructions: [Instruction]) -> State {
   @run(instructions[..instructions.size - 1]).execute(last)
 }
 
+pub proof fn State.runs_in_turn(self, first: [Instruction], second: [Instruction]) {
+  claim identical(@run(first + second), @run(first).run(second))
+
+  if second.size > 0 {
+    shorter = second[..second.size - 1]
+    @runs_in_turn(first, shorter)
+    prove (first + second)[..first.size + shorter.size] == first + shorter
+  }
+}
+
 // Runs the body that many times, whatever the loop's condition says.
 pub spec fn State.repeat(self, body: [Instruction], times: Int) -> State {
   if times <= 0 { self } else { @repeat(body, times - 1).run(body) }

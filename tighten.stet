@@ -102,6 +102,7 @@ fn Tightened.beats(self, other: Tightened) -> Bool {
 // A binary search for the most copies that fit. It begins at the top, since a loop of a known
 // length needs no tail there, and so may fit when one with a copy less doesn't.
 fn unroll(analysis: Analysis, chosen: Plan, limits: Limits) -> Tightened? {
+  proved require analysis.is_well_formed() and analysis.allows(chosen)
   claim if result is some(found) { fits(found.code, limits) and found.copies >= 1 }
 
   // Only a counted loop is unrolled, and no further than it can run or the processor could hold.
@@ -125,6 +126,7 @@ fn unroll(analysis: Analysis, chosen: Plan, limits: Limits) -> Tightened? {
 
 // Returns none if the code would break a limit.
 fn attempt(analysis: Analysis, chosen: Plan, copies: Copies, limits: Limits) -> Tightened? {
+  proved require analysis.is_well_formed() and analysis.allows(chosen)
   claim if result is some(found) { fits(found.code, limits) and found.copies == copies }
 
   var written = rewrite.write(analysis, chosen, copies)

@@ -222,6 +222,27 @@ pub spec fn Analysis.provides(self, chosen: Plan) -> Bool {
     }
 }
 
+// Whether the driver can tell when each of the counted iterations has been reached.
+pub spec fn Analysis.can_drive(self, driver: Driver, all: [Pointer]) -> Bool {
+  @trips == driver.trips and driver.pointer < all.size and every base: Registers {
+    if bounds.hold(@after_setup, base) {
+      is_distinct(all[driver.pointer].value, base, driver.trips.count.value(base))
+    }
+  }
+}
+
+// All that the new loop needs of a plan.
+pub spec fn Analysis.allows(self, chosen: Plan) -> Bool {
+  @provides(chosen)
+    and chosen.pointers.routes_are_right()
+    and if chosen.driver is some(driver) {
+      @can_drive(driver, chosen.pointers.all)
+        and (driver.trips.is_exact or chosen.exit_test != :rewritten)
+    } else {
+      chosen.exit_test != :rewritten
+    }
+}
+
 // Returns none if the pointers alone would need too many registers.
 pub fn Analysis.plan(self, sharing: Sharing, register_count: RegisterCount) -> Plan? {
   // A test on the driver can't stop early, whichever of the counted iterations it's set to stop at.
@@ -242,15 +263,7 @@ pub fn Analysis.plan(self, sharing: Sharing, register_count: RegisterCount) -> P
     @trips == driver.trips and (driver.trips.is_exact or chosen.exit_test != :rewritten)
   }
 
-  claim if result is some(chosen) {
-    @provides(chosen)
-      and chosen.pointers.routes_are_right()
-      and (chosen.exit_test != :rewritten or chosen.driver is not none)
-  }
-
-  claim if result is some(chosen) and chosen.driver is some(driver) {
-    driver.pointer < chosen.pointers.all.size
-  }
+  claim if result is some(chosen) { @allows(chosen) }
 
   advancing = @work.advancing()
   exit_test = @exit_test(advancing)

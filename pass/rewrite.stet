@@ -1,19 +1,21 @@
 // Writes the new loop that a plan describes, with virtual registers.
 
+import ../behavior { Count, Registers, State }
 import ../isa { Address, Condition, Instruction, Operand, Register, Word }
-import ./draft { Draft, While }
+import ./draft { Draft, While, first_virtual }
 import ./formula { Formula }
 import ./plan { Analysis, Driver, Plan }
 import ./pointers { Pointers }
 import ./setup { Setup }
 import ./steady { Steady }
 import ./trips { Copies }
-import ./work { Action, Input, Place, Work }
+import ./work { Action, Input, Place, Turn, Work }
 
 // With more than one copy, the main loop does as many whole trips as are certain to be needed, and
 // a tail with a single copy does the rest.
 pub fn write(analysis: Analysis, chosen: Plan, copies: Copies) -> Draft {
   require copies == 1 or chosen.driver is not none
+  proved require analysis.is_well_formed() and analysis.allows(chosen)
 
   var writer = Writer.new(analysis, chosen.pointers), loops = List<While>()
   var exit_test = analysis.source.condition, needs_tail = true
@@ -50,26 +52,124 @@ type Writer {
   temporaries: Map<Register, Register> = Map(),
   operands: Map<Address, Register> = Map(),
 }
-  claim @pointer_registers.size == @pointers.all.size
-  claim every index, register in @pointer_registers {
-    if @pointers.all[index].counter is some(counter) {
-      register == counter
-    } else {
-      @setup.lent.has(register)
+  claim @pointers.routes_are_right() and @pointer_registers.size == @pointers.all.size
+  claim every register: Register {
+    if @work.carried.has(register) {
+      register < first_virtual and @setup.overwritten.has(register)
     }
   }
 
+  // Each pointer has a register to itself.
+  claim every index, register in @pointer_registers {
+    not @work.carried.has(register)
+      and (every earlier in 0..index { @pointer_registers[earlier] != register })
+      and if @pointers.all[index].counter is some(counter) {
+        register == counter and register < first_virtual and @setup.overwritten.has(register)
+      } else {
+        @setup.lent.has(register)
+      }
+  }
+
+  claim every _, register in @temporaries { @is_temporary(register) }
+  claim every sum, register in @operands {
+    @is_temporary(register) and every start: State {
+      @now(start).registers.get(register) == start.registers.locate(sum)
+    }
+  }
+
+  claim every start: State {
+    every register: Register {
+      if not @work.carried.has(register) and not @is_temporary(register) {
+        @now(start).registers.get(register) == start.registers.get(register)
+      }
+    }
+  }
+
+// A trip that begins in the state `start`, when `done` iterations have been run since the source's
+// setup left `entry`.
+spec data Trip { entry: State, done: Int, start: State } where done >= 0
+
+spec fn Trip.first(self) -> Word { Word.wrap(@done) }
+
+// The state at the end of what has been written, for a trip that begins at `start`.
+spec fn Writer.now(self, start: State) -> State { start.run(@body) }
+
+spec fn Writer.turn(self, trip: Trip) -> Turn {
+  Turn { base: trip.entry.registers, index: trip.first() +% @copy_index }
+}
+
+spec fn Writer.is_temporary(self, register: Register) -> Bool {
+  @setup.lent.has(register) and not @pointer_registers.has(register)
+}
+
+// Whether the trip finds the setup's values in place, and each pointer at its first iteration.
+spec fn Writer.can_begin(self, trip: Trip) -> Bool {
+  (every register: Register {
+    if @setup.is_fixed(:register(register)) {
+      trip.start.registers.get(register) == @setup.outcome(trip.entry).registers.get(register)
+    }
+  })
+    and every index, register in @pointer_registers {
+      trip.start.registers.get(register)
+        == @pointers.all[index].value.at(trip.entry.registers, trip.first())
+    }
+}
+
+// Whether what has been written brings the trip to the state that the work has reached.
+spec fn Writer.tracks(self, trip: Trip, reached: State) -> Bool {
+  @now(trip.start).agrees(reached, @work.carried) and every register, renamed in @temporaries {
+    @work.carried.has(register)
+      or @now(trip.start).registers.get(renamed) == reached.registers.get(register)
+  }
+}
+
+// Whether it's writing the same loop, and the setup has only grown.
+spec fn Writer.continues(self, earlier: Writer) -> Bool {
+  identical(@work, earlier.work)
+    and identical(@pointers, earlier.pointers)
+    and @pointer_registers == earlier.pointer_registers
+    and @setup.extends(earlier.setup)
+}
+
+// Whether all that has been written since then only fills new registers.
+spec fn Writer.prepares(self, earlier: Writer) -> Bool {
+  @continues(earlier)
+    and @copy_index == earlier.copy_index
+    and identical(@temporaries, earlier.temporaries)
+    and every start: State {
+      identical(@now(start).memory, earlier.now(start).memory)
+        and every register in 0..earlier.setup.next_virtual {
+          @now(start).registers.get(register) == earlier.now(start).registers.get(register)
+        }
+    }
+}
+
+spec fn Writer.has_issued(self, operand: Operand) -> Bool {
+  operand is not :register(register) or register < @setup.next_virtual
+}
+
 fn Writer.new(analysis: Analysis, shared: Pointers) -> Writer {
+  proved require analysis.is_well_formed() and analysis.has_counters(shared.all)
+  proved require shared.routes_are_right()
+  claim result.body.is_empty() and result.temporaries.is_empty()
+  claim identical(result.work, analysis.work) and identical(result.pointers, shared)
+  claim every register: Register {
+    result.setup.overwritten.has(register)
+      == (analysis.counters.has(register) or analysis.work.carried.has(register))
+  }
+
   var ahead = Setup.new(analysis.counters.keys() + analysis.work.carried.keys())
   var pointer_registers = List<Register>()
   for at, pointer in shared.all {
     invariant pointer_registers.size == at
+    invariant ahead.overwritten == analysis.counters.keys() + analysis.work.carried.keys()
     invariant every index, register in pointer_registers {
-      if shared.all[index].counter is some(counter) {
-        register == counter
-      } else {
-        ahead.lent.has(register)
-      }
+      (every earlier in 0..index { pointer_registers[earlier] != register })
+        and if shared.all[index].counter is some(counter) {
+          register == counter
+        } else {
+          ahead.lent.has(register)
+        }
     }
 
     pointer_registers.push(pointer.counter else ahead.fresh_register())
@@ -99,44 +199,257 @@ fn Writer.is_short_of(edit self, pointer: Size, iterations: Formula) -> Conditio
 
 // That many copies of the work, followed by one step of each pointer.
 fn Writer.trip(edit self, copies: Copies) -> List<Instruction> {
+  proved require @body.is_empty() and @temporaries.is_empty()
+  claim @continues(old self) and @body.is_empty() and @temporaries.is_empty()
+  claim @advances(result, copies)
+
   for index in 0..copies {
-    @copy_index = Word(index)
-    @operands.clear()
-    for action in @work.actions {
-      instruction = @instruction(action)
-      @body.push(instruction)
+    invariant @continues(old self)
+    invariant every trip: Trip {
+      if @is_ready(trip) { @tracks(trip, @work.after(trip.entry, trip.done + index)) }
+    }
+
+    spec earlier = self
+    @add_copy(Word(index))
+    prove every trip: Trip {
+      if @is_ready(trip) {
+        @tracks(trip, @work.after(trip.entry, trip.done + index + 1))
+      }
+    } by {
+      prove earlier.is_ready(trip)
+      prove identical(@turn(trip), work.turn(trip.entry, trip.done + index))
     }
   }
 
-  for index, pointer in @pointers.all {
-    register = @pointer_registers[index]
-    step = @setup.operand(pointer.value.step.scaled(copies))
-    @body.push(:compute(:add, register, :register(register), step))
+  spec worked = self
+  @temporaries.clear()
+  @operands.clear()
+  copied = replace(edit @body, [])
+  steps = @step_pointers(copies)
+  prove every trip: Trip {
+    if @is_ready(trip) { @arrives(trip, trip.start.run(copied + steps), copies) }
+  } by {
+    prove worked.is_ready(trip)
+    middle = trip.start.run(copied)
+    prove identical(middle, worked.now(trip.start))
+    prove @can_begin(Trip { ..trip, start: middle })
+    trip.start.runs_in_turn(copied, steps)
   }
 
-  replace(edit @body, [])
+  prove every start: State { @spares(start, start.run(copied + steps)) } by {
+    prove identical(start.run(copied), worked.now(start))
+    start.runs_in_turn(copied, steps)
+  }
+
+  copied + steps
+}
+
+fn Writer.step_pointers(edit self, copies: Copies) -> List<Instruction> {
+  claim @continues(old self) and @body == old @body and identical(@temporaries, old @temporaries)
+  claim every start: State { moves_only(@pointer_registers, start, start.run(result)) }
+  claim every trip: Trip {
+    if @can_begin(trip) {
+      @points_to(trip.entry, trip.done + copies, trip.start.run(result), @pointer_registers.size)
+    }
+  }
+
+  var steps = List<Instruction>()
+  for index, pointer in @pointers.all {
+    invariant @continues(old self)
+      and @body == old @body
+      and identical(@temporaries, old @temporaries)
+    invariant every start: State {
+      moves_only(@pointer_registers[..index], start, start.run(steps))
+    }
+
+    invariant every trip: Trip {
+      if @can_begin(trip) {
+        @points_to(trip.entry, trip.done + copies, trip.start.run(steps), index)
+      }
+    }
+
+    spec earlier = self
+    spec stepped = steps
+    register = @pointer_registers[index]
+    step = @setup.operand(pointer.value.step.scaled(copies))
+    steps.push(:compute(:add, register, :register(register), step))
+    prove every trip: Trip {
+      if @can_begin(trip) {
+        @points_to(trip.entry, trip.done + copies, trip.start.run(steps), index + 1)
+      }
+    } by {
+      prove earlier.can_begin(trip)
+      now = trip.start.run(stepped).registers
+      prove now.get(register) == pointer.value.at(trip.entry.registers, trip.first())
+      prove step is not :register(held) or not @pointer_registers.has(held)
+      prove now.value(step) == trip.start.registers.value(step)
+      prove now.value(step) == @setup.outcome(trip.entry).registers.value(step)
+      prove now.value(step) == pointer.value.step.value(trip.entry.registers) *% copies
+      pointer.value.advances(trip.entry.registers, trip.done, copies)
+    }
+  }
+
+  steps
+}
+
+spec fn moves_only(registers: [Register], before: State, after: State) -> Bool {
+  identical(before.memory, after.memory) and every register: Register {
+    registers.has(register) or after.registers.get(register) == before.registers.get(register)
+  }
+}
+
+// Whether the first `count` pointers are where they belong after `done` iterations.
+spec fn Writer.points_to(self, entry: State, done: Int, now: State, count: Int) -> Bool {
+  every index, register in @pointer_registers {
+    index >= count
+      or now.registers.get(register)
+        == @pointers.all[index].value.at(entry.registers, Word.wrap(done))
+  }
+}
+
+spec fn Writer.is_ready(self, trip: Trip) -> Bool {
+  @can_begin(trip) and trip.start.agrees(@work.after(trip.entry, trip.done), @work.carried)
+}
+
+// Whether `end` is that many iterations on from where the trip began.
+spec fn Writer.arrives(self, trip: Trip, end: State, copies: Int) -> Bool {
+  @points_to(trip.entry, trip.done + copies, end, @pointer_registers.size)
+    and end.agrees(@work.after(trip.entry, trip.done + copies), @work.carried)
+}
+
+// Whether nothing has changed but the registers that the loops are meant to write.
+spec fn Writer.spares(self, before: State, after: State) -> Bool {
+  every register: Register {
+    @work.carried.has(register)
+      or @setup.lent.has(register)
+      or @pointer_registers.has(register)
+      or after.registers.get(register) == before.registers.get(register)
+  }
+}
+
+// Whether each run of this body does that many iterations of the work.
+spec fn Writer.advances(self, body: [Instruction], copies: Int) -> Bool {
+  (every start: State { @spares(start, start.run(body)) }) and every trip: Trip {
+    if @is_ready(trip) { @arrives(trip, trip.start.run(body), copies) }
+  }
+}
+
+fn Writer.add_copy(edit self, index: Word) {
+  claim @continues(old self) and @copy_index == index
+  claim every trip: Trip {
+    every reached: State {
+      if @can_begin(trip) and (old self).tracks(trip, reached) {
+        @tracks(trip, @turn(trip).run(@work.actions, reached))
+      }
+    }
+  }
+
+  @copy_index = index
+  @operands.clear()
+  for at, action in @work.actions {
+    invariant @continues(old self) and @copy_index == index
+    invariant every trip: Trip {
+      every reached: State {
+        if @can_begin(trip) and (old self).tracks(trip, reached) {
+          @tracks(trip, @turn(trip).run(@work.actions[..at], reached))
+        }
+      }
+    }
+
+    @add_action(action)
+  }
 }
 
 // The inputs are looked up before the target is renamed, since an action may read what it writes.
+fn Writer.add_action(edit self, action: Action) {
+  claim @continues(old self) and @copy_index == old @copy_index
+  claim every trip: Trip {
+    every reached: State {
+      if @can_begin(trip) and (old self).tracks(trip, reached) {
+        @tracks(trip, @turn(trip).perform(action, reached))
+      }
+    }
+  }
+
+  instruction = @instruction(action)
+  spec prepared = self
+  prove every trip: Trip {
+    every reached: State {
+      if @can_begin(trip) and (old self).tracks(trip, reached) { @tracks(trip, reached) }
+    }
+  }
+
+  @add_renamed(instruction)
+  prove every trip: Trip {
+    if @can_begin(trip) { prepared.can_begin(trip) }
+  }
+}
+
+// Whether two states have the same memory, and the same value in the register, if there is one.
+spec fn same_effect(a: State, b: State, written: Register?) -> Bool {
+  identical(a.memory, b.memory)
+    and (written is not some(register) or a.registers.get(register) == b.registers.get(register))
+}
+
+// The result still writes the source's register.
 fn Writer.instruction(edit self, action: Action) -> Instruction {
+  claim @prepares(old self) and result.written() == action.written()
+  claim every trip: Trip {
+    every reached: State {
+      if @can_begin(trip) and @tracks(trip, reached) {
+        same_effect(
+          @now(trip.start).execute(result),
+          @turn(trip).perform(action, reached),
+          action.written(),
+        )
+      }
+    }
+  }
+
   match action {
     :move(to, :steady(value)) if not value.is_fixed() => {
       sum = @route(value)
-      :compute(:add, @target(to), :register(sum.base), sum.offset)
+      :compute(:add, to, :register(sum.base), sum.offset)
     }
-    :move(to, from) => {
-      value = @operand(from)
-      :move(@target(to), value)
-    }
-    :compute(op, to, a, b) => {
-      (left, right) = (@operand(a), @operand(b))
-      :compute(op, @target(to), left, right)
-    }
-    :load(width, to, from) => {
-      address = @address(from)
-      :load(width, @target(to), address)
-    }
+    :move(to, from) => :move(to, @operand(from))
+    :compute(op, to, a, b) => :compute(op, to, @operand(a), @operand(b))
+    :load(width, to, from) => :load(width, to, @address(from))
     :store(width, to, from) => :store(width, @address(to), @operand(from))
+  }
+}
+
+// A target that isn't carried gets a new register each time that it's written.
+fn Writer.add_renamed(edit self, instruction: Instruction) {
+  claim @continues(old self) and @copy_index == old @copy_index
+  claim every trip: Trip {
+    every before: State {
+      every after: State {
+        if (old self).tracks(trip, before)
+            and same_effect(
+              (old self).now(trip.start).execute(instruction),
+              after,
+              instruction.written(),
+            )
+            and differ_only_in(instruction.written(), before, after) {
+          @tracks(trip, after)
+        }
+      }
+    }
+  }
+
+  renamed: Instruction = match instruction {
+    :move(to, from) => :move(@target(to), from)
+    :compute(op, to, a, b) => :compute(op, @target(to), a, b)
+    :load(width, to, from) => :load(width, @target(to), from)
+    :store(_, _, _) => instruction
+  }
+
+  @body.push(renamed)
+}
+
+spec fn differ_only_in(written: Register?, a: State, b: State) -> Bool {
+  every register: Register {
+    written == register or a.registers.get(register) == b.registers.get(register)
   }
 }
 
@@ -152,6 +465,15 @@ fn Writer.source(self, register: Register) -> Register {
 }
 
 fn Writer.operand(edit self, input: Input) -> Operand {
+  claim @prepares(old self) and @has_issued(result)
+  claim every trip: Trip {
+    every reached: State {
+      if @can_begin(trip) and @tracks(trip, reached) {
+        @now(trip.start).registers.value(result) == @turn(trip).input(input, reached.registers)
+      }
+    }
+  }
+
   match input {
     :varying(register) => :register(@source(register))
     :steady(value) if value.is_fixed() => @setup.operand(value.start)
@@ -161,6 +483,12 @@ fn Writer.operand(edit self, input: Input) -> Operand {
 
 // A register that holds a pointer plus an offset.
 fn Writer.add_up(edit self, sum: Address) -> Register {
+  proved require @pointer_registers.has(sum.base) and @setup.is_fixed(sum.offset)
+  claim @prepares(old self) and @has_issued(:register(result))
+  claim every start: State {
+    @now(start).registers.get(result) == start.registers.locate(sum)
+  }
+
   if sum.offset == :constant(0) { return sum.base }
   if @operands.get(sum) is some(known) { return known }
   register = @setup.fresh_register()
@@ -170,6 +498,15 @@ fn Writer.add_up(edit self, sum: Address) -> Register {
 }
 
 fn Writer.address(edit self, place: Place) -> Address {
+  claim @prepares(old self) and @has_issued(:register(result.base)) and @has_issued(result.offset)
+  claim every trip: Trip {
+    every reached: State {
+      if @can_begin(trip) and @tracks(trip, reached) {
+        @now(trip.start).registers.locate(result) == @turn(trip).place(place, reached.registers)
+      }
+    }
+  }
+
   match place {
     :indexed(index, offset) => Address { base: @source(index), offset: @operand(offset) }
     :steady(value) if value.is_fixed() => Address {
@@ -182,6 +519,15 @@ fn Writer.address(edit self, place: Place) -> Address {
 
 // An advancing value, as a pointer and an offset.
 fn Writer.route(edit self, value: Steady) -> Address {
+  claim @prepares(old self)
+  claim @pointer_registers.has(result.base) and @setup.is_fixed(result.offset)
+  claim every trip: Trip {
+    if @can_begin(trip) {
+      trip.start.registers.locate(result)
+        == value.at(trip.entry.registers, trip.first() +% @copy_index)
+    }
+  }
+
   route = @pointers.routes[value]
   offset = route.offset.plus_times(@copy_index, value.step)
   Address { base: @pointer_registers[route.pointer], offset: @setup.operand(offset) }
