@@ -121,3 +121,33 @@ pub spec fn State.agrees(self, other: State, registers: Set<Register>) -> Bool {
     if registers.has(register) { @registers.get(register) == other.registers.get(register) }
   }
 }
+
+// How far a run has got.
+pub spec data Run { state: State, has_ended: Bool }
+
+// Whether two runs have made the same accesses, and have either both ended, with the same values in
+// the kept registers, or are both still going.
+pub spec fn Run.matches(self, other: Run, keep: [Register]) -> Bool {
+  identical(@state.memory, other.state.memory)
+    and @has_ended == other.has_ended
+    and (not @has_ended or every register in keep {
+      @state.registers.get(register) == other.state.registers.get(register)
+    })
+}
+
+// The loop after it has tried its condition that many times, and run its body each time it held.
+pub spec fn run_loop(source: Loop, start: State, tests: Int) -> Run {
+  if tests <= 0 {
+    return Run { state: start.run(source.setup), has_ended: false }
+  }
+
+  before = run_loop(source, start, tests - 1)
+  if before.has_ended or not before.state.registers.meet(source.condition) {
+    Run { ..before, has_ended: true }
+  } else {
+    Run { ..before, state: before.state.run(source.body) }
+  }
+}
+
+// A point in the run of a loop, and one in the run of what replaces it.
+pub spec data Meeting { tests: Int, steps: Int }

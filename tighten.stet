@@ -3,6 +3,7 @@
 
 pub module
 
+import ./behavior { State }
 import ./isa { Code, CodeSize, Loop, Register, RegisterCount }
 import ./pass/plan { Analysis, Plan }
 import ./pass/pointers { Sharing }
@@ -103,6 +104,7 @@ fn Tightened.beats(self, other: Tightened) -> Bool {
 // length needs no tail there, and so may fit when one with a copy less doesn't.
 fn unroll(analysis: Analysis, chosen: Plan, limits: Limits) -> Tightened? {
   proved require analysis.is_well_formed() and analysis.allows(chosen)
+  proved require every start: State { analysis.is_true_of(start.run(analysis.source.setup)) }
   claim if result is some(found) { fits(found.code, limits) and found.copies >= 1 }
 
   // Only a counted loop is unrolled, and no further than it can run or the processor could hold.
@@ -127,6 +129,7 @@ fn unroll(analysis: Analysis, chosen: Plan, limits: Limits) -> Tightened? {
 // Returns none if the code would break a limit.
 fn attempt(analysis: Analysis, chosen: Plan, copies: Copies, limits: Limits) -> Tightened? {
   proved require analysis.is_well_formed() and analysis.allows(chosen)
+  proved require every start: State { analysis.is_true_of(start.run(analysis.source.setup)) }
   claim if result is some(found) { fits(found.code, limits) and found.copies == copies }
 
   var written = rewrite.write(analysis, chosen, copies)

@@ -1,6 +1,9 @@
 // New code that may use any number of virtual registers, and its fitting into the real ones.
 
-import ../isa { Address, Code, Condition, Instruction, Line, Operand, Register, RegisterCount }
+import ../behavior { Count, Meeting, Run, State, run_loop }
+import ../isa {
+  Address, Code, Condition, Instruction, Line, Loop, Operand, Register, RegisterCount,
+}
 
 // Registers from this number up are virtual.
 pub const first_virtual = isa.max_registers
@@ -10,6 +13,64 @@ pub data While { condition: Condition, body: List<Instruction> }
 // The loops run one after the other. A virtual register that's first written in a loop mustn't
 // carry a value from one trip to the next, or out of the loop.
 pub data Draft { setup: List<Instruction>, loops: List<While>, keep: List<Register> }
+
+// A run of a draft, in which this many loops have ended.
+pub spec data Progress { state: State, finished: Int }
+
+// Each step tries a loop's condition, and then either runs its body or moves on to the next loop.
+pub spec fn Draft.after(self, start: State, steps: Int) -> Progress {
+  claim 0 <= result.finished <= @loops.size
+
+  if steps <= 0 { return Progress { state: start.run(@setup), finished: 0 } }
+  before = @after(start, steps - 1)
+  current = @loops.get(before.finished) else return before
+  if before.state.registers.meet(current.condition) {
+    Progress { ..before, state: before.state.run(current.body) }
+  } else {
+    Progress { ..before, finished: before.finished + 1 }
+  }
+}
+
+pub spec fn Draft.run(self, start: State, steps: Int) -> Run {
+  Progress { state, finished } = @after(start, steps)
+  Run { state, has_ended: finished == @loops.size }
+}
+
+// Whether the two runs match at some point where each has gone at least this far.
+pub spec fn Draft.meets(self, source: Loop, start: State, least: Int) -> Bool {
+  any point: Meeting {
+    point.tests >= least
+      and point.steps >= least
+      and @run(start, point.steps).matches(run_loop(source, start, point.tests), source.keep)
+  }
+}
+
+pub proof fn Draft.meets_at(self, source: Loop, start: State, least: Int, point: Meeting) {
+  require point.tests >= least and point.steps >= least
+  require @run(start, point.steps).matches(run_loop(source, start, point.tests), source.keep)
+  claim @meets(source, start, least)
+}
+
+pub proof fn Draft.never_goes_back(self, start: State, earlier: Int, later: Int) {
+  require 0 <= earlier <= later
+  claim @after(start, earlier).finished <= @after(start, later).finished
+
+  if earlier < later { @never_goes_back(start, earlier, later - 1) }
+}
+
+// Whether that many trips round the first loop do `copies` of the source's iterations each.
+pub spec fn Draft.keeps_pace(self, source: Loop, copies: Int, start: State, trips: Int) -> Bool {
+  @after(start, trips).finished > 0
+    or @run(start, trips).matches(run_loop(source, start, trips * copies), source.keep)
+}
+
+pub spec fn Draft.replaces(self, source: Loop, copies: Int) -> Bool {
+  @loops.size >= 1 and @keep == source.keep and every start: State {
+    every count: Count {
+      @meets(source, start, count.value) and @keeps_pace(source, copies, start, count.value)
+    }
+  }
+}
 
 // Removes the setup's arithmetic that nothing reads, such as the start of a counter that was
 // dropped.

@@ -1,6 +1,6 @@
 // Writes the new loop that a plan describes, with virtual registers.
 
-import ../behavior { Count, Registers, State }
+import ../behavior { Count, Meeting, Registers, State, run_loop }
 import ../isa { Address, Condition, Instruction, Operand, Register, Word }
 import ./draft { Draft, While, first_virtual }
 import ./formula { Formula }
@@ -11,11 +11,15 @@ import ./steady { Steady }
 import ./trips { Copies }
 import ./work { Action, Input, Place, Turn, Work }
 
+part proofs/rewrite
+
 // With more than one copy, the main loop does as many whole trips as are certain to be needed, and
 // a tail with a single copy does the rest.
 pub fn write(analysis: Analysis, chosen: Plan, copies: Copies) -> Draft {
   require copies == 1 or chosen.driver is not none
   proved require analysis.is_well_formed() and analysis.allows(chosen)
+  proved require every start: State { analysis.is_true_of(start.run(analysis.source.setup)) }
+  claim result.replaces(analysis.source, copies)
 
   var writer = Writer.new(analysis, chosen.pointers), loops = List<While>()
   var exit_test = analysis.source.condition, needs_tail = true
@@ -32,12 +36,35 @@ pub fn write(analysis: Analysis, chosen: Plan, copies: Copies) -> Draft {
     }
   }
 
+  spec before_tail = writer
   if needs_tail {
     loops.push(While { condition: exit_test, body: writer.trip(1) })
   }
 
+  spec before_setup = writer
   added = writer.finish_setup(chosen.final_values)
-  Draft { setup: analysis.source.setup + added, loops, keep: analysis.source.keep }
+  spec extra = added
+  written = Draft { setup: analysis.source.setup + added, loops, keep: analysis.source.keep }
+
+  spec job = Job { analysis, chosen, copies, writer, added: extra, written }
+  prove writer.has_finished(before_tail)
+  prove if copies > 1 { writer.advances(written.loops[0].body, copies) } by {
+    writer.still_advances(before_tail, written.loops[0].body, copies)
+  }
+
+  prove if needs_tail {
+    writer.advances(written.loops[written.loops.size - 1].body, 1)
+  } by {
+    writer.still_advances(before_setup, written.loops[written.loops.size - 1].body, 1)
+  }
+
+  prove every entry: State { job.has_loops(entry) } by {
+    prove if copies > 1 { job.is_main(written.loops[0], entry) }
+    prove if needs_tail { job.is_tail(written.loops[written.loops.size - 1], entry) }
+  }
+
+  proof job.is_right()
+  written
 }
 
 type Writer {
@@ -100,6 +127,14 @@ spec fn Writer.turn(self, trip: Trip) -> Turn {
 
 spec fn Writer.is_temporary(self, register: Register) -> Bool {
   @setup.lent.has(register) and not @pointer_registers.has(register)
+}
+
+spec fn Writer.holds_setup(self, entry: State, now: State) -> Bool {
+  every register: Register {
+    if @setup.is_fixed(:register(register)) {
+      now.registers.get(register) == @setup.outcome(entry).registers.get(register)
+    }
+  }
 }
 
 // Whether the trip finds the setup's values in place, and each pointer at its first iteration.
@@ -181,18 +216,86 @@ fn Writer.new(analysis: Analysis, shared: Pointers) -> Writer {
 // The pointers start late, so that each can take over the register that it starts from. The
 // counters are overwritten last, once nothing needs their first values.
 fn Writer.finish_setup(edit self, final_values: Map<Register, Formula>) -> List<Instruction> {
-  finals = final_values.map((counter, value) => (counter, @setup.operand(value)))
-  for index, pointer in @pointers.all {
-    if pointer.counter is not none { continue }
-    start = @setup.operand(pointer.value.start)
-    @setup.start(@pointer_registers[index], start)
+  proved require every counter, _ in final_values {
+    counter < first_virtual and @setup.overwritten.has(counter)
   }
 
-  @setup.instructions + finals.map(((counter, value)) => Instruction.move(counter, value))
+  claim @has_finished(old self)
+  claim every entry: State { @sets_up(entry, entry.run(result), final_values) }
+
+  moves = @final_moves(final_values)
+  spec ready = self
+  for index, pointer in @pointers.all {
+    invariant @has_finished(ready)
+    invariant every entry: State { @has_started(entry, index) }
+
+    if pointer.counter is not none { continue }
+    @start_pointer(index)
+  }
+
+  prove every entry: State {
+    @sets_up(entry, entry.run(@setup.instructions + moves), final_values)
+  } by {
+    entry.runs_in_turn(@setup.instructions, moves)
+    prove ready.assigns(moves, final_values, entry, @setup.outcome(entry))
+    prove @has_started(entry, @pointers.all.size)
+  }
+
+  @setup.instructions + moves
+}
+
+fn Writer.start_pointer(edit self, index: Size) {
+  proved require index < @pointers.all.size and @pointers.all[index].counter is none
+  claim @has_finished(old self)
+  claim every entry: State {
+    if (old self).has_started(entry, index) { @has_started(entry, index + 1) }
+  }
+
+  start = @setup.operand(@pointers.all[index].value.start)
+  @setup.start(@pointer_registers[index], start)
+}
+
+fn Writer.final_moves(edit self, final_values: Map<Register, Formula>) -> List<Instruction> {
+  proved require every counter, _ in final_values {
+    counter < first_virtual and @setup.overwritten.has(counter)
+  }
+
+  claim @continues(old self)
+  claim every entry: State {
+    every now: State { @assigns(result, final_values, entry, now) }
+  }
+
+  var moves = List<Instruction>()
+  for counter, value in final_values {
+    invariant @continues(old self)
+    invariant every entry: State {
+      every now: State {
+        if @holds_setup(entry, now) {
+          identical(now.run(moves).memory, now.memory) and every register: Register {
+            now.run(moves).registers.get(register)
+              == if final_values.get(register) is some(last) and not _rest.has(register) {
+                last.value(entry.registers)
+              } else {
+                now.registers.get(register)
+              }
+          }
+        }
+      }
+    }
+
+    moves.push(:move(counter, @setup.operand(value)))
+  }
+
+  moves
 }
 
 // A condition that holds until a pointer has advanced by that many iterations.
 fn Writer.is_short_of(edit self, pointer: Size, iterations: Formula) -> Condition {
+  claim @continues(old self) and @body == old @body and identical(@temporaries, old @temporaries)
+  claim every entry: State {
+    @stops_at(result, pointer, entry, iterations.value(entry.registers))
+  }
+
   end = @setup.operand(@pointers.all[pointer].value.after(iterations))
   Condition { left: :register(@pointer_registers[pointer]), relation: :not_equal, right: end }
 }
