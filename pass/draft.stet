@@ -5,6 +5,8 @@ import ../isa {
   Address, Code, Condition, Instruction, Line, Loop, Operand, Register, RegisterCount,
 }
 
+part proofs/draft
+
 // Registers from this number up are virtual.
 pub const first_virtual = isa.max_registers
 
@@ -72,28 +74,114 @@ pub spec fn Draft.replaces(self, source: Loop, copies: Int) -> Bool {
   }
 }
 
+// Whether the two take the same path, step for step, and end with the same kept registers.
+pub spec fn Draft.mirrors(self, other: Draft) -> Bool {
+  @keep == other.keep and @loops.size == other.loops.size and every start: State {
+    every steps: Count {
+      @after(start, steps.value).finished == other.after(start, steps.value).finished
+        and @run(start, steps.value).matches(other.run(start, steps.value), @keep)
+    }
+  }
+}
+
+pub proof fn Draft.also_replaces(self, other: Draft, source: Loop, copies: Int) {
+  require @mirrors(other) and other.replaces(source, copies)
+  claim @replaces(source, copies)
+
+  prove every start: State {
+    every count: Count { @meets(source, start, count.value) }
+  } by {
+    prove other.meets(source, start, count.value)
+    prove every point: Meeting {
+      if point.steps >= 0 {
+        @run(start, point.steps).matches(other.run(start, point.steps), @keep)
+      }
+    } by {
+      steps = Count { value: point.steps }
+      prove @run(start, steps.value).matches(other.run(start, steps.value), @keep)
+    }
+  }
+}
+
 // Removes the setup's arithmetic that nothing reads, such as the start of a counter that was
 // dropped.
 pub fn Draft.prune_setup(edit self) {
-  var live = Set.of(@keep), needed = List<Instruction>()
-  for each_loop in @loops {
-    live.extend(each_loop.condition.registers())
-    for instruction in each_loop.body { add_reads(edit live, instruction) }
+  claim @mirrors(old self)
+
+  live = @read_after_setup()
+  @setup = prune(@setup, live)
+  prove every start: State {
+    every steps: Count {
+      @after(start, steps.value).finished == (old self).after(start, steps.value).finished
+        and @after(start, steps.value).state
+          .agrees((old self).after(start, steps.value).state, live)
+    }
+  } by {
+    @stays_in_step(old self, live, start, steps.value)
+  }
+}
+
+fn Draft.read_after_setup(self) -> Set<Register> {
+  claim every register in @keep { result.has(register) }
+  claim every each_loop in @loops { each_loop.reads_only(result) }
+
+  var live = Set.of(@keep)
+  for index, each_loop in @loops {
+    invariant every register in @keep { live.has(register) }
+    invariant every earlier in @loops[..index] { earlier.reads_only(live) }
+
+    spec before = live
+    for at, instruction in each_loop.body {
+      invariant every register: Register {
+        if before.has(register) { live.has(register) }
+      }
+
+      invariant every earlier in each_loop.body[..at] { reads_only(:run(earlier), live) }
+
+      add_reads(edit live, :run(instruction))
+    }
+
+    add_reads(edit live, :branch(each_loop.condition, 0))
   }
 
-  for instruction in reverse @setup {
+  live
+}
+
+// Returns the instructions that touch memory or lead to a wanted register.
+fn prune(instructions: [Instruction], wanted: Set<Register>) -> List<Instruction> {
+  claim every start: State { start.run(result).agrees(start.run(instructions), wanted) }
+
+  var live = wanted, needed = List<Instruction>()
+  for at, instruction in reverse instructions {
+    invariant every a: State {
+      every b: State {
+        if a.agrees(b, live) {
+          a.run(needed.reversed()).agrees(b.run(instructions[at..]), wanted)
+        }
+      }
+    }
+
+    prove instructions[at..] == [instruction] + instructions[at + 1..]
+    prove (needed + [instruction]).reversed() == [instruction] + needed.reversed()
+    proof first_runs_first(instruction, instructions[at + 1..])
+    proof first_runs_first(instruction, needed.reversed())
     is_read = instruction.written() is some(register) and live.swap_remove(register)
     if is_read or instruction is :load(_, _, _) | :store(_, _, _) {
-      add_reads(edit live, instruction)
+      add_reads(edit live, :run(instruction))
       needed.push(instruction)
     }
   }
 
-  @setup = needed.reversed()
+  needed.reversed()
 }
 
-fn add_reads(edit live: Set<Register>, instruction: Instruction) {
-  for named in Line.run(instruction).reads() {
+fn add_reads(edit live: Set<Register>, line: Line) {
+  claim reads_only(line, live)
+  claim every register: Register {
+    if (old live).has(register) { live.has(register) }
+  }
+
+  for named in line.reads() {
     if named is some(register) { live.add(register) }
   }
 }
