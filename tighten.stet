@@ -134,7 +134,7 @@ fn attempt(analysis: Analysis, chosen: Plan, copies: Copies, limits: Limits) -> 
 
   var written = rewrite.write(analysis, chosen, copies)
   written.prune_setup()
-  code = try written.allocate(limits.registers)
+  code = (try written.allocate(limits.registers)).code()
   if code.lines.size > limits.size { return none }
   if code.missing_register(limits.registers) is not none { panic("a virtual register got no home") }
   Tightened {

@@ -4,6 +4,7 @@ import ../behavior { Count, Meeting, Run, State, run_loop }
 import ../isa {
   Address, Code, Condition, Instruction, Line, Loop, Operand, Register, RegisterCount,
 }
+import ./rename
 
 part proofs/draft
 
@@ -186,22 +187,29 @@ fn add_reads(edit live: Set<Register>, line: Line) {
   }
 }
 
-// Returns none if `count` registers aren't enough.
-pub fn Draft.allocate(self, count: RegisterCount) -> Code? {
-  homes = try find_homes(@code(register => register), @keep, count)
-  @code(register => homes[register])
+pub spec fn use_only(instructions: [Instruction], count: Int) -> Bool {
+  every instruction in instructions { Line.run(instruction).uses_only(count) }
 }
 
-// Lays the draft out with each register renamed, and without the moves that this makes pointless.
-fn Draft.code(self, home: fn(Register) -> Register) -> Code {
-  var code = Code {}
-  code.add_all(rename_all(@setup, home))
-  for While { condition, body } in @loops {
-    left = rename_operand(condition.left, home)
-    right = rename_operand(condition.right, home)
-    code.add_while(Condition { ..condition, left, right }, rename_all(body, home))
-  }
+pub spec fn While.uses_only(self, count: Int) -> Bool {
+  Line.branch(@condition, 0).uses_only(count) and use_only(@body, count)
+}
 
+pub spec fn Draft.uses_only(self, count: Int) -> Bool {
+  use_only(@setup, count) and every each_loop in @loops { each_loop.uses_only(count) }
+}
+
+// The same draft in real registers. Returns none if `count` of them aren't enough.
+pub fn Draft.allocate(self, count: RegisterCount) -> Draft? {
+  claim if result is some(fitted) { fitted.mirrors(self) and fitted.uses_only(count) }
+
+  rename.rename(self, try find_homes(@code(), @keep, count), count)
+}
+
+pub fn Draft.code(self) -> Code {
+  var code = Code {}
+  code.add_all(@setup)
+  for While { condition, body } in @loops { code.add_while(condition, body) }
   code
 }
 
@@ -251,28 +259,4 @@ fn find_homes(code: Code, keep: [Register], count: RegisterCount) -> List<Regist
   }
 
   homes
-}
-
-fn rename_all(instructions: [Instruction], home: fn(Register) -> Register) -> List<Instruction> {
-  var renamed = instructions.map(instruction => rename(instruction, home))
-  renamed.retain(instruction => not (instruction is :move(to, :register(from)) and to == from))
-  renamed
-}
-
-fn rename(instruction: Instruction, home: fn(Register) -> Register) -> Instruction {
-  match instruction {
-    :move(to, from) => :move(home(to), rename_operand(from, home))
-    :compute(op, to, a, b) =>
-      :compute(op, home(to), rename_operand(a, home), rename_operand(b, home))
-    :load(width, to, from) => :load(width, home(to), rename_address(from, home))
-    :store(width, to, from) => :store(width, rename_address(to, home), rename_operand(from, home))
-  }
-}
-
-fn rename_address(address: Address, home: fn(Register) -> Register) -> Address {
-  Address { base: home(address.base), offset: rename_operand(address.offset, home) }
-}
-
-fn rename_operand(operand: Operand, home: fn(Register) -> Register) -> Operand {
-  if operand is :register(register) { :register(home(register)) } else { operand }
 }

@@ -1,4 +1,9 @@
 import ../assembly { parse }
+import ../tests/random_loops { Maker }
+import ./plan
+import ./pointers { Sharing }
+import ./rewrite
+import ./trips { Copies }
 
 fn draft_of(text: Str) -> Draft {
   isa.Loop { setup, condition, body, keep } = parse(text)
@@ -17,7 +22,7 @@ const sum_row = """
   """
 
 test "registers are reused, but not one that the next trip reads" {
-  expect draft_of(sum_row).allocate(5)?.text() == """
+  expect draft_of(sum_row).allocate(5)?.code().text() == """
     0: mov r4, r0
     1: add r0, r0, r1
     2: if r4 == r0 goto 7
@@ -35,4 +40,42 @@ test "the setup loses unread arithmetic, and keeps its loads" {
   var draft = draft_of("mov r0, 1\nmov r1, 2\nmov r2, 3\nldb r3, [r2]\nwhile r4 < r5\nend keep r1")
   draft.prune_setup()
   expect draft.setup.map(instruction => instruction.written()) == [1, 2, 3]
+}
+
+// Whether the check accepts these homes for r256 to r259.
+fn accepts(text: Str, virtual_homes: [Register]) -> Bool {
+  homes = List<Register>.filled_by(first_virtual, register => register) + virtual_homes
+  rename.rename(draft_of(text), homes, 6) is not none
+}
+
+test accepts {
+  sum_row, [4, 0, 4, 1]          => true
+  sum_row, [4, 1, 4, 0]          => true
+  sum_row, [4, 0, 4, 3]          => false  // The next trip reads r3.
+  sum_row, [4, 0, 4, 0]          => false  // The test reads r257.
+  sum_row, [1, 0, 4, 5]          => false  // The setup has yet to read r1.
+  sum_row, [4, 0, 4, 6]          => false  // There's no r6.
+  sum_row, [4, 0, 4]             => false
+  sum_row + ", r1", [4, 0, 4, 1] => false
+}
+
+// A refusal would only show as slower code, so no other test would be sure to notice it.
+test "the check accepts all the homes that are found for random loops" (seed: u64) {
+  set_time_limit(120s)
+  var maker = Maker.new(seed)
+  for _ in 0..10 {
+    source = maker.source()
+    count = maker.limits(source).registers
+    if source.missing_register(count) is not none { panic("the loop fits its limits") }
+    analysis = plan.analyze(source, count)
+    for sharing in Sharing.all {
+      chosen = analysis.plan(sharing, count) else continue
+      for copies in 1..=if chosen.driver is none { 1 } else { 3 } {
+        var written = rewrite.write(analysis, chosen, Copies(copies))
+        written.prune_setup()
+        homes = find_homes(written.code(), written.keep, count) else continue
+        expect rename.rename(written, homes, count) is not none
+      }
+    }
+  }
 }
