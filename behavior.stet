@@ -151,3 +151,78 @@ pub spec fn run_loop(source: Loop, start: State, tests: Int) -> Run {
 
 // A point in the run of a loop, and one in the run of what replaces it.
 pub spec data Meeting { tests: Int, steps: Int }
+
+// Code that's about to run the line `at`.
+pub spec data Position { state: State, at: Int }
+
+// Code that has ended stays where it is.
+pub spec fn step(code: Code, position: Position) -> Position {
+  Position { state, at } = position
+  line = code.lines.get(at) else return position
+  match line {
+    :run(instruction) => Position { state: state.execute(instruction), at: at + 1 }
+    :branch(condition, target) => Position {
+      state,
+      at: if state.registers.meet(condition) { target } else { at + 1 },
+    }
+  }
+}
+
+// Where the code is after that many instructions.
+pub spec fn position_after(code: Code, start: State, steps: Int) -> Position {
+  if steps <= 0 { return Position { state: start, at: 0 } }
+  step(code, position_after(code, start, steps - 1))
+}
+
+pub spec fn run_code(code: Code, start: State, steps: Int) -> Run {
+  Position { state, at } = position_after(code, start, steps)
+  Run { state, has_ended: at >= code.lines.size }
+}
+
+// Whether the two runs match at some point where each has gone at least this far.
+pub spec fn meet(code: Code, source: Loop, start: State, least: Int) -> Bool {
+  any point: Meeting {
+    point.tests >= least
+      and point.steps >= least
+      and run_code(code, start, point.steps)
+        .matches(run_loop(source, start, point.tests), source.keep)
+  }
+}
+
+// From any registers and memory, however far both have run, they match again later. A list of
+// accesses only grows, so they make the same ones in the same order, and one ends if the other
+// does.
+pub spec fn does_the_same(code: Code, source: Loop) -> Bool {
+  every start: State {
+    every least: Count { meet(code, source, start, least.value) }
+  }
+}
+
+// The main loop begins after the code's first branch, which is its test on the way in.
+pub spec fn main_top(code: Code) -> Int {
+  (code.lines.find_where(line => line is :branch(_, _)) else code.lines.size) + 1
+}
+
+// Whether the code begins that many trips round its main loop, one every `trip_size` instructions.
+pub spec fn makes_trips(code: Code, start: State, trip_size: Int, trips: Int) -> Bool {
+  every trip in 0..trips {
+    position_after(code, start, main_top(code) + trip * trip_size).at == main_top(code)
+  }
+}
+
+// Whether the main loop is `trip_size` lines long, and each trip round it makes the accesses of
+// `copies` of the source's iterations.
+pub spec fn has_pace(code: Code, source: Loop, trip_size: Int, copies: Int) -> Bool {
+  trip_size >= 1
+    and code.lines.get(main_top(code) + trip_size - 1) is some(:branch(_, target))
+    and target == main_top(code)
+    and every start: State {
+      every trips: Count {
+        if makes_trips(code, start, trip_size, trips.value) {
+          source_run = run_loop(source, start, trips.value * copies)
+          code_run = run_code(code, start, main_top(code) + trips.value * trip_size)
+          not source_run.has_ended and identical(code_run.state.memory, source_run.state.memory)
+        }
+      }
+    }
+}

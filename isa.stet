@@ -123,6 +123,17 @@ pub data Code { lines: List<Line> = [] }
 
 // The loop as it stands, with nothing tightened.
 pub fn Loop.code(self) -> Code {
+  spec top = @setup.size + 1
+  claim result.lines.size == top + @body.size + 1
+  claim every at, instruction in @setup { result.lines[at] == :run(instruction) }
+  claim every at in top..top + @body.size { result.lines[at] == :run(@body[at - top]) }
+  claim result.lines[top - 1] is :branch(is_done, exit)
+    and is_done == Condition { ..@condition, relation: @condition.relation.negated() }
+    and exit == result.lines.size
+  claim result.lines[top + @body.size] is :branch(again, target)
+    and again == @condition
+    and target == top
+
   var code = Code {}
   code.add_all(@setup)
   code.add_while(@condition, @body)

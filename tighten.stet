@@ -5,6 +5,7 @@ pub module
 
 import ./behavior { State }
 import ./isa { Code, CodeSize, Loop, Register, RegisterCount }
+import ./pass/layout
 import ./pass/plan { Analysis, Plan }
 import ./pass/pointers { Sharing }
 import ./pass/rewrite
@@ -52,7 +53,14 @@ pub TightenError is Shown {
 // Returns the code with the fewest instructions per pixel that it finds within the limits. That's
 // the loop as it stands if nothing better fits.
 pub fn tighten(source: Loop, limits: Limits) -> Tightened fails TightenError {
-  claim if succeeds { fits(result.code, limits) }
+  claim if succeeds { behavior.does_the_same(result.code, source) }
+  claim if succeeds {
+    fits(result.code, limits) and 1 <= result.copies <= limits.copies
+  }
+
+  claim if succeeds {
+    behavior.has_pace(result.code, source, result.trip_size, result.copies)
+  }
 
   // A loop that fits as it stands is never refused, and never gets more instructions per pixel.
   claim if fits(source.code(), limits)
@@ -65,6 +73,7 @@ pub fn tighten(source: Loop, limits: Limits) -> Tightened fails TightenError {
   }
 
   plain = source.code()
+  proof layout.plain_replaces(plain, source)
   var best: Tightened? = none
   if plain.lines.size <= limits.size {
     best = Tightened {
@@ -78,6 +87,7 @@ pub fn tighten(source: Loop, limits: Limits) -> Tightened fails TightenError {
 
   analysis = plan.analyze(source, limits.registers)
   for sharing in Sharing.all {
+    invariant if best is some(known) { known.is_right(source, limits) }
     invariant if fits(source.code(), limits) {
       best is some(known)
         and known.copies >= 1
@@ -87,10 +97,18 @@ pub fn tighten(source: Loop, limits: Limits) -> Tightened fails TightenError {
     chosen = analysis.plan(sharing, limits.registers) else continue
     candidate = unroll(analysis, chosen, limits) else continue
     if best is some(known) and not candidate.beats(known) { continue }
+    proof if best is some(known) { no_slower(candidate, known, source.body.size + 1) }
     best = candidate
   }
 
   best else fail :too_large
+}
+
+spec fn Tightened.is_right(self, source: Loop, limits: Limits) -> Bool {
+  behavior.does_the_same(@code, source)
+    and behavior.has_pace(@code, source, @trip_size, @copies)
+    and fits(@code, limits)
+    and 1 <= @copies <= limits.copies
 }
 
 pub fn Tightened.instructions_per_pixel(self) -> F64 { F64(@trip_size) / F64(@copies) }
@@ -100,12 +118,19 @@ fn Tightened.beats(self, other: Tightened) -> Bool {
   (@trip_size * other.copies, @code.lines.size) < (other.trip_size * @copies, other.code.lines.size)
 }
 
+proof fn no_slower(winner: Tightened, loser: Tightened, per_pixel: Int) {
+  require loser.copies >= 1 and winner.trip_size * loser.copies <= loser.trip_size * winner.copies
+  claim if loser.trip_size <= per_pixel * loser.copies {
+    winner.trip_size <= per_pixel * winner.copies
+  }
+}
+
 // A binary search for the most copies that fit. It begins at the top, since a loop of a known
 // length needs no tail there, and so may fit when one with a copy less doesn't.
 fn unroll(analysis: Analysis, chosen: Plan, limits: Limits) -> Tightened? {
   proved require analysis.is_well_formed() and analysis.allows(chosen)
   proved require every start: State { analysis.is_true_of(start.run(analysis.source.setup)) }
-  claim if result is some(found) { fits(found.code, limits) and found.copies >= 1 }
+  claim if result is some(found) { found.is_right(analysis.source, limits) }
 
   // Only a counted loop is unrolled, and no further than it can run or the processor could hold.
   longest_run = Int(chosen.driver?.most else 1)
@@ -113,6 +138,8 @@ fn unroll(analysis: Analysis, chosen: Plan, limits: Limits) -> Tightened? {
   var low = 1, high = min(limits.copies, max(min(longest_run, room), 1))
   var best: Tightened? = none, copies = high
   while low <= high {
+    invariant if best is some(found) { found.is_right(analysis.source, limits) }
+
     if attempt(analysis, chosen, Copies(copies), limits) is some(candidate) {
       best = candidate
       low = copies + 1
@@ -128,28 +155,26 @@ fn unroll(analysis: Analysis, chosen: Plan, limits: Limits) -> Tightened? {
 
 // Returns none if the code would break a limit.
 fn attempt(analysis: Analysis, chosen: Plan, copies: Copies, limits: Limits) -> Tightened? {
+  require copies <= limits.copies
   proved require analysis.is_well_formed() and analysis.allows(chosen)
   proved require every start: State { analysis.is_true_of(start.run(analysis.source.setup)) }
-  claim if result is some(found) { fits(found.code, limits) and found.copies == copies }
+  claim if result is some(found) { found.is_right(analysis.source, limits) }
 
   var written = rewrite.write(analysis, chosen, copies)
+  spec whole = written
   written.prune_setup()
-  code = (try written.allocate(limits.registers)).code()
+  fitted = try written.allocate(limits.registers)
+  code = fitted.code()
   if code.lines.size > limits.size { return none }
-  if code.missing_register(limits.registers) is not none { panic("a virtual register got no home") }
+
+  proof written.also_replaces(whole, analysis.source, copies)
+  proof fitted.also_replaces(written, analysis.source, copies)
+  proof layout.code_replaces(code, fitted, analysis.source, copies)
   Tightened {
-    copies,
-    trip_size: first_trip_size(code),
     code,
+    copies,
+    trip_size: fitted.loops[0].body.size + 1,
     dropped_counters: analysis.dropped_counters(chosen),
     exit_test: chosen.exit_test,
   }
-}
-
-fn first_trip_size(code: Code) -> Size {
-  for at, line in code.lines {
-    if line is :branch(_, top) and top <= at { return at - top + 1 }
-  }
-
-  panic("the code has a loop")
 }

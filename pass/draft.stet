@@ -4,6 +4,7 @@ import ../behavior { Count, Meeting, Run, State, run_loop }
 import ../isa {
   Address, Code, Condition, Instruction, Line, Loop, Operand, Register, RegisterCount,
 }
+import ./layout
 import ./rename
 
 part proofs/draft
@@ -207,9 +208,27 @@ pub fn Draft.allocate(self, count: RegisterCount) -> Draft? {
 }
 
 pub fn Draft.code(self) -> Code {
+  claim layout.lays_out(result, self)
+  claim every count: RegisterCount {
+    if @uses_only(count) { result.uses_only(count) }
+  }
+
   var code = Code {}
   code.add_all(@setup)
-  for While { condition, body } in @loops { code.add_while(condition, body) }
+  for index, each_loop in @loops {
+    invariant layout.has_instructions(code, 0, @setup)
+      and code.lines.size == layout.entry_of(self, index)
+    invariant every earlier in 0..index {
+      layout.has_while(code, layout.entry_of(self, earlier), @loops[earlier])
+    }
+
+    invariant every count: RegisterCount {
+      if @uses_only(count) { code.uses_only(count) }
+    }
+
+    code.add_while(each_loop.condition, each_loop.body)
+  }
+
   code
 }
 
