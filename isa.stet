@@ -210,14 +210,23 @@ pub fn Code.missing_register(self, count: RegisterCount) -> Register? {
   none
 }
 
+pub spec fn Operand.uses_only(self, count: Int) -> Bool {
+  self is not :register(register) or register < count
+}
+
 pub spec fn Line.uses_only(self, count: Int) -> Bool {
   every named in @registers() {
     if named is some(register) { register < count }
   }
 }
 
+pub spec fn use_only(instructions: [Instruction], count: Int) -> Bool {
+  every instruction in instructions { Line.run(instruction).uses_only(count) }
+}
+
 pub spec fn Loop.uses_only(self, count: Int) -> Bool {
-  (every instruction in @setup + @body { Line.run(instruction).uses_only(count) })
+  use_only(@setup, count)
+    and use_only(@body, count)
     and every register in @condition.registers() + @keep { register < count }
 }
 

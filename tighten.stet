@@ -9,6 +9,7 @@ import ./pass/layout
 import ./pass/plan { Analysis, Plan }
 import ./pass/pointers { Sharing }
 import ./pass/rewrite
+import ./pass/setup
 import ./pass/trips { Copies }
 
 pub data Limits {
@@ -53,6 +54,7 @@ pub TightenError is Shown {
 // Returns the code with the fewest instructions per pixel that it finds within the limits. That's
 // the loop as it stands if nothing better fits.
 pub fn tighten(source: Loop, limits: Limits) -> Tightened fails TightenError {
+  claim never panics except ["deep recursion", "deep values", setup.register_after]
   claim if succeeds { behavior.does_the_same(result.code, source) }
   claim if succeeds {
     fits(result.code, limits) and 1 <= result.copies <= limits.copies
@@ -138,6 +140,7 @@ fn unroll(analysis: Analysis, chosen: Plan, limits: Limits) -> Tightened? {
   var low = 1, high = min(limits.copies, max(min(longest_run, room), 1))
   var best: Tightened? = none, copies = high
   while low <= high {
+    invariant high <= limits.copies and (high <= 1 or chosen.driver is not none)
     invariant if best is some(found) { found.is_right(analysis.source, limits) }
 
     if attempt(analysis, chosen, Copies(copies), limits) is some(candidate) {
@@ -155,7 +158,7 @@ fn unroll(analysis: Analysis, chosen: Plan, limits: Limits) -> Tightened? {
 
 // Returns none if the code would break a limit.
 fn attempt(analysis: Analysis, chosen: Plan, copies: Copies, limits: Limits) -> Tightened? {
-  require copies <= limits.copies
+  require copies <= limits.copies and (copies == 1 or chosen.driver is not none)
   proved require analysis.is_well_formed() and analysis.allows(chosen)
   proved require every start: State { analysis.is_true_of(start.run(analysis.source.setup)) }
   claim if result is some(found) { found.is_right(analysis.source, limits) }

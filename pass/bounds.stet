@@ -43,6 +43,8 @@ fn unless_wrapped(low: Int, high: Int) -> Bounds {
 }
 
 pub fn of_operand(operand: Operand, registers: [Bounds]) -> Bounds {
+  proved require operand.uses_only(registers.size)
+
   match operand {
     :register(register) => registers[register]
     :constant(value) => Bounds.exactly(value)
@@ -51,6 +53,7 @@ pub fn of_operand(operand: Operand, registers: [Bounds]) -> Bounds {
 
 // Assumes nothing about the registers or the memory that the setup starts with.
 pub fn after_setup(setup: [Instruction], count: RegisterCount) -> List<Bounds> {
+  proved require isa.use_only(setup, count)
   claim result.size == count
   claim every start: State { hold(result, start.run(setup).registers) }
 

@@ -188,20 +188,17 @@ fn add_reads(edit live: Set<Register>, line: Line) {
   }
 }
 
-pub spec fn use_only(instructions: [Instruction], count: Int) -> Bool {
-  every instruction in instructions { Line.run(instruction).uses_only(count) }
-}
-
 pub spec fn While.uses_only(self, count: Int) -> Bool {
-  Line.branch(@condition, 0).uses_only(count) and use_only(@body, count)
+  Line.branch(@condition, 0).uses_only(count) and isa.use_only(@body, count)
 }
 
 pub spec fn Draft.uses_only(self, count: Int) -> Bool {
-  use_only(@setup, count) and every each_loop in @loops { each_loop.uses_only(count) }
+  isa.use_only(@setup, count) and every each_loop in @loops { each_loop.uses_only(count) }
 }
 
 // The same draft in real registers. Returns none if `count` of them aren't enough.
 pub fn Draft.allocate(self, count: RegisterCount) -> Draft? {
+  proved require every register in @keep { register < first_virtual }
   claim if result is some(fitted) { fitted.mirrors(self) and fitted.uses_only(count) }
 
   rename.rename(self, try find_homes(@code(), @keep, count), count)
@@ -237,8 +234,14 @@ data Span { first: Int, last: Int }
 
 // A real register may come with a value, so its span starts before the code.
 fn find_spans(code: Code, keep: [Register]) -> List<Span?> {
+  proved require every register in keep { register < first_virtual }
+  claim result.size >= first_virtual and code.uses_only(result.size)
+
   var spans = List<Span?>.filled(first_virtual, Span { first: -1, last: -1 })
   for at, line in code.lines {
+    invariant spans.size >= first_virtual
+    invariant every earlier in code.lines[..at] { earlier.uses_only(spans.size) }
+
     for named in line.registers() {
       register = named else continue
       spans.grow_to(register + 1, none)
@@ -259,6 +262,8 @@ fn find_spans(code: Code, keep: [Register]) -> List<Span?> {
 
 // A linear scan, which returns the real register for each register in the code.
 fn find_homes(code: Code, keep: [Register], count: RegisterCount) -> List<Register>? {
+  proved require every register in keep { register < first_virtual }
+
   last_uses = find_spans(code, keep).map(span => span?.last else -1)
   var busy_until = copy last_uses[..count]
   var homes = List<Register>.filled_by(last_uses.size, register => register)
@@ -267,7 +272,9 @@ fn find_homes(code: Code, keep: [Register], count: RegisterCount) -> List<Regist
     if homes[register] < first_virtual { continue }
 
     // A move needs no instruction if its target can take over its source's register.
-    home = if line is :run(:move(_, :register(from))) and busy_until[homes[from]] <= at {
+    home = if line is :run(:move(_, :register(from)))
+        and busy_until.get(homes[from]) is some(until)
+        and until <= at {
       homes[from]
     } else {
       try busy_until.find_where(last => last <= at)

@@ -116,11 +116,18 @@ pub fn Formula.apply(op: Op, a: Formula, b: Formula) -> Formula {
   }
 }
 
-// Counts the terms at every depth.
-pub fn Formula.size(self) -> Int {
-  @terms.sum(term => if term.atom is :computed(_, a, b) { 1 + a.size() + b.size() } else { 1 })
+// Counts the terms at every depth, as far as 255.
+pub fn Formula.size(self) -> u8 {
+  var count: u8 = 0
+  for term in @terms {
+    inner = if term.atom is :computed(_, a, b) { a.size().saturating_add(b.size()) } else { 0 }
+    count = count.saturating_add(inner).saturating_add(1)
+  }
+
+  count
 }
 
+// A register that isn't `known` may hold anything.
 pub fn Formula.bounds(self, known: [Bounds]) -> Bounds {
   claim every registers: Registers {
     if bounds.hold(known, registers) { result.has(@value(registers)) }
@@ -147,7 +154,7 @@ fn Atom.bounds(self, known: [Bounds]) -> Bounds {
   }
 
   match self {
-    :register(register) => known[register]
+    :register(register) => known.get(register) else bounds.any_word
     :computed(op, a, b) => Bounds.apply(op, a.bounds(known), b.bounds(known))
   }
 }
@@ -157,6 +164,7 @@ pub spec fn agree_unless(is_marked: [Bool], a: Registers, b: Registers) -> Bool 
   every at in 0..is_marked.size { is_marked[at] or a.get(at) == b.get(at) }
 }
 
+// A register that isn't listed counts as marked.
 pub fn Formula.mentions(self, is_marked: [Bool]) -> Bool {
   claim every a: Registers {
     every b: Registers {
@@ -172,7 +180,7 @@ pub fn Formula.mentions(self, is_marked: [Bool]) -> Bool {
     }
 
     is_found = match term.atom {
-      :register(register) => is_marked[register]
+      :register(register) => is_marked.get(register) else true
       :computed(_, a, b) => a.mentions(is_marked) or b.mentions(is_marked)
     }
 

@@ -112,6 +112,7 @@ pub fn analyze(source: Loop, registers: RegisterCount) -> Analysis {
 }
 
 fn count_trips(condition: Condition, top: Values, known: [Bounds]) -> Trips? {
+  proved require every register in condition.registers() { register < top.registers.size }
   claim every base: Registers {
     every k: Word {
       every now: Registers {
@@ -231,10 +232,17 @@ pub spec fn Analysis.can_drive(self, driver: Driver, all: [Pointer]) -> Bool {
   }
 }
 
+pub spec fn has_routes(stripped: Work, shared: Pointers) -> Bool {
+  every value: Steady {
+    if stripped.has_value(value) { value.is_fixed() or shared.routes.has(value) }
+  }
+}
+
 // All that the new loop needs of a plan.
 pub spec fn Analysis.allows(self, chosen: Plan) -> Bool {
   @provides(chosen)
     and chosen.pointers.routes_are_right()
+    and has_routes(@work, chosen.pointers)
     and if chosen.driver is some(driver) {
       @can_drive(driver, chosen.pointers.all)
         and (driver.trips.is_exact or chosen.exit_test != :rewritten)

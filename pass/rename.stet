@@ -92,14 +92,14 @@ fn Tenants.includes(self, other: Tenants) -> Bool {
 fn Tenants.instructions(edit self, source: [Instruction]) -> List<Instruction>? {
   claim @homes == old @homes and @of_home.size == old @of_home.size
   claim if result is some(renamed) {
-    (old self).leads_to(self, source, renamed) and draft.use_only(renamed, @of_home.size)
+    (old self).leads_to(self, source, renamed) and isa.use_only(renamed, @of_home.size)
   }
 
   var renamed = List<Instruction>()
   for at, instruction in source {
     invariant @homes == old @homes and @of_home.size == old @of_home.size
     invariant (old self).leads_to(self, source[..at], renamed)
-      and draft.use_only(renamed, @of_home.size)
+      and isa.use_only(renamed, @of_home.size)
 
     next = try @instruction(instruction)
     if not (next is :move(to, :register(from)) and to == from) { renamed.push(next) }

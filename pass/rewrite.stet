@@ -79,6 +79,11 @@ type Writer {
   temporaries: Map<Register, Register> = Map(),
   operands: Map<Address, Register> = Map(),
 }
+  claim plan.has_routes(@work, @pointers)
+  claim every register: Register {
+    if work.needs(@work.actions, register) { @work.carried.has(register) }
+  }
+
   claim @pointers.routes_are_right() and @pointer_registers.size == @pointers.all.size
   claim every register: Register {
     if @work.carried.has(register) {
@@ -179,13 +184,44 @@ spec fn Writer.prepares(self, earlier: Writer) -> Bool {
     }
 }
 
+spec fn Writer.has_source(self, register: Register) -> Bool {
+  @work.carried.has(register) or @temporaries.has(register)
+}
+
+spec fn Writer.has_route(self, value: Steady) -> Bool {
+  value.is_fixed() or @pointers.routes.has(value)
+}
+
+spec fn Writer.can_read(self, input: Input) -> Bool {
+  match input {
+    :varying(register) => @has_source(register)
+    :steady(value) => @has_route(value)
+  }
+}
+
+spec fn Writer.can_reach(self, place: Place) -> Bool {
+  match place {
+    :indexed(index, offset) => @has_source(index) and @can_read(offset)
+    :steady(value) => @has_route(value)
+  }
+}
+
+spec fn Writer.can_perform(self, action: Action) -> Bool {
+  match action {
+    :move(_, from) => @can_read(from)
+    :compute(_, _, a, b) => @can_read(a) and @can_read(b)
+    :load(_, _, from) => @can_reach(from)
+    :store(_, to, from) => @can_reach(to) and @can_read(from)
+  }
+}
+
 spec fn Writer.has_issued(self, operand: Operand) -> Bool {
   operand is not :register(register) or register < @setup.next_virtual
 }
 
 fn Writer.new(analysis: Analysis, shared: Pointers) -> Writer {
   proved require analysis.is_well_formed() and analysis.has_counters(shared.all)
-  proved require shared.routes_are_right()
+  proved require shared.routes_are_right() and plan.has_routes(analysis.work, shared)
   claim result.body.is_empty() and result.temporaries.is_empty()
   claim identical(result.work, analysis.work) and identical(result.pointers, shared)
   claim every register: Register {
@@ -291,6 +327,7 @@ fn Writer.final_moves(edit self, final_values: Map<Register, Formula>) -> List<I
 
 // A condition that holds until a pointer has advanced by that many iterations.
 fn Writer.is_short_of(edit self, pointer: Size, iterations: Formula) -> Condition {
+  proved require pointer < @pointers.all.size
   claim @continues(old self) and @body == old @body and identical(@temporaries, old @temporaries)
   claim every entry: State {
     @stops_at(result, pointer, entry, iterations.value(entry.registers))
@@ -459,12 +496,31 @@ fn Writer.add_copy(edit self, index: Word) {
       }
     }
 
+    invariant every register: Register {
+      if work.writes(@work.actions[..at], register) { @has_source(register) }
+    }
+
+    prove every register: Register {
+      if action.reads(register) { @has_source(register) }
+    } by {
+      work.still_needs(@work.actions, at + 1, register)
+    }
+
+    prove every value: Steady {
+      if action.has_value(value) { @has_route(value) }
+    }
+
     @add_action(action)
   }
 }
 
 // The inputs are looked up before the target is renamed, since an action may read what it writes.
 fn Writer.add_action(edit self, action: Action) {
+  proved require @can_perform(action)
+  claim every register: Register {
+    if (old self).has_source(register) or action.written() == register { @has_source(register) }
+  }
+
   claim @continues(old self) and @copy_index == old @copy_index
   claim every trip: Trip {
     every reached: State {
@@ -496,6 +552,7 @@ spec fn same_effect(a: State, b: State, written: Register?) -> Bool {
 
 // The result still writes the source's register.
 fn Writer.instruction(edit self, action: Action) -> Instruction {
+  proved require @can_perform(action)
   claim @prepares(old self) and result.written() == action.written()
   claim every trip: Trip {
     every reached: State {
@@ -523,6 +580,12 @@ fn Writer.instruction(edit self, action: Action) -> Instruction {
 
 // A target that isn't carried gets a new register each time that it's written.
 fn Writer.add_renamed(edit self, instruction: Instruction) {
+  claim every register: Register {
+    if (old self).has_source(register) or instruction.written() == register {
+      @has_source(register)
+    }
+  }
+
   claim @continues(old self) and @copy_index == old @copy_index
   claim every trip: Trip {
     every before: State {
@@ -564,10 +627,13 @@ fn Writer.target(edit self, register: Register) -> Register {
 }
 
 fn Writer.source(self, register: Register) -> Register {
+  proved require @has_source(register)
+
   if @work.carried.has(register) { register } else { @temporaries[register] }
 }
 
 fn Writer.operand(edit self, input: Input) -> Operand {
+  proved require @can_read(input)
   claim @prepares(old self) and @has_issued(result)
   claim every trip: Trip {
     every reached: State {
@@ -601,6 +667,7 @@ fn Writer.add_up(edit self, sum: Address) -> Register {
 }
 
 fn Writer.address(edit self, place: Place) -> Address {
+  proved require @can_reach(place)
   claim @prepares(old self) and @has_issued(:register(result.base)) and @has_issued(result.offset)
   claim every trip: Trip {
     every reached: State {
@@ -622,6 +689,7 @@ fn Writer.address(edit self, place: Place) -> Address {
 
 // An advancing value, as a pointer and an offset.
 fn Writer.route(edit self, value: Steady) -> Address {
+  proved require @pointers.routes.has(value)
   claim @prepares(old self)
   claim @pointer_registers.has(result.base) and @setup.is_fixed(result.offset)
   claim every trip: Trip {

@@ -83,7 +83,7 @@ pub fn Setup.fresh_register(edit self) -> Register {
   claim @extends(old self) and result == old @next_virtual and @lent.has(result)
 
   register = @next_virtual
-  @next_virtual += 1
+  @next_virtual = register_after(register)
   @lent = proof_only(@lent.with_key(register))
   register
 }
@@ -128,7 +128,7 @@ fn Setup.copy_of(edit self, operand: Operand) -> Register {
 
   if @copied.get(operand) is some(known) { return known }
   register = @next_virtual
-  @next_virtual += 1
+  @next_virtual = register_after(register)
   @instructions.push(:move(register, operand))
   @copied[operand] = register
   register
@@ -145,13 +145,16 @@ fn Setup.compute(edit self, value: Formula) -> Operand {
     :apply(op, a, b) => {
       (left, right) = (@compute(a), @compute(b))
       register = @next_virtual
-      @next_virtual += 1
+      @next_virtual = register_after(register)
       @instructions.push(:compute(op, register, left, right))
       @computed[value] = register
       :register(register)
     }
   }
 }
+
+// This is the one place where the pass could panic, if it ever numbered 2^56 registers.
+pub fn register_after(register: Register) -> Register { register + 1 }
 
 type LastStep = ready(Operand) | apply(Op, Formula, Formula)
 

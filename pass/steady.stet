@@ -1,7 +1,7 @@
 // Finds the values in a loop's body that advance by the same amount on every iteration.
 
 import ../behavior { Count, Registers, State }
-import ../isa { Instruction, Op, Operand, Register, Word }
+import ../isa { Instruction, Line, Op, Operand, Register, Word }
 import ./bounds { Bounds }
 import ./formula { Formula, RealRegister, agree_unless }
 
@@ -90,6 +90,8 @@ pub spec fn Values.hold_at_top(self, body: [Instruction], entry: State) -> Bool 
 }
 
 pub fn Values.of(self, operand: Operand) -> Steady? {
+  proved require operand.uses_only(@registers.size)
+
   match operand {
     :register(register) => @registers[register]
     :constant(value) => Steady.fixed(Formula.of_word(value))
@@ -97,6 +99,7 @@ pub fn Values.of(self, operand: Operand) -> Steady? {
 }
 
 pub fn Values.of_operation(self, op: Op, a: Operand, b: Operand) -> Steady? {
+  proved require a.uses_only(@registers.size) and b.uses_only(@registers.size)
   claim every base: Registers {
     every k: Word {
       every now: Registers {
@@ -108,11 +111,12 @@ pub fn Values.of_operation(self, op: Op, a: Operand, b: Operand) -> Steady? {
   }
 
   value = try Steady.apply(op, try @of(a), try @of(b))
-  if value.start.size() + value.step.size() <= max_formula_size { value } else { none }
+  if Int(value.start.size()) + value.step.size() <= max_formula_size { value } else { none }
 }
 
 // Moves past an instruction.
 pub fn Values.advance(edit self, instruction: Instruction) {
+  proved require Line.run(instruction).uses_only(@registers.size)
   claim @registers.size == old @registers.size
   claim every register in 0..@registers.size {
     instruction.written() == register or @registers[register] == (old @registers)[register]
@@ -163,6 +167,7 @@ pub fn Values.counters(self) -> Map<Register, Steady> {
 // The registers as each iteration finds them. One is steady if the body leaves it a fixed amount
 // from where it found it.
 pub fn at_top(body: [Instruction], after_setup: [Bounds]) -> Values {
+  proved require isa.use_only(body, after_setup.size) and after_setup.size <= isa.max_registers
   claim result.registers.size == after_setup.size
   claim every entry: State {
     if bounds.hold(after_setup, entry.registers) { result.hold_at_top(body, entry) }
@@ -174,7 +179,7 @@ pub fn at_top(body: [Instruction], after_setup: [Bounds]) -> Values {
   // for any iteration.
   before = List.filled_by(after_setup.size, register => {
     formula_for(
-      register,
+      RealRegister(register),
       if is_written[register] { bounds.any_word } else { after_setup[register] },
     )
   })
@@ -184,7 +189,7 @@ pub fn at_top(body: [Instruction], after_setup: [Bounds]) -> Values {
     registers: List.filled_by(before.size, register => {
       step = (try after.registers[register]).start.minus(before[register])
       if step.mentions(is_written) { return none }
-      Steady { start: formula_for(register, after_setup[register]), step }
+      Steady { start: formula_for(RealRegister(register), after_setup[register]), step }
     }),
   }
 
@@ -212,6 +217,7 @@ pub fn at_top(body: [Instruction], after_setup: [Bounds]) -> Values {
 }
 
 fn written_in(body: [Instruction], count: Size) -> List<Bool> {
+  proved require isa.use_only(body, count)
   claim result.size == count
   claim every state: State {
     agree_unless(result, state.registers, state.run(body).registers)
@@ -231,6 +237,7 @@ fn written_in(body: [Instruction], count: Size) -> List<Bool> {
 }
 
 fn run_once(body: [Instruction], before: [Formula]) -> Values {
+  proved require isa.use_only(body, before.size)
   claim result.registers.size == before.size
   claim every state: State {
     if are_values_of(before, state.registers) {
@@ -253,7 +260,7 @@ fn run_once(body: [Instruction], before: [Formula]) -> Values {
   values
 }
 
-fn formula_for(register: Register, known: Bounds) -> Formula {
+fn formula_for(register: RealRegister, known: Bounds) -> Formula {
   claim every registers: Registers {
     if known.has(registers.get(register)) { result.value(registers) == registers.get(register) }
   }
@@ -261,7 +268,7 @@ fn formula_for(register: Register, known: Bounds) -> Formula {
   if known.low == known.high {
     Formula.of_word(known.low)
   } else {
-    Formula.of_atom(:register(RealRegister(register)))
+    Formula.of_atom(:register(register))
   }
 }
 

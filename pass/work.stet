@@ -3,7 +3,7 @@
 // that computed them drop out.
 
 import ../behavior { Count, Registers, State }
-import ../isa { Address, Instruction, Loop, Op, Operand, Register, Width, Word }
+import ../isa { Address, Instruction, Line, Loop, Op, Operand, Register, Width, Word }
 import ./steady { Steady, Values }
 
 pub type Input = steady(Steady) | varying(Register)
@@ -72,6 +72,7 @@ pub spec fn Work.stands_for(self, body: [Instruction], entry: State) -> Bool {
 }
 
 pub fn extract(source: Loop, top: Values) -> Work {
+  proved require source.uses_only(top.registers.size)
   claim every entry: State {
     if top.hold_at_top(source.body, entry) { result.stands_for(source.body, entry) }
   }
@@ -176,6 +177,7 @@ proof fn keeps_pace(
 }
 
 fn actions_for(body: [Instruction], top: Values) -> List<Action> {
+  proved require isa.use_only(body, top.registers.size)
   claim translates(result, body, top)
   claim every register: Register {
     if needs(result, register) { top.is_varying(register) }
@@ -231,6 +233,30 @@ pub spec fn Action.reads(self, register: Register) -> Bool {
   }
 }
 
+pub spec fn Input.is_value(self, value: Steady) -> Bool {
+  self is :steady(found) and found == value
+}
+
+pub spec fn Place.has_value(self, value: Steady) -> Bool {
+  match self {
+    :steady(found) => found == value
+    :indexed(_, offset) => offset.is_value(value)
+  }
+}
+
+pub spec fn Action.has_value(self, value: Steady) -> Bool {
+  match self {
+    :move(_, from) => from.is_value(value)
+    :compute(_, _, a, b) => a.is_value(value) or b.is_value(value)
+    :load(_, _, from) => from.has_value(value)
+    :store(_, to, from) => to.has_value(value) or from.is_value(value)
+  }
+}
+
+pub spec fn Work.has_value(self, value: Steady) -> Bool {
+  any action in @actions { action.has_value(value) }
+}
+
 pub spec fn writes(actions: [Action], register: Register) -> Bool {
   last = actions.last() else return false
   writes(actions[..actions.size - 1], register) or last.written() == register
@@ -241,6 +267,13 @@ pub spec fn needs(actions: [Action], register: Register) -> Bool {
   last = actions.last() else return false
   earlier = actions[..actions.size - 1]
   needs(earlier, register) or (last.reads(register) and not writes(earlier, register))
+}
+
+pub proof fn still_needs(actions: [Action], count: Int, register: Register) {
+  require 0 <= count <= actions.size
+  claim if needs(actions[..count], register) { needs(actions, register) }
+
+  if count < actions.size { still_needs(actions[..actions.size - 1], count, register) }
 }
 
 proof fn first_runs_first(first: Action, rest: [Action]) {
@@ -269,6 +302,7 @@ proof fn first_runs_first(first: Action, rest: [Action]) {
 }
 
 fn action_for(instruction: Instruction, values: Values) -> Action {
+  proved require Line.run(instruction).uses_only(values.registers.size)
   claim result.written() == instruction.written()
   claim every register: Register {
     if result.reads(register) { values.is_varying(register) }
@@ -293,11 +327,16 @@ fn action_for(instruction: Instruction, values: Values) -> Action {
 }
 
 fn input_for(operand: Operand, values: Values) -> Input {
+  proved require operand.uses_only(values.registers.size)
+
   if values.of(operand) is some(value) { return :steady(value) }
   :varying(operand.as_register() else panic("a constant is steady"))
 }
 
 fn place_for(address: Address, values: Values) -> Place {
+  proved require address.base < values.registers.size
+    and address.offset.uses_only(values.registers.size)
+
   match (input_for(:register(address.base), values), input_for(address.offset, values)) {
     (:steady(base), :steady(offset)) => :steady(base.plus(offset))
     (:varying(index), other) | (other, :varying(index)) => :indexed(index, other)
@@ -363,14 +402,31 @@ fn Action.inputs(self) -> List<Input> {
 // The values that need a stepping register. Operands come before addresses, since an offset from
 // that register costs an operand an instruction, and an address nothing.
 pub fn Work.advancing(self) -> List<Steady> {
+  claim every value: Steady {
+    if @has_value(value) and not value.is_fixed() { result.has(value) }
+  }
+
   var operands = List<Steady>(), addresses = List<Steady>()
-  for action in @actions {
-    for input in action.inputs() {
-      if input is :steady(value) { operands.push(value) }
+  for index, action in @actions {
+    invariant every value: Steady {
+      every earlier in 0..index {
+        if @actions[earlier].has_value(value) { operands.has(value) or addresses.has(value) }
+      }
     }
 
+    add_steady(edit operands, action.inputs())
     if action is :load(_, _, :steady(at)) | :store(_, :steady(at), _) { addresses.push(at) }
   }
 
   (operands + addresses).filter(value => not value.is_fixed())
+}
+
+fn add_steady(edit values: List<Steady>, inputs: [Input]) {
+  claim every value: Steady {
+    if (old values).has(value) or inputs.has(:steady(value)) { values.has(value) }
+  }
+
+  for input in inputs {
+    if input is :steady(value) { values.push(value) }
+  }
 }
