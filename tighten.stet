@@ -54,6 +54,7 @@ pub TightenError is Shown {
 // Returns the code with the fewest instructions per pixel that it finds within the limits. That's
 // the loop as it stands if nothing better fits.
 pub fn tighten(source: Loop, limits: Limits) -> Tightened fails TightenError {
+  claim terminates
   claim never panics except ["deep recursion", "deep values", setup.register_after]
   claim if succeeds { behavior.does_the_same(result.code, source) }
   claim if succeeds {
@@ -140,6 +141,8 @@ fn unroll(analysis: Analysis, chosen: Plan, limits: Limits) -> Tightened? {
   var low = 1, high = min(limits.copies, max(min(longest_run, room), 1))
   var best: Tightened? = none, copies = high
   while low <= high {
+    decreases high - low + 1
+    invariant low > high or low <= copies <= high
     invariant high <= limits.copies and (high <= 1 or chosen.driver is not none)
     invariant if best is some(found) { found.is_right(analysis.source, limits) }
 

@@ -145,3 +145,10 @@ test "a length that's loaded as a byte is short enough for RGBA pixels, and a wo
   expect exit_test_of("ldb r1, [r0]\n{samples.opaque}") == :rewritten
   expect exit_test_of("mov r1, 2\nldw r1, [r1]\n{samples.opaque}") == :pointers_might_wrap
 }
+
+test "an address's formula can be as deep as the limit on its size, or deeper" {
+  chain = "xor r3, r3, 5\nadd r3, r3, 1\n".repeat(each(62, 63, 64, 300))
+  source = parse("while r2 < r1\nmov r3, r0\n{chain}stb [r3 + r2], 1\nadd r2, r2, 1\nend")
+  code = tighten(source, Limits { registers: 8, size: 1000 }).code
+  expect compare(source, code, [7, 40, 0, 0, 0, 0, 0, 0], 40) == :same
+}

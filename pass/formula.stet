@@ -116,6 +116,20 @@ pub fn Formula.apply(op: Op, a: Formula, b: Formula) -> Formula {
   }
 }
 
+// A measure that's smaller for each of a formula's parts than for the whole.
+pub spec fn Formula.weight(self) -> Int {
+  claim result >= 0
+
+  @terms.sum(term => term.weight()) + if @constant == 0 { 0 } else { 1 }
+}
+
+pub spec fn Term.weight(self) -> Int {
+  claim result >= 1
+
+  inner = if @atom is :computed(_, a, b) { a.weight() + b.weight() } else { 0 }
+  inner + if @coefficient == 1 { 1 } else { 2 }
+}
+
 // Counts the terms at every depth, as far as 255.
 pub fn Formula.size(self) -> u8 {
   var count: u8 = 0

@@ -134,8 +134,10 @@ fn Setup.copy_of(edit self, operand: Operand) -> Register {
   register
 }
 
-// allow(may-not-terminate): each step leaves simpler formulas, and the analysis limits their size
+// allow(deep-input): the analysis limits the size of formulas
 fn Setup.compute(edit self, value: Formula) -> Operand {
+  decreases value.weight()
+  claim terminates
   claim @extends(old self) and @gives(result, value)
   claim @is_fixed(result) or result is :register(register) and register < first_virtual
 
@@ -160,6 +162,7 @@ type LastStep = ready(Operand) | apply(Op, Formula, Formula)
 
 // The constant is added last, so that neighboring offsets share the rest.
 fn last_step(value: Formula) -> LastStep {
+  claim if result is :apply(_, a, b) { a.weight() < value.weight() and b.weight() < value.weight() }
   claim result is not :ready(:register(register)) or register < first_virtual
   claim every registers: Registers {
     value.value(registers) == match result {

@@ -97,6 +97,7 @@ pub fn extract(source: Loop, top: Values) -> Work {
 
   // What one iteration reads on entry, the one before has to leave, which may take more actions.
   loop {
+    decreases missing(carried, top.registers.size)
     invariant every register: Register {
       if carried.has(register) { top.is_varying(register) }
     }
@@ -121,8 +122,33 @@ pub fn extract(source: Loop, top: Values) -> Work {
       return work
     }
 
+    spec before = carried
     carried.add_all(read_on_entry)
+    proof fewer_are_missing(before, carried, top.registers.size)
   }
+}
+
+// How many of the first `count` registers aren't in the set.
+spec fn missing(registers: Set<Register>, count: Size) -> Int {
+  claim result >= 0
+
+  if count == 0 {
+    0
+  } else {
+    missing(registers, count - 1) + if registers.has(count - 1) { 0 } else { 1 }
+  }
+}
+
+proof fn fewer_are_missing(before: Set<Register>, after: Set<Register>, count: Size) {
+  require every register: Register { after.has(register) or not before.has(register) }
+  claim missing(after, count) <= missing(before, count)
+  claim every register: Register {
+    if register < count and after.has(register) and not before.has(register) {
+      missing(after, count) < missing(before, count)
+    }
+  }
+
+  if count > 0 { fewer_are_missing(before, after, count - 1) }
 }
 
 spec fn translates(actions: [Action], body: [Instruction], top: Values) -> Bool {
