@@ -2,6 +2,7 @@
 
 pub module
 
+import ./behavior { State }
 import ./isa { Address, Code, Instruction, Operand, Register, RegisterCount, Width, Word }
 
 pub const memory_size = 65_536
@@ -30,6 +31,12 @@ pub fn Machine.new(registers: RegisterCount) -> Machine {
   Machine { registers: List.filled(registers, Word(0)), memory: List.filled(memory_size, u8(0)) }
 }
 
+// Whether the machine has this state's registers and memory.
+pub spec fn Machine.is_in(self, state: State) -> Bool {
+  (every register, value in @registers { state.registers.get(register) == value })
+    and every at: Word { state.memory.byte(at) == @memory[at] }
+}
+
 // Returns the number of instructions that ran. A loop may never end, hence `max_steps`.
 pub fn Machine.run(edit self, code: Code, max_steps: Size) -> Size fails RunError {
   @watch(code, max_steps, _ => {})
@@ -38,11 +45,23 @@ pub fn Machine.run(edit self, code: Code, max_steps: Size) -> Size fails RunErro
 // Like `run`, and reports each load and store as it happens.
 pub fn Machine.watch(edit self, code: Code, max_steps: Size, report: fn(Access)) -> Size
     fails RunError {
+  // It runs code just as the pass's claims say that code runs.
+  claim every start: State {
+    if succeeds and (old self).is_in(start) {
+      run = behavior.run_code(code, start, result)
+      run.has_ended and @is_in(run.state)
+    }
+  }
+
   if code.missing_register(@registers.size) is some(register) { fail :no_such_register(register) }
 
   var at = 0, steps = 0
   while at < code.lines.size {
     decreases max_steps - steps
+    invariant every start: State {
+      position = behavior.position_after(code, start, steps)
+      if (old self).is_in(start) { position.at == at and @is_in(position.state) }
+    }
 
     if steps >= max_steps { fail :out_of_steps }
     steps += 1
@@ -62,6 +81,15 @@ pub fn Machine.watch(edit self, code: Code, max_steps: Size, report: fn(Access))
 }
 
 inline fn Machine.execute(edit self, instruction: Instruction) -> Access? {
+  claim every state: State {
+    if (old self).is_in(state) {
+      after = state.execute(instruction)
+      @is_in(after)
+        and after.memory.accesses
+          == state.memory.accesses + if result is some(access) { [access] } else { [] }
+    }
+  }
+
   match instruction {
     :move(to, from) => @registers[to] = @value(from)
     :compute(op, to, a, b) => @registers[to] = op.apply(@value(a), @value(b))
