@@ -5,7 +5,7 @@ pub module
 
 import ./behavior { State }
 import ./isa { Code, CodeSize, Loop, Register, RegisterCount }
-import ./pass/layout
+import ./pass/proofs/layout
 import ./pass/plan { Analysis, Plan }
 import ./pass/pointers { Sharing }
 import ./pass/rewrite

@@ -4,7 +4,7 @@ import ../behavior { Count, Meeting, Run, State, run_loop }
 import ../isa {
   Address, Code, Condition, Instruction, Line, Loop, Operand, Register, RegisterCount,
 }
-import ./layout
+import ./proofs/layout
 import ./rename
 
 part proofs/draft

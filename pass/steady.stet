@@ -5,6 +5,8 @@ import ../isa { Instruction, Line, Op, Operand, Register, Word }
 import ./bounds { Bounds }
 import ./formula { Formula, RealRegister, agree_unless }
 
+part proofs/steady
+
 // Formulas can double in size with each instruction. A value whose formulas outgrow this is left
 // for the body to compute, as if it weren't steady.
 const max_formula_size = 64
@@ -269,57 +271,5 @@ fn formula_for(register: RealRegister, known: Bounds) -> Formula {
     Formula.of_word(known.low)
   } else {
     Formula.of_atom(:register(register))
-  }
-}
-
-spec fn are_values_of(formulas: [Formula], registers: Registers) -> Bool {
-  every at in 0..formulas.size { formulas[at].value(registers) == registers.get(at) }
-}
-
-// Whether each steady register has moved by its step.
-spec fn Values.steps_from(self, base: Registers, before: Registers, after: Registers) -> Bool {
-  every register in 0..@registers.size {
-    if @registers[register] is some(value) {
-      after.get(register) == before.get(register) +% value.step.value(base)
-    }
-  }
-}
-
-pub proof fn Steady.advances(self, base: Registers, done: Int, more: Word) {
-  require done >= 0
-  claim @at(base, Word.wrap(done + more)) == @at(base, Word.wrap(done)) +% @step.value(base) *% more
-}
-
-proof fn steps_add_up(
-  top: Values,
-  body: [Instruction],
-  is_written: [Bool],
-  entry: State,
-  done: Int,
-) {
-  require done >= 0 and top.describe(entry.registers, 0, entry.registers)
-  require every state: State {
-    agree_unless(is_written, state.registers, state.run(body).registers)
-  }
-
-  require every state: State {
-    if agree_unless(is_written, entry.registers, state.registers) {
-      top.steps_from(entry.registers, state.registers, state.run(body).registers)
-    }
-  }
-
-  claim agree_unless(is_written, entry.registers, entry.repeat(body, done).registers)
-  claim top.describe(entry.registers, Word.wrap(done), entry.repeat(body, done).registers)
-
-  if done > 0 {
-    steps_add_up(top, body, is_written, entry, done - 1)
-    prove every register in 0..top.registers.size {
-      if top.registers[register] is some(value) {
-        value.at(entry.registers, Word.wrap(done))
-          == entry.repeat(body, done).registers.get(register)
-      }
-    } by {
-      if top.registers[register] is some(value) { value.advances(entry.registers, done - 1, 1) }
-    }
   }
 }

@@ -1,8 +1,8 @@
 // Why a draft's loops do the same when they're laid out as lines and branches.
 
-import ../behavior { Count, Meeting, Position, State, position_after, run_code, run_loop }
-import ../isa { Code, Condition, Instruction, Line, Loop }
-import ./draft { Draft, While }
+import ../../behavior { Count, Meeting, Position, State, position_after, run_code, run_loop }
+import ../../isa { Code, Condition, Instruction, Line, Loop }
+import ../draft { Draft, While }
 
 // The line that has this loop's test on the way in, or else the end of the code.
 pub spec fn entry_of(written: Draft, index: Int) -> Int {
