@@ -103,7 +103,6 @@ pub proof fn State.runs_in_turn(self, first: [Instruction], second: [Instruction
   if second.size > 0 {
     shorter = second[..second.size - 1]
     @runs_in_turn(first, shorter)
-    prove (first + second)[..first.size + shorter.size] == first + shorter
   }
 }
 

@@ -5,9 +5,9 @@ pub module
 
 import ./behavior { State }
 import ./isa { Code, CodeSize, Loop, Register, RegisterCount }
-import ./pass/proofs/layout
 import ./pass/plan { Analysis, Plan }
 import ./pass/pointers { Sharing }
+import ./pass/proofs/layout
 import ./pass/rewrite
 import ./pass/setup
 import ./pass/trips { Copies }
@@ -143,8 +143,6 @@ fn unroll(analysis: Analysis, chosen: Plan, limits: Limits) -> Tightened? {
   while low <= high {
     decreases high - low + 1
     invariant low > high or low <= copies <= high
-    invariant high <= limits.copies and (high <= 1 or chosen.driver is not none)
-    invariant if best is some(found) { found.is_right(analysis.source, limits) }
 
     if attempt(analysis, chosen, Copies(copies), limits) is some(candidate) {
       best = candidate
@@ -173,7 +171,10 @@ fn attempt(analysis: Analysis, chosen: Plan, copies: Copies, limits: Limits) -> 
   code = fitted.code()
   if code.lines.size > limits.size { return none }
 
+  // Pruning keeps what the written draft does.
   proof written.also_replaces(whole, analysis.source, copies)
+
+  // So does allocation, and then so does the layout.
   proof fitted.also_replaces(written, analysis.source, copies)
   proof layout.code_replaces(code, fitted, analysis.source, copies)
   Tightened {

@@ -59,7 +59,6 @@ pub fn after_setup(setup: [Instruction], count: RegisterCount) -> List<Bounds> {
 
   var registers = List.filled(count, any_word)
   for at, instruction in setup {
-    invariant registers.size == count
     invariant every start: State { hold(registers, start.run(setup[..at]).registers) }
 
     match instruction {

@@ -89,20 +89,6 @@ pub spec fn Draft.mirrors(self, other: Draft) -> Bool {
 pub proof fn Draft.also_replaces(self, other: Draft, source: Loop, copies: Int) {
   require @mirrors(other) and other.replaces(source, copies)
   claim @replaces(source, copies)
-
-  prove every start: State {
-    every count: Count { @meets(source, start, count.value) }
-  } by {
-    prove other.meets(source, start, count.value)
-    prove every point: Meeting {
-      if point.steps >= 0 {
-        @run(start, point.steps).matches(other.run(start, point.steps), @keep)
-      }
-    } by {
-      steps = Count { value: point.steps }
-      prove @run(start, steps.value).matches(other.run(start, steps.value), @keep)
-    }
-  }
 }
 
 // Removes the setup's arithmetic that nothing reads, such as the start of a counter that was
@@ -129,7 +115,6 @@ fn Draft.read_after_setup(self) -> Set<Register> {
 
   var live = Set.of(@keep)
   for index, each_loop in @loops {
-    invariant every register in @keep { live.has(register) }
     invariant every earlier in @loops[..index] { earlier.reads_only(live) }
 
     spec before = live
@@ -239,9 +224,6 @@ fn find_spans(code: Code, keep: [Register]) -> List<Span?> {
 
   var spans = List<Span?>.filled(first_virtual, Span { first: -1, last: -1 })
   for at, line in code.lines {
-    invariant spans.size >= first_virtual
-    invariant every earlier in code.lines[..at] { earlier.uses_only(spans.size) }
-
     for named in line.registers() {
       register = named else continue
       spans.grow_to(register + 1, none)

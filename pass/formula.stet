@@ -63,7 +63,6 @@ pub fn Formula.plus_times(self, factor: Word, other: Formula) -> Formula {
 
   var terms = @terms
   for at, term in other.terms {
-    invariant if at == 0 { terms == @terms }
     invariant every registers: Registers {
       (
         total(terms, registers) - total(@terms, registers)

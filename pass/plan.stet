@@ -85,7 +85,6 @@ pub fn analyze(source: Loop, registers: RegisterCount) -> Analysis {
   prove every entry: State {
     if bounds.hold(analysis.after_setup, entry.registers) { analysis.is_true_of(entry) }
   } by {
-    prove top.hold_at_top(source.body, entry)
     prove top.describe(entry.registers, 0, entry.registers) by {
       first = Count { value: 0 }
       prove top.describe(
@@ -96,16 +95,6 @@ pub fn analyze(source: Loop, registers: RegisterCount) -> Analysis {
     }
 
     prove every done: Count { analysis.explains(entry, done.value) }
-    prove every k in 0..65_536 {
-      top.describe(entry.registers, Word(k), analysis.state(entry, k).registers)
-    } by {
-      done = Count { value: k }
-      prove top.describe(
-        entry.registers,
-        Word.wrap(done.value),
-        entry.repeat(source.body, done.value).registers,
-      )
-    }
   }
 
   analysis

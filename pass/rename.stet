@@ -30,6 +30,7 @@ pub fn rename(written: Draft, homes: [Register], count: RegisterCount) -> Draft?
       stages[index].repeats(written.loops[index], loops[index]) and loops[index].uses_only(count)
     }
 
+    // Each loop starts with no more in place than the one before it kept.
     invariant is_chain(stages + [tenants])
     invariant first.leads_to((stages + [tenants])[0], written.setup, setup)
 
@@ -65,10 +66,6 @@ fn Tenants.each_trip(edit self, source: While) -> While? {
   }
 
   for instruction in source.body {
-    invariant @homes == old @homes
-      and @of_home.size == old @of_home.size
-      and (old self).covers(self)
-
     register = instruction.written() else continue
     home = try @homes.get(register)
     if (try @of_home.get(home)) != register { @of_home[home] = none }
@@ -97,7 +94,6 @@ fn Tenants.instructions(edit self, source: [Instruction]) -> List<Instruction>? 
 
   var renamed = List<Instruction>()
   for at, instruction in source {
-    invariant @homes == old @homes and @of_home.size == old @of_home.size
     invariant (old self).leads_to(self, source[..at], renamed)
       and isa.use_only(renamed, @of_home.size)
 

@@ -41,21 +41,16 @@ pub fn write(analysis: Analysis, chosen: Plan, copies: Copies) -> Draft {
     loops.push(While { condition: exit_test, body: writer.trip(1) })
   }
 
-  spec before_setup = writer
   added = writer.finish_setup(chosen.final_values)
   spec extra = added
   written = Draft { setup: analysis.source.setup + added, loops, keep: analysis.source.keep }
 
   spec job = Job { analysis, chosen, copies, writer, added: extra, written }
   prove writer.has_finished(before_tail)
-  prove if copies > 1 { writer.advances(written.loops[0].body, copies) } by {
-    writer.still_advances(before_tail, written.loops[0].body, copies)
-  }
+  prove if copies > 1 { writer.advances(written.loops[0].body, copies) }
 
   prove if needs_tail {
     writer.advances(written.loops[written.loops.size - 1].body, 1)
-  } by {
-    writer.still_advances(before_setup, written.loops[written.loops.size - 1].body, 1)
   }
 
   prove every entry: State { job.has_loops(entry) } by {
@@ -172,7 +167,6 @@ fn Writer.finish_setup(edit self, final_values: Map<Register, Formula>) -> List<
   } by {
     entry.runs_in_turn(@setup.instructions, moves)
     prove ready.assigns(moves, final_values, entry, @setup.outcome(entry))
-    prove @has_started(entry, @pointers.all.size)
   }
 
   @setup.instructions + moves
@@ -242,7 +236,6 @@ fn Writer.trip(edit self, copies: Copies) -> List<Instruction> {
   claim @advances(result, copies)
 
   for index in 0..copies {
-    invariant @continues(old self)
     invariant every trip: Trip {
       if @is_ready(trip) { @tracks(trip, @work.after(trip.entry, trip.done + index)) }
     }
@@ -269,13 +262,11 @@ fn Writer.trip(edit self, copies: Copies) -> List<Instruction> {
   } by {
     prove worked.is_ready(trip)
     middle = trip.start.run(copied)
-    prove identical(middle, worked.now(trip.start))
     prove @can_begin(Trip { ..trip, start: middle })
     trip.start.runs_in_turn(copied, steps)
   }
 
   prove every start: State { @spares(start, start.run(copied + steps)) } by {
-    prove identical(start.run(copied), worked.now(start))
     start.runs_in_turn(copied, steps)
   }
 
@@ -343,7 +334,6 @@ fn Writer.add_copy(edit self, index: Word) {
   @copy_index = index
   @operands.clear()
   for at, action in @work.actions {
-    invariant @continues(old self) and @copy_index == index
     invariant every trip: Trip {
       every reached: State {
         if @can_begin(trip) and (old self).tracks(trip, reached) {
@@ -387,7 +377,6 @@ fn Writer.add_action(edit self, action: Action) {
   }
 
   instruction = @instruction(action)
-  spec prepared = self
   prove every trip: Trip {
     every reached: State {
       if @can_begin(trip) and (old self).tracks(trip, reached) { @tracks(trip, reached) }
@@ -395,9 +384,6 @@ fn Writer.add_action(edit self, action: Action) {
   }
 
   @add_renamed(instruction)
-  prove every trip: Trip {
-    if @can_begin(trip) { prepared.can_begin(trip) }
-  }
 }
 
 // The result still writes the source's register.

@@ -207,7 +207,6 @@ pub fn at_top(body: [Instruction], after_setup: [Bounds]) -> Values {
       prove after.describe(state.registers, 0, state.run(body).registers)
     }
 
-    prove top.describe(entry.registers, 0, entry.registers)
     prove every done: Count {
       top.describe(entry.registers, Word.wrap(done.value), entry.repeat(body, done.value).registers)
     } by {
@@ -226,12 +225,7 @@ fn written_in(body: [Instruction], count: Size) -> List<Bool> {
   }
 
   var is_written = List.filled(count, false)
-  for at, instruction in body {
-    invariant is_written.size == count
-    invariant every state: State {
-      agree_unless(is_written, state.registers, state.run(body[..at]).registers)
-    }
-
+  for instruction in body {
     if instruction.written() is some(register) { is_written[register] = true }
   }
 
@@ -248,16 +242,7 @@ fn run_once(body: [Instruction], before: [Formula]) -> Values {
   }
 
   var values = Values { registers: before.map(value => some(Steady.fixed(value))) }
-  for at, instruction in body {
-    invariant values.registers.size == before.size
-    invariant every state: State {
-      if are_values_of(before, state.registers) {
-        values.describe(state.registers, 0, state.run(body[..at]).registers)
-      }
-    }
-
-    values.advance(instruction)
-  }
+  for instruction in body { values.advance(instruction) }
 
   values
 }

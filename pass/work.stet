@@ -100,13 +100,6 @@ pub fn extract(source: Loop, top: Values) -> Work {
   // What one iteration reads on entry, the one before has to leave, which may take more actions.
   loop {
     decreases missing(carried, top.registers.size)
-    invariant every register: Register {
-      if carried.has(register) { top.is_varying(register) }
-    }
-
-    invariant every register: Register {
-      if read_later.has(register) and top.is_varying(register) { carried.has(register) }
-    }
 
     (needed, read_on_entry) = prune(actions, carried)
     if carried.has_all(read_on_entry) {
@@ -139,7 +132,7 @@ fn actions_for(body: [Instruction], top: Values) -> List<Action> {
 
   var values = top, actions = List<Action>()
   for at, instruction in body {
-    invariant values.registers.size == top.registers.size
+    // The actions so far do exactly what the instructions so far do.
     invariant translates(actions, body[..at], top)
     invariant every each_turn: Turn {
       every state: State {

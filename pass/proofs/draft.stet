@@ -17,12 +17,6 @@ proof fn first_runs_first(first: Instruction, rest: [Instruction]) {
   claim every state: State {
     identical(state.run([first] + rest), state.execute(first).run(rest))
   }
-
-  prove every state: State {
-    identical(state.run([first] + rest), state.execute(first).run(rest))
-  } by {
-    state.runs_in_turn([first], rest)
-  }
 }
 
 proof fn still_agree(a: State, b: State, body: [Instruction], live: Set<Register>) {

@@ -80,21 +80,6 @@ proof fn runs_straight(code: Code, start: State, steps: Int, instructions: [Inst
   }
 }
 
-// Either of a loop's tests goes to its top if its condition holds, and otherwise past its end.
-proof fn takes_test(code: Code, written: Draft, index: Int, position: Position) {
-  require lays_out(code, written)
-    and 0 <= index < written.loops.size
-    and is_test_of(written, index, position.at)
-  claim position.at < code.lines.size
-    and identical(behavior.step(code, position).state, position.state)
-  claim behavior.step(code, position).at
-    == if position.state.registers.meet(written.loops[index].condition) {
-      entry_of(written, index) + 1
-    } else {
-      entry_of(written, index + 1)
-    }
-}
-
 proof fn follows(code: Code, written: Draft, start: State, steps: Int) {
   require lays_out(code, written) and steps >= 0
 
@@ -108,7 +93,6 @@ proof fn follows(code: Code, written: Draft, start: State, steps: Int) {
     follows(code, written, start, steps - 1)
     (before, spent) = (written.after(start, steps - 1), cost(written, start, steps - 1))
     if written.loops.get(before.finished) is some(current) {
-      takes_test(code, written, before.finished, position_after(code, start, spent))
       if before.state.registers.meet(current.condition) {
         runs_straight(code, start, spent + 1, current.body)
       }
@@ -121,10 +105,6 @@ proof fn runs_alike(code: Code, written: Draft, start: State, steps: Int) {
   claim identical(run_code(code, start, cost(written, start, steps)), written.run(start, steps))
 
   follows(code, written, start, steps)
-  finished = written.after(start, steps).finished
-  if finished < written.loops.size {
-    takes_test(code, written, finished, position_after(code, start, cost(written, start, steps)))
-  }
 }
 
 proof fn meets_at(code: Code, source: Loop, start: State, least: Int, point: Meeting) {
@@ -156,13 +136,6 @@ proof fn meets_too(code: Code, written: Draft, source: Loop, start: State, least
   }
 }
 
-proof fn finds_main(code: Code, written: Draft) {
-  require lays_out(code, written) and written.loops.size >= 1
-  claim behavior.main_top(code) == written.setup.size + 1
-
-  prove has_while(code, entry_of(written, 0), written.loops[0])
-}
-
 proof fn stays_in_main(code: Code, written: Draft, start: State, trips: Int) {
   require lays_out(code, written) and written.loops.size >= 1 and trips >= 0
 
@@ -175,13 +148,9 @@ proof fn stays_in_main(code: Code, written: Draft, start: State, trips: Int) {
 
   if trips > 0 {
     stays_in_main(code, written, start, trips - 1)
-    finds_main(code, written)
     follows(code, written, start, trips - 1)
-    spent = cost(written, start, trips - 1)
-    takes_test(code, written, 0, position_after(code, start, spent))
     prove position_after(code, start, behavior.main_top(code) + (trips - 1) * trip_size).at
       == behavior.main_top(code)
-    prove position_after(code, start, spent + 1).at == written.setup.size + 1
   }
 }
 
@@ -196,8 +165,6 @@ pub proof fn code_replaces(code: Code, written: Draft, source: Loop, copies: Int
     meets_too(code, written, source, start, least.value)
   }
 
-  finds_main(code, written)
-  prove has_while(code, entry_of(written, 0), written.loops[0])
   trip_size = written.loops[0].body.size + 1
   prove every start: State {
     every trips: Count {
@@ -210,13 +177,6 @@ pub proof fn code_replaces(code: Code, written: Draft, source: Loop, copies: Int
   } by {
     stays_in_main(code, written, start, trips.value)
     follows(code, written, start, trips.value)
-    spent = cost(written, start, trips.value)
-    takes_test(code, written, 0, position_after(code, start, spent))
-    prove written.keeps_pace(source, copies, start, trips.value)
-    prove identical(
-      position_after(code, start, spent + 1).state,
-      written.after(start, trips.value).state,
-    )
   }
 }
 

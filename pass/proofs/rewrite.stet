@@ -82,15 +82,6 @@ spec fn Writer.stops_at(
       == @pointers.all[pointer].value.at(entry.registers, Word.wrap(done))
 }
 
-proof fn Writer.still_advances(self, earlier: Writer, body: [Instruction], copies: Int) {
-  require @has_finished(earlier) and earlier.advances(body, copies)
-  claim @advances(body, copies)
-
-  prove every trip: Trip {
-    if @is_ready(trip) { earlier.is_ready(trip) }
-  }
-}
-
 // All that went into a draft. `added` is what follows the source's own setup.
 spec data Job {
   analysis: Analysis,
@@ -297,7 +288,6 @@ proof fn Job.main_runs(self, start: State, trips: Int) {
   } else {
     @main_runs(start, trips - 1)
     (done, now) = ((trips - 1) * @copies, @written.after(start, trips - 1).state)
-    prove @copies > 1
     @stops_in_time(entry, done, now, @written.loops[0].condition, @unrolled(entry))
     @goes_round(entry, done, now, @written.loops[0].body, @copies)
   }
@@ -413,7 +403,6 @@ proof fn Job.keeps_pace(self, start: State, trips: Int) {
   if @copies == 1 {
     @tail_runs(start, trips)
   } else if trips < @handover(entry) {
-    prove trips * @copies <= @unrolled(entry)
     @main_runs(start, trips)
     @source_lasts(start, trips * @copies)
     @has_value(entry, trips * @copies, @written.after(start, trips).state)
@@ -439,7 +428,6 @@ proof fn Job.is_right(self) {
         and @written.keeps_pace(@analysis.source, @copies, start, count.value)
     }
   } by {
-    prove @suits(@entry(start))
     @meets(start, count.value)
     @keeps_pace(start, count.value)
   }

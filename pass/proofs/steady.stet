@@ -41,15 +41,5 @@ proof fn steps_add_up(
   claim agree_unless(is_written, entry.registers, entry.repeat(body, done).registers)
   claim top.describe(entry.registers, Word.wrap(done), entry.repeat(body, done).registers)
 
-  if done > 0 {
-    steps_add_up(top, body, is_written, entry, done - 1)
-    prove every register in 0..top.registers.size {
-      if top.registers[register] is some(value) {
-        value.at(entry.registers, Word.wrap(done))
-          == entry.repeat(body, done).registers.get(register)
-      }
-    } by {
-      if top.registers[register] is some(value) { value.advances(entry.registers, done - 1, 1) }
-    }
-  }
+  if done > 0 { steps_add_up(top, body, is_written, entry, done - 1) }
 }

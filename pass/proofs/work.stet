@@ -65,15 +65,7 @@ proof fn keeps_pace(
   require suffices(work.actions, work.carried, actions, work.carried)
   claim work.after(entry, done).agrees(entry.repeat(body, done), work.carried)
 
-  if done > 0 {
-    keeps_pace(work, actions, body, top, entry, done - 1)
-    before = Count { value: done - 1 }
-    prove top.describe(
-      entry.registers,
-      Word.wrap(before.value),
-      entry.repeat(body, before.value).registers,
-    )
-  }
+  if done > 0 { keeps_pace(work, actions, body, top, entry, done - 1) }
 }
 
 pub proof fn still_needs(actions: [Action], count: Int, register: Register) {
@@ -102,8 +94,5 @@ proof fn first_runs_first(first: Action, rest: [Action]) {
       == (first.reads(register) or (first.written() != register and needs(rest, register)))
   }
 
-  if rest.size > 0 {
-    first_runs_first(first, rest[..rest.size - 1])
-    prove ([first] + rest)[..rest.size] == [first] + rest[..rest.size - 1]
-  }
+  if rest.size > 0 { first_runs_first(first, rest[..rest.size - 1]) }
 }
