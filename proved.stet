@@ -1,7 +1,7 @@
-// What `does_the_same` comes to, in the words of the rules. The pass claims it of all its code.
+// What the pass's claims about its code come to, in the words of the rules.
 
-import ./behavior { Count, Meeting, State, does_the_same, run_code, run_loop }
-import ./isa { Code, Instruction, Loop }
+import ./behavior { Count, Meeting, Position, State, does_the_same, run_code, run_loop, step }
+import ./isa { Code, Instruction, Loop, Register }
 import ./machine { Access }
 
 spec fn code_accesses(code: Code, start: State, steps: Int) -> [Access] {
@@ -48,6 +48,22 @@ pub proof fn never_ends_alone(code: Code, source: Loop, start: State, steps: Cou
   claim any point: Meeting { run_loop(source, start, point.tests).has_ended }
 
   meets_later(code, source, start, steps)
+}
+
+// Code that `uses_only` so many registers neither depends on any other nor changes one.
+pub proof fn needs_no_other_register(code: Code, count: Size, a: Position, b: Position) {
+  require code.uses_only(count) and look_alike(a, b, count)
+  claim look_alike(step(code, a), step(code, b), count)
+  claim every register: Register {
+    register < count
+      or step(code, a).state.registers.get(register) == a.state.registers.get(register)
+  }
+}
+
+spec fn look_alike(a: Position, b: Position, count: Size) -> Bool {
+  a.at == b.at and identical(a.state.memory, b.state.memory) and every register in 0..count {
+    a.state.registers.get(register) == b.state.registers.get(register)
+  }
 }
 
 proof fn meets_later(code: Code, source: Loop, start: State, now: Count) {
