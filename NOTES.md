@@ -10,8 +10,9 @@
 1. The new loop touches exactly the same addresses in the same order, for every row length, including zero.
 2. It stores the same values, and leaves the same values in the registers that I asked to keep.
 3. The exit test is rewritten only when wraparound can't change it.
-4. The code never uses a register that the processor lacks, and is never longer than the size limit.
+4. The code never uses a register that the processor lacks, is never longer than the size limit, and never has more copies in a trip than I allow.
 5. If my loop fits the limits, I get code back, and its main loop takes no more instructions per pixel than mine.
+6. The pass finishes, and doesn't panic, whatever loop I give it.
 
 ## Other rules
 - A loop that never ends still never ends, and makes the same accesses as it goes.

@@ -36,6 +36,7 @@ fn main() {
 | isa | `Loop`, `Instruction` and `Code`, for a compiler to build and read directly |
 | assembly | `parse`, which reads a `Loop` from text |
 | machine | A simulator, which counts instructions and reports each access |
+| behavior | What it means for a loop or code to run. Only claims use it. |
 
 demo/main.stet runs a loop before and after on the simulator. Its row of 640 pixels goes from 6,403 instructions to 2,888. The setup grows by a few instructions, so a very short row can cost a little more.
 
@@ -53,12 +54,21 @@ Registers (up to 256) and addresses are unsigned 16-bit words that wrap. Below, 
 A pointer that steps by 4 is back where it began after 16,384 pixels, so comparing it with its final value could end a long row early. The test is rewritten only if some pointer can't come full circle, and the counter can't step over its limit and wrap. A pointer whose step is an odd constant always qualifies. For an even one, bound the length in the setup, as with `min r1, r1, 4096`. Otherwise the counter and its test stay, at one more instruction per trip, and the loop is still unrolled.
 
 ## What's proved, and what isn't
-Proved, for calls that return:
-- The code is never longer than the size limit.
-- A loop that fits the limits is never refused, and its reported instructions per pixel never go up. That the report matches the code is only tested.
-- The algebra on addresses agrees with the processor's wrapping arithmetic, and so do the bounds found for each operation's result.
-- Given a counter's start, step and limit, the loop runs at least as often as counted, and exactly that often if its test is to be rewritten. The pointer that's chosen for a new test never repeats a value in that time. Finding the counters in a body, and writing the test's instructions, are only tested.
+Proved of `tighten`, for every loop and all limits, and for whatever the registers and memory hold when the code starts:
+- The code makes the same loads and stores as the loop, at the same addresses, with the same values and in the same order. That covers every row length, including zero, and every exit test that's rewritten.
+- The code ends if the loop does, with the same memory and the same values in the kept registers. If the loop never ends, nor does the code.
+- The code is within the size limit and the register count, and `copies` is within its cap.
+- A loop that fits the limits is never refused, and its main loop takes no more instructions per pixel than the original. Each trip round that loop runs `trip_size` instructions, and makes the accesses of `copies` pixels.
+- The pass always finishes, and doesn't panic unless it runs out of memory or stack, or numbers 2^56 virtual registers.
 
-Checked on every call: the code uses only registers below the count.
+The claims are at the top of `tighten`, and proved.stet spells out what they mean for accesses, endings and registers.
 
-Only tested: that the whole new loop touches the same addresses in the same order, stores the same values and leaves the kept registers the same, and that the pass finds the savings and doesn't panic. Sample and random loops are compared with an independent model, and slow/every_length.stet runs three loops at all 65,536 row lengths.
+Where the proof stops:
+- It takes behavior.stet and the operations in isa.stet as the processor's definition. When the simulator finishes a run, its registers and memory are proved to be the ones that they give. That the simulator matches the description above is tested against an independent model.
+- The search that gives each value a register isn't proved right. Its answer is checked on every call, by a check that's proved to catch a lost value or a register past the count. If that failed, the pass would return other code, or refuse a loop that's over the size limit. Tests look for such a failure in random loops.
+- It sets no limit on the pass's time, memory or stack. test/largest.stet runs loops of the largest size, and a test tries the deepest formulas.
+- It starts from a `Loop`, so `assembly.parse` and the printed listings are only tested.
+
+Only tested: that the pass finds the savings, since returning each loop as it stands would keep all of those rules. That includes accepting a loop that only fits once it's tightened, staying in the main loop for every whole trip, and what `exit_test` and `dropped_counters` report.
+
+Sample and random loops are also compared with the independent model. The random ones vary all three limits, some are followed for 70,000 iterations, and the instructions that they run are counted. slow/every_length.stet runs three loops at all 65,536 row lengths.
