@@ -57,6 +57,14 @@ test "a loop of a known, short length needs no tail" {
   expect compare(source, tightened.code, row_registers(7, 0), 8) == :same
 }
 
+test "a long row of a known length gets the most copies that divide it, if a tail won't fit" {
+  // There's no room for a tail's instructions.
+  expect copies_of("mov r1, 639\n{samples.ripeness}", 7, 19) == 3
+
+  // There's no register for the end of the row, as well as the end of the last whole trip.
+  expect copies_of("mov r1, 625\n{samples.ripeness}, r0, r1", 7, 200) == 25
+}
+
 test "a loop whose counter might wrap is unrolled, and still runs on when it does" {
   set_time_limit(120s)
   source = parse(samples.ripeness.replace("r2, r2, 1", "r2, r2, 2"))
