@@ -18,8 +18,10 @@ pub data Limits {
   // This counts every instruction, including the setup and the tail.
   size: CodeSize,
   // Without this, a generous size would make a trip longer than a row, leaving it all to the tail.
-  copies: CopyCount = 32,
+  copies: CopyCount = usual_copies,
 }
+
+const usual_copies = 32
 
 pub type CopyCount = Int where 1 <= it <= 65_535
 
@@ -128,8 +130,8 @@ proof fn no_slower(winner: Tightened, loser: Tightened, per_pixel: Int) {
   }
 }
 
-// A binary search for the most copies that fit. It begins at the top, since a loop of a known
-// length needs no tail there, and so may fit when one with a copy less doesn't.
+// Finds the most copies that fit. Trying each of thousands would be too slow, so it starts with a
+// binary search. That begins at the top, which often fits.
 fn unroll(analysis: Analysis, chosen: Plan, limits: Limits) -> Tightened? {
   proved require analysis.is_well_formed() and analysis.allows(chosen)
   proved require every start: State { analysis.is_true_of(start.run(analysis.source.setup)) }
@@ -138,7 +140,8 @@ fn unroll(analysis: Analysis, chosen: Plan, limits: Limits) -> Tightened? {
   // Only a counted loop is unrolled, and no further than it can run or the processor could hold.
   longest_run = Int(chosen.driver?.most else 1)
   room = isa.max_code_size / max(analysis.work.actions.size, 1)
-  var low = 1, high = min(limits.copies, max(min(longest_run, room), 1))
+  most = min(limits.copies, max(min(longest_run, room), 1))
+  var low = 1, high = most
   var best: Tightened? = none, copies = high
   while low <= high {
     decreases high - low + 1
@@ -152,6 +155,19 @@ fn unroll(analysis: Analysis, chosen: Plan, limits: Limits) -> Tightened? {
     }
 
     copies = (low + high) / 2
+  }
+
+  // More copies can fit where fewer didn't. They need no tail if they divide a known length. And if
+  // one copy fits, so that a tail might, their last trip may end at a value that's in a register.
+  length = chosen.driver?.trips.known_count()
+  for more in low..=most {
+    needs_tail = length is not some(pixels) or pixels % more != 0
+    if needs_tail and (best is none or more > usual_copies) { continue }
+    if attempt(analysis, chosen, Copies(more), limits) is some(candidate) {
+      best = candidate
+    } else if more > usual_copies {
+      break
+    }
   }
 
   best

@@ -65,6 +65,32 @@ test "a long row of a known length gets the most copies that divide it, if a tai
   expect copies_of("mov r1, 625\n{samples.ripeness}, r0, r1", 7, 200) == 25
 }
 
+test "copies that divide the length are found above the usual cap too" {
+  source = parse("mov r1, 625\n{samples.ripeness}, r0, r1")
+  expect tighten(source, Limits { registers: 7, size: 1000, copies: 200 }).copies == 125
+}
+
+test "more copies are found if their last trip ends at an address that's already in a register" {
+  // Going right to left, 11 trips of 7 pixels stop at r0. Most other ends need a register.
+  expect copies_of("mov r1, 78\n{samples.histogram} keep r0, r1, r2, r6", 9, 60) == 7
+}
+
+test "several copies can fit where one doesn't, since they need no register for the limit" {
+  text = """
+    mov r1, 20000
+    mov r2, 0
+    while r2 < r1
+      mul r3, r2, 4
+      stb [r0 + r3], 0
+      mul r3, r2, 8
+      stb [r0 + r3], 0
+      add r2, r2, 1
+    end keep r0
+    """
+
+  expect copies_of(text, 4, 16) == 4
+}
+
 test "a loop whose counter might wrap is unrolled, and still runs on when it does" {
   set_time_limit(120s)
   source = parse(samples.ripeness.replace("r2, r2, 1", "r2, r2, 2"))

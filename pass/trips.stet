@@ -11,6 +11,11 @@ import ./wrapping
 // step over the limit and wrap around, and only the loop's own test knows what happens next.
 pub data Trips { count: Formula, is_exact: Bool }
 
+// The number of iterations, if it's the same on every run.
+pub fn Trips.known_count(self) -> Word? {
+  if @is_exact { @count.as_word() } else { none }
+}
+
 // How many times the body is repeated in one trip.
 pub type Copies = Word where it >= 1
 
