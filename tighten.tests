@@ -150,6 +150,23 @@ test "counters that later code reads get their final values without being steppe
   expect compare(source, tightened.code, row_registers(16, each(0, 1, 99)), 99) == :same
 }
 
+test "of two counters that share one pointer, one is reported as dropped" {
+  source = parse("""
+    mov r2, 0
+    mov r3, 0
+    while r2 < r1
+      ldb r4, [r0 + r2]
+      stb [r5 + r3], r4
+      add r2, r2, 1
+      add r3, r3, 1
+    end
+    """)
+
+  tightened = tighten(source, Limits { ..roomy, copies: 1 })
+  expect tightened.trip_size == 4
+  expect tightened.dropped_counters == [3]
+}
+
 expect tighten(parse(samples.ripeness), roomy).instructions_per_pixel() == 4.25
 
 test "a counter's first value can serve as an offset, though the counter is overwritten" {
