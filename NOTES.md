@@ -19,6 +19,7 @@
 - A load stays even if nothing reads its value. Arithmetic that nothing reads is removed.
 - A loop is unrolled only if its test compares a counter that has a constant step with a fixed limit, by any relation but `==`. Other loops still get stepping pointers.
 - Unrolling finds the most copies that fit, up to 32. Above that it tries only some numbers, among them those that divide a known row length, so it can miss one that fits by coincidence.
+- A counter counts as dropped unless some register of its own still steps through its values. If a new pointer has the values of several counters, the lowest-numbered one counts as staying.
 - Registers are never spilled, since that would touch other addresses. If nothing better fits, the loop comes back as it was.
 - A loop that's over the size limit is accepted if it fits once it's tightened.
 - A value whose formula has more than 64 terms is left for the body to compute.

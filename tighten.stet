@@ -37,7 +37,7 @@ pub data Tightened {
   // One trip round the main loop does `copies` pixels in `trip_size` instructions, with its branch.
   copies: Size,
   trip_size: Size,
-  // The counters that are no longer stepped.
+  // The counters that are no longer stepped. One that stays may have moved to another register.
   dropped_counters: List<Register>,
   exit_test: ExitTest,
 }

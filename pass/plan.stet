@@ -303,8 +303,18 @@ fn Analysis.driver(self, shared: Pointers) -> Driver? {
   Driver { pointer, trips: counted, most: counted.count.bounds(@after_setup).high }
 }
 
+// A counter stays if it's a pointer itself, or a new pointer has its values. Each new pointer
+// stands for one counter at most.
 pub fn Analysis.dropped_counters(self, chosen: Plan) -> List<Register> {
-  @counters.filter_map((counter, value) => {
-    if chosen.pointers.all.any(pointer => pointer.value == value) { none } else { counter }
-  })
+  var unused = chosen.pointers.all, dropped = List<Register>()
+  for counter, value in @counters {
+    if unused.has(Pointer { value, counter }) { continue }
+    if unused.find(Pointer { value, counter: none }) is some(at) {
+      _ = unused.remove(at)
+    } else {
+      dropped.push(counter)
+    }
+  }
+
+  dropped
 }
