@@ -38,7 +38,7 @@ fn main() {
 | machine | A simulator, which counts instructions and reports each access |
 | behavior | What it means for a loop or code to run. Only claims use it. |
 
-demo/main.stet runs a loop before and after on the simulator. Its row of 640 pixels goes from 6,403 instructions to 2,888. The setup grows by a few instructions, so a very short row can cost a little more.
+demo/main.stet runs a loop before and after on the simulator. Its row of 640 pixels goes from 6,403 instructions to 2,888. A short row can cost more than before. The setup grows, by an instruction or more for each copy if the stride is in a register. And leftover pixels go to the tail, which may step more pointers than the original had counters. For short rows, lower `Limits.copies`.
 
 ## The processor
 Registers (up to 256) and addresses are unsigned 16-bit words that wrap. Below, `a` and `b` are registers or constants, such as `r3`, `255`, `0xff` or `-1`. A `;` starts a comment.
@@ -51,7 +51,7 @@ Registers (up to 256) and addresses are unsigned 16-bit words that wrap. Below, 
 | `while a < b` … `end` | The loop, whose body has no branches. Also `<=`, `>`, `>=`, `==` and `!=`. The lines above it are its setup. |
 
 ## The exit test
-A pointer that steps by 4 is back where it began after 16,384 pixels, so comparing it with its final value could end a long row early. The test is rewritten only if some pointer can't come full circle, and the counter can't step over its limit and wrap. A pointer whose step is an odd constant always qualifies. For an even one, bound the length in the setup, as with `min r1, r1, 4096`. Otherwise the counter and its test stay, at one more instruction per trip, and the loop is still unrolled.
+A pointer that steps by 4 is back where it began after 16,384 pixels, so comparing it with its final value could end a long row early. The test is rewritten only if some pointer can't come full circle, and the counter can't step over its limit and wrap. A pointer whose step is an odd constant always qualifies. For an even one, bound the length in the setup, as with `min r1, r1, 4096`. Otherwise the counter and its test stay, at one more instruction per trip, and the loop is still unrolled, unless its counter moves away from its limit and so ends the loop by wrapping.
 
 ## What's proved, and what isn't
 Proved of `tighten`, for every loop and all limits, and for whatever the registers and memory hold when the code starts:
@@ -66,9 +66,10 @@ The claims are at the top of `tighten`, and proved.stet spells out what they mea
 Where the proof stops:
 - It takes behavior.stet and the operations in isa.stet as the processor's definition. When the simulator finishes a run, its registers and memory are proved to be the ones that they give. That the simulator matches the description above is tested against an independent model.
 - The search that gives each value a register isn't proved right. Its answer is checked on every call, by a check that's proved to catch a lost value or a register past the count. If that failed, the pass would return other code, or refuse a loop that's over the size limit. Tests look for such a failure in random loops.
+- It says nothing of what the setup and the tail cost, so a whole row isn't proved to be faster.
 - It sets no limit on the pass's time, memory or stack. test/largest.stet runs loops of the largest size, and a test tries the deepest formulas.
 - It starts from a `Loop`, so `assembly.parse` and the printed listings are only tested.
 
-Only tested: that the pass finds the savings, since returning each loop as it stands would keep all of those rules. That includes accepting a loop that only fits once it's tightened, staying in the main loop for every whole trip, and what `exit_test` and `dropped_counters` report.
+Only tested: that the pass finds the savings, since returning each loop as it stands would keep all of those rules. That includes unrolling as far as the limits allow, accepting a loop that only fits once it's tightened, staying in the main loop for every whole trip, and what `exit_test` and `dropped_counters` report.
 
 Sample and random loops are also compared with the independent model. The random ones vary all three limits, some are followed for 70,000 iterations, and the instructions that they run are counted. slow/every_length.stet runs three loops at all 65,536 row lengths.
