@@ -21,7 +21,7 @@
 ## Other rules
 - A loop that never ends still never ends, and makes the same accesses as it goes.
 - A load stays even if nothing reads its value. Arithmetic that nothing reads is removed.
-- A loop is unrolled only if its test compares a counter that has a constant step with a fixed limit that it moves toward, by any relation but `==`. Other loops still get stepping pointers.
+- A loop is unrolled only if its test compares a counter that has a constant step with a fixed limit, by any relation but `==`. Except under `!=`, the counter also has to move toward its limit. Other loops still get stepping pointers.
 - An exit test that's reported as kept is in the tail. The unrolled trips before it compare the counter with the value at which they end, and if they cover a known length, there's no tail.
 - Unrolling finds the most copies that fit, up to 32. Above that it tries only some numbers, among them those that divide a known row length, so it can miss one that fits by coincidence.
 - A counter counts as dropped unless some register of its own still steps through its values. If a new pointer has the values of several counters, the lowest-numbered one counts as staying.
