@@ -9,7 +9,21 @@ import ./wrapping
 
 // The loop runs at least `count` times. If `is_exact`, it then ends. Otherwise its counter might
 // step over the limit and wrap around, and only the loop's own test knows what happens next.
-pub data Trips { count: Formula, is_exact: Bool }
+pub data Trips {
+  count: Formula,
+  is_exact: Bool,
+  // Only a count that isn't exact has one. It tells how much of a row the count leaves out.
+  course: Course? = none,
+}
+
+// The count is of the whole strides that fit in the distance.
+pub data Course { distance: Formula, stride: Stride, goal: Goal }
+
+pub type Stride = Word where it >= 1
+
+// What the counter has to do with its limit to end the loop. The distance goes up to the limit,
+// except under `reach_next`, where it goes one further.
+pub type Goal = meet | reach | pass | reach_next
 
 // The number of iterations, if it's the same on every run.
 pub fn Trips.known_count(self) -> Word? {
@@ -73,31 +87,37 @@ fn Comparison.count(self, known: [Bounds]) -> Trips? {
   Bounds { low, high } = limit.bounds(known)
   match @relation {
     :less | :at_most => {
-      end = if @relation == :at_most and high < 0xffff {
-        limit.plus(Formula.of_word(1))
-      } else {
-        limit
-      }
-
-      cover(Formula.apply(:saturating_sub, end, start), step, @relation == :at_most, 0xffff - high)
+      goal = goal_for(@relation == :at_most, 0xffff - high)
+      end = if goal == :reach_next { limit.plus(Formula.of_word(1)) } else { limit }
+      cover(start, end, step, goal, 0xffff - high)
     }
     :greater | :at_least => {
-      end = if @relation == :at_least and low > 0 { limit.minus(Formula.of_word(1)) } else { limit }
-      cover(Formula.apply(:saturating_sub, start, end), 0 -% step, @relation == :at_least, low)
+      goal = goal_for(@relation == :at_least, low)
+      end = if goal == :reach_next { limit.minus(Formula.of_word(1)) } else { limit }
+      cover(end, start, 0 -% step, goal, low)
     }
     :not_equal => meet(limit.minus(start), step)
     :equal => none
   }
 }
 
+fn goal_for(is_inclusive: Bool, room: Word) -> Goal {
+  if not is_inclusive { :reach } else if room > 0 { :reach_next } else { :pass }
+}
+
 // The last stride overshoots the limit, and that ends the loop only if it lands in the `room`
 // between the limit and the end of the words.
-fn cover(distance: Formula, stride: Word, is_inclusive: Bool, room: Word) -> Trips {
+fn cover(lower: Formula, upper: Formula, stride: Word, goal: Goal, room: Word) -> Trips {
   require stride > 0
 
-  is_exact = (if is_inclusive { stride } else { stride - 1 }) <= room
+  is_exact = (if goal == :reach { stride - 1 } else { stride }) <= room
+  distance = Formula.apply(:saturating_sub, upper, lower)
   rounded = distance.plus(Formula.of_word(if is_exact { stride - 1 } else { 0 }))
-  Trips { count: Formula.apply(:div, rounded, Formula.of_word(stride)), is_exact }
+  Trips {
+    count: Formula.apply(:div, rounded, Formula.of_word(stride)),
+    is_exact,
+    course: if is_exact { none } else { Course { distance: upper.minus(lower), stride, goal } },
+  }
 }
 
 // An odd step visits every word, so it always meets the limit. An even one may miss it.
@@ -133,5 +153,9 @@ fn approach(gap: Formula, stride: Word) -> Trips {
     }
   }
 
-  Trips { count: Formula.apply(:div, gap, Formula.of_word(stride)), is_exact: false }
+  Trips {
+    count: Formula.apply(:div, gap, Formula.of_word(stride)),
+    is_exact: false,
+    course: Course { distance: gap, stride, goal: :meet },
+  }
 }

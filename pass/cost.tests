@@ -1,0 +1,97 @@
+import random
+import ../machine { Machine }
+import ../tighten { Limits, tighten }
+import ./helpers { parse_checked }
+
+// A loop whose counter is r2. It runs n times if r1 starts as `base + scale * n`.
+data Family { head: Text, step: Int, scale: Int, base: Int = 0, shortest: Word = 0, longest: Word }
+
+const families: List<Family> = [
+  // The count is exact.
+  Family { head: "mov r2, 0\nwhile r2 < r1", step: 1, scale: 1, longest: 65_535 },
+  Family { head: "mov r2, 0\nwhile r2 != r1", step: 3, scale: 3, longest: 65_535 },
+  Family { head: "mov r2, 0\nmin r1, r1, 900\nwhile r2 < r1", step: 3, scale: 3, longest: 300 },
+  Family { head: "mov r2, 0\nwhile r2 < 60", step: 1, scale: 0, shortest: 60, longest: 60 },
+  // There's no count.
+  Family { head: "mov r2, 0\nwhile r2 < r1\nsub r1, r1, 1", step: 1, scale: 2, longest: 32_767 },
+  // The counter might step over its limit, but lands on it.
+  Family { head: "mov r2, 0\nwhile r2 < r1", step: 2, scale: 2, longest: 32_767 },
+  Family { head: "mov r2, 0\nwhile r1 > r2", step: 640, scale: 640, longest: 102 },
+  Family { head: "mov r2, 1\nwhile r2 <= r1", step: 1, scale: 1, longest: 65_534 },
+  Family { head: "mov r2, 900\nwhile r2 >= r1", step: -3, scale: -3, base: 903, longest: 300 },
+  Family { head: "mov r2, r1\nwhile r2 != 0", step: -4, scale: 4, longest: 16_383 },
+  // The longer rows wrap.
+  Family { head: "mov r2, 0\nwhile r2 != r1", step: 6, scale: 6, longest: 32_767 },
+  Family { head: "mov r2, 0\nwhile r2 != r1", step: 1920, scale: 1920, longest: 511 },
+  Family { head: "mov r2, r1\nwhile r2 > 0", step: -999, scale: 999, longest: 65_535 },
+  Family { head: "mov r2, r1\nwhile r2 < 65535", step: -1, scale: 1, base: -1, longest: 65_535 },
+  // The limit can't be as far away as the counter's last stop.
+  Family {
+    head: "mov r2, 96\nmax r1, r1, 1\nwhile r2 > r1",
+    step: -3,
+    scale: -3,
+    base: 96,
+    longest: 32,
+  },
+]
+
+fn Family.source(self) -> isa.Loop {
+  parse_checked("{@head}\nstb [r2], 0\nadd r2, r2, {@step}\nend", 8)
+}
+
+fn Family.simulate_row(self, code: Code, length: Int) -> Int {
+  var camera = Machine.new(8)
+  camera.registers[1] = Word.wrap(@base + @scale * length)
+  var stores = 0
+  instructions =
+    camera.watch(code, 1_000_000, access => if access is :store(:byte, _, _) { stores += 1 })
+  expect stores == length
+  instructions
+}
+
+fn Family.check(self, lengths: Bounds, cap: Int) {
+  source = @source()
+  tightened = tighten(source, Limits { registers: 8, size: 256, copies: cap })
+  var simulated = 0
+  for length in lengths.low..=lengths.high { simulated += @simulate_row(tightened.code, length) }
+  rows = Rows.new(plan.analyze(source, 8), lengths)
+  expect (@head, rows.cost(tightened.code, Copies(tightened.copies))) == (@head, simulated)
+}
+
+test "the cost of the shortest and the longest rows is what the simulator counts" {
+  set_time_limit(120s)
+  family = each(families)
+  Family { shortest, longest, .. } = family
+  cap = each(1, 2, 3, 16)
+  family.check(Bounds { low: shortest, high: min(shortest + 70, longest) }, cap)
+  family.check(Bounds.exactly(longest), cap)
+}
+
+test "the cost of any range is what the simulator counts" (seed: u64) {
+  set_time_limit(120s)
+  var rng = random.new(seed)
+  for family in families {
+    span = Int(family.longest) - family.shortest + 1
+    low = family.shortest + rng.below(if rng.chance(0.05) { span } else { min(span, 200) })
+    high = min(low + rng.below(8), family.longest)
+    family.check(Bounds { low: Word(low), high: Word(high) }, 1 + rng.below(1 + rng.below(40)))
+  }
+}
+
+fn lengths_judged(head: Str, step: Int, low: Word, high: Word) -> (Word, Word) {
+  source = parse_checked("{head}\nadd r2, r2, {step}\nend", 8)
+  judged = Rows.new(plan.analyze(source, 8), Bounds { low, high }).lengths
+  (judged.low, judged.high)
+}
+
+test lengths_judged {
+  "min r1, r1, 40\nwhile r2 < r1", 1, 10, 900   => (10, 40)
+  "min r1, r1, 40\nwhile r2 < r1", 1, 100, 900  => (40, 40)
+  "mov r2, 0\nwhile r2 < 640", 1, 0, 31         => (640, 640)
+  "mov r2, 0\nwhile r2 != 60", 6, 0, 65_535     => (10, 10)
+  "while r2 < r1", 2, 0, 65_535                 => (0, 32_767)
+  "while r2 < r1", 3, 0, 65_535                 => (0, 65_535)
+  "mov r2, 0\nwhile r2 < r1", 3, 0, 65_535      => (0, 21_845)
+  "mov r2, 1\nwhile r2 < r1", 3, 43_690, 43_690 => (43_690, 43_690)
+  "mov r2, 639\nwhile r2 < r1", -1, 0, 900      => (0, 900)
+}
