@@ -1,9 +1,10 @@
 // Works out how many instructions some code runs on one row of each length in a range. The sums
 // have closed forms, so that a wide range takes no longer than a single length.
 
-import ../isa { Code, Word }
+import ../isa { Code, Instruction, Word }
 import ./bounds { Bounds }
 import ./plan { Analysis }
+import ./spacing { Spacing }
 import ./trips { Copies, Course, Stride }
 
 // One row of each length. An unrolled loop does the whole trips in the loop's count, and leaves the
@@ -13,13 +14,16 @@ pub type Rows {
   count: Bounds,
   // A row's count starts again from 0 each time that its strides add up to a full circle.
   stride: Stride = 1,
-  // If not, the count leaves out the last iteration of a row that doesn't wrap.
-  is_counted_in_full: Bool = true,
+  // A row that doesn't wrap is counted in full if its strides add up to one of these. Otherwise the
+  // count leaves out its last iteration.
+  full_distances: Spacing? = spacing.any_word,
 }
 
 // Leaves out the lengths that are too short or too long for the loop. If that's all of them, it
 // takes the nearest that isn't.
 pub fn Rows.new(analysis: Analysis, expected: Bounds) -> Rows {
+  proved require isa.use_only(analysis.source.setup, isa.max_registers)
+
   counted = analysis.trips else return Rows { lengths: expected, count: bounds.any_word }
   count = counted.count.bounds(analysis.after_setup)
   course = counted.course else return Rows { lengths: nearest(expected, count), count }
@@ -28,7 +32,23 @@ pub fn Rows.new(analysis: Analysis, expected: Bounds) -> Rows {
     lengths: nearest(expected, possible),
     count,
     stride: course.stride,
-    is_counted_in_full: course.goal is :meet | :reach,
+    full_distances: full_distances(course, count, analysis.source.setup),
+  }
+}
+
+// Of the rows with one length, this goes by the one whose counter lands on its limit, or comes as
+// near to that as the setup allows.
+fn full_distances(course: Course, count: Bounds, setup: [Instruction]) -> Spacing? {
+  proved require isa.use_only(setup, isa.max_registers)
+
+  typical = (Int(count.low) + count.high + 1) * course.stride / 2
+  possible = spacing.after_setup(course.distance, typical, setup)
+  match course.goal {
+    :meet => spacing.any_word
+    :reach => possible
+    :pass => none
+    // Whole strides are the furthest from landing, so they count only if there's no other choice.
+    :reach_next => if possible.step >= course.stride { possible } else { none }
   }
 }
 
@@ -103,10 +123,13 @@ fn Rows.main_trips(self, copies: Copies) -> Int {
 
 // A row loses a trip if the copies divide its length, but its last iteration isn't counted.
 fn Rows.lost_trips(self, copies: Copies) -> Int {
-  first =
-    max(Int(@lengths.low), Int(if @is_counted_in_full { @count.high } else { @count.low }) + 1)
-  last = Int(min(@lengths.high, lap_of(@stride)))
-  if first > last { 0 } else { last / copies - (first - 1) / copies }
+  // Both ranges are of distances. No count is outside its bounds, whatever the distance is.
+  first = Word.of(max(Int(@lengths.low), Int(@count.low) + 1) * @stride) else return 0
+  last = min(@lengths.high, lap_of(@stride)) * @stride
+  last_full = Word(min(Int(last), Int(@count.high) * @stride))
+  whole_trips = Spacing { step: Word.of(Int(copies) * @stride) else return 0 }
+  kept = @full_distances?.shared_with(whole_trips)?.count(first, last_full) else 0
+  whole_trips.count(first, last) - kept
 }
 
 // One past a length.

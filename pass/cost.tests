@@ -25,6 +25,11 @@ const families: List<Family> = [
   Family { head: "mov r2, 0\nwhile r2 != r1", step: 1920, scale: 1920, longest: 511 },
   Family { head: "mov r2, r1\nwhile r2 > 0", step: -999, scale: 999, longest: 65_535 },
   Family { head: "mov r2, r1\nwhile r2 < 65535", step: -1, scale: 1, base: -1, longest: 65_535 },
+  // The setup keeps the counter from landing on its limit.
+  Family { head: "mov r2, 3\nshl r1, r1, 2\nwhile r2 < r1", step: 4, scale: 1, longest: 16_383 },
+  Family { head: "mov r2, 1\nmul r1, r1, 3\nwhile r2 < r1", step: 3, scale: 1, longest: 21_844 },
+  Family { head: "shl r2, r1, 1\nwhile r2 >= 1", step: -2, scale: 1, longest: 32_767 },
+  Family { head: "add r1, r2, 31\nwhile r2 < r1", step: 2, scale: 0, shortest: 16, longest: 16 },
   // The limit can't be as far away as the counter's last stop.
   Family {
     head: "mov r2, 96\nmax r1, r1, 1\nwhile r2 > r1",
