@@ -4,7 +4,9 @@
 pub module
 
 import ./behavior { State }
-import ./isa { Code, CodeSize, Loop, Register, RegisterCount }
+import ./isa { Code, CodeSize, Loop, Register, RegisterCount, Word }
+import ./pass/bounds { Bounds }
+import ./pass/cost { Rows }
 import ./pass/plan { Analysis, Plan }
 import ./pass/pointers { Sharing }
 import ./pass/proofs/layout
@@ -24,6 +26,27 @@ pub data Limits {
 const usual_copies = 32
 
 pub type CopyCount = Int where 1 <= it <= 65_535
+
+// The rows that the caller expects. A row's length is the number of times that the loop runs its
+// body. They're advice, so a row of any other length is handled just as correctly.
+pub type RowLengths { pub readonly shortest: Word, pub readonly longest: Word }
+  where shortest <= longest
+
+pub data ShortestAboveLongest { shortest: Word, longest: Word }
+
+pub ShortestAboveLongest is Shown {
+  fn text(self) -> Text {
+    "the shortest row, {@shortest}, is above the longest, {@longest}"
+  }
+}
+
+pub fn RowLengths.new(shortest: Word, longest: Word) -> RowLengths fails ShortestAboveLongest {
+  claim fails == (shortest > longest)
+  claim if succeeds { result.shortest == shortest and result.longest == longest }
+
+  if shortest > longest { fail ShortestAboveLongest { shortest, longest } }
+  RowLengths { shortest, longest }
+}
 
 pub spec fn fits(code: Code, limits: Limits) -> Bool {
   code.lines.size <= limits.size and code.uses_only(limits.registers)
@@ -53,9 +76,11 @@ pub TightenError is Shown {
   }
 }
 
-// Returns the code with the fewest instructions per pixel that it finds within the limits. That's
-// the loop as it stands if nothing better fits.
-pub fn tighten(source: Loop, limits: Limits) -> Tightened fails TightenError {
+// Returns the code with the fewest instructions per pixel that it finds within the limits. Given
+// lengths, it returns the code that runs the fewest in all, on one row of each length. Either way,
+// that's the loop as it stands if nothing better fits.
+pub fn tighten(source: Loop, limits: Limits, lengths: RowLengths? = none) -> Tightened
+    fails TightenError {
   claim terminates
   claim never panics except ["deep recursion", "deep values", setup.register_after]
   claim if succeeds { behavior.does_the_same(result.code, source) }
@@ -91,6 +116,11 @@ pub fn tighten(source: Loop, limits: Limits) -> Tightened fails TightenError {
   }
 
   analysis = plan.analyze(source, limits.registers)
+  if lengths is some(expected) {
+    rows = Rows.new(analysis, Bounds { low: expected.shortest, high: expected.longest })
+    return cheapest(analysis, limits, rows, best) else fail :too_large
+  }
+
   for sharing in Sharing.all {
     invariant if best is some(known) { known.is_right(source, limits) }
     invariant if fits(source.code(), limits) {
@@ -130,6 +160,55 @@ proof fn no_slower(winner: Tightened, loser: Tightened, per_pixel: Int) {
   }
 }
 
+// `unchanged` is the loop as it stands, if that fits.
+fn cheapest(analysis: Analysis, limits: Limits, rows: Rows, unchanged: Tightened?) -> Tightened? {
+  spec source = analysis.source
+
+  proved require analysis.is_well_formed()
+  proved require every start: State { analysis.is_true_of(start.run(source.setup)) }
+  proved require if unchanged is some(plain) {
+    plain.is_right(source, limits) and plain.keeps_up_with(source)
+  }
+
+  claim if result is some(found) { found.is_right(source, limits) }
+  claim if unchanged is some(plain) {
+    result is some(found) and found.keeps_up_with(source) and found.cost(rows) <= plain.cost(rows)
+  }
+
+  var best = unchanged
+  for sharing in Sharing.all {
+    chosen = analysis.plan(sharing, limits.registers) else continue
+    for copies in 1..=min(most_copies(analysis, chosen, limits), usual_copies) {
+      candidate = attempt(analysis, chosen, Copies(copies), limits) else continue
+
+      // A shorter setup can pay for a slower trip on short rows, but longer ones may come.
+      if unchanged is not none and not candidate.keeps_up_with(analysis.source) { continue }
+      if best is some(known) and known.rank(rows) <= candidate.rank(rows) { continue }
+      best = candidate
+    }
+  }
+
+  best
+}
+
+fn Tightened.keeps_up_with(self, source: Loop) -> Bool {
+  @trip_size <= (source.body.size + 1) * @copies
+}
+
+fn Tightened.cost(self, rows: Rows) -> Int { rows.cost(@code, Copies(@copies)) }
+
+// The lowest wins.
+fn Tightened.rank(self, rows: Rows) -> (Int, Size, Size) {
+  (@cost(rows), @code.lines.size, @copies)
+}
+
+// Only a counted loop is unrolled, and no further than it can run or the processor could hold.
+fn most_copies(analysis: Analysis, chosen: Plan, limits: Limits) -> CopyCount {
+  longest_run = Int(chosen.driver?.most else 1)
+  room = isa.max_code_size / max(analysis.work.actions.size, 1)
+  min(limits.copies, max(min(longest_run, room), 1))
+}
+
 // Finds the most copies that fit. Trying each of thousands would be too slow, so it starts with a
 // binary search. That begins at the top, which often fits.
 fn unroll(analysis: Analysis, chosen: Plan, limits: Limits) -> Tightened? {
@@ -137,10 +216,7 @@ fn unroll(analysis: Analysis, chosen: Plan, limits: Limits) -> Tightened? {
   proved require every start: State { analysis.is_true_of(start.run(analysis.source.setup)) }
   claim if result is some(found) { found.is_right(analysis.source, limits) }
 
-  // Only a counted loop is unrolled, and no further than it can run or the processor could hold.
-  longest_run = Int(chosen.driver?.most else 1)
-  room = isa.max_code_size / max(analysis.work.actions.size, 1)
-  most = min(limits.copies, max(min(longest_run, room), 1))
+  most = most_copies(analysis, chosen, limits)
   var low = 1, high = most
   var best: Tightened? = none, copies = high
   while low <= high {

@@ -1,0 +1,100 @@
+// Given row lengths, the pass returns the cheapest code for them.
+
+import ../assembly { parse }
+import ../isa { Code, Loop, Word }
+import ../machine { Machine }
+import ../tighten { Limits, RowLengths, ShortestAboveLongest, Tightened, tighten }
+import ./model { compare, row_registers }
+import ./samples
+
+const usual = Limits { registers: 16, size: 256 }
+
+// A slash parts the lines. In each, r2 counts from 0 up to r1.
+const planes = "ldb r3, [r0 + r2] / ldb r4, [r5 + r2] / subs r3, r3, r4 / stb [r6 + r2], r3 / add r2, r2, 1 / end"
+const column = "mul r3, r2, r7 / ldb r3, [r0 + r3] / max r4, r4, r3 / add r2, r2, 1 / end keep r4"
+const pairs = "ldb r3, [r0 + r2] / add r4, r4, r3 / add r2, r2, 2 / end keep r4"
+
+const green =
+  "mul r3, r2, 3 / add r3, r3, r0 / ldb r3, [r3 + 1] / add r4, r4, r3 / add r2, r2, 1 / end keep r4"
+
+const alpha = "mul r3, r2, 4 / add r3, r3, r0 / stb [r3 + 3], 255 / add r2, r2, 1 / end"
+
+fn from_lines(text: Str) -> Loop { parse(text.replace(" / ", "\n")) }
+fn row_loop(body: Str) -> Loop { from_lines("mov r2, 0 / while r2 < r1 / {body}") }
+
+fn for_rows(body: Str, shortest: Word, longest: Word, limits: Limits = usual) -> Tightened {
+  tighten(row_loop(body), limits, RowLengths(shortest, longest))
+}
+
+// The instructions that run in all, with r1 at each value from `first` to `last`.
+fn instructions(code: Code, first: Word, last: Word) -> Int {
+  var camera = Machine.new(64), total = 0
+  for limit in first..=last {
+    camera.registers = row_registers(64, limit)
+    total += camera.run(code, max_steps: 1_000_000)
+  }
+
+  total
+}
+
+test "a short row gets code of its own, and the answer with no lengths stays" {
+  expect instructions(for_rows(planes, 31, 31).code, 31, 31) <= 134
+  expect instructions(tighten(row_loop(planes), usual).code, 31, 31) == 254
+}
+
+test "a range is judged by all of its rows" {
+  expect instructions(for_rows(planes, 0, 63).code, 0, 63) <= 10_096
+  expect instructions(row_loop(planes).code(), 0, 63) == 12_224
+  expect instructions(tighten(row_loop(planes), usual).code, 0, 63) == 12_544
+  expect instructions(for_rows(green, 20, 120).code, 20, 120) <= 17_362
+  expect instructions(tighten(row_loop(green), usual).code, 20, 120) == 18_688
+}
+
+test "code for empty rows still handles a long one" {
+  code = for_rows(planes, 0, 0).code
+  expect instructions(code, 0, 0) <= 2
+  expect compare(row_loop(planes), code, row_registers(16, 640), 640) == :same
+}
+
+test "one pixel doesn't pay for a long setup" {
+  limits = Limits { ..usual, registers: 64 }
+  expect instructions(for_rows(column, 1, 1, limits).code, 1, 1) <= 7
+  expect instructions(tighten(row_loop(column), limits).code, 1, 1) == 41
+}
+
+test "a row's length is its number of iterations, and not its limit" {
+  expect instructions(for_rows(pairs, 31, 31).code, 62, 62) <= 71
+  expect instructions(row_loop(pairs).code(), 62, 62) == 126
+  expect instructions(tighten(row_loop(pairs), usual).code, 62, 62) == 161
+}
+
+test "a long row is as fast as it is with no lengths" {
+  expect instructions(for_rows(green, 640, 640).code, 640, 640) <= 1330
+}
+
+test "short lengths are no promise that a pointer won't come full circle" {
+  tightened = for_rows(alpha, 0, 100)
+  expect tightened.exit_test == :pointers_might_wrap
+  expect compare(row_loop(alpha), tightened.code, row_registers(16, 20_000), 20_000) == :same
+}
+
+test "the widest range is accepted, and a shortest above the longest is refused" {
+  expect for_rows(green, 0, 65_535).copies == 32
+  expect RowLengths(64, 63) fails ShortestAboveLongest { shortest: 64, longest: 63 }
+}
+
+test "lengths that the loop can't have are no error" {
+  source = parse("mov r1, 60\n{samples.ripeness}")
+  tightened = tighten(source, usual, RowLengths(each(0, 61), each(61, 65_535)))
+  expect tightened == tighten(source, usual, RowLengths(60, 60))
+  expect compare(source, tightened.code, row_registers(16, 0), 60) == :same
+}
+
+test "lengths don't change which loops are refused" {
+  expect for_rows(planes, 1, 1, Limits { ..usual, registers: 6 }) fails :no_such_register(6)
+  expect for_rows(planes, 1, 1, Limits { ..usual, size: 5 }) fails :too_large
+
+  // It has 13 lines as it stands.
+  limits = Limits { ..usual, size: 12 }
+  expect tighten(parse(samples.ripeness), limits, RowLengths(0, 0)).code.lines.size <= 12
+}
