@@ -178,8 +178,13 @@ fn cheapest(analysis: Analysis, limits: Limits, rows: Rows, unchanged: Tightened
   var best = unchanged
   for sharing in Sharing.all {
     chosen = analysis.plan(sharing, limits.registers) else continue
-    for copies in 1..=min(most_copies(analysis, chosen, limits), usual_copies) {
-      candidate = attempt(analysis, chosen, Copies(copies), limits) else continue
+    var most = most_copies(analysis, chosen, limits)
+    if most > usual_copies {
+      most = max(unroll(analysis, chosen, limits)?.copies else 0, usual_copies)
+    }
+
+    for copies in copies_to_try(rows, most) {
+      candidate = attempt(analysis, chosen, copies, limits) else continue
 
       // A shorter setup can pay for a slower trip on short rows, but longer ones may come.
       if unchanged is not none and not candidate.keeps_up_with(analysis.source) { continue }
@@ -189,6 +194,22 @@ fn cheapest(analysis: Analysis, limits: Limits, rows: Rows, unchanged: Tightened
   }
 
   best
+}
+
+// That's every number up to the usual cap. Writing each of thousands would be too slow, so above
+// it, it's the most, and one number for each halving of that.
+fn copies_to_try(rows: Rows, most: CopyCount) -> List<Copies> {
+  claim every copies in result { copies <= most }
+
+  var tried = List.filled_by(min(most, usual_copies), at => Copies(at + 1)), high = most
+  tried.push_unique(Copies(most))
+  while high > usual_copies {
+    low = max(high / 2, usual_copies)
+    tried.push_unique(rows.best_divisor(Copies(low + 1), Copies(high)))
+    high = low
+  }
+
+  tried
 }
 
 fn Tightened.keeps_up_with(self, source: Loop) -> Bool {

@@ -98,6 +98,19 @@ pub fn Rows.cost(self, code: Code, copies: Copies) -> Int {
     + (pixels - main_trips * copies) * tail_size
 }
 
+// The number of copies in this range that leaves the fewest pixels to the tail. Of several, it's
+// the largest, which makes the fewest trips.
+pub fn Rows.best_divisor(self, fewest: Copies, most: Copies) -> Copies {
+  claim result <= most
+
+  var best = most
+  for copies in reverse fewest..most {
+    if @main_trips(copies) * copies > @main_trips(best) * best { best = copies }
+  }
+
+  best
+}
+
 // The lines in the main loop and in the tail, each with its branch.
 fn loop_sizes(code: Code) -> (Size, Size) {
   var trip_size = 0, tail_size = 0

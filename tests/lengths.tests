@@ -98,3 +98,19 @@ test "lengths don't change which loops are refused" {
   limits = Limits { ..usual, size: 12 }
   expect tighten(parse(samples.ripeness), limits, RowLengths(0, 0)).code.lines.size <= 12
 }
+
+test "a higher cap finds copies that suit the rows" {
+  limits = Limits { registers: 16, size: 4096, copies: 1000 }
+  expect for_rows(green, 640, 640, limits).copies == 640
+  expect for_rows(green, 640, 640, Limits { ..limits, copies: 200 }).copies == 160
+  expect for_rows(green, 640, 640, Limits { ..limits, size: 256 }).copies == 80
+  expect for_rows(green, 31, 31, limits).copies == 31
+}
+
+test "a higher cap costs no more than the usual one, or than no lengths" {
+  limits = Limits { ..usual, copies: each(33, 100, 65_535) }
+  (shortest, longest) = each((Word(0), Word(63)), (99, 101), (600, 700))
+  found = instructions(for_rows(green, shortest, longest, limits).code, shortest, longest)
+  expect found <= instructions(for_rows(green, shortest, longest).code, shortest, longest)
+  expect found <= instructions(tighten(row_loop(green), limits).code, shortest, longest)
+}
