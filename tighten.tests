@@ -1,6 +1,8 @@
+import random
 import ./assembly { parse }
 import ./isa { Word }
 import ./machine { Machine }
+import ./tests/trials { Trial }
 import ./tests/model { compare, row_registers }
 import ./tests/samples
 
@@ -202,4 +204,28 @@ test "an address's formula can be as deep as the limit on its size, or deeper" {
   source = parse("while r2 < r1\nmov r3, r0\n{chain}stb [r3 + r2], 1\nadd r2, r2, 1\nend")
   code = tighten(source, Limits { registers: 8, size: 1000 }).code
   expect compare(source, code, [7, 40, 0, 0, 0, 0, 0, 0], 40) == :same
+}
+
+test "lengths get the cheapest form, then the shortest, then the one with fewest copies" (
+  seed: u64,
+) {
+  set_time_limit(120s)
+  var rng = random.new(seed)
+  for _ in 0..3 {
+    trial = Trial.draw(edit rng)
+    Trial { source, limits, lengths, .. } = trial
+    analysis = plan.analyze(source, limits.registers)
+    var ranks: List<(Int, Int, Int)> = [(trial.cost(source.code()), source.code().lines.size, 1)]
+    for sharing in Sharing.all {
+      chosen = analysis.plan(sharing, limits.registers) else continue
+      for copies in 1..=if chosen.driver is none { 1 } else { limits.copies } {
+        form = attempt(analysis, chosen, Copies(copies), limits) else continue
+        if form.trip_size > (source.body.size + 1) * copies { continue }
+        ranks.push((trial.cost(form.code), form.code.lines.size, copies))
+      }
+    }
+
+    found = tighten(source, limits, lengths)
+    expect ranks.min() == (trial.cost(found.code), found.code.lines.size, found.copies)
+  }
 }

@@ -1,5 +1,7 @@
 import random
 import ../machine { Machine }
+import ../tests/model { Cost }
+import ../tests/random_loops { Maker }
 import ../tighten { Limits, tighten }
 import ./helpers { parse_checked }
 
@@ -99,4 +101,34 @@ test lengths_judged {
   "mov r2, 0\nwhile r2 < r1", 3, 0, 65_535      => (0, 21_845)
   "mov r2, 1\nwhile r2 < r1", 3, 43_690, 43_690 => (43_690, 43_690)
   "mov r2, 639\nwhile r2 < r1", -1, 0, 900      => (0, 900)
+}
+
+test "a random loop's row costs what's worked out, once it's known whether it lands" (seed: u64) {
+  set_time_limit(300s)
+  var maker = Maker.new(seed)
+  for _ in 0..5 {
+    source = maker.source()
+    limits = maker.limits(source)
+    tightened = tighten(source, limits)
+    registers = List.filled_by(limits.registers, _ => maker.word())
+    Cost { iterations, instructions } =
+      model.report(source, tightened.code, registers, 70_000).ended else continue
+    length = Word.of(iterations) else continue
+    analysis = plan.analyze(source, limits.registers)
+    rows = Rows.new(analysis, Bounds.exactly(length))
+    expect rows.lengths == Bounds.exactly(length)
+
+    // A drawn row may overshoot its limit, and so not be the one that the pass goes by.
+    var readings: List<Rows> = [rows]
+    if analysis.trips?.course?.goal is some(:reach | :reach_next) {
+      readings = [
+        Rows { ..rows, full_distances: none },
+        Rows { ..rows, full_distances: spacing.any_word },
+      ]
+    }
+
+    expect readings
+      .map(reading => reading.cost(tightened.code, Copies(tightened.copies)))
+      .has(instructions)
+  }
 }

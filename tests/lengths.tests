@@ -114,3 +114,11 @@ test "a higher cap costs no more than the usual one, or than no lengths" {
   expect found <= instructions(for_rows(green, shortest, longest).code, shortest, longest)
   expect found <= instructions(tighten(row_loop(green), limits).code, shortest, longest)
 }
+
+test "a shorter setup doesn't buy a slower trip" {
+  // Any new form drops the first line, but with one copy it steps three pointers.
+  source = from_lines(
+    "mov r7, 1 / while r2 <= r1 / mul r3, r2, 2 / stb [r3 + r2], r3 / add r2, r2, 1 / end"
+  )
+  expect tighten(source, Limits { ..usual, copies: 1 }, RowLengths(0, 0)).code == source.code()
+}

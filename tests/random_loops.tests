@@ -4,7 +4,7 @@ import random
 import ../isa {
   Address, Code, Condition, Instruction, Loop, Op, Operand, Register, Relation, Width, Word,
 }
-import ../tighten { Limits, Tightened, tighten }
+import ../tighten { Limits, RowLengths, Tightened, tighten }
 import ./model { Cost }
 
 // `names` has the registers that the current loop may use. The first is its counter, and the second
@@ -15,7 +15,7 @@ pub fn Maker.new(seed: u64) -> Maker { Maker { rng: random.new(seed) } }
 
 fn Maker.pick<T: Copy>(edit self, choices: [T]) -> T { choices[@rng.below(choices.size)] }
 
-fn Maker.word(edit self) -> Word {
+pub fn Maker.word(edit self) -> Word {
   match @rng.below(8) {
     0 => Word(@rng.below(65_536))
     1 => Word(65_535 - @rng.below(12))
@@ -203,6 +203,20 @@ test "a loop that's over the size limit is accepted if it fits once it's tighten
     limits = Limits { ..roomy, size }
     tightened = tighten(source, limits)
     check_shape(source, limits, tightened)
+    for _ in 0..3 { maker.check_run(source, limits, tightened, 80) }
+  }
+}
+
+test "random loops keep every rule, whatever lengths they're given" (seed: u64) {
+  set_time_limit(300s)
+  var maker = Maker.new(seed)
+  for _ in 0..5 {
+    source = maker.source()
+    limits = maker.limits(source)
+    (a, b) = (maker.word(), maker.word())
+    tightened = tighten(source, limits, RowLengths(min(a, b), max(a, b)))
+    check_shape(source, limits, tightened)
+    expect tightened.trip_size <= (source.body.size + 1) * tightened.copies
     for _ in 0..3 { maker.check_run(source, limits, tightened, 80) }
   }
 }
