@@ -201,7 +201,8 @@ fn cheapest(analysis: Analysis, limits: Limits, rows: Rows, unchanged: Tightened
 fn copies_to_try(rows: Rows, most: CopyCount) -> List<Copies> {
   claim every copies in result { copies <= most }
 
-  var tried = List.filled_by(min(most, usual_copies), at => Copies(at + 1)), high = most
+  var tried = List<Copies>(), high = most
+  for copies in 1..=min(most, usual_copies) { tried.push(Copies(copies)) }
   tried.push_unique(Copies(most))
   while high > usual_copies {
     low = max(high / 2, usual_copies)
@@ -213,13 +214,17 @@ fn copies_to_try(rows: Rows, most: CopyCount) -> List<Copies> {
 }
 
 fn Tightened.keeps_up_with(self, source: Loop) -> Bool {
-  @trip_size <= (source.body.size + 1) * @copies
+  @trip_size <= i128(source.body.size + 1) * @copies
 }
 
-fn Tightened.cost(self, rows: Rows) -> Int { rows.cost(@code, Copies(@copies)) }
+fn Tightened.cost(self, rows: Rows) -> Int {
+  require @code.lines.size <= isa.max_code_size and 1 <= @copies <= 65_535
+
+  rows.cost(@code, Copies(@copies))
+}
 
 // The lowest wins.
-fn Tightened.rank(self, rows: Rows) -> (Int, Size, Size) {
+inline fn Tightened.rank(self, rows: Rows) -> (Int, Size, Size) {
   (@cost(rows), @code.lines.size, @copies)
 }
 

@@ -7,6 +7,8 @@ import ./plan { Analysis }
 import ./spacing { Spacing }
 import ./trips { Copies, Course, Stride }
 
+part proofs/cost
+
 // One row of each length. An unrolled loop does the whole trips in the loop's count, and leaves the
 // rest of the row to its tail. So the other fields say what the count is for each length.
 pub type Rows {
@@ -113,6 +115,8 @@ pub fn Rows.best_divisor(self, fewest: Copies, most: Copies) -> Copies {
 
 // The lines in the main loop and in the tail, each with its branch.
 fn loop_sizes(code: Code) -> (Size, Size) {
+  claim result.0 <= code.lines.size and result.1 <= code.lines.size
+
   var trip_size = 0, tail_size = 0
   for at, line in code.lines {
     if line is :branch(_, top) and top <= at {
@@ -125,10 +129,15 @@ fn loop_sizes(code: Code) -> (Size, Size) {
 
 // The trips round a main loop with that many copies, in all the rows together.
 fn Rows.main_trips(self, copies: Copies) -> Int {
+  // This is just to rule out overflow.
+  claim -(1 << 34) <= result * copies <= 1 << 34
+
   Bounds { low, high } = @lengths
 
   // A single copy has no tail, so it does the whole row, whatever the count is.
   if copies == 1 { return trips_below(Int(high) + 1, 1) - trips_below(low, 1) }
+  proof laps_add_up(Int(high) + 1, @stride, copies)
+  proof laps_add_up(low, @stride, copies)
   trips_in_laps(Int(high) + 1, @stride, copies)
     - trips_in_laps(low, @stride, copies)
     - @lost_trips(copies)
@@ -136,6 +145,8 @@ fn Rows.main_trips(self, copies: Copies) -> Int {
 
 // A row loses a trip if the copies divide its length, but its last iteration isn't counted.
 fn Rows.lost_trips(self, copies: Copies) -> Int {
+  claim -0x1_0000 <= result <= 0x1_0000
+
   // Both ranges are of distances. No count is outside its bounds, whatever the distance is.
   first = Word.of(max(Int(@lengths.low), Int(@count.low) + 1) * @stride) else return 0
   last = min(@lengths.high, lap_of(@stride)) * @stride
@@ -150,8 +161,10 @@ type End = Int where 0 <= it <= 0x1_0000
 
 // The whole trips in one row of each length below `end`, if each is counted in full.
 fn trips_below(end: End, copies: Copies) -> Int {
+  claim 0 <= result <= 1 << 32
+
   most = end / copies
-  copies * most * (most - 1) / 2 + most * (end % copies)
+  copies * (most * (most - 1) / 2) + most * (end % copies)
 }
 
 // The same, if the count starts again after each lap. A finished lap has each count that's below

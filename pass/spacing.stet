@@ -27,10 +27,8 @@ pub fn Spacing.shared_with(self, other: Spacing) -> Spacing? {
   for index in 0..dense.step {
     first = try Word.of(sparse.remainder + index * sparse.step)
     if first % dense.step == dense.remainder {
-      return Spacing {
-        step: min(sparse.step * (dense.step / dense.step.gcd(sparse.step)), words),
-        remainder: first,
-      }
+      period = Step(dense.step / dense.step.gcd(sparse.step))
+      return through(first, min(sparse.step * period, words))
     }
   }
 
@@ -48,9 +46,7 @@ pub fn after_setup(value: Formula, typical: Int, setup: [Instruction]) -> Spacin
   for term in value.terms {
     :register(register) = term.atom else return any_word
     some(some(held)) = after.registers.get(register) else return any_word
-
-    // allow(repeated-copy): a distance has two terms at most
-    total = total.plus_times(term.coefficient, held.start)
+    total = held.start.scaled(term.coefficient).plus(total)
   }
 
   of_formula(total, typical)
