@@ -48,6 +48,12 @@ pub fn RowLengths.new(shortest: Word, longest: Word) -> RowLengths fails Shortes
   RowLengths { shortest, longest }
 }
 
+fn RowLengths.rows(self, analysis: Analysis) -> Rows {
+  proved require isa.use_only(analysis.source.setup, isa.max_registers)
+
+  Rows.new(analysis, Bounds { low: @shortest, high: @longest })
+}
+
 pub spec fn fits(code: Code, limits: Limits) -> Bool {
   code.lines.size <= limits.size and code.uses_only(limits.registers)
 }
@@ -98,6 +104,12 @@ pub fn tighten(source: Loop, limits: Limits, lengths: RowLengths? = none) -> Tig
     succeeds and result.trip_size <= (source.body.size + 1) * result.copies
   }
 
+  // Given lengths, its code costs no more than it does, by the pass's own estimate.
+  claim if succeeds and fits(source.code(), limits) and lengths is some(expected) {
+    rows = expected.rows(plan.analyze(source, limits.registers))
+    result.cost(rows) <= rows.cost(source.code(), 1)
+  }
+
   if source.missing_register(limits.registers) is some(register) {
     fail :no_such_register(register)
   }
@@ -117,8 +129,7 @@ pub fn tighten(source: Loop, limits: Limits, lengths: RowLengths? = none) -> Tig
 
   analysis = plan.analyze(source, limits.registers)
   if lengths is some(expected) {
-    rows = Rows.new(analysis, Bounds { low: expected.shortest, high: expected.longest })
-    return cheapest(analysis, limits, rows, best) else fail :too_large
+    return cheapest(analysis, limits, expected.rows(analysis), best) else fail :too_large
   }
 
   for sharing in Sharing.all {
