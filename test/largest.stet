@@ -1,7 +1,7 @@
 // Tightens loops that fill the processor's program space, in the shapes that make the pass work
 // hardest.
 
-import tighten { Limits }
+import tighten { Limits, RowLengths }
 import tighten/assembly
 import tighten/isa { Code, Word }
 import tighten/machine { Access, Machine }
@@ -50,9 +50,12 @@ fn main() {
   for shape in Shape.all {
     body = List.filled_by(body_size, at => line(shape, at)).join("\n")
     source = assembly.parse("while r2 < r1\n{body}\nadd r2, r2, 1\nend")
-    started = Clock.monotonic()
-    tightened = tighten.tighten(source, limits)
-    Console.print("{shape}: {tightened.copies} copies in {Clock.monotonic() - started}")
-    if accesses(tightened.code) != accesses(source.code()) { panic("the accesses differ") }
+    for lengths in [none, some(RowLengths(0, 65_535))] {
+      started = Clock.monotonic()
+      tightened = tighten.tighten(source, limits, lengths)
+      label = if lengths is none { "no lengths" } else { "all lengths" }
+      Console.print("{shape}, {label}: {tightened.copies} copies in {Clock.monotonic() - started}")
+      if accesses(tightened.code) != accesses(source.code()) { panic("the accesses differ") }
+    }
   }
 }
