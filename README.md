@@ -32,13 +32,28 @@ fn main() {
 
 | Module | What it has |
 |-|-|
-| tighten | The pass. Its result has the code, the number of copies, the counters that were dropped, and what became of the exit test and why. `Limits.copies` caps unrolling, at 32 unless you set it. |
+| tighten | The pass. Its result has the code, the number of copies, the counters that were dropped, and what became of the exit test and why. `Limits.copies` caps unrolling, at 32 unless you set it. A cap in the tens of thousands may be slow: 15 s and 1.6 GB for a stride that sums 30 registers. |
 | isa | `Loop`, `Instruction` and `Code`, for a compiler to build and read directly |
 | assembly | `parse`, which reads a `Loop` from text |
 | machine | A simulator, which counts instructions and reports each access |
 | behavior | What it means for a loop or code to run. Only claims use it. |
 
-demo/main.stet runs a loop before and after on the simulator. Its row of 640 pixels goes from 6,403 instructions to 2,888. A short row can cost more than before. The setup grows, by an instruction or more for each copy if the stride is in a register. And leftover pixels go to the tail, which may step more pointers than the original had counters. For short rows, lower `Limits.copies`.
+demo/main.stet runs a loop before and after on the simulator. Its row of 640 pixels goes from 6,403 instructions to 2,888. A short row can cost more than before. The setup grows, by an instruction or more for each copy if the stride is in a register. And leftover pixels go to the tail, which may step more pointers than the original had counters. For short rows, give their lengths.
+
+## Row lengths
+Import `RowLengths` beside `Limits`, and give the shortest and the longest row that you expect, each from 0 to 65,535:
+
+```stet fragment
+tightened = tighten.tighten(source, limits, RowLengths(20, 120))
+```
+
+`RowLengths` fails with `ShortestAboveLongest` if they're the wrong way round. The lengths are advice. A row outside them is handled just as correctly, and lengths that the loop can't have are no error.
+
+A row's length is the number of times that the loop runs its body. Where two rows of one length can cost differently, as under `<` with a step of 2, the pass takes the one whose counter lands exactly on its limit without wrapping. The other may still be slower than it was.
+
+The cost of some code is all the instructions that it runs, with setup, branches and tail, on one row of each length from the shortest to the longest. The pass returns the cheapest of the loop as it stands and the forms that it can write. It tries every number of copies up to 32, and some above that if the cap allows. A tie goes to the shorter code, and then to fewer copies. That can take several times as long as with no lengths, but a wide range takes no longer than a single length.
+
+So if the loop fits the limits and can have those lengths, the code costs no more than the loop does. Nor, with a cap of 32 or less, does it cost more than the code for no lengths, at that cap or a lower one. The exception is a setup that keeps the counter from ever landing on its limit in a way that the pass can't see, as by squaring the limit. NOTES.md has more.
 
 ## The processor
 Registers (up to 256) and addresses are unsigned 16-bit words that wrap. Below, `a` and `b` are registers or constants, such as `r3`, `255`, `0xff` or `-1`. A `;` starts a comment.
@@ -54,7 +69,7 @@ Registers (up to 256) and addresses are unsigned 16-bit words that wrap. Below, 
 A pointer that steps by 4 is back where it began after 16,384 pixels, so comparing it with its final value could end a long row early. The test is rewritten only if some pointer can't come full circle, and the counter can't step over its limit and wrap. A pointer whose step is an odd constant always qualifies. For an even one, bound the length in the setup, as with `min r1, r1, 4096`. Otherwise the counter and its test stay, at one more instruction per trip, and the loop is still unrolled, unless its counter moves away from its limit and so ends the loop by wrapping.
 
 ## What's proved, and what isn't
-Proved of `tighten`, for every loop and all limits, and for whatever the registers and memory hold when the code starts:
+Proved of `tighten`, for every loop, all limits and any row lengths, and for whatever the registers and memory hold when the code starts:
 - The code makes the same loads and stores as the loop, at the same addresses, with the same values and in the same order. That covers every row length, including zero, and every exit test that's rewritten.
 - The code ends if the loop does, with the same memory and the same values in the kept registers. If the loop never ends, nor does the code.
 - The code is within the size limit and the register count, and `copies` is within its cap.
@@ -66,10 +81,10 @@ The claims are at the top of `tighten`, and proved.stet spells out what they mea
 Where the proof stops:
 - It takes behavior.stet and the operations in isa.stet as the processor's definition. When the simulator finishes a run, its registers and memory are proved to be the ones that they give. That the simulator matches the description above is tested against an independent model.
 - The search that gives each value a register isn't proved right. Its answer is checked on every call, by a check that's proved to catch a lost value or a register past the count. If that failed, the pass would return other code, or refuse a loop that's over the size limit. Tests look for such a failure in random loops.
-- It says nothing of what the setup and the tail cost, so a whole row isn't proved to be faster.
+- A whole row isn't proved to be faster. Given lengths and a loop that fits, it's proved that the pass's own estimate of the code's cost is no more than its estimate for the loop. That the estimate is what the code really runs is only tested, against the simulator.
 - It sets no limit on the pass's time, memory or stack. test/largest.stet runs loops of the largest size, and a test tries the deepest formulas.
 - It starts from a `Loop`, so `assembly.parse` and the printed listings are only tested.
 
-Only tested: that the pass finds the savings, since returning each loop as it stands would keep all of those rules. That includes unrolling as far as the limits allow, accepting a loop that only fits once it's tightened, staying in the main loop for every whole trip, and what `exit_test` and `dropped_counters` report.
+Only tested: that the pass finds the savings, since returning each loop as it stands would keep all of those rules. That includes unrolling as far as the limits allow, choosing the cheapest form for given lengths (and so costing no more than the code for none), accepting a loop that only fits once it's tightened, staying in the main loop for every whole trip, and what `exit_test` and `dropped_counters` report.
 
-Sample and random loops are also compared with the independent model. The random ones vary all three limits, some are followed for 70,000 iterations, and the instructions that they run are counted. slow/every_length.stet runs three loops at all 65,536 row lengths.
+Sample and random loops are also compared with the independent model. The random ones vary all three limits and the lengths, some are followed for 70,000 iterations, and the instructions that they run are counted. slow/every_length.stet runs three loops at all 65,536 row lengths.
