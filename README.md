@@ -43,7 +43,7 @@ demo/main.stet runs a loop before and after on the simulator. Its row of 640 pix
 ## Row lengths
 Import `RowLengths` beside `Limits`, and give the shortest and the longest row that you expect, each from 0 to 65,535:
 
-```stet fragment
+```stet
 tightened = tighten.tighten(source, limits, RowLengths(20, 120))
 ```
 

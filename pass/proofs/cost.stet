@@ -34,6 +34,7 @@ proof fn one_more_length(length: Word, stride: Stride, copies: Copies) {
   (count, laps) = (count_for(length, stride), length * stride / 0x1_0000)
   one_more_count(Word(count), copies)
   if length * stride % 0x1_0000 + stride < 0x1_0000 {
+    // The next row is on the same lap.
     prove (length + 1) * stride / 0x1_0000 == laps and count_for(length + 1, stride) == count + 1
   } else {
     // This row is the last of its lap.
