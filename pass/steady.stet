@@ -24,6 +24,8 @@ pub fn Steady.fixed(take value: Formula) -> Steady {
 
 pub fn Steady.is_fixed(self) -> Bool { @step.is_zero() }
 
+pub fn Steady.as_word(self) -> Word? { if @is_fixed() { @start.as_word() } else { none } }
+
 // The value after that many iterations.
 pub fn Steady.after(self, iterations: Formula) -> Formula {
   claim every registers: Registers {
