@@ -4,6 +4,7 @@ import ../behavior { Count, Registers, State }
 import ../isa { Instruction, Line, Op, Operand, Register, Word }
 import ./bounds { Bounds }
 import ./formula { Formula, RealRegister, agree_unless }
+import ./grouped { Index }
 
 part proofs/steady
 
@@ -24,7 +25,9 @@ pub fn Steady.fixed(take value: Formula) -> Steady {
 
 pub fn Steady.is_fixed(self) -> Bool { @step.is_zero() }
 
-pub fn Steady.as_word(self) -> Word? { if @is_fixed() { @start.as_word() } else { none } }
+pub fn Steady.as_word(self) -> Word? {
+  if @is_fixed() { @start.as_word() } else { none }
+}
 
 // The value after that many iterations.
 pub fn Steady.after(self, iterations: Formula) -> Formula {
@@ -33,6 +36,15 @@ pub fn Steady.after(self, iterations: Formula) -> Formula {
   }
 
   @start.plus(@step.times(iterations))
+}
+
+// The value at the first pixel of each group.
+pub fn Steady.per_group(self, size: Word) -> Steady {
+  claim every registers: Registers {
+    every k: Word { result.at(registers, k) == @at(registers, k *% size) }
+  }
+
+  Steady { start: @start, step: @step.scaled(size) }
 }
 
 pub fn Steady.plus(self, other: Steady) -> Steady {
@@ -77,13 +89,18 @@ pub fn Steady.apply(op: Op, a: Steady, b: Steady) -> Steady? {
 }
 
 // What each register holds at one point in the body, or none if that isn't steady.
-pub data Values { registers: List<Steady?> }
+pub data Values {
+  registers: List<Steady?>,
+  // If an iteration is a group of pixels, these are what its grouped values can be worked out from.
+  indexes: List<Index> = [],
+}
 
 // Whether these are right about `now`, on that iteration, if the setup left `base`.
 pub spec fn Values.describe(self, base: Registers, iteration: Word, now: Registers) -> Bool {
-  every register in 0..@registers.size {
-    if @registers[register] is some(value) { value.at(base, iteration) == now.get(register) }
-  }
+  (every index in @indexes { index.holds(base, iteration) })
+    and every register in 0..@registers.size {
+      if @registers[register] is some(value) { value.at(base, iteration) == now.get(register) }
+    }
 }
 
 // Whether these are right each time that the body is about to run.
@@ -114,14 +131,15 @@ pub fn Values.of_operation(self, op: Op, a: Operand, b: Operand) -> Steady? {
     }
   }
 
-  value = try Steady.apply(op, try @of(a), try @of(b))
+  (left, right) = (try @of(a), try @of(b))
+  value = try (Steady.apply(op, left, right) else grouped.apply(op, left, right, @indexes))
   if Int(value.start.size()) + value.step.size() <= max_formula_size { value } else { none }
 }
 
 // Moves past an instruction.
 pub fn Values.advance(edit self, instruction: Instruction) {
   proved require Line.run(instruction).uses_only(@registers.size)
-  claim @registers.size == old @registers.size
+  claim @registers.size == old @registers.size and @indexes == old @indexes
   claim every register in 0..@registers.size {
     instruction.written() == register or @registers[register] == (old @registers)[register]
   }

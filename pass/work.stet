@@ -123,6 +123,14 @@ pub fn extract(source: Loop, top: Values) -> Work {
   }
 }
 
+// The work that carries just these registers, or none if an iteration would need others.
+pub fn carrying(carried: Set<Register>, body: [Instruction], top: Values) -> Work? {
+  proved require isa.use_only(body, top.registers.size)
+
+  (needed, read_on_entry) = prune(actions_for(body, top), carried)
+  if carried.has_all(read_on_entry) { Work { actions: needed, carried } } else { none }
+}
+
 fn actions_for(body: [Instruction], top: Values) -> List<Action> {
   proved require isa.use_only(body, top.registers.size)
   claim translates(result, body, top)
