@@ -7,6 +7,7 @@ import ./behavior { State }
 import ./isa { Code, CodeSize, Loop, Register, RegisterCount, Word }
 import ./pass/bounds { Bounds }
 import ./pass/cost { Rows }
+import ./pass/groups
 import ./pass/plan { Analysis, Plan }
 import ./pass/pointers { Sharing }
 import ./pass/proofs/layout
@@ -132,22 +133,45 @@ pub fn tighten(source: Loop, limits: Limits, lengths: RowLengths? = none) -> Tig
     return cheapest(analysis, limits, expected.rows(analysis), best) else fail :too_large
   }
 
-  for sharing in Sharing.all {
-    invariant if best is some(known) { known.is_right(source, limits) }
-    invariant if fits(source.code(), limits) {
-      best is some(known)
-        and known.copies >= 1
-        and known.trip_size <= (source.body.size + 1) * known.copies
-    }
+  fastest(analysis, limits, best) else fail :too_large
+}
 
-    chosen = analysis.plan(sharing, limits.registers) else continue
+// Those with groups come last, so that they lose a tie.
+fn plans_for(analysis: Analysis, limits: Limits) -> List<Plan> {
+  ungrouped = Sharing.all.filter_map(sharing => analysis.plan(sharing, limits.registers))
+  found = groups.find(analysis) else return ungrouped
+  var plans = ungrouped
+  for tail in ungrouped {
+    for sharing in Sharing.all {
+      plans.push_unique(tail.in_groups(found, sharing, limits.registers) else continue)
+    }
+  }
+
+  plans
+}
+
+// `unchanged` is the loop as it stands, if that fits.
+fn fastest(analysis: Analysis, limits: Limits, unchanged: Tightened?) -> Tightened? {
+  spec source = analysis.source
+
+  proved require analysis.is_well_formed()
+  proved require every start: State { analysis.is_true_of(start.run(source.setup)) }
+  proved require if unchanged is some(plain) {
+    plain.is_right(source, limits) and plain.keeps_up_with(source)
+  }
+
+  claim if result is some(found) { found.is_right(source, limits) }
+  claim if unchanged is not none { result is some(found) and found.keeps_up_with(source) }
+
+  var best = unchanged
+  for chosen in plans_for(analysis, limits) {
     candidate = unroll(analysis, chosen, limits) else continue
     if best is some(known) and not candidate.beats(known) { continue }
     proof if best is some(known) { no_slower(candidate, known, source.body.size + 1) }
     best = candidate
   }
 
-  best else fail :too_large
+  best
 }
 
 spec fn Tightened.is_right(self, source: Loop, limits: Limits) -> Bool {
@@ -242,7 +266,8 @@ inline fn Tightened.rank(self, rows: Rows) -> (Int, Size, Size) {
 // Only a counted loop is unrolled, and no further than it can run or the processor could hold.
 fn most_copies(analysis: Analysis, chosen: Plan, limits: Limits) -> CopyCount {
   longest_run = Int(chosen.driver?.most else 1)
-  room = isa.max_code_size / max(analysis.work.actions.size, 1)
+  actions = chosen.grouping?.groups.work.actions.size else analysis.work.actions.size
+  room = isa.max_code_size / max(actions, 1) * chosen.group_size()
   min(limits.copies, max(min(longest_run, room), 1))
 }
 
@@ -253,29 +278,34 @@ fn unroll(analysis: Analysis, chosen: Plan, limits: Limits) -> Tightened? {
   proved require every start: State { analysis.is_true_of(start.run(analysis.source.setup)) }
   claim if result is some(found) { found.is_right(analysis.source, limits) }
 
-  most = most_copies(analysis, chosen, limits)
+  // The search counts groups, which are single pixels unless the plan has larger ones.
+  size = chosen.group_size()
+  most = most_copies(analysis, chosen, limits) / size
   var low = 1, high = most
-  var best: Tightened? = none, copies = high
+  var best: Tightened? = none, count = high
   while low <= high {
     decreases high - low + 1
-    invariant low > high or low <= copies <= high
+    invariant low > high or low <= count <= high
 
-    if attempt(analysis, chosen, Copies(copies), limits) is some(candidate) {
+    if attempt(analysis, chosen, Copies(count * size), limits) is some(candidate) {
       best = candidate
-      low = copies + 1
+      low = count + 1
     } else {
-      high = copies - 1
+      high = count - 1
     }
 
-    copies = (low + high) / 2
+    count = (low + high) / 2
   }
 
   // More copies can fit where fewer didn't. They need no tail if they divide a known length. And if
-  // one copy fits, so that a tail might, their last trip may end at a value that's in a register.
+  // a tail might fit, their last trip may end at a value that's in a register. It can't if a single
+  // copy without groups didn't.
   length = chosen.driver?.trips.known_count()
-  for more in low..=most {
+  for more_groups in low..=most {
+    more = more_groups * size
+    tail_might_fit = best is not none or chosen.grouping is not none
     needs_tail = length is not some(pixels) or pixels % more != 0
-    if needs_tail and (best is none or more > usual_copies) { continue }
+    if needs_tail and (not tail_might_fit or more > usual_copies) { continue }
     if attempt(analysis, chosen, Copies(more), limits) is some(candidate) {
       best = candidate
     } else if more > usual_copies {
@@ -289,6 +319,7 @@ fn unroll(analysis: Analysis, chosen: Plan, limits: Limits) -> Tightened? {
 // Returns none if the code would break a limit.
 fn attempt(analysis: Analysis, chosen: Plan, copies: Copies, limits: Limits) -> Tightened? {
   require copies <= limits.copies and (copies == 1 or chosen.driver is not none)
+  require copies % chosen.group_size() == 0
   proved require analysis.is_well_formed() and analysis.allows(chosen)
   proved require every start: State { analysis.is_true_of(start.run(analysis.source.setup)) }
   claim if result is some(found) { found.is_right(analysis.source, limits) }

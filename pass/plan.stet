@@ -4,6 +4,7 @@ import ../behavior { Count, Registers, State }
 import ../isa { Condition, Loop, Register, RegisterCount, Word }
 import ./bounds { Bounds }
 import ./formula { Formula }
+import ./groups { GroupSize, Groups }
 import ./pointers { Pointer, Pointers, Sharing }
 import ./steady { Steady, Values }
 import ./trips { Comparison, Trips }
@@ -167,7 +168,16 @@ pub data Plan {
   // The counters that later code reads, and that are given their final values without being
   // stepped.
   final_values: Map<Register, Formula>,
+  // With this, the main loop does whole groups. Otherwise it repeats what the tail does.
+  grouping: Grouping? = none,
 }
+
+// These pointers advance from group to group. The first of them are the plan's own, so that the
+// tail finds those where the main loop leaves them.
+pub data Grouping { groups: Groups, pointers: Pointers }
+
+// The main loop's copies are a multiple of this.
+pub fn Plan.group_size(self) -> GroupSize { @grouping?.groups.size else 1 }
 
 pub spec fn is_stepped(all: [Pointer], counter: Register) -> Bool {
   any pointer in all { pointer.counter == counter }
@@ -303,11 +313,32 @@ fn Analysis.driver(self, shared: Pointers) -> Driver? {
   Driver { pointer, trips: counted, most: counted.count.bounds(@after_setup).high }
 }
 
+// Returns none if the plan can't be unrolled, or the pointers would need too many registers.
+pub fn Plan.in_groups(
+  self,
+  found: Groups,
+  sharing: Sharing,
+  register_count: RegisterCount,
+) -> Plan? {
+  if @driver is none { return none }
+  required =
+    @pointers.all.map(pointer => Pointer { ..pointer, value: pointer.value.per_group(found.size) })
+  shared = try pointers.share(required, found.work.advancing(), sharing, register_count)
+  Plan { ..self, grouping: Grouping { groups: found, pointers: shared } }
+}
+
 // A counter stays if it's a pointer itself, or a new pointer has its values. Each new pointer
 // stands for one counter at most.
 pub fn Analysis.dropped_counters(self, chosen: Plan) -> List<Register> {
-  var unused = chosen.pointers.all, dropped = List<Register>()
-  for counter, value in @counters {
+  var unused = chosen.grouping?.pointers.all else chosen.pointers.all
+  var dropped = List<Register>()
+  for counter, each_pixel in @counters {
+    value = if chosen.grouping is none {
+      each_pixel
+    } else {
+      each_pixel.per_group(chosen.group_size())
+    }
+
     if unused.has(Pointer { value, counter }) { continue }
     if unused.find(Pointer { value, counter: none }) is some(at) {
       _ = unused.remove(at)

@@ -4,7 +4,7 @@ import ../behavior { Count, Meeting, Registers, State, run_loop }
 import ../isa { Address, Condition, Instruction, Operand, Register, Word }
 import ./draft { Draft, While, first_virtual }
 import ./formula { Formula }
-import ./plan { Analysis, Driver, Plan }
+import ./plan { Analysis, Driver, Grouping, Plan }
 import ./pointers { Pointers }
 import ./setup { Setup }
 import ./steady { Steady }
@@ -13,10 +13,11 @@ import ./work { Action, Input, Place, Turn, Work }
 
 part proofs/trip, proofs/rewrite
 
-// With more than one copy, the main loop does as many whole trips as are certain to be needed, and
-// a tail with a single copy does the rest.
+// With groups or more than one copy, the main loop does as many whole trips as are certain to be
+// needed, and a tail with a single copy does the rest.
 pub fn write(analysis: Analysis, chosen: Plan, copies: Copies) -> Draft {
   require copies == 1 or chosen.driver is not none
+  require copies % chosen.group_size() == 0
   proved require analysis.is_well_formed() and analysis.allows(chosen)
   proved require every start: State { analysis.is_true_of(start.run(analysis.source.setup)) }
   claim result.replaces(analysis.source, copies)
@@ -25,13 +26,17 @@ pub fn write(analysis: Analysis, chosen: Plan, copies: Copies) -> Draft {
   var exit_test = analysis.source.condition, needs_tail = true
   if chosen.driver is some(Driver { pointer, trips, .. }) {
     if chosen.exit_test == :rewritten { exit_test = writer.is_short_of(pointer, trips.count) }
-    if copies > 1 {
+    if copies > 1 or chosen.grouping is not none {
       unrolled = trips.rounded_down(copies)
-      loops.push(While {
-        condition: writer.is_short_of(pointer, unrolled),
-        body: writer.trip(copies),
-      })
+      does_every_pixel = copies == 1 and trips.is_exact
+      condition = if does_every_pixel { exit_test } else { writer.is_short_of(pointer, unrolled) }
+      body = if chosen.grouping is some(grouping) {
+        writer.grouped_trip(grouping, copies / grouping.groups.size)
+      } else {
+        writer.trip(copies)
+      }
 
+      loops.push(While { condition, body })
       needs_tail = not (trips.is_exact and unrolled == trips.count)
     }
   }
@@ -271,6 +276,30 @@ fn Writer.trip(edit self, copies: Copies) -> List<Instruction> {
   }
 
   copied + steps
+}
+
+// That many whole groups. It steps this writer's pointers too, and starts those that it adds.
+fn Writer.grouped_trip(edit self, grouping: Grouping, count: Copies) -> List<Instruction> {
+  var inner = @for_groups(grouping)
+  body = inner.trip(count)
+  for index in @pointers.all.size..grouping.pointers.all.size { inner.start_pointer(index) }
+  @setup = inner.setup
+  body
+}
+
+// A writer whose iterations are groups, and whose setup goes on from this one's.
+fn Writer.for_groups(self, grouping: Grouping) -> Writer {
+  var ahead = @setup, pointer_registers = @pointer_registers
+  for _ in @pointers.all.size..grouping.pointers.all.size {
+    pointer_registers.push(ahead.fresh_register())
+  }
+
+  Writer {
+    work: grouping.groups.work,
+    pointers: grouping.pointers,
+    pointer_registers,
+    setup: ahead,
+  }
 }
 
 fn Writer.step_pointers(edit self, copies: Copies) -> List<Instruction> {
