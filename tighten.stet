@@ -7,7 +7,7 @@ import ./behavior { State }
 import ./isa { Code, CodeSize, Loop, Register, RegisterCount, Word }
 import ./pass/bounds { Bounds }
 import ./pass/cost { Rows }
-import ./pass/groups
+import ./pass/groups { GroupSize }
 import ./pass/plan { Analysis, Plan }
 import ./pass/pointers { Sharing }
 import ./pass/proofs/layout
@@ -211,14 +211,13 @@ fn cheapest(analysis: Analysis, limits: Limits, rows: Rows, unchanged: Tightened
   }
 
   var best = unchanged
-  for sharing in Sharing.all {
-    chosen = analysis.plan(sharing, limits.registers) else continue
+  for chosen in plans_for(analysis, limits) {
     var most = most_copies(analysis, chosen, limits)
     if most > usual_copies {
       most = max(unroll(analysis, chosen, limits)?.copies else 0, usual_copies)
     }
 
-    for copies in copies_to_try(rows, most) {
+    for copies in copies_to_try(rows, most, chosen.group_size()) {
       candidate = attempt(analysis, chosen, copies, limits) else continue
 
       // A shorter setup can pay for a slower trip on short rows, but longer ones may come.
@@ -231,17 +230,18 @@ fn cheapest(analysis: Analysis, limits: Limits, rows: Rows, unchanged: Tightened
   best
 }
 
-// That's every number up to the usual cap. Writing each of thousands would be too slow, so above
-// it, it's the most, and one number for each halving of that.
-fn copies_to_try(rows: Rows, most: CopyCount) -> List<Copies> {
-  claim every copies in result { copies <= most }
+// That's every whole number of groups up to the usual cap. Writing each of thousands would be too
+// slow, so above it, it's the most, and one number for each halving of that.
+fn copies_to_try(rows: Rows, most: CopyCount, size: GroupSize) -> List<Copies> {
+  claim every copies in result { copies <= most and copies % size == 0 }
 
-  var tried = List<Copies>(), high = most
-  for copies in 1..=min(most, usual_copies) { tried.push(Copies(copies)) }
-  tried.push_unique(Copies(most))
-  while high > usual_copies {
-    low = max(high / 2, usual_copies)
-    tried.push_unique(rows.best_divisor(Copies(low + 1), Copies(high)))
+  usual = usual_copies / size
+  var tried = List<Copies>(), high = most / size
+  for count in 1..=min(high, usual) { tried.push(Copies(count * size)) }
+  if high > usual { tried.push(Copies(high * size)) }
+  while high > usual {
+    low = max(high / 2, usual)
+    tried.push_unique(rows.best_divisor(Copies(low + 1), Copies(high), size) * size)
     high = low
   }
 

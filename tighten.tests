@@ -216,9 +216,9 @@ test "lengths get the cheapest form, then the shortest, then the one with fewest
     Trial { source, limits, lengths, .. } = trial
     analysis = plan.analyze(source, limits.registers)
     var ranks: List<(Int, Int, Int)> = [(trial.cost(source.code()), source.code().lines.size, 1)]
-    for sharing in Sharing.all {
-      chosen = analysis.plan(sharing, limits.registers) else continue
+    for chosen in plans_for(analysis, limits) {
       for copies in 1..=if chosen.driver is none { 1 } else { limits.copies } {
+        if copies % chosen.group_size() != 0 { continue }
         form = attempt(analysis, chosen, Copies(copies), limits) else continue
         if form.trip_size > (source.body.size + 1) * copies { continue }
         ranks.push((trial.cost(form.code), form.code.lines.size, copies))

@@ -94,20 +94,23 @@ pub fn Rows.cost(self, code: Code, copies: Copies) -> Int {
   Bounds { low, high } = @lengths
   rows = Int(high) - low + 1
   pixels = (Int(low) + high) * rows / 2
-  main_trips = @main_trips(copies)
+
+  // A single copy with no tail does the whole row, whatever the count is.
+  main_trips = if copies == 1 and tail_size == 0 { pixels } else { @main_trips(copies) }
   rows * (code.lines.size - trip_size - tail_size)
     + main_trips * trip_size
     + (pixels - main_trips * copies) * tail_size
 }
 
-// The number of copies in this range that leaves the fewest pixels to the tail. Of several, it's
+// The number of groups in this range that leaves the fewest pixels to the tail. Of several, it's
 // the largest, which makes the fewest trips.
-pub fn Rows.best_divisor(self, fewest: Copies, most: Copies) -> Copies {
+pub fn Rows.best_divisor(self, fewest: Copies, most: Copies, size: Copies) -> Copies {
+  require Int(most) * size <= 0xffff
   claim result <= most
 
   var best = most
-  for copies in reverse fewest..most {
-    if @main_trips(copies) * copies > @main_trips(best) * best { best = copies }
+  for count in reverse fewest..most {
+    if @main_trips(count * size) * count > @main_trips(best * size) * best { best = count }
   }
 
   best
@@ -133,9 +136,6 @@ fn Rows.main_trips(self, copies: Copies) -> Int {
   claim -(1 << 34) <= result * copies <= 1 << 34
 
   Bounds { low, high } = @lengths
-
-  // A single copy has no tail, so it does the whole row, whatever the count is.
-  if copies == 1 { return trips_below(Int(high) + 1, 1) - trips_below(low, 1) }
   proof laps_add_up(Int(high) + 1, @stride, copies)
   proof laps_add_up(low, @stride, copies)
   trips_in_laps(Int(high) + 1, @stride, copies)

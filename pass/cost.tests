@@ -42,8 +42,11 @@ const families: List<Family> = [
   },
 ]
 
-fn Family.source(self) -> isa.Loop {
-  parse_checked("{@head}\nstb [r2], 0\nadd r2, r2, {@step}\nend", 8)
+// The second has groups of two pixels if the step is odd, and of one if it's even.
+const bodies: List<Text> = ["stb [r2], 0", "and r3, r2, 1\nstb [r2], r3"]
+
+fn Family.source(self, body: Str) -> isa.Loop {
+  parse_checked("{@head}\n{body}\nadd r2, r2, {@step}\nend", 8)
 }
 
 fn Family.simulate_row(self, code: Code, length: Int) -> Int {
@@ -56,8 +59,8 @@ fn Family.simulate_row(self, code: Code, length: Int) -> Int {
   instructions
 }
 
-fn Family.check(self, lengths: Bounds, cap: Int) {
-  source = @source()
+fn Family.check(self, body: Str, lengths: Bounds, cap: Int) {
+  source = @source(body)
   tightened = tighten(source, Limits { registers: 8, size: 256, copies: cap })
   var simulated = 0
   for length in lengths.low..=lengths.high { simulated += @simulate_row(tightened.code, length) }
@@ -70,8 +73,9 @@ test "the cost of the shortest and the longest rows is what the simulator counts
   family = each(families)
   Family { shortest, longest, .. } = family
   cap = each(1, 2, 3, 16)
-  family.check(Bounds { low: shortest, high: min(shortest + 70, longest) }, cap)
-  family.check(Bounds.exactly(longest), cap)
+  body = each(bodies)
+  family.check(body, Bounds { low: shortest, high: min(shortest + 70, longest) }, cap)
+  family.check(body, Bounds.exactly(longest), cap)
 }
 
 test "the cost of any range is what the simulator counts" (seed: u64) {
@@ -81,7 +85,10 @@ test "the cost of any range is what the simulator counts" (seed: u64) {
     span = Int(family.longest) - family.shortest + 1
     low = family.shortest + rng.below(if rng.chance(0.05) { span } else { min(span, 200) })
     high = min(low + rng.below(8), family.longest)
-    family.check(Bounds { low: Word(low), high: Word(high) }, 1 + rng.below(1 + rng.below(40)))
+    cap = 1 + rng.below(1 + rng.below(40))
+    for body in bodies {
+      family.check(body, Bounds { low: Word(low), high: Word(high) }, cap)
+    }
   }
 }
 

@@ -3,7 +3,8 @@
 import ../assembly { parse }
 import ../isa { Code, Loop, Word }
 import ../machine { Access, Machine }
-import ../tighten { Limits, Tightened, tighten }
+import ../tighten { Limits, RowLengths, Tightened, tighten }
+import ./lengths { instructions }
 import ./model { compare, row_registers }
 
 const usual = Limits { registers: 16, size: 256 }
@@ -19,9 +20,14 @@ const mirror = "mov r2, 640 / while r2 > 0 / sub r2, r2, 1 / shr r3, r2, 1 / ldb
 fn from_lines(text: Str) -> Loop { parse(text.replace(" / ", "\n")) }
 
 // Tightens a loop, and checks the code against the model on short rows and a long one.
-fn checked(text: Str, limits: Limits = usual, r7: Word = 0) -> Tightened {
+fn checked(
+  text: Str,
+  limits: Limits = usual,
+  r7: Word = 0,
+  lengths: RowLengths? = none,
+) -> Tightened {
   source = from_lines(text)
-  tightened = tighten(source, limits)
+  tightened = tighten(source, limits, lengths)
   for length in List.filled_by(100, at => Word(at)) + [640] {
     var registers = row_registers(limits.registers, length)
     registers[7] = r7
@@ -111,4 +117,16 @@ test "a test that's reported as kept is there, even if groups of one need no tai
   tightened = checked(text, Limits { ..usual, copies: 1 })
   expect tightened.trip_size == 4 and tightened.exit_test == :pointers_might_wrap
   expect tightened.code.lines.last() is some(:branch(test, _)) and "{test}" == "r2 < r1"
+}
+
+test "given lengths, groups compete on cost" {
+  expect instructions(checked(yuyv, lengths: RowLengths(20, 120)).code, 20, 120) <= 35_000
+  expect instructions(from_lines(yuyv).code(), 20, 120) == 70_902
+  expect instructions(checked(yuyv, lengths: RowLengths(1, 1)).code, 1, 1) <= 12
+}
+
+test "a higher cap finds whole groups that suit the rows" {
+  limits = Limits { registers: 16, size: 4096, copies: 203 }
+  expect checked(area, limits, lengths: RowLengths(640, 640)).copies == 160
+  expect checked(zoom, limits, lengths: RowLengths(0, 65_535)).copies == 198
 }

@@ -27,7 +27,7 @@ fn for_rows(body: Str, shortest: Word, longest: Word, limits: Limits = usual) ->
 }
 
 // The instructions that run in all, with r1 at each value from `first` to `last`.
-fn instructions(code: Code, first: Word, last: Word) -> Int {
+pub fn instructions(code: Code, first: Word, last: Word) -> Int {
   var camera = Machine.new(64), total = 0
   for limit in first..=last {
     camera.registers = row_registers(64, limit)

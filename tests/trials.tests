@@ -29,6 +29,8 @@ const bodies: List<Text> = [
   "ldb r3, [r0 + r2]\nldb r4, [r5 + r2]\nsubs r3, r3, r4\nstb [r6 + r2], r3",
   "mul r3, r2, r5\nstb [r0 + r3], 0",
   "mul r3, r2, 4\nadd r3, r3, r0\nldb r4, [r3 + 3]\nstb [r6 + r2], r4",
+  "shr r3, r2, 1\nshl r3, r3, 2\nstb [r0 + r3], 0",
+  "and r3, r2, 3\nshl r3, 1, r3\ndiv r4, r2, 3\nstb [r0 + r4], r3",
 ]
 
 // `rows` has the value of r1 for each length.
