@@ -8,7 +8,7 @@ import ./formula { Formula }
 import ./grouped { Index, Split }
 import ./plan { Analysis }
 import ./steady { Steady, Values }
-import ./trips { Trips }
+import ./trips { Sweep, Trips }
 import ./work { Work }
 
 const max_size = 32
@@ -55,9 +55,9 @@ fn size_for(pixel: Work) -> GroupSize? {
   for action in pixel.actions {
     :compute(op, _, :steady(a), :steady(b)) = action else continue
     (split, number) = grouped.as_split(op, a, b) else continue
-    step = number.step.as_word() else continue
+    step = number.signed_step() else continue
     if number.start.as_word() is none { continue }
-    period = split.divisor / Int(i16.wrap(step)).gcd(split.divisor)
+    period = split.divisor / step.gcd(split.divisor)
     so_far = Int(size else 1)
     size = try GroupSize.of(so_far / so_far.gcd(period) * period)
   }
@@ -67,12 +67,24 @@ fn size_for(pixel: Work) -> GroupSize? {
 
 // The registers as each group finds them.
 fn at_top(analysis: Analysis, counted: Trips, size: GroupSize) -> Values? {
-  last = try Word.of(Int(counted.count.bounds(analysis.after_setup).high / size) - 1)
+  last = try Word.of(longest_count(counted, analysis.after_setup) / size - 1)
   from_zero = Steady { start: Formula.of_word(0), step: Formula.of_word(1) }
   each_pixel = steady.at_top(analysis.source.body, analysis.after_setup)
   Values {
     registers: each_pixel.registers.map(value => value?.per_group(size)),
     indexes: [Index { value: from_zero, range: Bounds { low: 0, high: last } }],
+  }
+}
+
+// The sweep can give a lower limit than the count's formula does, if that subtracts.
+fn longest_count(counted: Trips, known: [Bounds]) -> Int {
+  most = Int(counted.count.bounds(known).high)
+  Sweep { counter, furthest } = counted.sweep else return most
+  Bounds { low, high } = counter.start.bounds(known)
+  match counter.signed_step() {
+    some(step) if step > 0 => min(most, (Int(furthest) - low) / step + 1)
+    some(step) if step < 0 => min(most, (Int(high) - furthest) / -step + 1)
+    else => most
   }
 }
 

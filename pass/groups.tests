@@ -45,5 +45,8 @@ test steps_of {
   "mov r2, 0 / min r1, r1, 21846", packed, 1                       => [3, 3]
   "mov r2, 0 / min r1, r1, 21848", packed, 1                       => none
   "mov r2, 0 / min r1, r1, 1", packed, 1                           => none
+  "mov r2, 4 / max r1, r1, 4", "shr r3, r2, 1", 1                  => [1, 1]
+  "mov r2, 640 / min r1, r1, 640", "shr r3, r2, 1", -1             => [0xffff, 0xffff]
+  "mov r2, 640 / min r1, r1, 641", "shr r3, r2, 1", -1             => none
   "mov r2, r7", "and r3, r2, 1", 1                                 => none
 }

@@ -29,6 +29,9 @@ pub fn Steady.as_word(self) -> Word? {
   if @is_fixed() { @start.as_word() } else { none }
 }
 
+// A constant step, which is negative if it goes down.
+pub fn Steady.signed_step(self) -> Int? { Int(i16.wrap(try @step.as_word())) }
+
 // The value after that many iterations.
 pub fn Steady.after(self, iterations: Formula) -> Formula {
   claim every registers: Registers {

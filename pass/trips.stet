@@ -14,6 +14,16 @@ pub data Trips {
   is_exact: Bool,
   // Only a count that isn't exact has one. It tells how much of a row the count leaves out.
   course: Course? = none,
+  sweep: Sweep? = none,
+}
+
+// In the counted iterations, this counter doesn't wrap, and doesn't go past `furthest`.
+pub data Sweep { counter: Steady, furthest: Word }
+
+pub spec fn Sweep.holds(self, registers: Registers, iteration: Word) -> Bool {
+  step = @counter.signed_step() else return false
+  reached = @counter.start.value(registers) + step * iteration
+  if step > 0 { reached <= @furthest } else { reached >= @furthest }
 }
 
 // The count is of the whole strides that fit in the distance.
@@ -62,8 +72,13 @@ pub fn Comparison.trips(self, known: [Bounds]) -> Trips? {
     if result is some(found) and bounds.hold(known, registers) { @runs(found, registers) }
   }
 
-  if @right.is_fixed() { return @count(known) }
-  Comparison { left: @right, relation: mirrored(@relation), right: @left }.count(known)
+  forward = if @right.is_fixed() {
+    self
+  } else {
+    Comparison { left: @right, relation: mirrored(@relation), right: @left }
+  }
+
+  Trips { ..try forward.count(known), sweep: forward.sweep(known) }
 }
 
 table mirrored(relation: Relation) -> Relation {
@@ -99,6 +114,26 @@ fn Comparison.count(self, known: [Bounds]) -> Trips? {
     :not_equal => meet(limit.minus(start), step)
     :equal => none
   }
+}
+
+// The counter is on the left and its limit is on the right.
+fn Comparison.sweep(self, known: [Bounds]) -> Sweep? {
+  step = try @left.signed_step()
+  (start, limit) = (@left.start.bounds(known), @right.start.bounds(known))
+
+  // Under `!=`, a larger odd step may go round several times before it meets its limit.
+  if @relation == :not_equal and step % 2 != 0 and step.abs() > 1 { return none }
+  furthest = match (@relation, step.sign()) {
+    (:at_most, 1) => limit.high
+    (:less, 1) => limit.high -% 1
+    (:not_equal, 1) if start.high <= limit.low or limit.high == 0 => limit.high -% 1
+    (:at_least, -1) => limit.low
+    (:greater, -1) => limit.low +% 1
+    (:not_equal, -1) if start.low >= limit.high or limit.low == 0xffff => limit.low +% 1
+    else => return none
+  }
+
+  Sweep { counter: @left, furthest }
 }
 
 fn goal_for(is_inclusive: Bool, room: Word) -> Goal {

@@ -26,6 +26,21 @@ test is_exact {
   "", "r0 != 0", "ldb r0, [r1]"                    => none
 }
 
+fn furthest(setup: Str, condition: Str, step: Int) -> Word? {
+  trips_of(setup, condition, "add r0, r0, {step}")?.sweep?.furthest
+}
+
+test furthest {
+  "", "r0 < r1", 2                => 65_534
+  "min r1, r1, 99", "r1 >= r0", 1 => 99
+  "", "r0 > 5", -3                => 6
+  "", "r0 != 0", -2               => 1
+  "", "r0 != -1", -1              => 0
+  "", "r0 != 0", -3               => none
+  "", "r0 != r1", 1               => none
+  "", "r0 < r1", -1               => none
+}
+
 test "the count agrees with running the counter, near both ends of the word" {
   set_time_limit(120s)
   edges: [Word] = [0, 1, 2, 7, 65_530, 65_534, 65_535]
