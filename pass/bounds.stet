@@ -38,7 +38,7 @@ pub fn Bounds.apply(op: Op, a: Bounds, b: Bounds) -> Bounds {
   }
 }
 
-fn unless_wrapped(low: Int, high: Int) -> Bounds {
+pub fn unless_wrapped(low: Int, high: Int) -> Bounds {
   Bounds { low: Word.of(low) else return any_word, high: Word.of(high) else return any_word }
 }
 

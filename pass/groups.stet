@@ -3,9 +3,11 @@
 
 import ../behavior { Count, Registers, State }
 import ../isa { Instruction, Register, Word }
+import ./alignment { Alignment }
 import ./bounds { Bounds }
 import ./formula { Formula }
-import ./grouped { Index, Split }
+import ./grouped { Divisor, Index, Line }
+import ./low_bits { LowBits }
 import ./plan { Analysis }
 import ./steady { Steady, Values }
 import ./trips { Sweep, Trips }
@@ -15,15 +17,24 @@ const max_size = 32
 
 pub type GroupSize = Word where 1 <= it <= max_size
 
-// The work is for all `size` pixels of a group, and its values advance once for each group.
-pub data Groups { size: GroupSize, work: Frozen<Work> }
+// How a row is cut into groups. The first group begins at the row's first pixel, wherever that is.
+pub data Grid { size: GroupSize, alignments: List<Alignment> }
+
+pub spec fn Grid.holds(self, base: Registers) -> Bool {
+  every aligned in @alignments {
+    aligned.holds(base) and aligned.step * @size % aligned.unit == 0
+  }
+}
+
+// The work is for all the pixels of a group, and its values advance once for each group.
+pub data Groups { grid: Grid, work: Frozen<Work> }
 
 // Whether the work does what the loop does, for each whole group that the loop is sure to run.
 pub spec fn Groups.stand_for(self, analysis: Analysis, entry: State) -> Bool {
   analysis.trips is some(counted) and every done: Count {
-    if done.value * @size <= counted.count.value(entry.registers) {
+    if done.value * @grid.size <= counted.count.value(entry.registers) {
       @work.after(entry, done.value)
-        .agrees(analysis.state(entry, done.value * @size), @work.carried)
+        .agrees(analysis.state(entry, done.value * @grid.size), @work.carried)
     }
   }
 }
@@ -43,20 +54,26 @@ pub fn find(analysis: Analysis) -> Groups? {
   claim if result is some(found) { found.suit(analysis) }
 
   counted = try analysis.trips
-  size = try size_for(analysis.work)
-  top = try at_top(analysis, counted, size)
+  known = low_bits.after_setup(analysis.source.setup, analysis.after_setup.size)
+  size = try size_for(analysis, known)
+  grid = Grid {
+    size,
+    alignments: analysis.counters.values().filter_map(value => Alignment.of(value, known, size)),
+  }
+
+  top = try grid.at_top(analysis, counted)
   body = repeated(analysis.source.body, size)
-  Groups { size, work: Frozen.of(try work.carrying(analysis.work.carried, body, top)) }
+  Groups { grid, work: Frozen.of(try work.carrying(analysis.work.carried, body, top)) }
 }
 
 // The fewest pixels over which every grouped value advances by a fixed amount.
-fn size_for(pixel: Work) -> GroupSize? {
+fn size_for(analysis: Analysis, known: [LowBits]) -> GroupSize? {
   var size: GroupSize? = none
-  for action in pixel.actions {
+  for action in analysis.work.actions {
     :compute(op, _, :steady(a), :steady(b)) = action else continue
     (split, number) = grouped.as_split(op, a, b) else continue
     step = number.signed_step() else continue
-    if number.start.as_word() is none { continue }
+    if not has_known_remainder(number, split.divisor, analysis.counters, known) { continue }
     period = split.divisor / step.gcd(split.divisor)
     so_far = Int(size else 1)
     size = try GroupSize.of(so_far / so_far.gcd(period) * period)
@@ -65,14 +82,49 @@ fn size_for(pixel: Work) -> GroupSize? {
   size
 }
 
+// Whether the number starts at a constant, or follows a counter that has enough known bits.
+fn has_known_remainder(
+  number: Steady,
+  divisor: Divisor,
+  counters: Map<Register, Steady>,
+  known: [LowBits],
+) -> Bool {
+  term = number.start.terms.first() else return true
+  term.atom is :register(register)
+    and counters.get(register) is some(counter)
+    and Line.between(counter, number) is not none
+    and known.get(register) is some(LowBits { count, .. })
+    and count > 0
+    and Int(i16.wrap(term.coefficient)) * (1 << count) % divisor == 0
+}
+
+// The value at the first pixel of each group.
+pub fn Grid.per_group(self, value: Steady) -> Steady {
+  claim every base: Registers {
+    every k: Word {
+      if @holds(base) { result.at(base, k) == value.at(base, k *% @size) }
+    }
+  }
+
+  var start = value.start
+  for aligned in @alignments { start = aligned.restate(start) }
+  Steady { start, step: value.step.scaled(@size) }
+}
+
 // The registers as each group finds them.
-fn at_top(analysis: Analysis, counted: Trips, size: GroupSize) -> Values? {
-  last = try Word.of(longest_count(counted, analysis.after_setup) / size - 1)
-  from_zero = Steady { start: Formula.of_word(0), step: Formula.of_word(1) }
-  each_pixel = steady.at_top(analysis.source.body, analysis.after_setup)
+fn Grid.at_top(self, analysis: Analysis, counted: Trips) -> Values? {
+  known = analysis.after_setup
+  last = try Word.of(longest_count(counted, known) / @size - 1)
+  from_zero = Index {
+    value: Steady { start: Formula.of_word(0), step: Formula.of_word(1) },
+    range: Bounds { low: 0, high: last },
+  }
+
   Values {
-    registers: each_pixel.registers.map(value => value?.per_group(size)),
-    indexes: [Index { value: from_zero, range: Bounds { low: 0, high: last } }],
+    registers: steady.at_top(analysis.source.body, known).registers
+      .map(value => some(@per_group(try value))),
+    indexes: [from_zero]
+      + @alignments.map(aligned => aligned.index(@size, last, known, counted.sweep)),
   }
 }
 

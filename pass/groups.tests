@@ -6,7 +6,7 @@ fn groups_of(setup: Str, body: Str, step: Int) -> Groups? {
   find(plan.analyze(parse_checked(text.replace(" / ", "\n"), 8), 8))
 }
 
-fn size_of(body: Str, step: Int) -> Word? { groups_of("mov r2, 5", body, step)?.size }
+fn size_of(body: Str, step: Int) -> Word? { groups_of("mov r2, 5", body, step)?.grid.size }
 
 test size_of {
   "shr r3, r2, 3", 1                                   => 8
@@ -39,14 +39,20 @@ fn steps_of(setup: Str, body: Str, step: Int) -> List<Word>? {
 const packed = "mul r3, r2, 3 / shr r3, r3, 1"
 
 test steps_of {
-  "mov r2, 0", "shr r3, r2, 1", 1                                  => [1, 1]
-  "mov r2, 9", "and r3, r2, 3 / shl r3, 1, r3", -1                 => [0, 0, 0, 0]
-  "mov r2, 0", "div r3, r2, 3 / mul r3, r3, 3 / sub r3, r2, r3", 1 => [0, 0, 0]
-  "mov r2, 0 / min r1, r1, 21846", packed, 1                       => [3, 3]
-  "mov r2, 0 / min r1, r1, 21848", packed, 1                       => none
-  "mov r2, 0 / min r1, r1, 1", packed, 1                           => none
-  "mov r2, 4 / max r1, r1, 4", "shr r3, r2, 1", 1                  => [1, 1]
-  "mov r2, 640 / min r1, r1, 640", "shr r3, r2, 1", -1             => [0xffff, 0xffff]
-  "mov r2, 640 / min r1, r1, 641", "shr r3, r2, 1", -1             => none
-  "mov r2, r7", "and r3, r2, 1", 1                                 => none
+  "mov r2, 0", "shr r3, r2, 1", 1                                   => [1, 1]
+  "mov r2, 9", "and r3, r2, 3 / shl r3, 1, r3", -1                  => [0, 0, 0, 0]
+  "mov r2, 0", "div r3, r2, 3 / mul r3, r3, 3 / sub r3, r2, r3", 1  => [0, 0, 0]
+  "mov r2, 0 / min r1, r1, 21846", packed, 1                        => [3, 3]
+  "mov r2, 0 / min r1, r1, 21848", packed, 1                        => none
+  "mov r2, 0 / min r1, r1, 1", packed, 1                            => none
+  "mov r2, 4 / max r1, r1, 4", "shr r3, r2, 1", 1                   => [1, 1]
+  "mov r2, 640 / min r1, r1, 640", "shr r3, r2, 1", -1              => [0xffff, 0xffff]
+  "mov r2, 640 / min r1, r1, 641", "shr r3, r2, 1", -1              => none
+  "and r2, r7, -2", "and r3, r2, 1", 1                              => [0, 0]
+  "and r2, r7, -2", "and r3, r2, 3", 1                              => none
+  "and r2, r7, -2", "shl r3, r2, 1 / and r3, r3, -4", 1             => [4, 4]
+  "and r2, r7, -2", "shr r3, r2, 1", 1                              => none
+  "and r2, r7, 254 / max r1, r1, 254", "shr r3, r2, 1", 1           => [1, 1]
+  "mov r2, 0 / and r4, r7, -2", "add r3, r2, r4 / and r3, r3, 1", 1 => none
+  "mov r2, r7", "and r3, r2, 1", 1                                  => none
 }

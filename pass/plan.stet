@@ -177,7 +177,7 @@ pub data Plan {
 pub data Grouping { groups: Groups, pointers: Pointers }
 
 // The main loop's copies are a multiple of this.
-pub fn Plan.group_size(self) -> GroupSize { @grouping?.groups.size else 1 }
+pub fn Plan.group_size(self) -> GroupSize { @grouping?.groups.grid.size else 1 }
 
 pub spec fn is_stepped(all: [Pointer], counter: Register) -> Bool {
   any pointer in all { pointer.counter == counter }
@@ -322,7 +322,7 @@ pub fn Plan.in_groups(
 ) -> Plan? {
   if @driver is none { return none }
   required =
-    @pointers.all.map(pointer => Pointer { ..pointer, value: pointer.value.per_group(found.size) })
+    @pointers.all.map(pointer => Pointer { ..pointer, value: found.grid.per_group(pointer.value) })
   shared = try pointers.share(required, found.work.advancing(), sharing, register_count)
   Plan { ..self, grouping: Grouping { groups: found, pointers: shared } }
 }
@@ -333,12 +333,7 @@ pub fn Analysis.dropped_counters(self, chosen: Plan) -> List<Register> {
   var unused = chosen.grouping?.pointers.all else chosen.pointers.all
   var dropped = List<Register>()
   for counter, each_pixel in @counters {
-    value = if chosen.grouping is none {
-      each_pixel
-    } else {
-      each_pixel.per_group(chosen.group_size())
-    }
-
+    value = chosen.grouping?.groups.grid.per_group(each_pixel) else each_pixel
     if unused.has(Pointer { value, counter }) { continue }
     if unused.find(Pointer { value, counter: none }) is some(at) {
       _ = unused.remove(at)

@@ -31,7 +31,7 @@ pub fn write(analysis: Analysis, chosen: Plan, copies: Copies) -> Draft {
       does_every_pixel = copies == 1 and trips.is_exact
       condition = if does_every_pixel { exit_test } else { writer.is_short_of(pointer, unrolled) }
       body = if chosen.grouping is some(grouping) {
-        writer.grouped_trip(grouping, copies / grouping.groups.size)
+        writer.grouped_trip(grouping, copies / grouping.groups.grid.size)
       } else {
         writer.trip(copies)
       }

@@ -41,15 +41,6 @@ pub fn Steady.after(self, iterations: Formula) -> Formula {
   @start.plus(@step.times(iterations))
 }
 
-// The value at the first pixel of each group.
-pub fn Steady.per_group(self, size: Word) -> Steady {
-  claim every registers: Registers {
-    every k: Word { result.at(registers, k) == @at(registers, k *% size) }
-  }
-
-  Steady { start: @start, step: @step.scaled(size) }
-}
-
 pub fn Steady.plus(self, other: Steady) -> Steady {
   claim every registers: Registers {
     every k: Word {

@@ -60,6 +60,24 @@ test "a row may start in the middle of a group" {
   expect checked(yuyv.replace("mov r2, 0", "mov r2, 1")).instructions_per_pixel() <= 4.2
 }
 
+test "a start whose lowest bits are known does as well as a constant" {
+  setup = each("and r2, r7, -2", "shl r2, r7, 3", "or r2, r7, 1")
+  tightened = checked(yuyv.replace("mov r2, 0", setup), r7: each(3, 10))
+  expect tightened.instructions_per_pixel() <= 4.2
+  expect tightened.trip_size == tighten(from_lines(yuyv), usual).trip_size
+}
+
+test "such a start may be anywhere, if the loop's test keeps the number from wrapping" {
+  text = each(
+    mirror.replace("mov r2, 640", "and r2, r1, -2"),
+    packed.replace("mov r2, 0", "and r2, r7, -2"),
+    packed
+      .replace("min r1, r1, 4096 / mov r2, 0", "sub r1, -1, r1 / and r2, r7, -2")
+      .replace("mul r3, r2, 3", "add r3, r2, 1"),
+  )
+  expect checked(text, r7: each(3, 65_450)).instructions_per_pixel() <= 2.2
+}
+
 test "a start that isn't known gets single copies" {
   tightened = checked(yuyv.replace("mov r2, 0", "mov r2, r7"), r7: each(3, 10))
   expect (tightened.trip_size, tightened.copies) == (234, 29)
