@@ -9,7 +9,6 @@ import ./pass/bounds { Bounds }
 import ./pass/cost { Rows }
 import ./pass/groups { GroupSize }
 import ./pass/plan { Analysis, Plan }
-import ./pass/pointers { Sharing }
 import ./pass/proofs/layout
 import ./pass/rewrite
 import ./pass/setup
@@ -136,20 +135,6 @@ pub fn tighten(source: Loop, limits: Limits, lengths: RowLengths? = none) -> Tig
   fastest(analysis, limits, best) else fail :too_large
 }
 
-// Those with groups come last, so that they lose a tie.
-fn plans_for(analysis: Analysis, limits: Limits) -> List<Plan> {
-  ungrouped = Sharing.all.filter_map(sharing => analysis.plan(sharing, limits.registers))
-  found = groups.find(analysis) else return ungrouped
-  var plans = ungrouped
-  for tail in ungrouped {
-    for sharing in Sharing.all {
-      plans.push_unique(tail.in_groups(found, sharing, limits.registers) else continue)
-    }
-  }
-
-  plans
-}
-
 // `unchanged` is the loop as it stands, if that fits.
 fn fastest(analysis: Analysis, limits: Limits, unchanged: Tightened?) -> Tightened? {
   spec source = analysis.source
@@ -164,7 +149,7 @@ fn fastest(analysis: Analysis, limits: Limits, unchanged: Tightened?) -> Tighten
   claim if unchanged is not none { result is some(found) and found.keeps_up_with(source) }
 
   var best = unchanged
-  for chosen in plans_for(analysis, limits) {
+  for chosen in analysis.plans(limits.registers) {
     candidate = unroll(analysis, chosen, limits) else continue
     if best is some(known) and not candidate.beats(known) { continue }
     proof if best is some(known) { no_slower(candidate, known, source.body.size + 1) }
@@ -211,7 +196,7 @@ fn cheapest(analysis: Analysis, limits: Limits, rows: Rows, unchanged: Tightened
   }
 
   var best = unchanged
-  for chosen in plans_for(analysis, limits) {
+  for chosen in analysis.plans(limits.registers) {
     var most = most_copies(analysis, chosen, limits)
     if most > usual_copies {
       most = max(unroll(analysis, chosen, limits)?.copies else 0, usual_copies)

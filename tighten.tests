@@ -216,7 +216,7 @@ test "lengths get the cheapest form, then the shortest, then the one with fewest
     Trial { source, limits, lengths, .. } = trial
     analysis = plan.analyze(source, limits.registers)
     var ranks: List<(Int, Int, Int)> = [(trial.cost(source.code()), source.code().lines.size, 1)]
-    for chosen in plans_for(analysis, limits) {
+    for chosen in analysis.plans(limits.registers) {
       for copies in 1..=if chosen.driver is none { 1 } else { limits.copies } {
         if copies % chosen.group_size() != 0 { continue }
         form = attempt(analysis, chosen, Copies(copies), limits) else continue

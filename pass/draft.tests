@@ -1,7 +1,6 @@
 import ../assembly { parse }
 import ../tests/random_loops { Maker }
 import ./plan
-import ./pointers { Sharing }
 import ./rewrite
 import ./trips { Copies }
 
@@ -68,10 +67,9 @@ test "the check accepts all the homes that are found for random loops" (seed: u6
     count = maker.limits(source).registers
     if source.missing_register(count) is not none { panic("the loop fits its limits") }
     analysis = plan.analyze(source, count)
-    for sharing in Sharing.all {
-      chosen = analysis.plan(sharing, count) else continue
-      for copies in 1..=if chosen.driver is none { 1 } else { 3 } {
-        var written = rewrite.write(analysis, chosen, Copies(copies))
+    for chosen in analysis.plans(count) {
+      for groups in 1..=if chosen.driver is none { 1 } else { 3 } {
+        var written = rewrite.write(analysis, chosen, Copies(groups * chosen.group_size()))
         written.prune_setup()
         homes = find_homes(written.code(), written.keep, count) else continue
         expect rename.rename(written, homes, count) is not none

@@ -250,6 +250,20 @@ pub spec fn Analysis.allows(self, chosen: Plan) -> Bool {
     }
 }
 
+// Those with groups come last, so that they lose a tie.
+pub fn Analysis.plans(self, register_count: RegisterCount) -> List<Plan> {
+  ungrouped = Sharing.all.filter_map(sharing => @plan(sharing, register_count))
+  found = groups.find(self) else return ungrouped
+  var plans = ungrouped
+  for tail in ungrouped {
+    for sharing in Sharing.all {
+      plans.push_unique(tail.in_groups(found, sharing, register_count) else continue)
+    }
+  }
+
+  plans
+}
+
 // Returns none if the pointers alone would need too many registers.
 pub fn Analysis.plan(self, sharing: Sharing, register_count: RegisterCount) -> Plan? {
   // A test on the driver can't stop early, whichever of the counted iterations it's set to stop at.

@@ -50,14 +50,29 @@ fn Maker.access(edit self, base: Register) -> Instruction {
   }
 }
 
+fn Maker.grouped_value(edit self, to: Register) -> List<Instruction> {
+  bits = @rng.below(4)
+  (op, constant) = @pick([
+    (Op.shift_right, bits),
+    (Op.div, bits),
+    (:bit_and, (1 << bits) - 1),
+    (:bit_and, -(1 << bits)),
+  ])
+  [
+    :compute(@pick([Op.add, :mul]), to, :register(@names[0]), :constant(@word())),
+    :compute(op, to, :register(@pick([to, @names[0]])), :constant(Word.wrap(constant))),
+  ]
+}
+
 fn Maker.fragment(edit self) -> List<Instruction> {
   to = @target()
-  match @rng.below(8) {
+  match @rng.below(9) {
     0 => [:move(to, @operand())]
     1 => [:compute(@pick([Op.add, :sub]), to, :register(to), @operand())]
     2 => [:compute(@pick([Op.add, :sub, :mul]), to, @operand(), @operand())]
     3 => [:compute(@pick(Op.all), to, @operand(), @operand())]
     4 => [@access(@register())]
+    5 => @grouped_value(to) + [@access(if @rng.chance(0.7) { to } else { @register() })]
     else => [
       :compute(@pick([Op.mul, :mul, :shift_left]), to, :register(@names[0]), @operand()),
       :compute(@pick([Op.add, :sub]), to, @operand(), :register(to)),
@@ -86,6 +101,17 @@ pub fn Maker.source(edit self) -> Loop {
   (counter, limit) = (@names[0], @names[1])
   var setup = @fragments(2)
   if @rng.chance(0.5) { setup.push(:move(counter, :constant(@word()))) }
+  if @rng.chance(0.3) {
+    setup.push(
+      :compute(
+        :bit_and,
+        counter,
+        :register(counter),
+        :constant(@pick([Word(0xfffe), 0xfff8, 0xf8])),
+      )
+    )
+  }
+
   if @rng.chance(0.5) {
     setup.push(
       :compute(@pick([Op.min, :max, :bit_and]), limit, :register(limit), :constant(@word()))
