@@ -47,7 +47,8 @@ pub spec fn Groups.suit(self, analysis: Analysis) -> Bool {
     and every start: State { @stand_for(analysis, start.run(analysis.source.setup)) }
 }
 
-// Returns none if the loop isn't counted, has no grouped value, or never runs a whole group.
+// Returns none if the loop isn't counted, has no grouped value or never runs a whole group, or if
+// the processor couldn't hold one.
 pub fn find(analysis: Analysis) -> Groups? {
   proved require analysis.source.uses_only(analysis.after_setup.size)
   proved require analysis.after_setup.size <= isa.max_registers
@@ -56,6 +57,9 @@ pub fn find(analysis: Analysis) -> Groups? {
   counted = try analysis.trips
   known = low_bits.after_setup(analysis.source.setup, analysis.after_setup.size)
   size = try size_for(analysis, known)
+  accesses = analysis.source.body.count(line => line is :load(_, _, _) | :store(_, _, _))
+  if accesses > isa.max_code_size / Int(size) { return none }
+
   grid = Grid {
     size,
     alignments: analysis.counters.values().filter_map(value => Alignment.of(value, known, size)),

@@ -38,24 +38,38 @@ fn line(shape: Shape, at: Int) -> Text {
   }
 }
 
-fn accesses(code: Code) -> List<Access> {
+fn accesses(code: Code, length: Word) -> List<Access> {
   var camera = Machine.new(limits.registers), seen = List<Access>()
   for at in 0..limits.registers { camera.registers[at] = Word(at * 101) }
-  camera.registers[1] = camera.registers[2] + 5
-  _ = camera.watch(code, 10 * limits.size, access => seen.push(access))
+  camera.registers[1] = camera.registers[2] + length
+  _ = camera.watch(code, 2 * Int(length) * limits.size, access => seen.push(access))
   seen
+}
+
+fn check(name: Str, text: Str, length: Word) {
+  source = assembly.parse(text)
+  for lengths in [none, some(RowLengths(0, 65_535))] {
+    started = Clock.monotonic()
+    tightened = tighten.tighten(source, limits, lengths)
+    label = if lengths is none { "no lengths" } else { "all lengths" }
+    Console.print("{name}, {label}: {tightened.copies} copies in {Clock.monotonic() - started}")
+    if accesses(tightened.code, length) != accesses(source.code(), length) {
+      panic("the accesses differ")
+    }
+  }
 }
 
 fn main() {
   for shape in Shape.all {
-    body = List.filled_by(body_size, at => line(shape, at)).join("\n")
-    source = assembly.parse("while r2 < r1\n{body}\nadd r2, r2, 1\nend")
-    for lengths in [none, some(RowLengths(0, 65_535))] {
-      started = Clock.monotonic()
-      tightened = tighten.tighten(source, limits, lengths)
-      label = if lengths is none { "no lengths" } else { "all lengths" }
-      Console.print("{shape}, {label}: {tightened.copies} copies in {Clock.monotonic() - started}")
-      if accesses(tightened.code) != accesses(source.code()) { panic("the accesses differ") }
-    }
+    body = List.filled_by(body_size, at => line(shape, at))
+    check(shape.name, "while r2 < r1\n{body.join("\n")}\nadd r2, r2, 1\nend", 5)
+  }
+
+  // The same, with three lines given over to the largest group.
+  for shape in [Shape.one_store, :many_fields, :many_steps, :carried_chain, :many_moves] {
+    var body = List.filled_by(body_size, at => line(shape, at))
+    body.remove_range(1, 4)
+    head = "mov r2, 202\nwhile r2 < r1\nand r255, r2, 31\nldb r255, [r255]"
+    check("{shape} in groups", "{head}\n{body.join("\n")}\nadd r2, r2, 1\nend", 300)
   }
 }
