@@ -110,53 +110,104 @@ pub fn tighten(source: Loop, limits: Limits, lengths: RowLengths? = none) -> Tig
     result.cost(rows) <= rows.cost(source.code(), 1)
   }
 
+  // Groups never make the answer worse.
+  claim if source.uses_only(limits.registers) {
+    analysis = plan.analyze(source, limits.registers)
+    rows = lengths?.rows(analysis)
+    if without_groups(analysis, limits, rows) is some(ungrouped) {
+      succeeds and result.is_no_worse(ungrouped, rows)
+    }
+  }
+
   if source.missing_register(limits.registers) is some(register) {
     fail :no_such_register(register)
   }
 
-  plain = source.code()
-  proof layout.plain_replaces(plain, source)
-  var best: Tightened? = none
-  if plain.lines.size <= limits.size {
-    best = Tightened {
-      code: plain,
-      copies: 1,
-      trip_size: source.body.size + 1,
-      dropped_counters: [],
-      exit_test: :loop_unchanged,
-    }
-  }
-
   analysis = plan.analyze(source, limits.registers)
-  if lengths is some(expected) {
-    return cheapest(analysis, limits, expected.rows(analysis), best) else fail :too_large
-  }
-
-  fastest(analysis, limits, best) else fail :too_large
+  rows = lengths?.rows(analysis)
+  ungrouped = without_groups(analysis, limits, rows)
+  best_of(analysis, analysis.grouped_plans(limits.registers), limits, rows, ungrouped)
+    else fail :too_large
 }
 
-// `unchanged` is the loop as it stands, if that fits.
-fn fastest(analysis: Analysis, limits: Limits, unchanged: Tightened?) -> Tightened? {
+fn without_groups(analysis: Analysis, limits: Limits, rows: Rows?) -> Tightened? {
   spec source = analysis.source
 
-  proved require analysis.is_well_formed()
-  proved require every start: State { analysis.is_true_of(start.run(source.setup)) }
-  proved require if unchanged is some(plain) {
-    plain.is_right(source, limits) and plain.keeps_up_with(source)
+  proved require analysis.is_sound() and source.uses_only(limits.registers)
+  claim is_acceptable(result, source, limits)
+  claim if has_room_for(source, limits) and rows is some(expected) and result is some(found) {
+    found.cost(expected) <= expected.cost(source.code(), 1)
   }
 
-  claim if result is some(found) { found.is_right(source, limits) }
-  claim if unchanged is not none { result is some(found) and found.keeps_up_with(source) }
+  unchanged = as_it_stands(analysis.source, limits)
+  best_of(analysis, analysis.plans(limits.registers), limits, rows, unchanged)
+}
 
-  var best = unchanged
-  for chosen in analysis.plans(limits.registers) {
+fn has_room_for(source: Loop, limits: Limits) -> Bool {
+  source.setup.size + source.body.size + 2 <= limits.size
+}
+
+fn as_it_stands(source: Loop, limits: Limits) -> Tightened? {
+  proved require source.uses_only(limits.registers)
+  claim is_acceptable(result, source, limits)
+
+  if not has_room_for(source, limits) { return none }
+  code = source.code()
+  proof layout.plain_replaces(code, source)
+  Tightened {
+    code,
+    copies: 1,
+    trip_size: source.body.size + 1,
+    dropped_counters: [],
+    exit_test: :loop_unchanged,
+  }
+}
+
+// Returns `known` unless one of the plans gives something better.
+fn best_of(
+  analysis: Analysis,
+  plans: [Plan],
+  limits: Limits,
+  rows: Rows?,
+  known: Tightened?,
+) -> Tightened? {
+  proved require analysis.is_sound() and every chosen in plans { analysis.allows(chosen) }
+  proved require is_acceptable(known, analysis.source, limits)
+  claim is_acceptable(result, analysis.source, limits)
+  claim if known is some(earlier) { result is some(found) and found.is_no_worse(earlier, rows) }
+
+  if rows is some(expected) { return cheapest(analysis, plans, limits, expected, known) }
+  var best = known
+  for chosen in plans {
     candidate = unroll(analysis, chosen, limits) else continue
-    if best is some(known) and not candidate.beats(known) { continue }
-    proof if best is some(known) { no_slower(candidate, known, source.body.size + 1) }
+    if best is some(leader) and not candidate.beats(leader) { continue }
+    proof if best is some(leader) {
+      no_slower(candidate, leader, analysis.source.body.size + 1, 1)
+      if known is some(earlier) {
+        no_slower(candidate, leader, earlier.trip_size, earlier.copies)
+      }
+    }
+
     best = candidate
   }
 
   best
+}
+
+// A loop that fits as it stands has to get an answer, and one that keeps up with it.
+spec fn is_acceptable(answer: Tightened?, source: Loop, limits: Limits) -> Bool {
+  found = answer else return not has_room_for(source, limits)
+  found.is_right(source, limits)
+    and (found.keeps_up_with(source) or not has_room_for(source, limits))
+}
+
+// By cost if there are rows, and otherwise by instructions per pixel.
+spec fn Tightened.is_no_worse(self, other: Tightened, rows: Rows?) -> Bool {
+  if rows is some(expected) {
+    @cost(expected) <= other.cost(expected)
+  } else {
+    @trip_size * other.copies <= other.trip_size * @copies
+  }
 }
 
 spec fn Tightened.is_right(self, source: Loop, limits: Limits) -> Bool {
@@ -173,30 +224,28 @@ fn Tightened.beats(self, other: Tightened) -> Bool {
   (@trip_size * other.copies, @code.lines.size) < (other.trip_size * @copies, other.code.lines.size)
 }
 
-proof fn no_slower(winner: Tightened, loser: Tightened, per_pixel: Int) {
+proof fn no_slower(winner: Tightened, loser: Tightened, trip_size: Int, copies: Size) {
   require loser.copies >= 1 and winner.trip_size * loser.copies <= loser.trip_size * winner.copies
-  claim if loser.trip_size <= per_pixel * loser.copies {
-    winner.trip_size <= per_pixel * winner.copies
+  claim if loser.trip_size * copies <= trip_size * loser.copies {
+    winner.trip_size * copies <= trip_size * winner.copies
   }
 }
 
-// `unchanged` is the loop as it stands, if that fits.
-fn cheapest(analysis: Analysis, limits: Limits, rows: Rows, unchanged: Tightened?) -> Tightened? {
-  spec source = analysis.source
+fn cheapest(
+  analysis: Analysis,
+  plans: [Plan],
+  limits: Limits,
+  rows: Rows,
+  known: Tightened?,
+) -> Tightened? {
+  proved require analysis.is_sound() and every chosen in plans { analysis.allows(chosen) }
+  proved require is_acceptable(known, analysis.source, limits)
+  claim is_acceptable(result, analysis.source, limits)
+  claim if known is some(earlier) { result is some(found) and found.is_no_worse(earlier, rows) }
 
-  proved require analysis.is_well_formed()
-  proved require every start: State { analysis.is_true_of(start.run(source.setup)) }
-  proved require if unchanged is some(plain) {
-    plain.is_right(source, limits) and plain.keeps_up_with(source)
-  }
-
-  claim if result is some(found) { found.is_right(source, limits) }
-  claim if unchanged is some(plain) {
-    result is some(found) and found.keeps_up_with(source) and found.cost(rows) <= plain.cost(rows)
-  }
-
-  var best = unchanged
-  for chosen in analysis.plans(limits.registers) {
+  must_keep_up = has_room_for(analysis.source, limits)
+  var best = known
+  for chosen in plans {
     var most = most_copies(analysis, chosen, limits)
     if most > usual_copies {
       most = max(unroll(analysis, chosen, limits)?.copies else 0, usual_copies)
@@ -206,8 +255,8 @@ fn cheapest(analysis: Analysis, limits: Limits, rows: Rows, unchanged: Tightened
       candidate = attempt(analysis, chosen, copies, limits) else continue
 
       // A shorter setup can pay for a slower trip on short rows, but longer ones may come.
-      if unchanged is not none and not candidate.keeps_up_with(analysis.source) { continue }
-      if best is some(known) and known.rank(rows) <= candidate.rank(rows) { continue }
+      if must_keep_up and not candidate.keeps_up_with(analysis.source) { continue }
+      if best is some(leader) and leader.rank(rows) <= candidate.rank(rows) { continue }
       best = candidate
     }
   }

@@ -216,7 +216,7 @@ test "lengths get the cheapest form, then the shortest, then the one with fewest
     Trial { source, limits, lengths, .. } = trial
     analysis = plan.analyze(source, limits.registers)
     var ranks: List<(Int, Int, Int)> = [(trial.cost(source.code()), source.code().lines.size, 1)]
-    for chosen in analysis.plans(limits.registers) {
+    for chosen in analysis.plans(limits.registers) + analysis.grouped_plans(limits.registers) {
       for copies in 1..=if chosen.driver is none { 1 } else { limits.copies } {
         if copies % chosen.group_size() != 0 { continue }
         form = attempt(analysis, chosen, Copies(copies), limits) else continue
@@ -228,4 +228,14 @@ test "lengths get the cheapest form, then the shortest, then the one with fewest
     found = tighten(source, limits, lengths)
     expect ranks.min() == (trial.cost(found.code), found.code.lines.size, found.copies)
   }
+}
+
+test "groups never make a loop run more instructions" (seed: u64) {
+  set_time_limit(120s)
+  var rng = random.new(seed)
+  trial = Trial.draw(edit rng)
+  Trial { source, limits, lengths, .. } = trial
+  analysis = plan.analyze(source, limits.registers)
+  ungrouped = without_groups(analysis, limits, lengths.rows(analysis)) else panic("the loop fits")
+  expect trial.cost(tighten(source, limits, lengths).code) <= trial.cost(ungrouped.code)
 }

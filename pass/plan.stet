@@ -67,10 +67,16 @@ pub spec fn Analysis.is_well_formed(self) -> Bool {
     }
 }
 
+pub spec fn Analysis.is_sound(self) -> Bool {
+  @is_well_formed()
+    and @after_setup.size <= isa.max_registers
+    and @source.uses_only(@after_setup.size)
+    and every start: State { @is_true_of(start.run(@source.setup)) }
+}
+
 pub fn analyze(source: Loop, registers: RegisterCount) -> Analysis {
   proved require source.uses_only(registers)
-  claim result.source == source and result.is_well_formed()
-  claim every start: State { result.is_true_of(start.run(source.setup)) }
+  claim result.source == source and result.is_sound()
 
   after_setup = bounds.after_setup(source.setup, registers)
   top = steady.at_top(source.body, after_setup)
@@ -250,12 +256,21 @@ pub spec fn Analysis.allows(self, chosen: Plan) -> Bool {
     }
 }
 
-// Those with groups come last, so that they lose a tie.
+// The plans without groups.
 pub fn Analysis.plans(self, register_count: RegisterCount) -> List<Plan> {
-  ungrouped = Sharing.all.filter_map(sharing => @plan(sharing, register_count))
-  found = groups.find(self) else return ungrouped
-  var plans = ungrouped
-  for tail in ungrouped {
+  claim every chosen in result { @allows(chosen) }
+
+  Sharing.all.filter_map(sharing => @plan(sharing, register_count))
+}
+
+// The main loop may do best with one kind of sharing, and its tail with another.
+pub fn Analysis.grouped_plans(self, register_count: RegisterCount) -> List<Plan> {
+  proved require @is_sound()
+  claim every chosen in result { @allows(chosen) }
+
+  found = groups.find(self) else return []
+  var plans = List<Plan>()
+  for tail in @plans(register_count) {
     for sharing in Sharing.all {
       plans.push_unique(tail.in_groups(found, sharing, register_count) else continue)
     }
