@@ -61,7 +61,7 @@ pub fn Formula.plus_times(self, factor: Word, other: Formula) -> Formula {
 
   claim if other.terms.is_empty() { result.terms == @terms }
 
-  var terms = @terms
+  var terms = copy @terms
   for at, term in other.terms {
     invariant every registers: Registers {
       (

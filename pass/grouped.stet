@@ -7,6 +7,8 @@ import ./bounds { Bounds }
 import ./formula { Formula }
 import ./steady { Steady }
 
+part proofs/grouped
+
 const words = 0x1_0000
 
 pub type Divisor = Word where it >= 1
@@ -42,6 +44,20 @@ pub fn as_split(op: Op, a: Steady, b: Steady) -> (Split, Steady)? {
 fn split_by(op: Op, constant: Word) -> Split? {
   claim every number: Word {
     if result is some(split) { split.of(number) == op.apply(number, constant) }
+  }
+
+  prove every number: Word { number >> (constant & 15) == number / (1 << (constant & 15)) }
+
+  prove every power: Word {
+    every number: Word {
+      if is_power_of_two(power) {
+        words % power == 0
+          and (number & (power - 1)) == number % power
+          and (number & (0 -% power)) == number - number % power
+      }
+    }
+  } by {
+    masks_divide(power, number)
   }
 
   match op {
@@ -121,6 +137,10 @@ fn Line.split(self, split: Split, range: Bounds) -> Line? {
   // Wrapping doesn't disturb the low bits, so a mask has no need of the range.
   if @factor % split.divisor != 0 { return none }
   remainder = @offset % split.divisor
+  prove every x: Word { @at(x) % split.divisor == remainder } by {
+    @keeps_remainder(split.divisor, x)
+  }
+
   if split.kept == :remainder {
     Line { factor: 0, offset: remainder }
   } else {
@@ -139,5 +159,15 @@ fn Line.divided(self, divisor: Divisor, range: Bounds) -> Line? {
   first = (slope * range.low + @offset).floor_mod(words)
   intercept = first - slope * range.low
   if not 0 <= slope * range.high + intercept < words { return none }
-  Line { factor: Word.wrap(slope / divisor), offset: Word.wrap(intercept.floor_div(divisor)) }
+  (factor, offset) = (slope / divisor, intercept.floor_div(divisor))
+  line = Line { factor: Word.wrap(factor), offset: Word.wrap(offset) }
+  prove every x: Word {
+    if range.has(x) { line.at(x) == @at(x) / divisor }
+  } by {
+    @is_exactly(slope, intercept, x)
+    divides_as(@at(x), divisor, factor * x + offset, intercept - offset * divisor)
+    line.is_exactly(factor, offset, x)
+  }
+
+  line
 }

@@ -13,6 +13,8 @@ import ./steady { Steady, Values }
 import ./trips { Sweep, Trips }
 import ./work { Work }
 
+part proofs/groups
+
 const max_size = 32
 
 pub type GroupSize = Word where 1 <= it <= max_size
@@ -21,9 +23,7 @@ pub type GroupSize = Word where 1 <= it <= max_size
 pub data Grid { size: GroupSize, alignments: List<Alignment> }
 
 pub spec fn Grid.holds(self, base: Registers) -> Bool {
-  every aligned in @alignments {
-    aligned.holds(base) and aligned.step * @size % aligned.unit == 0
-  }
+  every aligned in @alignments { aligned.holds(base, @size) }
 }
 
 // The work is for all the pixels of a group, and its values advance once for each group.
@@ -31,7 +31,7 @@ pub data Groups { grid: Grid, work: Frozen<Work> }
 
 // Whether the work does what the loop does, for each whole group that the loop is sure to run.
 pub spec fn Groups.stand_for(self, analysis: Analysis, entry: State) -> Bool {
-  analysis.trips is some(counted) and every done: Count {
+  @grid.holds(entry.registers) and analysis.trips is some(counted) and every done: Count {
     if done.value * @grid.size <= counted.count.value(entry.registers) {
       @work.after(entry, done.value)
         .agrees(analysis.state(entry, done.value * @grid.size), @work.carried)
@@ -50,8 +50,7 @@ pub spec fn Groups.suit(self, analysis: Analysis) -> Bool {
 // Returns none if the loop isn't counted, has no grouped value or never runs a whole group, or if
 // the processor couldn't hold one.
 pub fn find(analysis: Analysis) -> Groups? {
-  proved require analysis.source.uses_only(analysis.after_setup.size)
-  proved require analysis.after_setup.size <= isa.max_registers
+  proved require analysis.is_sound()
   claim if result is some(found) { found.suit(analysis) }
 
   counted = try analysis.trips
@@ -67,7 +66,24 @@ pub fn find(analysis: Analysis) -> Groups? {
 
   top = try grid.at_top(analysis, counted)
   body = repeated(analysis.source.body, size)
-  Groups { grid, work: Frozen.of(try work.carrying(analysis.work.carried, body, top)) }
+  found = Groups { grid, work: Frozen.of(try work.carrying(analysis.work.carried, body, top)) }
+  prove every start: State { found.stand_for(analysis, start.run(analysis.source.setup)) } by {
+    entry = start.run(analysis.source.setup)
+    prove found.grid.holds(entry.registers)
+    prove every done: Count {
+      identical(entry.repeat(body, done.value), analysis.state(entry, done.value * size))
+    } by {
+      repeats_multiply(entry, analysis.source.body, body, size, done.value)
+    }
+
+    prove every done: Count {
+      if done.value * size <= counted.count.value(entry.registers) {
+        top.hold_until(body, entry, done.value)
+      }
+    }
+  }
+
+  found
 }
 
 // The fewest pixels over which every grouped value advances by a fixed amount.
@@ -111,12 +127,36 @@ pub fn Grid.per_group(self, value: Steady) -> Steady {
   }
 
   var start = value.start
-  for aligned in @alignments { start = aligned.restate(start) }
+  for aligned in @alignments {
+    invariant every base: Registers {
+      if @holds(base) { start.value(base) == value.start.value(base) }
+    }
+
+    start = aligned.restate(start)
+  }
+
   Steady { start, step: value.step.scaled(@size) }
 }
 
 // The registers as each group finds them.
 fn Grid.at_top(self, analysis: Analysis, counted: Trips) -> Values? {
+  proved require analysis.is_sound() and analysis.trips == counted
+  claim if result is some(top) { top.registers.size == analysis.after_setup.size }
+  claim every entry: State {
+    every done: Count {
+      if result is some(top)
+          and analysis.is_true_of(entry)
+          and @holds(entry.registers)
+          and done.value < counted.count.value(entry.registers) / @size {
+        top.describe(
+          entry.registers,
+          Word.wrap(done.value),
+          analysis.state(entry, done.value * @size).registers,
+        )
+      }
+    }
+  }
+
   known = analysis.after_setup
   last = try Word.of(longest_count(counted, known) / @size - 1)
   from_zero = Index {
@@ -124,19 +164,61 @@ fn Grid.at_top(self, analysis: Analysis, counted: Trips) -> Values? {
     range: Bounds { low: 0, high: last },
   }
 
-  Values {
-    registers: steady.at_top(analysis.source.body, known).registers
-      .map(value => some(@per_group(try value))),
-    indexes: [from_zero]
-      + @alignments.map(aligned => aligned.index(@size, last, known, counted.sweep)),
+  each_pixel = steady.at_top(analysis.source.body, known)
+  others = @alignments.map(aligned => aligned.index(@size, last, known, counted.sweep))
+  top = Values {
+    registers: each_pixel.registers.map(value => some(@per_group(try value))),
+    indexes: [from_zero] + others,
   }
+
+  prove every entry: State {
+    every done: Count {
+      if analysis.is_true_of(entry)
+          and @holds(entry.registers)
+          and done.value < counted.count.value(entry.registers) / @size {
+        top.describe(
+          entry.registers,
+          Word.wrap(done.value),
+          analysis.state(entry, done.value * @size).registers,
+        )
+      }
+    }
+  } by {
+    (base, group) = (entry.registers, Word.wrap(done.value))
+    pixels = Count { value: done.value * @size }
+    prove group == done.value and group <= last
+    prove group * @size + @size - 1 < counted.count.value(base)
+    prove counted.sweep is not some(swept) or swept.holds(base, group * @size + @size - 1)
+    prove every index in top.indexes { index.holds(base, group) }
+    prove each_pixel.describe(
+      base,
+      Word.wrap(pixels.value),
+      analysis.state(entry, pixels.value).registers,
+    )
+  }
+
+  top
 }
 
 // The sweep can give a lower limit than the count's formula does, if that subtracts.
 fn longest_count(counted: Trips, known: [Bounds]) -> Int {
+  claim -0xffff <= result <= 0xffff
+  claim every base: Registers {
+    if bounds.hold(known, base) and counted.keeps_to_sweep(base) {
+      counted.count.value(base) <= max(result, 0)
+    }
+  }
+
   most = Int(counted.count.bounds(known).high)
   Sweep { counter, furthest } = counted.sweep else return most
   Bounds { low, high } = counter.start.bounds(known)
+  prove every base: Registers {
+    count = counted.count.value(base)
+    if counted.keeps_to_sweep(base) and count > 0 {
+      Sweep { counter, furthest }.holds(base, count - 1)
+    }
+  }
+
   match counter.signed_step() {
     some(step) if step > 0 => min(most, (Int(furthest) - low) / step + 1)
     some(step) if step < 0 => min(most, (Int(high) - furthest) / -step + 1)
@@ -148,6 +230,15 @@ fn repeated(body: [Instruction], times: GroupSize) -> List<Instruction> {
   claim every state: State { identical(state.run(result), state.repeat(body, times)) }
 
   var all = List<Instruction>()
-  for _ in 0..times { all.extend(body) }
+  for done in 0..times {
+    invariant every state: State { identical(state.run(all), state.repeat(body, done)) }
+
+    prove every state: State { identical(state.run(all + body), state.run(all).run(body)) } by {
+      state.runs_in_turn(all, body)
+    }
+
+    all.extend(body)
+  }
+
   all
 }

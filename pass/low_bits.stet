@@ -3,6 +3,8 @@
 import ../behavior { Registers, State }
 import ../isa { Instruction, Op, Operand, Word }
 
+part proofs/low_bits
+
 pub type BitCount = Int where 0 <= it <= 16
 
 // The words whose lowest `count` bits are the same as this one's.
@@ -12,9 +14,11 @@ const any_word = LowBits { count: 0, example: 0 }
 
 fn LowBits.exactly(value: Word) -> LowBits { LowBits { count: 16, example: value } }
 
-pub spec fn LowBits.has(self, value: Word) -> Bool {
-  (Int(value ^ @example) & ((1 << @count) - 1)) == 0
+pub spec fn agree(x: Word, y: Word, count: BitCount) -> Bool {
+  (Int(x ^ y) & ((1 << count) - 1)) == 0
 }
+
+pub spec fn LowBits.has(self, value: Word) -> Bool { agree(value, @example, @count) }
 
 pub spec fn hold(known: [LowBits], registers: Registers) -> Bool {
   every at in 0..known.size { known[at].has(registers.get(at)) }
@@ -33,9 +37,21 @@ fn LowBits.apply(op: Op, a: LowBits, b: LowBits) -> LowBits {
     }
   }
 
+  prove every x: Word {
+    every y: Word {
+      if a.has(x) and b.has(y) { keeps_low_bits(op, a, b, x, y) }
+    }
+  } by {
+    results_agree(op, a, b, x, y)
+  }
+
+  LowBits { count: count_after(op, a, b), example: op.apply(a.example, b.example) }
+}
+
+fn count_after(op: Op, a: LowBits, b: LowBits) -> BitCount {
   both = min(a.count, b.count)
   shift = Int(b.example & 15)
-  count = match op {
+  match op {
     :add | :sub | :bit_xor => both
     :mul => min(min(a.count + b.shared_with(0), b.count + a.shared_with(0)), 16)
     :bit_and => max(both, max(a.shared_with(0), b.shared_with(0)))
@@ -45,8 +61,6 @@ fn LowBits.apply(op: Op, a: LowBits, b: LowBits) -> LowBits {
     :min | :max | :saturating_sub => min(both, a.shared_with(b.example))
     :div | :less => 0
   }
-
-  LowBits { count, example: op.apply(a.example, b.example) }
 }
 
 fn of_operand(operand: Operand, registers: [LowBits]) -> LowBits {

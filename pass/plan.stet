@@ -4,7 +4,7 @@ import ../behavior { Count, Registers, State }
 import ../isa { Condition, Loop, Register, RegisterCount, Word }
 import ./bounds { Bounds }
 import ./formula { Formula }
-import ./groups { GroupSize, Groups }
+import ./groups { Grid, GroupSize, Groups }
 import ./pointers { Pointer, Pointers, Sharing }
 import ./steady { Steady, Values }
 import ./trips { Comparison, Trips }
@@ -47,6 +47,7 @@ pub spec fn Analysis.is_counted_by(self, counted: Trips, entry: State) -> Bool {
   count = counted.count.value(entry.registers)
   (every done in 0..Int(count) { @state(entry, done).registers.meet(@source.condition) })
     and not (counted.is_exact and @state(entry, count).registers.meet(@source.condition))
+    and counted.keeps_to_sweep(entry.registers)
 }
 
 // Whether all that was learned is true of a run whose setup leaves this state.
@@ -121,6 +122,10 @@ fn count_trips(condition: Condition, top: Values, known: [Bounds]) -> Trips? {
         }
       }
     }
+  }
+
+  claim every base: Registers {
+    if result is some(counted) and bounds.hold(known, base) { counted.keeps_to_sweep(base) }
   }
 
   (left, right) = (try top.of(condition.left), try top.of(condition.right))
@@ -243,11 +248,40 @@ pub spec fn has_routes(stripped: Work, shared: Pointers) -> Bool {
   }
 }
 
+// Whether this is the same pointer, read once for each group.
+pub spec fn follows(in_groups: Pointer, pointer: Pointer, grid: Grid) -> Bool {
+  in_groups.counter == pointer.counter and every base: Registers {
+    every k: Word {
+      if grid.holds(base) {
+        in_groups.value.at(base, k) == pointer.value.at(base, k *% grid.size)
+      }
+    }
+  }
+}
+
+pub spec fn Grouping.builds_on(self, each_pixel: Work, own: [Pointer]) -> Bool {
+  identical(@groups.work.carried, each_pixel.carried)
+    and (every register: Register {
+      if work.needs(@groups.work.actions, register) { each_pixel.carried.has(register) }
+    })
+    and @pointers.routes_are_right()
+    and has_routes(@groups.work, @pointers)
+    and own.size <= @pointers.all.size
+    and every at, pointer in @pointers.all {
+      if at < own.size { follows(pointer, own[at], @groups.grid) } else { pointer.counter is none }
+    }
+}
+
 // All that the new loop needs of a plan.
 pub spec fn Analysis.allows(self, chosen: Plan) -> Bool {
   @provides(chosen)
     and chosen.pointers.routes_are_right()
     and has_routes(@work, chosen.pointers)
+    and (if chosen.grouping is some(grouping) {
+      chosen.driver is not none
+        and grouping.groups.suit(self)
+        and grouping.builds_on(@work, chosen.pointers.all)
+    })
     and if chosen.driver is some(driver) {
       @can_drive(driver, chosen.pointers.all)
         and (driver.trips.is_exact or chosen.exit_test != :rewritten)
@@ -349,6 +383,12 @@ pub fn Plan.in_groups(
   sharing: Sharing,
   register_count: RegisterCount,
 ) -> Plan? {
+  claim every analysis: Analysis {
+    if result is some(chosen) and analysis.allows(self) and found.suit(analysis) {
+      analysis.allows(chosen)
+    }
+  }
+
   if @driver is none { return none }
   required =
     @pointers.all.map(pointer => Pointer { ..pointer, value: found.grid.per_group(pointer.value) })

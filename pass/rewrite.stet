@@ -11,7 +11,7 @@ import ./steady { Steady }
 import ./trips { Copies }
 import ./work { Action, Input, Place, Turn, Work }
 
-part proofs/trip, proofs/rewrite
+part proofs/trip, proofs/grouped_trip, proofs/rewrite
 
 // With groups or more than one copy, the main loop does as many whole trips as are certain to be
 // needed, and a tail with a single copy does the rest.
@@ -24,19 +24,25 @@ pub fn write(analysis: Analysis, chosen: Plan, copies: Copies) -> Draft {
 
   var writer = Writer.new(analysis, chosen.pointers), loops = List<While>()
   var exit_test = analysis.source.condition, needs_tail = true
+  spec var main = writer
   if chosen.driver is some(Driver { pointer, trips, .. }) {
     if chosen.exit_test == :rewritten { exit_test = writer.is_short_of(pointer, trips.count) }
     if copies > 1 or chosen.grouping is not none {
       unrolled = trips.rounded_down(copies)
       does_every_pixel = copies == 1 and trips.is_exact
       condition = if does_every_pixel { exit_test } else { writer.is_short_of(pointer, unrolled) }
-      body = if chosen.grouping is some(grouping) {
-        writer.grouped_trip(grouping, copies / grouping.groups.grid.size)
+      if chosen.grouping is some(grouping) {
+        var inner = writer.for_groups(grouping)
+        loops.push(While { condition, body: inner.trip(copies / chosen.group_size()) })
+        inner.return_to(edit writer)
+        spec main = inner
       } else {
-        writer.trip(copies)
+        loops.push(While { condition, body: writer.trip(copies) })
+        spec main = writer
       }
 
-      loops.push(While { condition, body })
+      prove main.advances(loops[0].body, copies / chosen.group_size())
+      prove main.serves(analysis, chosen) and writer.hosts(main)
       needs_tail = not (trips.is_exact and unrolled == trips.count)
     }
   }
@@ -50,16 +56,22 @@ pub fn write(analysis: Analysis, chosen: Plan, copies: Copies) -> Draft {
   spec extra = added
   written = Draft { setup: analysis.source.setup + added, loops, keep: analysis.source.keep }
 
-  spec job = Job { analysis, chosen, copies, writer, added: extra, written }
+  spec job = Job { analysis, chosen, copies, writer, main, added: extra, written }
   prove writer.has_finished(before_tail)
-  prove if copies > 1 { writer.advances(written.loops[0].body, copies) }
+  prove if job.is_unrolled() { writer.hosts(main) }
+  prove if job.is_unrolled() { main.serves(analysis, chosen) }
+  prove if job.is_unrolled() { main.advances(written.loops[0].body, job.groups_per_trip()) }
+  prove every entry: State { job.is_exit_test(exit_test, entry) }
+  prove every entry: State {
+    if job.is_unrolled() { job.is_main_test(written.loops[0].condition, entry) }
+  }
 
   prove if needs_tail {
     writer.advances(written.loops[written.loops.size - 1].body, 1)
   }
 
   prove every entry: State { job.has_loops(entry) } by {
-    prove if copies > 1 { job.is_main(written.loops[0], entry) }
+    prove if job.is_unrolled() { job.is_main(written.loops[0], entry) }
     prove if needs_tail { job.is_tail(written.loops[written.loops.size - 1], entry) }
   }
 
@@ -184,6 +196,18 @@ fn Writer.start_pointer(edit self, index: Size) {
     if (old self).has_started(entry, index) { @has_started(entry, index + 1) }
   }
 
+  claim @setup.next_virtual >= old @setup.next_virtual
+  claim every register in 0..old @setup.next_virtual {
+    @setup.lent.has(register) == (old @setup).lent.has(register) and every entry: State {
+      @setup.outcome(entry).registers.get(register)
+        == if register == @pointer_registers[index] {
+          @pointers.all[index].value.start.value(entry.registers)
+        } else {
+          (old @setup).outcome(entry).registers.get(register)
+        }
+    }
+  }
+
   start = @setup.operand(@pointers.all[index].value.start)
   @setup.start(@pointer_registers[index], start)
 }
@@ -278,19 +302,26 @@ fn Writer.trip(edit self, copies: Copies) -> List<Instruction> {
   copied + steps
 }
 
-// That many whole groups. It steps this writer's pointers too, and starts those that it adds.
-fn Writer.grouped_trip(edit self, grouping: Grouping, count: Copies) -> List<Instruction> {
-  var inner = @for_groups(grouping)
-  body = inner.trip(count)
-  for index in @pointers.all.size..grouping.pointers.all.size { inner.start_pointer(index) }
-  @setup = inner.setup
-  body
-}
-
 // A writer whose iterations are groups, and whose setup goes on from this one's.
 fn Writer.for_groups(self, grouping: Grouping) -> Writer {
+  from grouping
+  proved require grouping.builds_on(@work, @pointers.all)
+  claim result.body.is_empty() and result.temporaries.is_empty() and result.branches_from(self)
+  claim identical(result.work, grouping.groups.work)
+    and identical(result.pointers, grouping.pointers)
+
   var ahead = @setup, pointer_registers = @pointer_registers
-  for _ in @pointers.all.size..grouping.pointers.all.size {
+  for at in @pointers.all.size..grouping.pointers.all.size {
+    invariant pointer_registers.size == at and ahead.extends(@setup)
+    invariant every index, register in pointer_registers {
+      (every earlier in 0..index { pointer_registers[earlier] != register })
+        and if index < @pointer_registers.size {
+          register == @pointer_registers[index]
+        } else {
+          ahead.lent.has(register) and register >= @setup.next_virtual
+        }
+    }
+
     pointer_registers.push(ahead.fresh_register())
   }
 
@@ -300,6 +331,27 @@ fn Writer.for_groups(self, grouping: Grouping) -> Writer {
     pointer_registers,
     setup: ahead,
   }
+}
+
+// Starts the pointers that this writer has and `outer` doesn't, and then hands the setup back.
+fn Writer.return_to(edit self, edit outer: Writer) {
+  proved require @branches_from(outer) and outer.body.is_empty() and outer.temporaries.is_empty()
+  claim @has_finished(old self) and outer.hosts(self)
+  claim outer.continues(old outer) and outer.body.is_empty() and outer.temporaries.is_empty()
+
+  for index in outer.pointers.all.size..@pointers.all.size {
+    invariant @has_finished(old self) and @branches_from(outer)
+    invariant every entry: State {
+      every earlier in outer.pointers.all.size..index {
+        @setup.outcome(entry).registers.get(@pointer_registers[earlier])
+          == @pointers.all[earlier].value.start.value(entry.registers)
+      }
+    }
+
+    @start_pointer(index)
+  }
+
+  outer.setup = @setup
 }
 
 fn Writer.step_pointers(edit self, copies: Copies) -> List<Instruction> {

@@ -104,6 +104,15 @@ pub spec fn Values.hold_at_top(self, body: [Instruction], entry: State) -> Bool 
   }
 }
 
+// The same, for just the first `end` times.
+pub spec fn Values.hold_until(self, body: [Instruction], entry: State, end: Int) -> Bool {
+  every done: Count {
+    if done.value < end {
+      @describe(entry.registers, Word.wrap(done.value), entry.repeat(body, done.value).registers)
+    }
+  }
+}
+
 pub fn Values.of(self, operand: Operand) -> Steady? {
   proved require operand.uses_only(@registers.size)
 

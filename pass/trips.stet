@@ -20,10 +20,15 @@ pub data Trips {
 // In the counted iterations, this counter doesn't wrap, and doesn't go past `furthest`.
 pub data Sweep { counter: Steady, furthest: Word }
 
-pub spec fn Sweep.holds(self, registers: Registers, iteration: Word) -> Bool {
+pub spec fn Sweep.holds(self, registers: Registers, iteration: Int) -> Bool {
   step = @counter.signed_step() else return false
   reached = @counter.start.value(registers) + step * iteration
   if step > 0 { reached <= @furthest } else { reached >= @furthest }
+}
+
+pub spec fn Trips.keeps_to_sweep(self, registers: Registers) -> Bool {
+  @sweep is not some(swept)
+    or every k in 0..Int(@count.value(registers)) { swept.holds(registers, k) }
 }
 
 // The count is of the whole strides that fit in the distance.
@@ -66,10 +71,31 @@ pub spec fn Comparison.runs(self, trips: Trips, registers: Registers) -> Bool {
   }) and not (trips.is_exact and @holds(registers, count))
 }
 
+// Whether that many steps cover less than the way from the counter's start to its limit.
+spec fn Comparison.is_on_the_way(self, registers: Registers, k: Word) -> Bool {
+  step = @left.step.as_word() else return false
+  (start, limit) = (@left.start.value(registers), @right.start.value(registers))
+  match @relation {
+    :less => start + step * k < limit
+    :at_most => start + step * k <= limit
+    :greater => start - (0 -% step) * k > limit
+    :at_least => start - (0 -% step) * k >= limit
+    :not_equal => is_in_gap(limit -% start, step, k)
+    :equal => false
+  }
+}
+
+spec fn is_in_gap(gap: Word, step: Word, k: Word) -> Bool {
+  if step % 2 == 1 and step != 1 and step != 0xffff { return true }
+  if step < 0x8000 { step * k < gap } else { (0 -% step) * k < (0 -% gap) }
+}
+
 // Returns none unless it compares a counter that has a constant step with a fixed limit.
 pub fn Comparison.trips(self, known: [Bounds]) -> Trips? {
   claim every registers: Registers {
-    if result is some(found) and bounds.hold(known, registers) { @runs(found, registers) }
+    if result is some(found) and bounds.hold(known, registers) {
+      @runs(found, registers) and found.keeps_to_sweep(registers)
+    }
   }
 
   forward = if @right.is_fixed() {
@@ -96,6 +122,16 @@ fn Comparison.count(self, known: [Bounds]) -> Trips? {
     if result is some(found) and bounds.hold(known, registers) { @runs(found, registers) }
   }
 
+  claim every registers: Registers {
+    every k: Word {
+      if result is some(found)
+          and bounds.hold(known, registers)
+          and k < found.count.value(registers) {
+        @is_on_the_way(registers, k)
+      }
+    }
+  }
+
   step = try @left.step.as_word()
   if step == 0 or not @right.is_fixed() { return none }
   (start, limit) = (@left.start, @right.start)
@@ -118,6 +154,14 @@ fn Comparison.count(self, known: [Bounds]) -> Trips? {
 
 // The counter is on the left and its limit is on the right.
 fn Comparison.sweep(self, known: [Bounds]) -> Sweep? {
+  claim every registers: Registers {
+    every k: Word {
+      if result is some(swept) and bounds.hold(known, registers) and @is_on_the_way(registers, k) {
+        swept.holds(registers, k)
+      }
+    }
+  }
+
   step = try @left.signed_step()
   (start, limit) = (@left.start.bounds(known), @right.start.bounds(known))
 
@@ -167,6 +211,12 @@ fn meet(gap: Formula, step: Word) -> Trips {
   claim every registers: Registers {
     if result.is_exact {
       step *% result.count.value(registers) == gap.value(registers)
+    }
+  }
+
+  claim every registers: Registers {
+    every k: Word {
+      if k < result.count.value(registers) { is_in_gap(gap.value(registers), step, k) }
     }
   }
 

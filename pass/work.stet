@@ -126,9 +126,35 @@ pub fn extract(source: Loop, top: Values) -> Work {
 // The work that carries just these registers, or none if an iteration would need others.
 pub fn carrying(carried: Set<Register>, body: [Instruction], top: Values) -> Work? {
   proved require isa.use_only(body, top.registers.size)
+  claim if result is some(work) {
+    identical(work.carried, carried) and every register: Register {
+      if needs(work.actions, register) { carried.has(register) }
+    }
+  }
 
-  (needed, read_on_entry) = prune(actions_for(body, top), carried)
-  if carried.has_all(read_on_entry) { Work { actions: needed, carried } } else { none }
+  claim every entry: State {
+    every done: Count {
+      if result is some(work) and top.hold_until(body, entry, done.value) {
+        work.after(entry, done.value).agrees(entry.repeat(body, done.value), carried)
+      }
+    }
+  }
+
+  actions = actions_for(body, top)
+  (needed, read_on_entry) = prune(actions, carried)
+  if not carried.has_all(read_on_entry) { return none }
+  work = Work { actions: needed, carried }
+  prove every entry: State {
+    every done: Count {
+      if top.hold_until(body, entry, done.value) {
+        work.after(entry, done.value).agrees(entry.repeat(body, done.value), carried)
+      }
+    }
+  } by {
+    keeps_pace(work, actions, body, top, entry, done.value)
+  }
+
+  work
 }
 
 fn actions_for(body: [Instruction], top: Values) -> List<Action> {

@@ -10,8 +10,11 @@ spec fn Writer.has_finished(self, earlier: Writer) -> Bool {
     and @setup.overwritten == earlier.setup.overwritten
     and every register: Register {
       (if earlier.setup.lent.has(register) { @setup.lent.has(register) })
-        and if earlier.setup.is_fixed(:register(register)) {
-          @setup.is_fixed(:register(register)) and every entry: State {
+        and (if earlier.setup.is_fixed(:register(register)) {
+          @setup.is_fixed(:register(register))
+        })
+        and if earlier.setup.is_fixed(:register(register)) or earlier.is_temporary(register) {
+          every entry: State {
             @setup.outcome(entry).registers.get(register)
               == earlier.setup.outcome(entry).registers.get(register)
           }
@@ -82,12 +85,14 @@ spec fn Writer.stops_at(
       == @pointers.all[pointer].value.at(entry.registers, Word.wrap(done))
 }
 
-// All that went into a draft. `added` is what follows the source's own setup.
+// All that went into a draft. `added` is what follows the source's own setup. `main` wrote the
+// unrolled trips, and is an earlier state of `writer` unless they're in groups.
 spec data Job {
   analysis: Analysis,
   chosen: Plan,
   copies: Copies,
   writer: Writer,
+  main: Writer,
   added: List<Instruction>,
   written: Draft,
 }
@@ -101,32 +106,49 @@ spec fn Job.count(self, entry: State) -> Int {
   if @chosen.driver is some(driver) { driver.trips.count.value(entry.registers) } else { 0 }
 }
 
+spec fn Job.is_unrolled(self) -> Bool { @copies > 1 or @chosen.grouping is not none }
+
+spec fn Job.groups_per_trip(self) -> Int { @copies / @chosen.group_size() }
+
 // The iterations that are done ahead of the last loop with a single copy.
 spec fn Job.unrolled(self, entry: State) -> Int {
   claim 0 <= result <= @count(entry) and result == result / @copies * @copies
 
-  if @copies > 1 { @count(entry) - @count(entry) % @copies } else { 0 }
+  if @is_unrolled() { @count(entry) - @count(entry) % @copies } else { 0 }
 }
 
 spec fn Job.is_main(self, main: While, entry: State) -> Bool {
+  @writer.hosts(@main)
+    and @main.serves(@analysis, @chosen)
+    and @main.advances(main.body, @groups_per_trip())
+    and @is_main_test(main.condition, entry)
+}
+
+spec fn Job.is_main_test(self, condition: Condition, entry: State) -> Bool {
   @chosen.driver is some(driver)
-    and @writer.advances(main.body, @copies)
-    and @writer.stops_at(main.condition, driver.pointer, entry, @unrolled(entry))
+    and if @copies == 1 and driver.trips.is_exact {
+      @is_exit_test(condition, entry)
+    } else {
+      @writer.stops_at(condition, driver.pointer, entry, @unrolled(entry))
+    }
 }
 
 spec fn Job.is_tail(self, tail: While, entry: State) -> Bool {
-  @writer.advances(tail.body, 1)
-    and if @chosen.exit_test == :rewritten {
-      @chosen.driver is some(driver)
-        and @writer.stops_at(tail.condition, driver.pointer, entry, @count(entry))
-    } else {
-      tail.condition == @analysis.source.condition
-    }
+  @writer.advances(tail.body, 1) and @is_exit_test(tail.condition, entry)
+}
+
+spec fn Job.is_exit_test(self, condition: Condition, entry: State) -> Bool {
+  if @chosen.exit_test == :rewritten {
+    @chosen.driver is some(driver)
+      and @writer.stops_at(condition, driver.pointer, entry, @count(entry))
+  } else {
+    condition == @analysis.source.condition
+  }
 }
 
 spec fn Job.has_loops(self, entry: State) -> Bool {
   loops = @written.loops
-  if @copies == 1 {
+  if not @is_unrolled() {
     loops.size == 1 and @is_tail(loops[0], entry)
   } else if loops.size == 1 {
     @is_main(loops[0], entry)
@@ -141,6 +163,7 @@ spec fn Job.has_loops(self, entry: State) -> Bool {
 spec fn Job.is_assembled(self) -> Bool {
   @analysis.is_well_formed()
     and @analysis.allows(@chosen)
+    and @copies % @chosen.group_size() == 0
     and identical(@writer.work, @analysis.work)
     and identical(@writer.pointers, @chosen.pointers)
     and @written.setup == @analysis.source.setup + @added
@@ -236,17 +259,17 @@ proof fn Job.stops_in_time(
   claim now.registers.meet(condition) == (done < last)
 }
 
-proof fn Job.tests_alike(self, entry: State, done: Int, now: State, tail: While) {
+proof fn Job.tests_alike(self, entry: State, done: Int, now: State, condition: Condition) {
   require @suits(entry)
     and @is_at(entry, done, now)
     and @lasts(entry, done)
-    and @is_tail(tail, entry)
-  claim now.registers.meet(tail.condition)
+    and @is_exit_test(condition, entry)
+  claim now.registers.meet(condition)
     == @analysis.state(entry, done).registers.meet(@analysis.source.condition)
 
   if @chosen.exit_test == :rewritten {
     prove done <= @count(entry)
-    @stops_in_time(entry, done, now, tail.condition, @count(entry))
+    @stops_in_time(entry, done, now, condition, @count(entry))
   } else {
     @has_value(entry, done, now)
   }
@@ -277,19 +300,41 @@ proof fn Job.source_lasts(self, start: State, tests: Int) {
   if tests > 0 { @source_lasts(start, tests - 1) }
 }
 
+proof fn Job.main_stops(self, entry: State, done: Int, now: State) {
+  require @suits(entry) and @is_unrolled() and @is_at(entry, done, now) and done <= @unrolled(entry)
+  claim now.registers.meet(@written.loops[0].condition) == (done < @unrolled(entry))
+
+  if @copies == 1 and @chosen.driver is some(driver) and driver.trips.is_exact {
+    @tests_alike(entry, done, now, @written.loops[0].condition)
+  } else {
+    @stops_in_time(entry, done, now, @written.loops[0].condition, @unrolled(entry))
+  }
+}
+
 proof fn Job.main_runs(self, start: State, trips: Int) {
   require @suits(@entry(start)) and 0 <= trips and trips * @copies <= @unrolled(@entry(start))
   claim @written.after(start, trips).finished == 0
   claim @is_at(@entry(start), trips * @copies, @written.after(start, trips).state)
+  claim if @is_unrolled() {
+    @is_at_group(@entry(start), trips * @groups_per_trip(), @written.after(start, trips).state)
+  }
 
   entry = @entry(start)
+  prove @groups_per_trip() * @chosen.group_size() == @copies
+  if @is_unrolled() {
+    @groups_are_level(start, trips * @groups_per_trip(), trips * @copies)
+  }
+
   if trips == 0 {
     @begins(start)
+    if @is_unrolled() { @groups_begin(start) }
   } else {
     @main_runs(start, trips - 1)
     (done, now) = ((trips - 1) * @copies, @written.after(start, trips - 1).state)
-    @stops_in_time(entry, done, now, @written.loops[0].condition, @unrolled(entry))
-    @goes_round(entry, done, now, @written.loops[0].body, @copies)
+    group = (trips - 1) * @groups_per_trip()
+    @main_stops(entry, done, now)
+    @groups_are_level(start, group, done)
+    @groups_go_round(entry, group, done, now, @written.loops[0].body)
   }
 }
 
@@ -297,12 +342,13 @@ proof fn Job.main_runs(self, start: State, trips: Int) {
 spec fn Job.handover(self, entry: State) -> Int {
   claim result >= 0
 
-  if @copies > 1 { @unrolled(entry) / @copies + 1 } else { 0 }
+  if @is_unrolled() { @unrolled(entry) / @copies + 1 } else { 0 }
 }
 
 proof fn Job.main_ends(self, start: State) {
   require @suits(@entry(start))
-  claim @written.after(start, @handover(@entry(start))).finished == if @copies > 1 { 1 } else { 0 }
+  claim @written.after(start, @handover(@entry(start))).finished
+    == if @is_unrolled() { 1 } else { 0 }
   claim @is_at(
     @entry(start),
     @unrolled(@entry(start)),
@@ -313,14 +359,8 @@ proof fn Job.main_ends(self, start: State) {
   entry = @entry(start)
   trips = @unrolled(entry) / @copies
   @main_runs(start, trips)
-  if @copies > 1 {
-    @stops_in_time(
-      entry,
-      @unrolled(entry),
-      @written.after(start, trips).state,
-      @written.loops[0].condition,
-      @unrolled(entry),
-    )
+  if @is_unrolled() {
+    @main_stops(entry, @unrolled(entry), @written.after(start, trips).state)
   }
 }
 
@@ -329,7 +369,7 @@ spec fn Job.match_at(self, start: State, tests: Int, steps: Int) -> Bool {
     .matches(run_loop(@analysis.source, start, tests), @analysis.source.keep)
 }
 
-spec fn Job.has_tail(self) -> Bool { @copies == 1 or @written.loops.size == 2 }
+spec fn Job.has_tail(self) -> Bool { not @is_unrolled() or @written.loops.size == 2 }
 
 proof fn Job.tail_runs(self, start: State, more: Int) {
   require @suits(@entry(start)) and @has_tail() and more >= 0
@@ -353,7 +393,7 @@ proof fn Job.tail_runs(self, start: State, more: Int) {
     if @lasts(entry, done - 1) {
       (tail, now) =
         (@written.loops[@written.loops.size - 1], @written.after(start, steps - 1).state)
-      @tests_alike(entry, done - 1, now, tail)
+      @tests_alike(entry, done - 1, now, tail.condition)
       if now.registers.meet(tail.condition) {
         @goes_round(entry, done - 1, now, tail.body, 1)
         @has_value(entry, done, now.run(tail.body))
@@ -400,7 +440,7 @@ proof fn Job.keeps_pace(self, start: State, trips: Int) {
   claim @written.keeps_pace(@analysis.source, @copies, start, trips)
 
   entry = @entry(start)
-  if @copies == 1 {
+  if not @is_unrolled() {
     @tail_runs(start, trips)
   } else if trips < @handover(entry) {
     @main_runs(start, trips)

@@ -27,7 +27,7 @@ proof fn steps_add_up(
   entry: State,
   done: Int,
 ) {
-  require done >= 0 and top.describe(entry.registers, 0, entry.registers)
+  require done >= 0 and top.indexes.is_empty() and top.describe(entry.registers, 0, entry.registers)
   require every state: State {
     agree_unless(is_written, state.registers, state.run(body).registers)
   }

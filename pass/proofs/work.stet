@@ -61,7 +61,7 @@ proof fn keeps_pace(
   entry: State,
   done: Int,
 ) {
-  require done >= 0 and top.hold_at_top(body, entry) and translates(actions, body, top)
+  require done >= 0 and top.hold_until(body, entry, done) and translates(actions, body, top)
   require suffices(work.actions, work.carried, actions, work.carried)
   claim work.after(entry, done).agrees(entry.repeat(body, done), work.carried)
 
