@@ -126,6 +126,12 @@ pub fn tighten(source: Loop, limits: Limits, lengths: RowLengths? = none) -> Tig
   analysis = plan.analyze(source, limits.registers)
   rows = lengths?.rows(analysis)
   ungrouped = without_groups(analysis, limits, rows)
+
+  // This costs no more than the loop, and the answer costs no more than this.
+  prove if has_room_for(source, limits) and lengths is some(expected) and ungrouped is some(found) {
+    found.cost(expected.rows(analysis)) <= expected.rows(analysis).cost(source.code(), 1)
+  }
+
   best_of(analysis, analysis.grouped_plans(limits.registers), limits, rows, ungrouped)
     else fail :too_large
 }
@@ -181,6 +187,8 @@ fn best_of(
   for chosen in plans {
     candidate = unroll(analysis, chosen, limits) else continue
     if best is some(leader) and not candidate.beats(leader) { continue }
+
+    // The leader keeps up with the loop and with `known`, so whatever beats it does too.
     proof if best is some(leader) {
       no_slower(candidate, leader, analysis.source.body.size + 1, 1)
       if known is some(earlier) {

@@ -46,8 +46,6 @@ fn split_by(op: Op, constant: Word) -> Split? {
     if result is some(split) { split.of(number) == op.apply(number, constant) }
   }
 
-  prove every number: Word { number >> (constant & 15) == number / (1 << (constant & 15)) }
-
   prove every power: Word {
     every number: Word {
       if is_power_of_two(power) {
@@ -137,9 +135,7 @@ fn Line.split(self, split: Split, range: Bounds) -> Line? {
   // Wrapping doesn't disturb the low bits, so a mask has no need of the range.
   if @factor % split.divisor != 0 { return none }
   remainder = @offset % split.divisor
-  prove every x: Word { @at(x) % split.divisor == remainder } by {
-    @keeps_remainder(split.divisor, x)
-  }
+  prove every x: Word { @at(x) % split.divisor == remainder }
 
   if split.kept == :remainder {
     Line { factor: 0, offset: remainder }
@@ -166,7 +162,6 @@ fn Line.divided(self, divisor: Divisor, range: Bounds) -> Line? {
   } by {
     @is_exactly(slope, intercept, x)
     divides_as(@at(x), divisor, factor * x + offset, intercept - offset * divisor)
-    line.is_exactly(factor, offset, x)
   }
 
   line

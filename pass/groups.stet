@@ -233,10 +233,6 @@ fn repeated(body: [Instruction], times: GroupSize) -> List<Instruction> {
   for done in 0..times {
     invariant every state: State { identical(state.run(all), state.repeat(body, done)) }
 
-    prove every state: State { identical(state.run(all + body), state.run(all).run(body)) } by {
-      state.runs_in_turn(all, body)
-    }
-
     all.extend(body)
   }
 

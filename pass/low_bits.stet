@@ -65,6 +65,9 @@ fn count_after(op: Op, a: LowBits, b: LowBits) -> BitCount {
 
 fn of_operand(operand: Operand, registers: [LowBits]) -> LowBits {
   proved require operand.uses_only(registers.size)
+  claim every now: Registers {
+    if hold(registers, now) { result.has(now.value(operand)) }
+  }
 
   match operand {
     :register(register) => registers[register]

@@ -41,7 +41,6 @@ pub fn write(analysis: Analysis, chosen: Plan, copies: Copies) -> Draft {
         spec main = writer
       }
 
-      prove main.advances(loops[0].body, copies / chosen.group_size())
       prove main.serves(analysis, chosen) and writer.hosts(main)
       needs_tail = not (trips.is_exact and unrolled == trips.count)
     }
@@ -59,7 +58,6 @@ pub fn write(analysis: Analysis, chosen: Plan, copies: Copies) -> Draft {
   spec job = Job { analysis, chosen, copies, writer, main, added: extra, written }
   prove writer.has_finished(before_tail)
   prove if job.is_unrolled() { writer.hosts(main) }
-  prove if job.is_unrolled() { main.serves(analysis, chosen) }
   prove if job.is_unrolled() { main.advances(written.loops[0].body, job.groups_per_trip()) }
   prove every entry: State { job.is_exit_test(exit_test, entry) }
   prove every entry: State {
@@ -70,6 +68,7 @@ pub fn write(analysis: Analysis, chosen: Plan, copies: Copies) -> Draft {
     writer.advances(written.loops[written.loops.size - 1].body, 1)
   }
 
+  // Together, those say that each loop has the right test and the right body.
   prove every entry: State { job.has_loops(entry) } by {
     prove if job.is_unrolled() { job.is_main(written.loops[0], entry) }
     prove if needs_tail { job.is_tail(written.loops[written.loops.size - 1], entry) }

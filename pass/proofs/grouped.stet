@@ -10,24 +10,11 @@ proof fn masks_divide(power: Word, number: Word) {
 
   bits = power.trailing_zeros()
   prove 0 <= bits < 16 and power == 1 << bits by bits
-  prove words % power == 0 by { cases bits }
-  prove (number & (power - 1)) == number % power by { cases bits }
-  prove (number & (0 -% power)) == number - (number & (power - 1)) by bits
 }
 
-pub proof fn divides_as(number: Int, divisor: Divisor, quotient: Int, remainder: Int) {
+proof fn divides_as(number: Int, divisor: Divisor, quotient: Int, remainder: Int) {
   require number == quotient * divisor + remainder and 0 <= remainder < divisor and number >= 0
   claim number / divisor == quotient and number % divisor == remainder
-}
-
-proof fn Line.keeps_remainder(self, divisor: Divisor, x: Word) {
-  require words % divisor == 0 and @factor % divisor == 0
-  claim @at(x) % divisor == @offset % divisor
-
-  laps = (Int(@factor) * x + @offset) / words
-  prove @at(x) == Int(@factor) * x + @offset - laps * words
-  quotient = Int(@factor / divisor) * x + @offset / divisor - laps * (words / divisor)
-  divides_as(@at(x), divisor, quotient, @offset % divisor)
 }
 
 proof fn Line.is_exactly(self, slope: Int, intercept: Int, x: Word) {

@@ -320,7 +320,6 @@ proof fn Job.main_runs(self, start: State, trips: Int) {
   }
 
   entry = @entry(start)
-  prove @groups_per_trip() * @chosen.group_size() == @copies
   if @is_unrolled() {
     @groups_are_level(start, trips * @groups_per_trip(), trips * @copies)
   }
@@ -333,7 +332,6 @@ proof fn Job.main_runs(self, start: State, trips: Int) {
     (done, now) = ((trips - 1) * @copies, @written.after(start, trips - 1).state)
     group = (trips - 1) * @groups_per_trip()
     @main_stops(entry, done, now)
-    @groups_are_level(start, group, done)
     @groups_go_round(entry, group, done, now, @written.loops[0].body)
   }
 }
