@@ -1,7 +1,7 @@
 # Notes
 
 ## Open questions
-None.
+- Does rule 10 share the exception for irregular setups? The ticket gives it to rules 7 and 8 alone, but groups are chosen by the same estimate of cost, so the pass takes it that it does. Otherwise it would have to do without groups whenever it's given lengths and can't be sure that the counter lands.
 
 ## Rules that always hold
 1. The new loop touches exactly the same addresses in the same order, for every row length, including zero.
@@ -13,7 +13,7 @@ None.
 7. If my loop fits the limits and can have the row lengths that I give, the code costs no more than my loop does. Its cost is all the instructions that it runs on one row of each length. The exception is a setup that keeps the counter from landing on its limit by irregular arithmetic, such as `mul r1, r1, r1` with a step of 2. Sums, multiples, left shifts, masks of the lowest bits, `min` and `max` are regular.
 8. Nor, with a cap of 32 or less, does it cost more than the code that I'd get without lengths, at that cap or any lower one. The same setups are an exception.
 9. Lengths are advice. Whichever I give, rules 1 to 6 hold for rows of every length.
-10. A main loop of whole groups never makes my code worse than it would be without one. It has no more instructions per pixel if I give no lengths, and no higher cost if I do.
+10. A main loop of whole groups never makes my code worse than it would be without one. It has no more instructions per pixel if I give no lengths, and no higher cost if I do, on the terms of rule 7.
 
 ## Other rules
 - A loop that never ends still never ends, and makes the same accesses as it goes.
@@ -31,6 +31,7 @@ None.
 - Registers are never spilled, since that would touch other addresses. If nothing better fits, the loop comes back as it was.
 - A loop that's over the size limit is accepted if it fits once it's tightened.
 - A value whose formula has more than 64 terms is left for the body to compute.
-- A loop that can be unrolled, and whose body shifts, divides or masks a counter, may get a main loop of whole groups. There, addresses that are made from those values get stepping pointers, and arithmetic on a pixel's place in its group becomes a constant. Leftover pixels go to the tail.
-- Every load and store stays, even one that repeats an address.
-- A counter that the tail still steps isn't dropped.
+- A grouped value that nothing reads, or whose counter's start isn't known well enough, doesn't count toward the size of a group. One that might wrap does, though it's still worked out for each pixel.
+- A main loop of whole groups steps every pointer that single pixels would need, once for each trip, even if the row leaves nothing to a tail. So a counter that the tail steps, or would, isn't dropped.
+- A group may be a single pixel, as when a counter that steps by 2 is halved. Then even one copy has a tail, if the counter might wrap.
+- If a form with groups ties with one without, in speed and in length, I get the one without, or given lengths, the one with fewer copies first.

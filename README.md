@@ -1,5 +1,5 @@
 # tighten
-A loop pass for a grading camera's invented processor. It replaces index multiplications with stepping pointers, lets related addresses share one, drops counters that are no longer needed, and unrolls the body as far as the registers and the size limit allow, with a tail for leftover pixels. The new code touches the same addresses in the same order, for every row length.
+A loop pass for a grading camera's invented processor. It replaces index multiplications with stepping pointers, lets related addresses share one, drops counters that are no longer needed, and unrolls the body as far as the registers and the size limit allow, with a tail for leftover pixels. Where pixels come in groups, as in YUYV or packed rows, its pointers step from group to group. The new code touches the same addresses in the same order, for every row length.
 
 ## Using it
 Add the package with `stet add PATH/TO/THIS/FOLDER packhouse/tighten`.
@@ -51,9 +51,44 @@ tightened = tighten.tighten(source, limits, RowLengths(20, 120))
 
 A row's length is the number of times that the loop runs its body. Where two rows of one length can cost differently, as under `<` with a step of 2, the pass takes the one whose counter lands exactly on its limit without wrapping. The other may still be slower than it was.
 
-The cost of some code is all the instructions that it runs, with setup, branches and tail, on one row of each length from the shortest to the longest. The pass returns the cheapest of the loop as it stands and the forms that it can write. It tries every number of copies up to 32, and some above that if the cap allows. A tie goes to the shorter code, and then to fewer copies. That can take several times as long as with no lengths, but a wide range takes no longer than a single length.
+The cost of some code is all the instructions that it runs, with setup, branches and tail, on one row of each length from the shortest to the longest. The pass returns the cheapest of the loop as it stands and the forms that it can write. It tries every number of copies up to 32, in groups too where that's a whole number of them, and some above that if the cap allows. A tie goes to the shorter code, and then to fewer copies. That can take several times as long as with no lengths, but a wide range takes no longer than a single length.
 
 So if the loop fits the limits and can have those lengths, the code costs no more than the loop does. Nor, with a cap of 32 or less, does it cost more than the code for no lengths, at that cap or a lower one. The exception is a setup that keeps the counter from ever landing on its limit in a way that the pass can't see, as by squaring the limit. NOTES.md has more.
+
+## Pixels in groups
+A *grouped value* is a counter, perhaps times a constant and plus a constant, that the body does one of these to:
+- shifts it right by a constant, as in `shr r3, r2, 1`
+- divides it by a constant above 0
+- masks it by a constant that keeps only its lowest bits or clears only those, such as 7 or -2
+
+A *group* is the fewest pixels over which each of them advances by a fixed amount, so halves and thirds together make groups of six. The pass can write a main loop of whole groups, as many as the limits and the cap allow. There, an address that's made from grouped values gets a stepping pointer, and arithmetic on a pixel's place in its group becomes a constant. Every load and store stays. A row may start or end in the middle of a group, and leftover pixels go to the tail.
+
+This loop counts the set bits of a mask. It goes from 9 instructions per pixel to 4.09, with 16 registers and a size of 256:
+
+```
+mov r2, 0
+while r2 < r1
+  shr r3, r2, 3
+  ldb r3, [r0 + r3]
+  and r5, r2, 7
+  sub r5, 7, r5
+  shr r3, r3, r5
+  and r3, r3, 1
+  add r4, r4, r3
+  add r2, r2, 1
+end keep r4
+```
+
+A loop gains if all of these hold:
+
+| It needs | What you can do |
+|-|-|
+| To be one that can be unrolled | Test a counter that has a constant step against a fixed limit. |
+| A constant step, up or down, and a known start for each counter in a grouped value | Start it at a constant, as with `mov r2, 0`. For shifts and masks, it's enough to clear the bits that they shift out or split off: `and r2, r7, -2` for pairs, and `and r2, r7, -8` or `shl r2, r7, 3` for eights. You may add a constant afterward. |
+| A number that can't wrap during the row, if it's shifted or divided. One that's masked may wrap. | Under `r2 < r1` or `r2 > r1`, the counter itself needs nothing. For a multiple such as `3 * r2`, bound the limit, as with `min r1, r1, 4096`. Under `!=`, also keep the start from being past the limit, as with `mov r2, 4` and `max r1, r1, 4`. If a counter isn't the tested one and doesn't start at a constant, bound its start too, as with `and r3, r7, 4094`. |
+| A group of at most 32 pixels, which fits the limits | Set the cap to at least one group, and leave room for a group and the tail. |
+
+Groups compete with the other forms, with row lengths or without, and are used only if they're better. If they don't fit, you get the answer without them. A loop with grouped values can take a few times as long to tighten.
 
 ## The processor
 Registers (up to 256) and addresses are unsigned 16-bit words that wrap. Below, `a` and `b` are registers or constants, such as `r3`, `255`, `0xff` or `-1`. A `;` starts a comment.
@@ -70,10 +105,11 @@ A pointer that steps by 4 is back where it began after 16,384 pixels, so compari
 
 ## What's proved, and what isn't
 Proved of `tighten`, for every loop, all limits and any row lengths, and for whatever the registers and memory hold when the code starts:
-- The code makes the same loads and stores as the loop, at the same addresses, with the same values and in the same order. That covers every row length, including zero, and every exit test that's rewritten.
+- The code makes the same loads and stores as the loop, at the same addresses, with the same values and in the same order. That covers every row length, including zero, every exit test that's rewritten, and every main loop of whole groups.
 - The code ends if the loop does, with the same memory and the same values in the kept registers. If the loop never ends, nor does the code.
 - The code is within the size limit and the register count, and `copies` is within its cap.
 - A loop that fits the limits is never refused, and its main loop takes no more instructions per pixel than the original. Each trip round that loop runs `trip_size` instructions, and makes the accesses of `copies` pixels.
+- Groups never make the answer worse than the pass's answer without them. It has no more instructions per pixel if no lengths are given, and no higher an estimated cost if they are.
 - The pass always finishes, and doesn't panic unless it runs out of memory or stack, or numbers 2^56 virtual registers.
 
 The claims are at the top of `tighten`, and proved.stet spells out what they mean for accesses, endings and registers.
@@ -85,6 +121,6 @@ Where the proof stops:
 - It sets no limit on the pass's time, memory or stack. test/largest.stet runs loops of the largest size, and a test tries the deepest formulas.
 - It starts from a `Loop`, so `assembly.parse` and the printed listings are only tested.
 
-Only tested: that the pass finds the savings, since returning each loop as it stands would keep all of those rules. That includes unrolling as far as the limits allow, choosing the cheapest form for given lengths (and so costing no more than the code for none), accepting a loop that only fits once it's tightened, staying in the main loop for every whole trip, and what `exit_test` and `dropped_counters` report.
+Only tested: that the pass finds the savings, since returning each loop as it stands would keep all of those rules. That includes unrolling as far as the limits allow, which loops gain from groups and by how much, choosing the cheapest form for given lengths (and so costing no more than the code for none), accepting a loop that only fits once it's tightened, staying in the main loop for every whole trip, and what `exit_test` and `dropped_counters` report.
 
 Sample and random loops are also compared with the independent model. The random ones vary all three limits and the lengths, some are followed for 70,000 iterations, and the instructions that they run are counted. slow/every_length.stet runs three loops at all 65,536 row lengths.
