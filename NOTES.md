@@ -1,19 +1,22 @@
 # Notes
 
 ## Open questions
-- Does rule 10 share the exception for irregular setups? The ticket gives it to rules 7 and 8 alone, but groups are chosen by the same estimate of cost, so the pass takes it that it does. Otherwise it would have to do without groups whenever it's given lengths and can't be sure that the counter lands.
+- Should rule 5 give way to an alignment? A loop may fit the size limit only without its filler, and have no aligned form that fits and is as fast. The ticket wants every main loop aligned, but doesn't name rules 4 and 5, so they win: the loop comes back as it stands, unaligned. The other choice is to refuse it as too large.
+- Should rule 7 compare with my loop and its filler? Filler runs once for each row, so given lengths, every aligned form may cost more than my loop does. That's so for very short rows, and for a loop that has nothing to gain, such as a scan for a zero. The ticket doesn't name rule 7, so it wins in the same way. If the saved fetches are worth more than the filler, the rule should change.
 
 ## Rules that always hold
 1. The new loop touches exactly the same addresses in the same order, for every row length, including zero.
 2. It stores the same values, and leaves the same values in the registers that I asked to keep.
 3. The exit test is rewritten only when wraparound can't change it.
-4. The code never uses a register that the processor lacks, is never longer than the size limit, and never has more copies in a trip than I allow.
+4. The code never uses a register that the processor lacks, is never longer than the size limit, filler included, and never has more copies in a trip than I allow.
 5. If my loop fits the limits, I get code back, and its main loop takes no more instructions per pixel than mine.
 6. The pass finishes, and doesn't panic, whatever loop I give it.
-7. If my loop fits the limits and can have the row lengths that I give, the code costs no more than my loop does. Its cost is all the instructions that it runs on one row of each length. The exception is a setup that keeps the counter from landing on its limit by irregular arithmetic, such as `mul r1, r1, r1` with a step of 2. Sums, multiples, left shifts, masks of the lowest bits, `min` and `max` are regular.
-8. Nor, with a cap of 32 or less, does it cost more than the code that I'd get without lengths, at that cap or any lower one. The same setups are an exception.
+7. If my loop fits the limits and can have the row lengths that I give, the code costs no more than my loop does. Its cost is all the instructions that it runs on one row of each length, filler included. The exception is a setup that keeps the counter from landing on its limit by irregular arithmetic, such as `mul r1, r1, r1` with a step of 2. Sums, multiples, left shifts, masks of the lowest bits, `min` and `max` are regular.
+8. Nor, with a cap of 32 or less, does it cost more than the code that I'd get without lengths, with the same alignment, at that cap or any lower one. The same setups are an exception.
 9. Lengths are advice. Whichever I give, rules 1 to 6 hold for rows of every length.
-10. A main loop of whole groups never makes my code worse than it would be without one. It has no more instructions per pixel if I give no lengths, and no higher cost if I do, on the terms of rule 7.
+10. A main loop of whole groups never makes my code worse than it would be without one. It has no more instructions per pixel if I give no lengths, and no higher cost if I do, on the terms of rule 7 and with its exception for irregular setups.
+11. The main loop's first line has a number that's a multiple of the alignment that I give, from 1 to 16. The exception is when no aligned form would keep rules 4, 5 and 7. Then my loop comes back as it stands, with no filler.
+12. The filler is `mov r0, r0`, just before the first branch, and there's no more of it than it takes. So an alignment of 1, which is what I get if I give none, changes nothing.
 
 ## Other rules
 - A loop that never ends still never ends, and makes the same accesses as it goes.
@@ -29,9 +32,11 @@
 - The copies of the body reuse its temporaries, so registers limit unrolling only where a copy needs an offset that isn't a constant.
 - A counter counts as dropped unless some register of its own still steps through its values. If a new pointer has the values of several counters, the lowest-numbered one counts as staying.
 - Registers are never spilled, since that would touch other addresses. If nothing better fits, the loop comes back as it was.
-- A loop that's over the size limit is accepted if it fits once it's tightened.
+- A loop that's over the size limit is accepted if it fits once it's tightened and aligned.
 - A value whose formula has more than 64 terms is left for the body to compute.
 - A grouped value that nothing reads, or whose counter's start isn't known well enough, doesn't count toward the size of a group. One that might wrap does, though it's still worked out for each pixel.
 - A main loop of whole groups steps every pointer that single pixels would need, once for each trip, even if the row leaves nothing to a tail. So a counter that the tail steps, or would, isn't dropped.
 - A group may be a single pixel, as when a counter that steps by 2 is halved. Then even one copy has a tail, if the counter might wrap.
 - If a form with groups ties with one without, in speed and in length, I get the one without, or given lengths, the one with fewer copies first.
+- The pass takes each form with its filler, my loop as it stands among them. So filler counts toward a form's length and cost, but not toward its trip. An aligned form that only ties with my unaligned loop is still the one that I get.
+- Whether an aligned form would break rule 7 goes by the pass's estimate of cost, even for lengths that my loop can't have.
