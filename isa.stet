@@ -14,6 +14,9 @@ pub const max_code_size = 65_536
 pub type RegisterCount = Int where 1 <= it <= max_registers
 pub type CodeSize = Int where 0 <= it <= max_code_size
 
+// Code is fetched in blocks. An aligned loop's first line has a number that's a multiple of this.
+pub type LoopAlignment = Int where 1 <= it <= 16
+
 pub type Operand = register(Register) | constant(Word)
 
 pub table Op     | mnemonic: Str {

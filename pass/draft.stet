@@ -2,7 +2,8 @@
 
 import ../behavior { Count, Meeting, Run, State, run_loop }
 import ../isa {
-  Address, Code, Condition, Instruction, Line, Loop, Operand, Register, RegisterCount,
+  Address, Code, Condition, Instruction, Line, Loop, LoopAlignment, Operand, Register,
+  RegisterCount,
 }
 import ./proofs/layout
 import ./rename
@@ -187,6 +188,16 @@ pub fn Draft.allocate(self, count: RegisterCount) -> Draft? {
   claim if result is some(fitted) { fitted.mirrors(self) and fitted.uses_only(count) }
 
   rename.rename(self, try find_homes(@code(), @keep, count), count)
+}
+
+// It changes nothing, and every processor has r0.
+const filler = Instruction.move(0, :register(0))
+
+// Ends the setup with the least filler that aligns the first loop, which begins after its test on
+// the way in. This has to come after allocation, which would remove the filler.
+pub fn Draft.align(edit self, alignment: LoopAlignment) {
+  top = @setup.size + 1
+  @setup.grow_by(top.round_up(alignment) - top, filler)
 }
 
 pub fn Draft.code(self) -> Code {

@@ -41,6 +41,35 @@ test "the setup loses unread arithmetic, and keeps its loads" {
   expect draft.setup.map(instruction => instruction.written()) == [1, 2, 3]
 }
 
+test "filler goes at the end of the setup, and the branches follow their lines" {
+  var draft = draft_of("mov r1, 9\nwhile r2 < r1\nadd r2, r2, 1\nend")
+  draft.align(4)
+  expect draft.code().text() == """
+    0: mov r1, 9
+    1: mov r0, r0
+    2: mov r0, r0
+    3: if r2 >= r1 goto 6
+    4: add r2, r2, 1
+    5: if r2 < r1 goto 4
+    """
+}
+
+fn filler_after(setup_size: Size, alignment: LoopAlignment) -> Int {
+  var draft = draft_of("{"mov r1, 9\n".repeat(setup_size)}while r2 < r1\nend")
+  draft.align(alignment)
+  draft.setup.size - setup_size
+}
+
+test filler_after {
+  0, 1   => 0
+  7, 1   => 0
+  0, 16  => 15
+  15, 16 => 0
+  16, 16 => 15
+  8, 3   => 0
+  9, 3   => 2
+}
+
 // Whether the check accepts these homes for r256 to r259.
 fn accepts(text: Str, virtual_homes: [Register]) -> Bool {
   homes = List<Register>.filled_by(first_virtual, register => register) + virtual_homes
