@@ -4,9 +4,10 @@
 pub module
 
 import ./behavior { State }
-import ./isa { Code, CodeSize, Loop, Register, RegisterCount, Word }
+import ./isa { Code, CodeSize, Loop, LoopAlignment, Register, RegisterCount, Word }
 import ./pass/bounds { Bounds }
 import ./pass/cost { Rows }
+import ./pass/draft { Draft, While }
 import ./pass/groups { GroupSize }
 import ./pass/plan { Analysis, Plan }
 import ./pass/proofs/layout
@@ -17,10 +18,12 @@ import ./pass/trips { Copies }
 pub data Limits {
   // The code may use the registers below this number.
   registers: RegisterCount,
-  // This counts every instruction, including the setup and the tail.
+  // This counts every instruction, including the setup, its filler and the tail.
   size: CodeSize,
   // Without this, a generous size would make a trip longer than a row, leaving it all to the tail.
   copies: CopyCount = usual_copies,
+  // The setup ends with filler, so that the main loop begins at a multiple of this.
+  alignment: LoopAlignment = 1,
 }
 
 const usual_copies = 32
@@ -84,7 +87,8 @@ pub TightenError is Shown {
 
 // Returns the code with the fewest instructions per pixel that it finds within the limits. Given
 // lengths, it returns the code that runs the fewest in all, on one row of each length. Either way,
-// that's the loop as it stands if nothing better fits.
+// that's the loop as it stands if nothing better fits. The code is aligned, unless that would mean
+// refusing a loop that fits, or doing worse than it.
 pub fn tighten(source: Loop, limits: Limits, lengths: RowLengths? = none) -> Tightened
     fails TightenError {
   claim terminates
@@ -114,7 +118,8 @@ pub fn tighten(source: Loop, limits: Limits, lengths: RowLengths? = none) -> Tig
   claim if source.uses_only(limits.registers) {
     analysis = plan.analyze(source, limits.registers)
     rows = lengths?.rows(analysis)
-    if without_groups(analysis, limits, rows) is some(ungrouped) {
+    aligned = without_groups(analysis, limits, rows)
+    if or_unaligned(aligned, source, limits, rows) is some(ungrouped) {
       succeeds and result.is_no_worse(ungrouped, rows)
     }
   }
@@ -126,14 +131,8 @@ pub fn tighten(source: Loop, limits: Limits, lengths: RowLengths? = none) -> Tig
   analysis = plan.analyze(source, limits.registers)
   rows = lengths?.rows(analysis)
   ungrouped = without_groups(analysis, limits, rows)
-
-  // This costs no more than the loop, and the answer costs no more than this.
-  prove if has_room_for(source, limits) and lengths is some(expected) and ungrouped is some(found) {
-    found.cost(expected.rows(analysis)) <= expected.rows(analysis).cost(source.code(), 1)
-  }
-
-  best_of(analysis, analysis.grouped_plans(limits.registers), limits, rows, ungrouped)
-    else fail :too_large
+  aligned = best_of(analysis, analysis.grouped_plans(limits.registers), limits, rows, ungrouped)
+  or_unaligned(aligned, source, limits, rows) else fail :too_large
 }
 
 fn without_groups(analysis: Analysis, limits: Limits, rows: Rows?) -> Tightened? {
@@ -141,14 +140,22 @@ fn without_groups(analysis: Analysis, limits: Limits, rows: Rows?) -> Tightened?
 
   proved require analysis.is_sound() and source.uses_only(limits.registers)
   claim is_acceptable(result, source, limits)
-  claim if has_room_for(source, limits) and rows is some(expected) and result is some(found) {
-    found.cost(expected) <= expected.cost(source.code(), 1)
-  }
 
   unchanged = as_it_stands(analysis.source, limits)
   best_of(analysis, analysis.plans(limits.registers), limits, rows, unchanged)
 }
 
+// A loop that fits is never refused, and never made to cost more. If filler would do either, the
+// loop comes back without any.
+fn or_unaligned(aligned: Tightened?, source: Loop, limits: Limits, rows: Rows?) -> Tightened? {
+  proved require source.uses_only(limits.registers) and is_acceptable(aligned, source, limits)
+
+  plain = as_it_stands(source, Limits { ..limits, alignment: 1 }) else return aligned
+  found = aligned else return plain
+  if rows is some(expected) and found.cost(expected) > plain.cost(expected) { plain } else { found }
+}
+
+// Whether the loop fits as it stands, with no filler.
 fn has_room_for(source: Loop, limits: Limits) -> Bool {
   source.setup.size + source.body.size + 2 <= limits.size
 }
@@ -157,8 +164,11 @@ fn as_it_stands(source: Loop, limits: Limits) -> Tightened? {
   proved require source.uses_only(limits.registers)
   claim is_acceptable(result, source, limits)
 
-  if not has_room_for(source, limits) { return none }
-  code = source.code()
+  Loop { setup, condition, body, keep } = source
+  var plain = Draft { setup, loops: [While { condition, body }], keep }
+  plain.align(limits.alignment)
+  code = plain.code()
+  if code.lines.size > limits.size { return none }
   proof layout.plain_replaces(code, source)
   Tightened {
     code,
@@ -183,17 +193,18 @@ fn best_of(
   claim if known is some(earlier) { result is some(found) and found.is_no_worse(earlier, rows) }
 
   if rows is some(expected) { return cheapest(analysis, plans, limits, expected, known) }
+  must_keep_up = has_room_for(analysis.source, limits)
   var best = known
   for chosen in plans {
     candidate = unroll(analysis, chosen, limits) else continue
+
+    // There may be no leader to beat, if the loop fits and its filler doesn't.
+    if must_keep_up and not candidate.keeps_up_with(analysis.source) { continue }
     if best is some(leader) and not candidate.beats(leader) { continue }
 
-    // The leader keeps up with the loop and with `known`, so whatever beats it does too.
-    proof if best is some(leader) {
-      no_slower(candidate, leader, analysis.source.body.size + 1, 1)
-      if known is some(earlier) {
-        no_slower(candidate, leader, earlier.trip_size, earlier.copies)
-      }
+    // The leader keeps up with `known`, so whatever beats it does too.
+    proof if best is some(leader) and known is some(earlier) {
+      no_slower(candidate, leader, earlier.trip_size, earlier.copies)
     }
 
     best = candidate
@@ -226,6 +237,12 @@ spec fn Tightened.is_right(self, source: Loop, limits: Limits) -> Bool {
 }
 
 pub fn Tightened.instructions_per_pixel(self) -> F64 { F64(@trip_size) / F64(@copies) }
+
+// Whether the main loop's first line, which follows the first branch, is at a multiple of this.
+pub fn Tightened.is_aligned(self, alignment: LoopAlignment) -> Bool {
+  entry = @code.lines.find_where(line => line is :branch(_, _)) else @code.lines.size
+  (entry + 1) % alignment == 0
+}
 
 // The one with fewer instructions per pixel wins, or else the shorter one.
 fn Tightened.beats(self, other: Tightened) -> Bool {
@@ -369,7 +386,8 @@ fn attempt(analysis: Analysis, chosen: Plan, copies: Copies, limits: Limits) -> 
   var written = rewrite.write(analysis, chosen, copies)
   spec whole = written
   written.prune_setup()
-  fitted = try written.allocate(limits.registers)
+  var fitted = try written.allocate(limits.registers)
+  fitted.align(limits.alignment)
   code = fitted.code()
   if code.lines.size > limits.size { return none }
 
