@@ -5,6 +5,7 @@ import ../isa {
   Address, Code, Condition, Instruction, Loop, Op, Operand, Register, Relation, Width, Word,
 }
 import ../tighten { Limits, RowLengths, Tightened, tighten }
+import ./aligning { first_line }
 import ./model { Cost }
 
 // `names` has the registers that the current loop may use. The first is its counter, and the second
@@ -243,6 +244,28 @@ test "random loops keep every rule, whatever lengths they're given" (seed: u64) 
     tightened = tighten(source, limits, RowLengths(min(a, b), max(a, b)))
     check_shape(source, limits, tightened)
     expect tightened.trip_size <= (source.body.size + 1) * tightened.copies
+    for _ in 0..3 { maker.check_run(source, limits, tightened, 80) }
+  }
+}
+
+test "random loops keep every rule, whatever alignment they're given" (seed: u64) {
+  set_time_limit(300s)
+  var maker = Maker.new(seed)
+  for _ in 0..5 {
+    source = maker.source()
+    alignment = 1 + maker.rng.below(16)
+    limits = Limits { ..maker.limits(source), alignment }
+    (a, b) = (maker.word(), maker.word())
+    lengths = if maker.rng.chance(0.3) { some(RowLengths(min(a, b), max(a, b))) } else { none }
+    tightened = tighten(source, limits, lengths)
+    check_shape(source, limits, tightened)
+    expect tightened.trip_size <= (source.body.size + 1) * tightened.copies
+    if first_line(tightened.code) % alignment != 0 {
+      expect tightened.code == source.code()
+      has_room = (source.setup.size + 1).round_up(alignment) + source.body.size < limits.size
+      expect lengths is not none or not has_room
+    }
+
     for _ in 0..3 { maker.check_run(source, limits, tightened, 80) }
   }
 }

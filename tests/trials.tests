@@ -99,3 +99,15 @@ test "neither the loop nor the code for no lengths, at any cap, costs less" (see
     }
   }
 }
+
+test "with an alignment too, neither of those costs less" (seed: u64) {
+  set_time_limit(120s)
+  var rng = random.new(seed)
+  trial = Trial.draw(edit rng)
+  limits = Limits { ..trial.limits, alignment: 2 + rng.below(15) }
+  found = trial.cost(tighten(trial.source, limits, trial.lengths).code)
+  expect found <= trial.cost(trial.source.code())
+  for copies in 1..=limits.copies {
+    expect found <= trial.cost(tighten(trial.source, Limits { ..limits, copies }).code)
+  }
+}

@@ -30,3 +30,19 @@ test "no lower cap on copies gives fewer instructions per pixel" (seed: u64) {
     }
   }
 }
+
+test "nor does it with an alignment, though fewer copies may need more filler" (seed: u64) {
+  set_time_limit(120s)
+  var rng = random.new(seed)
+  source = draw_sample(edit rng)
+  limits = Limits {
+    registers: 7 + rng.below(4),
+    size: source.code().lines.size + rng.below(100),
+    alignment: 2 + rng.below(15),
+  }
+
+  found = tighten(source, limits).instructions_per_pixel()
+  for copies in 1..limits.copies {
+    expect found <= tighten(source, Limits { ..limits, copies }).instructions_per_pixel()
+  }
+}
