@@ -114,6 +114,12 @@ pub fn tighten(source: Loop, limits: Limits, lengths: RowLengths? = none) -> Tig
     result.cost(rows) <= rows.cost(source.code(), 1)
   }
 
+  // The main loop is aligned, or else the code is the loop as it stands. With no lengths, that's
+  // only if its filler wouldn't fit.
+  claim if succeeds and behavior.main_top(result.code) % limits.alignment != 0 {
+    result.is_plain(source) and (lengths is not none or not has_room_to_align(source, limits))
+  }
+
   // Groups never make the answer worse.
   claim if source.uses_only(limits.registers) {
     analysis = plan.analyze(source, limits.registers)
@@ -128,11 +134,23 @@ pub fn tighten(source: Loop, limits: Limits, lengths: RowLengths? = none) -> Tig
     fail :no_such_register(register)
   }
 
+  prove if fits(source.code(), limits) { has_room_for(source, limits) }
   analysis = plan.analyze(source, limits.registers)
   rows = lengths?.rows(analysis)
   ungrouped = without_groups(analysis, limits, rows)
   aligned = best_of(analysis, analysis.grouped_plans(limits.registers), limits, rows, ungrouped)
-  or_unaligned(aligned, source, limits, rows) else fail :too_large
+  answer = or_unaligned(aligned, source, limits, rows) else fail :too_large
+  prove if has_room_for(source, limits) and lengths is some(expected) {
+    answer.cost(expected.rows(analysis)) <= expected.rows(analysis).cost(source.code(), 1)
+  }
+
+  // Without groups, the answer would be either `ungrouped` or the loop with no filler.
+  prove if ungrouped is some(earlier) { answer.is_no_worse(earlier, rows) }
+  prove if or_unaligned(ungrouped, source, limits, rows) is some(earlier) and ungrouped != earlier {
+    answer.is_no_worse(earlier, rows)
+  }
+
+  answer
 }
 
 fn without_groups(analysis: Analysis, limits: Limits, rows: Rows?) -> Tightened? {
@@ -149,6 +167,17 @@ fn without_groups(analysis: Analysis, limits: Limits, rows: Rows?) -> Tightened?
 // loop comes back without any.
 fn or_unaligned(aligned: Tightened?, source: Loop, limits: Limits, rows: Rows?) -> Tightened? {
   proved require source.uses_only(limits.registers) and is_acceptable(aligned, source, limits)
+  claim if has_room_for(source, limits) {
+    result is some(answer)
+      and if rows is some(expected) { answer.cost(expected) <= expected.cost(source.code(), 1) }
+  } else {
+    result == aligned
+  }
+
+  claim if aligned is some(found) { result is some(answer) and answer.is_no_worse(found, rows) }
+  claim if result is some(answer) and aligned != answer {
+    answer.is_plain(source) and answer.code == source.code()
+  }
 
   plain = as_it_stands(source, Limits { ..limits, alignment: 1 }) else return aligned
   found = aligned else return plain
@@ -160,16 +189,27 @@ fn has_room_for(source: Loop, limits: Limits) -> Bool {
   source.setup.size + source.body.size + 2 <= limits.size
 }
 
+spec fn has_room_to_align(source: Loop, limits: Limits) -> Bool {
+  top = (source.setup.size / limits.alignment + 1) * limits.alignment
+  top + source.body.size + 1 <= limits.size
+}
+
 fn as_it_stands(source: Loop, limits: Limits) -> Tightened? {
   proved require source.uses_only(limits.registers)
   claim is_acceptable(result, source, limits)
+    and (result is not none) == has_room_to_align(source, limits)
+  claim if result is some(found) and limits.alignment == 1 {
+    found.is_plain(source) and found.code == source.code()
+  }
 
   Loop { setup, condition, body, keep } = source
   var plain = Draft { setup, loops: [While { condition, body }], keep }
   plain.align(limits.alignment)
   code = plain.code()
   if code.lines.size > limits.size { return none }
-  proof layout.plain_replaces(code, source)
+  proof layout.plain_replaces(source)
+  proof plain.also_replaces(layout.unchanged(source), source, 1)
+  proof layout.code_replaces(code, plain, source, 1)
   Tightened {
     code,
     copies: 1,
@@ -213,9 +253,10 @@ fn best_of(
   best
 }
 
-// A loop that fits as it stands has to get an answer, and one that keeps up with it.
+// A loop that fits with its filler has to get an aligned answer. If it fits without, any answer has
+// to keep up with it.
 spec fn is_acceptable(answer: Tightened?, source: Loop, limits: Limits) -> Bool {
-  found = answer else return not has_room_for(source, limits)
+  found = answer else return not has_room_to_align(source, limits)
   found.is_right(source, limits)
     and (found.keeps_up_with(source) or not has_room_for(source, limits))
 }
@@ -229,9 +270,18 @@ spec fn Tightened.is_no_worse(self, other: Tightened, rows: Rows?) -> Bool {
   }
 }
 
+// Whether this is the loop as it stands, with no filler.
+spec fn Tightened.is_plain(self, source: Loop) -> Bool {
+  layout.lays_out(@code, layout.unchanged(source))
+    and @exit_test == :loop_unchanged
+    and @copies == 1
+    and @trip_size == source.body.size + 1
+}
+
 spec fn Tightened.is_right(self, source: Loop, limits: Limits) -> Bool {
   behavior.does_the_same(@code, source)
     and behavior.has_pace(@code, source, @trip_size, @copies)
+    and behavior.main_top(@code) % limits.alignment == 0
     and fits(@code, limits)
     and 1 <= @copies <= limits.copies
 }
@@ -240,6 +290,8 @@ pub fn Tightened.instructions_per_pixel(self) -> F64 { F64(@trip_size) / F64(@co
 
 // Whether the main loop's first line, which follows the first branch, is at a multiple of this.
 pub fn Tightened.is_aligned(self, alignment: LoopAlignment) -> Bool {
+  claim result == (behavior.main_top(@code) % alignment == 0)
+
   entry = @code.lines.find_where(line => line is :branch(_, _)) else @code.lines.size
   (entry + 1) % alignment == 0
 }
@@ -387,6 +439,7 @@ fn attempt(analysis: Analysis, chosen: Plan, copies: Copies, limits: Limits) -> 
   spec whole = written
   written.prune_setup()
   var fitted = try written.allocate(limits.registers)
+  spec allocated = fitted
   fitted.align(limits.alignment)
   code = fitted.code()
   if code.lines.size > limits.size { return none }
@@ -394,8 +447,9 @@ fn attempt(analysis: Analysis, chosen: Plan, copies: Copies, limits: Limits) -> 
   // Pruning keeps what the written draft does.
   proof written.also_replaces(whole, analysis.source, copies)
 
-  // So does allocation, and then so does the layout.
-  proof fitted.also_replaces(written, analysis.source, copies)
+  // So do allocation and filler, and then so does the layout.
+  proof allocated.also_replaces(written, analysis.source, copies)
+  proof fitted.also_replaces(allocated, analysis.source, copies)
   proof layout.code_replaces(code, fitted, analysis.source, copies)
   Tightened {
     code,

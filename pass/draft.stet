@@ -196,8 +196,25 @@ const filler = Instruction.move(0, :register(0))
 // Ends the setup with the least filler that aligns the first loop, which begins after its test on
 // the way in. This has to come after allocation, which would remove the filler.
 pub fn Draft.align(edit self, alignment: LoopAlignment) {
+  claim @mirrors(old self) and @loops == old @loops
+  claim (@setup.size + 1) % alignment == 0 and @setup.size < old @setup.size + alignment
+  claim (old @setup).is_prefix_of(@setup)
+  claim every at in old @setup.size..@setup.size { @setup[at] == filler }
+  claim every count: RegisterCount {
+    if (old self).uses_only(count) { @uses_only(count) }
+  }
+
   top = @setup.size + 1
   @setup.grow_by(top.round_up(alignment) - top, filler)
+  prove every start: State {
+    every steps: Count {
+      @after(start, steps.value).finished == (old self).after(start, steps.value).finished
+        and are_alike(@after(start, steps.value).state, (old self).after(start, steps.value).state)
+    }
+  } by {
+    filler_does_nothing(start, old @setup, @setup)
+    @stays_alike(old self, start, steps.value)
+  }
 }
 
 pub fn Draft.code(self) -> Code {

@@ -1,4 +1,4 @@
-// Why a draft still does the same when its setup is pruned.
+// Why a draft still does the same when its setup is pruned, or given filler.
 
 part of draft
 
@@ -37,6 +37,40 @@ proof fn Draft.stays_in_step(self, other: Draft, live: Set<Register>, start: Sta
     before = @after(start, steps - 1)
     if @loops.get(before.finished) is some(current) {
       still_agree(before.state, other.after(start, steps - 1).state, current.body, live)
+    }
+  }
+}
+
+spec fn are_alike(a: State, b: State) -> Bool {
+  identical(a.memory, b.memory)
+    and every register: Register { a.registers.get(register) == b.registers.get(register) }
+}
+
+proof fn filler_does_nothing(start: State, setup: [Instruction], filled: [Instruction]) {
+  require setup.is_prefix_of(filled)
+  require every at in setup.size..filled.size { filled[at] == filler }
+  claim are_alike(start.run(filled), start.run(setup))
+
+  if filled.size > setup.size { filler_does_nothing(start, setup, filled[..filled.size - 1]) }
+}
+
+proof fn still_alike(a: State, b: State, body: [Instruction]) {
+  require are_alike(a, b)
+  claim are_alike(a.run(body), b.run(body))
+
+  if body.size > 0 { still_alike(a, b, body[..body.size - 1]) }
+}
+
+proof fn Draft.stays_alike(self, other: Draft, start: State, steps: Int) {
+  require @loops == other.loops and are_alike(start.run(@setup), start.run(other.setup))
+  claim @after(start, steps).finished == other.after(start, steps).finished
+  claim are_alike(@after(start, steps).state, other.after(start, steps).state)
+
+  if steps > 0 {
+    @stays_alike(other, start, steps - 1)
+    before = @after(start, steps - 1)
+    if @loops.get(before.finished) is some(current) {
+      still_alike(before.state, other.after(start, steps - 1).state, current.body)
     }
   }
 }

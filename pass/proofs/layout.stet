@@ -158,6 +158,7 @@ pub proof fn code_replaces(code: Code, written: Draft, source: Loop, copies: Int
   require lays_out(code, written) and written.replaces(source, copies)
   claim behavior.does_the_same(code, source)
   claim behavior.has_pace(code, source, written.loops[0].body.size + 1, copies)
+  claim behavior.main_top(code) == written.setup.size + 1
 
   prove every start: State {
     every least: Count { behavior.meet(code, source, start, least.value) }
@@ -195,10 +196,8 @@ proof fn unchanged_runs_alike(source: Loop, start: State, steps: Int) {
   if steps > 0 { unchanged_runs_alike(source, start, steps - 1) }
 }
 
-pub proof fn plain_replaces(code: Code, source: Loop) {
-  require lays_out(code, unchanged(source))
-  claim behavior.does_the_same(code, source)
-    and behavior.has_pace(code, source, source.body.size + 1, 1)
+pub proof fn plain_replaces(source: Loop) {
+  claim unchanged(source).replaces(source, 1)
 
   written = unchanged(source)
   prove every start: State {
@@ -210,6 +209,4 @@ pub proof fn plain_replaces(code: Code, source: Loop) {
     unchanged_runs_alike(source, start, count.value)
     written.meets_at(source, start, count.value, Meeting { tests: count.value, steps: count.value })
   }
-
-  code_replaces(code, written, source, 1)
 }
