@@ -3,7 +3,7 @@
 
 import tighten { Limits, RowLengths }
 import tighten/assembly
-import tighten/isa { Code, Word }
+import tighten/isa { Code, LoopAlignment, Word }
 import tighten/machine { Access, Machine }
 
 const limits = Limits { registers: isa.max_registers, size: isa.max_code_size, copies: 65_535 }
@@ -46,15 +46,20 @@ fn accesses(code: Code, length: Word) -> List<Access> {
   seen
 }
 
-fn check(name: Str, text: Str, length: Word) {
+fn check(name: Str, text: Str, length: Word, alignment: LoopAlignment = 1) {
   source = assembly.parse(text)
   for lengths in [none, some(RowLengths(0, 65_535))] {
     started = Clock.monotonic()
-    tightened = tighten.tighten(source, limits, lengths)
+    tightened = tighten.tighten(source, Limits { ..limits, alignment }, lengths)
     label = if lengths is none { "no lengths" } else { "all lengths" }
     Console.print("{name}, {label}: {tightened.copies} copies in {Clock.monotonic() - started}")
     if accesses(tightened.code, length) != accesses(source.code(), length) {
       panic("the accesses differ")
+    }
+
+    if tightened.code.lines.size > limits.size { panic("the code is too long") }
+    if not tightened.is_aligned(alignment) and tightened.code != source.code() {
+      panic("a new form isn't aligned")
     }
   }
 }
@@ -71,5 +76,11 @@ fn main() {
     body.remove_range(1, 4)
     head = "mov r2, 202\nwhile r2 < r1\nand r255, r2, 31\nldb r255, [r255]"
     check("{shape} in groups", "{head}\n{body.join("\n")}\nadd r2, r2, 1\nend", 300)
+  }
+
+  // As they stand, the last two have no room for filler.
+  for shape in [Shape.one_store, :many_fields, :carried_chain] {
+    body = List.filled_by(body_size, at => line(shape, at))
+    check("{shape}, aligned", "while r2 < r1\n{body.join("\n")}\nadd r2, r2, 1\nend", 5, 16)
   }
 }
