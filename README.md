@@ -51,9 +51,39 @@ tightened = tighten.tighten(source, limits, RowLengths(20, 120))
 
 A row's length is the number of times that the loop runs its body. Where two rows of one length can cost differently, as under `<` with a step of 2, the pass takes the one whose counter lands exactly on its limit without wrapping. The other may still be slower than it was.
 
-The cost of some code is all the instructions that it runs, with setup, branches and tail, on one row of each length from the shortest to the longest. The pass returns the cheapest of the loop as it stands and the forms that it can write. It tries every number of copies up to 32, in groups too where that's a whole number of them, and some above that if the cap allows. A tie goes to the shorter code, and then to fewer copies. That can take several times as long as with no lengths, but a wide range takes no longer than a single length.
+The cost of some code is all the instructions that it runs, with setup, filler, branches and tail, on one row of each length from the shortest to the longest. The pass returns the cheapest of the loop as it stands and the forms that it can write. It tries every number of copies up to 32, in groups too where that's a whole number of them, and some above that if the cap allows. A tie goes to the shorter code, and then to fewer copies. That can take several times as long as with no lengths, but a wide range takes no longer than a single length.
 
-So if the loop fits the limits and can have those lengths, the code costs no more than the loop does. Nor, with a cap of 32 or less, does it cost more than the code for no lengths, at that cap or a lower one. The exception is a setup that keeps the counter from ever landing on its limit in a way that the pass can't see, as by squaring the limit. NOTES.md has more.
+So if the loop fits the limits and can have those lengths, the code costs no more than the loop does. Nor, with a cap of 32 or less, does it cost more than the code for no lengths, with the same alignment, at that cap or a lower one. The exception is a setup that keeps the counter from ever landing on its limit in a way that the pass can't see, as by squaring the limit. NOTES.md has more.
+
+## Aligning the main loop
+A loop that begins partway through a block of code can need an extra fetch on every trip. Set `Limits.alignment` to a number from 1 to 16, with row lengths or without. It's 1 unless you set it, which adds nothing.
+
+```stet
+tightened = tighten.tighten(source, Limits { registers: 16, size: 256, alignment: 4 })
+```
+
+The main loop's first line, which its closing branch goes back to, then has a number that's a multiple of the alignment. The tail isn't aligned. The setup ends with as few lines of `mov r0, r0` as that takes, even if your loop comes back as it stands. This one is still reported as `:loop_unchanged`:
+
+```
+0: ldb r3, [r0]
+1: mov r0, r0
+2: mov r0, r0
+3: if r3 == 0 goto 7
+4: add r0, r0, 1
+5: ldb r3, [r0]
+6: if r3 != 0 goto 4
+```
+
+The pass chooses among its forms as usual, taking each with its filler. Filler counts toward the size limit and toward the cost of a row, so you may get fewer copies or another form. It doesn't count toward `trip_size` or the instructions per pixel.
+
+**A loop that fits the limits comes back as it stands, unaligned, in two cases.** `tightened.is_aligned(4)` tells you whether the main loop is aligned to 4.
+
+| When | What you can do |
+|-|-|
+| It has no room for its filler, and no aligned form fits that takes as few instructions per pixel | Allow a size of at least its lines plus the alignment, less one. |
+| You give lengths, and every aligned form would cost more than your loop does. That happens on very short rows, and to a loop with nothing to gain, like the one above. | Give no lengths. |
+
+A loop that's over the size limit is refused unless some form fits with its filler.
 
 ## Pixels in groups
 A *grouped value* is a counter, perhaps times a constant and plus a constant, that the body does one of these to:
@@ -104,11 +134,12 @@ Registers (up to 256) and addresses are unsigned 16-bit words that wrap. Below, 
 A pointer that steps by 4 is back where it began after 16,384 pixels, so comparing it with its final value could end a long row early. The test is rewritten only if some pointer can't come full circle, and the counter can't step over its limit and wrap. A pointer whose step is an odd constant always qualifies. For an even one, bound the length in the setup, as with `min r1, r1, 4096`. Otherwise the counter and its test stay, at one more instruction per trip, and the loop is still unrolled, unless its counter moves away from its limit and so ends the loop by wrapping.
 
 ## What's proved, and what isn't
-Proved of `tighten`, for every loop, all limits and any row lengths, and for whatever the registers and memory hold when the code starts:
+Proved of `tighten`, for every loop, all limits, any alignment and any row lengths, and for whatever the registers and memory hold when the code starts:
 - The code makes the same loads and stores as the loop, at the same addresses, with the same values and in the same order. That covers every row length, including zero, every exit test that's rewritten, and every main loop of whole groups.
 - The code ends if the loop does, with the same memory and the same values in the kept registers. If the loop never ends, nor does the code.
-- The code is within the size limit and the register count, and `copies` is within its cap.
+- The code, with its filler, is within the size limit and the register count, and `copies` is within its cap.
 - A loop that fits the limits is never refused, and its main loop takes no more instructions per pixel than the original. Each trip round that loop runs `trip_size` instructions, and makes the accesses of `copies` pixels.
+- The main loop is aligned, or else the code is the loop as it stands and is reported as unchanged. With no lengths, that happens only if the loop has no room for its filler.
 - Groups never make the answer worse than the pass's answer without them. It has no more instructions per pixel if no lengths are given, and no higher an estimated cost if they are.
 - The pass always finishes, and doesn't panic unless it runs out of memory or stack, or numbers 2^56 virtual registers.
 
@@ -121,6 +152,6 @@ Where the proof stops:
 - It sets no limit on the pass's time, memory or stack. test/largest.stet runs loops of the largest size, and a test tries the deepest formulas.
 - It starts from a `Loop`, so `assembly.parse` and the printed listings are only tested.
 
-Only tested: that the pass finds the savings, since returning each loop as it stands would keep all of those rules. That includes unrolling as far as the limits allow, which loops gain from groups and by how much, choosing the cheapest form for given lengths (and so costing no more than the code for none), accepting a loop that only fits once it's tightened, staying in the main loop for every whole trip, and what `exit_test` and `dropped_counters` report.
+Only tested: that the pass finds the savings, since returning each loop as it stands would keep all of those rules. That includes unrolling as far as the limits allow, which loops gain from groups and by how much, choosing the cheapest form for given lengths (and so costing no more than the code for none), accepting a loop that only fits once it's tightened, that the code has no more filler than it takes, that a loop is left unaligned only when no aligned form will do, staying in the main loop for every whole trip, and what `exit_test` and `dropped_counters` report.
 
-Sample and random loops are also compared with the independent model. The random ones vary all three limits and the lengths, some are followed for 70,000 iterations, and the instructions that they run are counted. slow/every_length.stet runs three loops at all 65,536 row lengths.
+Sample and random loops are also compared with the independent model. The random ones vary all three limits, the alignment and the lengths, some are followed for 70,000 iterations, and the instructions that they run are counted. slow/every_length.stet runs three loops at all 65,536 row lengths.
