@@ -139,7 +139,7 @@ Proved of `tighten`, for every loop, all limits, any alignment and any row lengt
 - The code ends if the loop does, with the same memory and the same values in the kept registers. If the loop never ends, nor does the code.
 - The code, with its filler, is within the size limit and the register count, and `copies` is within its cap.
 - A loop that fits the limits is never refused, and its main loop takes no more instructions per pixel than the original. Each trip round that loop runs `trip_size` instructions, and makes the accesses of `copies` pixels.
-- The main loop is aligned, or else the code is the loop as it stands and is reported as unchanged. With no lengths, that happens only if the loop has no room for its filler.
+- The main loop is aligned, or else the code is the loop as it stands and is reported as unchanged. With no lengths, it's left unaligned only if the loop has no room for its filler.
 - Groups never make the answer worse than the pass's answer without them. It has no more instructions per pixel if no lengths are given, and no higher an estimated cost if they are.
 - The pass always finishes, and doesn't panic unless it runs out of memory or stack, or numbers 2^56 virtual registers.
 
