@@ -139,19 +139,26 @@ Proved of `tighten`, for every loop, all limits, any alignment and any row lengt
 - The code ends if the loop does, with the same memory and the same values in the kept registers. If the loop never ends, nor does the code.
 - The code, with its filler, is within the size limit and the register count, and `copies` is within its cap.
 - A loop that fits the limits is never refused, and its main loop takes no more instructions per pixel than the original. Each trip round that loop runs `trip_size` instructions, and makes the accesses of `copies` pixels.
-- The main loop is aligned, or else the code is the loop as it stands and is reported as unchanged. With no lengths, it's left unaligned only if the loop has no room for its filler.
-- Groups never make the answer worse than the pass's answer without them. It has no more instructions per pixel if no lengths are given, and no higher an estimated cost if they are.
+- The main loop is aligned, unless your loop comes back as it stands and is reported as unchanged. With no lengths, it's always aligned if your loop and its filler fit the size limit.
+- With no lengths, groups never add to the instructions per pixel.
+- With lengths, the code's estimated cost is no more than it would be without groups, and no more than your loop's, if that fits the limits.
 - The pass always finishes, and doesn't panic unless it runs out of memory or stack, or numbers 2^56 virtual registers.
 
 The claims are at the top of `tighten`, and proved.stet spells out what they mean for accesses, endings and registers.
 
 Where the proof stops:
-- It takes behavior.stet and the operations in isa.stet as the processor's definition. When the simulator finishes a run, its registers and memory are proved to be the ones that they give. That the simulator matches the description above is tested against an independent model.
+- **A whole row isn't proved to be faster, even with lengths.** The cost in the proof is the pass's own estimate. That it matches what really runs is only tested, and it can be wrong when a counter steps by more than 1 and doesn't land on its limit. Then the code can cost more than your loop. REVIEWS.md has examples, with setups as plain as a shift and a `max`.
+- It takes behavior.stet and the operations in isa.stet as the processor's definition. When the simulator finishes a run, its registers and memory are proved to be the ones that they give. Its count of instructions, the accesses that it reports, and its match with the description above are only tested.
 - The search that gives each value a register isn't proved right. Its answer is checked on every call, by a check that's proved to catch a lost value or a register past the count. If that failed, the pass would return other code, or refuse a loop that's over the size limit. Tests look for such a failure in random loops.
-- A whole row isn't proved to be faster. Given lengths and a loop that fits, it's proved that the pass's own estimate of the code's cost is no more than its estimate for the loop. That the estimate is what the code really runs is only tested, against the simulator.
 - It sets no limit on the pass's time, memory or stack. test/largest.stet runs loops of the largest size, and a test tries the deepest formulas.
 - It starts from a `Loop`, so `assembly.parse` and the printed listings are only tested.
 
-Only tested: that the pass finds the savings, since returning each loop as it stands would keep all of those rules. That includes unrolling as far as the limits allow, which loops gain from groups and by how much, choosing the cheapest form for given lengths (and so costing no more than the code for none), accepting a loop that only fits once it's tightened, that the code has no more filler than it takes, that a loop is left unaligned only when no aligned form will do, staying in the main loop for every whole trip, and what `exit_test` and `dropped_counters` report.
+The proof doesn't say that the pass saves anything. These are only tested:
+- It unrolls as far as the limits allow, and stays in the main loop for every whole trip.
+- The loops described under "Pixels in groups" gain from them.
+- Given lengths, it chooses the cheapest form, so that the code costs no more than the code for none.
+- It accepts a loop that fits only once it's tightened.
+- It aligns the main loop in all but the two cases under "Aligning the main loop", with no more filler than that takes.
+- `exit_test` and `dropped_counters` describe the code.
 
 Sample and random loops are also compared with the independent model. The random ones vary all three limits, the alignment and the lengths, some are followed for 70,000 iterations, and the instructions that they run are counted. slow/every_length.stet runs three loops at all 65,536 row lengths.
