@@ -1,6 +1,9 @@
 // The main loop, which the report and the alignment describe, is the one that does the pixels.
 
-import ../tighten { Limits }
+import random
+import ../isa { Code, Relation, Word }
+import ../machine { Machine }
+import ../tighten { Limits, RowLengths, tighten }
 import ./aligning { first_line }
 import ./model { compare }
 import ./rows { checked, from_lines, instructions_for, registers_for, usual }
@@ -25,4 +28,59 @@ test "such a loop is aligned where it does its pixels" {
 
   // It has no other loop, since a loop has two branches.
   expect first_line(code) % 8 == 0 and code.lines.count(line => line is :branch(_, _)) == 2
+}
+
+// The length of a row, unless it's long, or its counter steps over the limit and goes round again.
+fn length_of(start: Word, step: Int, relation: Relation, limit: Word) -> Size? {
+  var counter = start, has_passed = false
+  for length in 0..3000 {
+    if not relation.holds(counter, limit) { return length }
+    if has_passed { return none }
+    has_passed = 0 < Word.wrap((Int(limit) - counter) * step.sign()) < step.abs()
+    counter = Word.wrap(counter + step)
+  }
+
+  none
+}
+
+// Runs the code as far as the end of its main loop, and counts its stores.
+fn pixels_in_main_loop(code: Code, start: Word, limit: Word) -> Int {
+  top = first_line(code)
+  last = code.lines.find_where(line => line is :branch(_, target) and target == top)
+    else panic("the main loop has a branch")
+  var camera = Machine { ..Machine.new(usual.registers), registers: registers_for(limit) }
+  camera.registers[2] = start
+  var pixels = 0
+  _ = camera.watch(Code { lines: code.lines[..last + 1] }, 1_000_000, _ => pixels += 1)
+  pixels
+}
+
+// Each makes one store. r5 is a second counter, which starts at 0 and steps by 2.
+const bodies: List<Text> = [
+  "mul r3, r2, 3 / stb [r0 + r3], 0",
+  "shr r3, r5, 1 / mul r3, r3, 3 / stb [r0 + r3], 0",
+  "and r3, r5, -4 / mul r3, r3, 3 / stb [r0 + r3], 0",
+]
+
+// A word that's near one end or the other.
+fn draw_word(edit rng: random.Rng) -> Word { Word.wrap(rng.below(600) - 300) }
+
+test "the main loop leaves at most one trip's pixels, whichever way the counter goes" (seed: u64) {
+  set_time_limit(120s)
+  var rng = random.new(seed)
+  for _ in 0..5 {
+    relation = Relation.all[rng.below(Relation.all.size)]
+    step = [1, 1, 2, 3, 4, 100, 32_767][rng.below(7)] * [1, -1][rng.below(2)]
+    body = "{bodies[rng.below(bodies.size)]} / add r5, r5, 2 / add r2, r2, {step}"
+    source = from_lines("mov r5, 0 / while r2 {relation.symbol} r1 / {body} / end")
+    limits = Limits { ..usual, copies: 1 + rng.below(32), alignment: 1 + rng.below(4) }
+    longest = Word(rng.below(100))
+    lengths = if rng.chance(0.2) { some(RowLengths(longest / 2, longest)) } else { none }
+    tightened = tighten(source, limits, lengths)
+    for _ in 0..10 {
+      (start, limit) = (draw_word(edit rng), draw_word(edit rng))
+      length = length_of(start, step, relation, limit) else continue
+      expect length - pixels_in_main_loop(tightened.code, start, limit) <= tightened.copies
+    }
+  }
 }
