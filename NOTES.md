@@ -1,8 +1,7 @@
 # Notes
 
 ## Open questions
-- Should rule 5 give way to an alignment? A loop may fit the size limit only without its filler, and have no aligned form that fits and is as fast. The ticket wants every main loop aligned, but doesn't name rules 4 and 5, so they win: the loop comes back as it stands, unaligned. The other choice is to refuse it as too large.
-- Should rule 7 compare with my loop and its filler? Filler runs once for each row, so given lengths, every aligned form may cost more than my loop does. That's so for very short rows, and for a loop that has nothing to gain, such as a scan for a zero. The ticket doesn't name rule 7, so it wins in the same way. If the saved fetches are worth more than the filler, the rule should change.
+None.
 
 ## Rules that always hold
 1. The new loop touches exactly the same addresses in the same order, for every row length, including zero.
@@ -11,17 +10,18 @@
 4. The code never uses a register that the processor lacks, is never longer than the size limit, filler included, and never has more copies in a trip than I allow.
 5. If my loop fits the limits, I get code back, and its main loop takes no more instructions per pixel than mine.
 6. The pass finishes, and doesn't panic, whatever loop I give it.
-7. If my loop fits the limits and can have the row lengths that I give, the code costs no more than my loop does. Its cost is all the instructions that it runs on one row of each length, filler included. The exception is a setup that keeps the counter from landing on its limit by irregular arithmetic, such as `mul r1, r1, r1` with a step of 2. Sums, multiples, left shifts, masks of the lowest bits, `min` and `max` are regular.
+7. If my loop fits the limits and can have the row lengths that I give, the code costs no more than my loop does without filler. Its cost is all the instructions that it runs on one row of each length, filler included. The exception is a setup that keeps the counter from landing on its limit by irregular arithmetic, such as `mul r1, r1, r1` with a step of 2. Sums, multiples, left shifts, masks of the lowest bits, `min` and `max` are regular.
 8. Nor, with a cap of 32 or less, does it cost more than the code that I'd get without lengths, with the same alignment, at that cap or any lower one. The same setups are an exception.
 9. Lengths are advice. Whichever I give, rules 1 to 6 hold for rows of every length.
 10. A main loop of whole groups never makes my code worse than it would be without one. It has no more instructions per pixel if I give no lengths, and no higher cost if I do, on the terms of rule 7 and with its exception for irregular setups.
 11. The main loop's first line has a number that's a multiple of the alignment that I give, from 1 to 16. The exception is when no aligned form would keep rules 4, 5 and 7. Then my loop comes back as it stands, with no filler.
 12. The filler is `mov r0, r0`, just before the first branch, and there's no more of it than it takes. So an alignment of 1, which is what I get if I give none, changes nothing.
+13. The main loop does all of a row's pixels but at most one trip's worth, unless the counter steps over its limit and goes round again. So the report and the alignment are those of the loop that really does the pixels.
 
 ## Other rules
 - A loop that never ends still never ends, and makes the same accesses as it goes.
-- A load stays even if nothing reads its value. Arithmetic that nothing reads is removed.
-- A loop is unrolled only if its test compares a counter that has a constant step with a fixed limit, by any relation but `==`. Except under `!=`, the counter also has to move toward its limit, so a loop that ends by wrapping isn't unrolled. Other loops still get stepping pointers.
+- A load stays even if nothing reads its value. Arithmetic that nothing reads is removed, unless the loop comes back as it stands.
+- A loop is unrolled only if its test compares a counter that has a constant step with a fixed limit, by any relation but `==`. Except under `!=`, the counter also has to move toward its limit, so a loop that ends by wrapping isn't unrolled, and gets no groups. Other loops still get stepping pointers.
 - An exit test that's reported as kept is in the tail. The unrolled trips before it compare the counter with the value at which they end, and if they cover a known length, there's no tail.
 - `!=` with an even step keeps its test and its tail, even if both ends are constants.
 - With no lengths, unrolling finds the most copies that fit, up to 32, even where fewer would be a little faster. Above that it tries only some numbers, among them those that divide a known row length, so it can miss one that fits by coincidence.
@@ -36,6 +36,7 @@
 - A value whose formula has more than 64 terms is left for the body to compute.
 - A grouped value that nothing reads, or whose counter's start isn't known well enough, doesn't count toward the size of a group. One that might wrap does, though it's still worked out for each pixel.
 - A main loop of whole groups steps every pointer that single pixels would need, once for each trip, even if the row leaves nothing to a tail. So a counter that the tail steps, or would, isn't dropped.
+- `xor r2, r2, r2` doesn't start a counter at a constant.
 - A group may be a single pixel, as when a counter that steps by 2 is halved. Then even one copy has a tail, if the counter might wrap.
 - If a form with groups ties with one without, in speed and in length, I get the one without, or given lengths, the one with fewer copies first.
 - The pass takes each form with its filler, my loop as it stands among them. So filler counts toward a form's length and cost, but not toward its trip. An aligned form that only ties with my unaligned loop is still the one that I get.

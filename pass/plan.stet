@@ -370,9 +370,11 @@ pub fn Analysis.plan(self, sharing: Sharing, register_count: RegisterCount) -> P
   Plan { driver: @driver(shared), pointers: shared, exit_test, final_values }
 }
 
+// A main loop with a tail does only the counted iterations, so those have to cover the row.
 fn Analysis.driver(self, shared: Pointers) -> Driver? {
-  pointer = try shared.all.find_where(known => @can_count_with(known.value))
   counted = try @trips
+  if counted.ends_by_wrapping() { return none }
+  pointer = try shared.all.find_where(known => @can_count_with(known.value))
   Driver { pointer, trips: counted, most: counted.count.bounds(@after_setup).high }
 }
 

@@ -45,6 +45,10 @@ pub fn Trips.known_count(self) -> Word? {
   if @is_exact { @count.as_word() } else { none }
 }
 
+// Whether the counter moves away from its limit. Its stride is then most of a circle, so the count
+// leaves out nearly all of a row.
+pub fn Trips.ends_by_wrapping(self) -> Bool { @course is some(course) and course.stride > 0x8000 }
+
 // How many times the body is repeated in one trip.
 pub type Copies = Word where it >= 1
 
