@@ -10,10 +10,10 @@ None.
 4. The code never uses a register that the processor lacks, is never longer than the size limit, filler included, and never has more copies in a trip than I allow.
 5. If my loop fits the limits, I get code back, and its main loop takes no more instructions per pixel than mine.
 6. The pass finishes, and doesn't panic, whatever loop I give it.
-7. If my loop fits the limits and can have the row lengths that I give, the code costs no more than my loop does without filler. Its cost is all the instructions that it runs on one row of each length, filler included. The exception is a setup that keeps the counter from landing on its limit by irregular arithmetic, such as `mul r1, r1, r1` with a step of 2. Sums, multiples, left shifts, masks of the lowest bits, `min` and `max` are regular.
-8. Nor, with a cap of 32 or less, does it cost more than the code that I'd get without lengths, with the same alignment, at that cap or any lower one. The same setups are an exception.
+7. If my loop fits the limits and can have the row lengths that I give, the code costs no more than my loop does without filler. Its cost is all the instructions that it runs on one row of each length, filler included. Where rows of one length differ, it goes by the one that lands on its limit, so another may be slower. The only exceptions are those that README.md gives under "Row lengths".
+8. Nor, with a cap of 32 or less, does it cost more than the code that I'd get without lengths, with the same alignment, at that cap or any lower one. README.md gives the exceptions to this too.
 9. Lengths are advice. Whichever I give, rules 1 to 6 hold for rows of every length.
-10. A main loop of whole groups never makes my code worse than it would be without one. It has no more instructions per pixel if I give no lengths, and no higher cost if I do, on the terms of rule 7 and with its exception for irregular setups.
+10. A main loop of whole groups never makes my code worse than it would be without one. It has no more instructions per pixel if I give no lengths, and no higher cost if I do, on the terms of rule 7 and with the exceptions to rule 8.
 11. The main loop's first line has a number that's a multiple of the alignment that I give, from 1 to 16. The exception is when no aligned form would keep rules 4, 5 and 7. Then my loop comes back as it stands, with no filler.
 12. The filler is `mov r0, r0`, just before the first branch, and there's no more of it than it takes. So an alignment of 1, which is what I get if I give none, changes nothing.
 13. The main loop does all of a row's pixels but at most one trip's worth, unless the counter steps over its limit and goes round again. So the report and the alignment are those of the loop that really does the pixels.
@@ -26,7 +26,7 @@ None.
 - `!=` with an even step keeps its test and its tail, even if both ends are constants.
 - With no lengths, unrolling finds the most copies that fit, up to 32, even where fewer would be a little faster. Above that it tries only some numbers, among them those that divide a known row length, so it can miss one that fits by coincidence.
 - Lengths that the pass can tell are too short or too long for my loop are left out of the cost. If that's all of them, it goes by the nearest length that isn't.
-- Where no row of a length lands on its limit, the one that comes nearest counts. A row doesn't land if the setup's multiplications have to wrap for it to.
+- Where no row of a length lands on its limit, the one that comes nearest counts. A row for which the setup's multiplications have to wrap counts only if its length has no other.
 - Lengths that my loop can only have by wrapping count toward the cost.
 - With lengths and a cap above 32, it also tries the most copies that fit, and between each halving of that, the number that leaves the fewest pixels to the tail.
 - The copies of the body reuse its temporaries, so registers limit unrolling only where a copy needs an offset that isn't a constant.

@@ -49,11 +49,15 @@ tightened = tighten.tighten(source, limits, RowLengths(20, 120))
 
 `RowLengths` fails with `ShortestAboveLongest` if they're the wrong way round. The lengths are advice. A row outside them is handled just as correctly, and lengths that the loop can't have are no error.
 
-A row's length is the number of times that the loop runs its body. Where two rows of one length can cost differently, as under `<` with a step of 2, the pass takes the one whose counter lands exactly on its limit without wrapping. The other may still be slower than it was.
+A row's length is the number of times that the loop runs its body. Where two rows of one length can cost differently, as under `<` with a step of 2, the pass takes the one whose counter lands exactly on its limit without wrapping, or else comes nearest. The other may still be slower than it was.
 
-The cost of some code is all the instructions that it runs, with setup, filler, branches and tail, on one row of each length from the shortest to the longest. The pass returns the cheapest of the loop as it stands and the forms that it can write. It tries every number of copies up to 32, in groups too where that's a whole number of them, and some above that if the cap allows. A tie goes to the shorter code, and then to fewer copies. That can take several times as long as with no lengths, but a wide range takes no longer than a single length.
+The cost of some code is all the instructions that it runs, with setup, filler, branches and tail, on one row of each length from the shortest to the longest. The pass returns the cheapest of the loop as it stands and the forms that it can write. It tries every number of copies up to 32, in groups too where that's a whole number of them, and some above that if the cap allows. A tie goes to the shorter code, and then to fewer copies. That can take several times as long as with no lengths, but a wide range takes little longer than a single length.
 
-So if the loop fits the limits and can have those lengths, the code costs no more than the loop does. Nor, with a cap of 32 or less, does it cost more than the code for no lengths, with the same alignment, at that cap or a lower one. The exception is a setup that keeps the counter from ever landing on its limit in a way that the pass can't see, as by squaring the limit. NOTES.md has more.
+So if the loop fits the limits and can have those lengths, the code costs no more than the loop does. Nor, with a cap of 32 or less, does it cost more than the code for no lengths, with the same alignment, at that cap or a lower one.
+
+The pass finds the row of each length by trying every value of the *input* that sets the distance from the counter's start to its limit, whatever arithmetic the setup does on it. An input is a register that the setup starts with, a value that it loads, or one whose formula has more than 64 terms. A row's address that's added to both ends isn't one. There are two exceptions to the promises, and neither applies if the counter can't step over its limit and wrap, or is tested by `!=`:
+- **The distance depends on several inputs.** The pass then varies just one at a time, of up to four, with the others at a few fixed values. It may miss the row that lands and go by another, or if it finds none, suppose that the last pixel goes to the tail.
+- **A length needs the counter to step over its limit and go round again.** The pass supposes that it lands in the end.
 
 ## Aligning the main loop
 A loop that begins partway through a block of code can need an extra fetch on every trip. Set `Limits.alignment` to a number from 1 to 16, with row lengths or without. It's 1 unless you set it, which adds nothing.
@@ -147,7 +151,7 @@ Proved of `tighten`, for every loop, all limits, any alignment and any row lengt
 The claims are at the top of `tighten`, and proved.stet spells out what they mean for accesses, endings and registers.
 
 Where the proof stops:
-- **A whole row isn't proved to be faster, even with lengths.** The cost in the proof is the pass's own estimate. That it matches what really runs is only tested, and it can be wrong when a counter steps by more than 1 and doesn't land on its limit. Then the code can cost more than your loop. REVIEWS.md has examples, with setups as plain as a shift and a `max`.
+- **A whole row isn't proved to be faster, even with lengths.** The cost in the proof is the pass's own estimate. That it matches what really runs is only tested, and it can be wrong in the two cases under "Row lengths".
 - It takes behavior.stet and the operations in isa.stet as the processor's definition. When the simulator finishes a run, its registers and memory are proved to be the ones that they give. Its count of instructions, the accesses that it reports, and its match with the description above are only tested.
 - The search that gives each value a register isn't proved right. Its answer is checked on every call, by a check that's proved to catch a lost value or a register past the count. If that failed, the pass would return other code, or refuse a loop that's over the size limit. Tests look for such a failure in random loops.
 - It sets no limit on the pass's time, memory or stack. test/largest.stet runs loops of the largest size, and a test tries the deepest formulas.

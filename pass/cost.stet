@@ -1,10 +1,10 @@
 // Works out how many instructions some code runs on one row of each length in a range. The sums
-// have closed forms, so that a wide range takes no longer than a single length.
+// have closed forms, so that a wide range takes little longer than a single length.
 
-import ../isa { Code, Instruction, Word }
+import ../isa { Code, Word }
 import ./bounds { Bounds }
+import ./landing
 import ./plan { Analysis }
-import ./spacing { Spacing }
 import ./trips { Copies, Course, Stride }
 
 part proofs/cost
@@ -13,44 +13,33 @@ part proofs/cost
 // rest of the row to its tail. So the other fields say what the count is for each length.
 pub type Rows {
   lengths: Bounds,
-  count: Bounds,
   // A row's count starts again from 0 each time that its strides add up to a full circle.
   stride: Stride = 1,
-  // A row that doesn't wrap is counted in full if its strides add up to one of these. Otherwise the
-  // count leaves out its last iteration.
-  full_distances: Spacing? = spacing.any_word,
-}
+  // For each length, whether the count leaves out its last iteration.
+  uncounted: List<Bool> = [],
+} where uncounted.size <= 0x1_0000
 
 // Leaves out the lengths that are too short or too long for the loop. If that's all of them, it
 // takes the nearest that isn't.
 pub fn Rows.new(analysis: Analysis, expected: Bounds) -> Rows {
   proved require isa.use_only(analysis.source.setup, isa.max_registers)
 
-  counted = analysis.trips else return Rows { lengths: expected, count: bounds.any_word }
+  counted = analysis.trips else return Rows { lengths: expected }
   count = counted.count.bounds(analysis.after_setup)
-  course = counted.course else return Rows { lengths: nearest(expected, count), count }
+  course = counted.course else return Rows { lengths: nearest(expected, count) }
   possible = Bounds { ..count, high: longest_row(analysis, course, count.high, expected.low) }
-  Rows {
-    lengths: nearest(expected, possible),
-    count,
-    stride: course.stride,
-    full_distances: full_distances(course, count, analysis.source.setup),
+  lengths = nearest(expected, possible)
+
+  // No count is below its bounds, and a row that wraps is taken to land on its limit.
+  in_doubt = Bounds {
+    low: max(lengths.low, count.low.saturating_add(1)),
+    high: min(lengths.high, lap_of(course.stride)),
   }
-}
 
-// Of the rows with one length, this goes by the one whose counter lands on its limit, or comes as
-// near to that as the setup allows.
-fn full_distances(course: Course, count: Bounds, setup: [Instruction]) -> Spacing? {
-  proved require isa.use_only(setup, isa.max_registers)
-
-  typical = (Int(count.low) + count.high + 1) * course.stride / 2
-  possible = spacing.after_setup(course.distance, typical, setup)
-  match course.goal {
-    :meet => spacing.any_word
-    :reach => possible
-    :pass => none
-    // Whole strides are the furthest from landing, so they count only if there's no other choice.
-    :reach_next => if possible.step >= course.stride { possible } else { none }
+  Rows {
+    lengths,
+    stride: course.stride,
+    uncounted: landing.uncounted(course, in_doubt, analysis.source.setup),
   }
 }
 
@@ -145,15 +134,16 @@ fn Rows.main_trips(self, copies: Copies) -> Int {
 
 // A row loses a trip if the copies divide its length, but its last iteration isn't counted.
 fn Rows.lost_trips(self, copies: Copies) -> Int {
-  claim -0x1_0000 <= result <= 0x1_0000
+  claim 0 <= result <= 0x1_0000
 
-  // Both ranges are of distances. No count is outside its bounds, whatever the distance is.
-  first = Word.of(max(Int(@lengths.low), Int(@count.low) + 1) * @stride) else return 0
-  last = min(@lengths.high, lap_of(@stride)) * @stride
-  last_full = Word(min(Int(last), Int(@count.high) * @stride))
-  whole_trips = Spacing { step: Word.of(Int(copies) * @stride) else return 0 }
-  kept = @full_distances?.shared_with(whole_trips)?.count(first, last_full) else 0
-  whole_trips.count(first, last) - kept
+  var lost = 0
+  for length in Int(@lengths.low).round_up(copies)..@uncounted.size by copies {
+    invariant 0 <= lost <= length
+
+    if @uncounted[length] { lost += 1 }
+  }
+
+  lost
 }
 
 // One past a length.

@@ -31,8 +31,9 @@ pub spec fn Trips.keeps_to_sweep(self, registers: Registers) -> Bool {
     or every k in 0..Int(@count.value(registers)) { swept.holds(registers, k) }
 }
 
-// The count is of the whole strides that fit in the distance.
-pub data Course { distance: Formula, stride: Stride, goal: Goal }
+// The count is of the whole strides that fit in the distance. The headroom is how far the counter
+// can go before it wraps to the wrong side of its limit.
+pub data Course { distance: Formula, headroom: Formula, stride: Stride, goal: Goal }
 
 pub type Stride = Word where it >= 1
 
@@ -144,12 +145,12 @@ fn Comparison.count(self, known: [Bounds]) -> Trips? {
     :less | :at_most => {
       goal = goal_for(@relation == :at_most, 0xffff - high)
       end = if goal == :reach_next { limit.plus(Formula.of_word(1)) } else { limit }
-      cover(start, end, step, goal, 0xffff - high)
+      cover(start, end, Formula.of_word(0xffff).minus(start), step, goal, 0xffff - high)
     }
     :greater | :at_least => {
       goal = goal_for(@relation == :at_least, low)
       end = if goal == :reach_next { limit.minus(Formula.of_word(1)) } else { limit }
-      cover(end, start, 0 -% step, goal, low)
+      cover(end, start, start, 0 -% step, goal, low)
     }
     :not_equal => meet(limit.minus(start), step)
     :equal => none
@@ -190,16 +191,24 @@ fn goal_for(is_inclusive: Bool, room: Word) -> Goal {
 
 // The last stride overshoots the limit, and that ends the loop only if it lands in the `room`
 // between the limit and the end of the words.
-fn cover(lower: Formula, upper: Formula, stride: Word, goal: Goal, room: Word) -> Trips {
+fn cover(
+  lower: Formula,
+  upper: Formula,
+  headroom: Formula,
+  stride: Word,
+  goal: Goal,
+  room: Word,
+) -> Trips {
   require stride > 0
 
   is_exact = (if goal == :reach { stride - 1 } else { stride }) <= room
   distance = Formula.apply(:saturating_sub, upper, lower)
   rounded = distance.plus(Formula.of_word(if is_exact { stride - 1 } else { 0 }))
+  course = Course { distance: upper.minus(lower), headroom, stride, goal }
   Trips {
     count: Formula.apply(:div, rounded, Formula.of_word(stride)),
     is_exact,
-    course: if is_exact { none } else { Course { distance: upper.minus(lower), stride, goal } },
+    course: if is_exact { none } else { course },
   }
 }
 
@@ -245,6 +254,6 @@ fn approach(gap: Formula, stride: Word) -> Trips {
   Trips {
     count: Formula.apply(:div, gap, Formula.of_word(stride)),
     is_exact: false,
-    course: Course { distance: gap, stride, goal: :meet },
+    course: Course { distance: gap, headroom: Formula.of_word(0xffff), stride, goal: :meet },
   }
 }

@@ -1,0 +1,171 @@
+// Finds the row of each length whose counter comes nearest to landing on its limit, by trying the
+// values that the setup could start with. A count that isn't exact is of whole strides, so it
+// leaves out a row's last iteration unless that stride ends just where the distance does.
+
+import ../isa { Instruction, Word }
+import ./bounds { Bounds }
+import ./formula { Atom, Formula, RealRegister }
+import ./steady { Steady, Values }
+import ./trips { Course }
+
+const words = 0x1_0000
+
+// Every combination of several inputs would take far too long. So each of the first few takes every
+// value in turn, while all the others are held at each of these.
+const held_values: [Word] = [0, 1, 0x8000, 0xffff]
+const max_swept = 4
+
+// Says for each length, up to the longest of these, whether it's one of them and has its last
+// iteration left out. A length for which no row is found does, since that's what costs more.
+pub fn uncounted(course: Course, lengths: Bounds, setup: [Instruction]) -> List<Bool> {
+  proved require isa.use_only(setup, isa.max_registers)
+  claim result.size <= words
+
+  if course.goal == :meet or lengths.low > lengths.high { return [] }
+  var search = Search {
+    lengths,
+    best: List<Row?>.filled(Int(lengths.high) + 1, none),
+    unsettled: Int(lengths.high) - lengths.low + 1,
+  }
+
+  // A counter that has to pass its limit always takes one more stride than is counted.
+  if course.goal != :pass { search.try_all(course, run(setup)) }
+  List.filled_by(
+    Int(lengths.high) + 1,
+    length => length >= lengths.low and not (search.best[length]?.is_counted else false),
+  )
+}
+
+// `wraps` is whether the setup's multiples have to wrap to give it.
+data Row { wraps: Bool, is_counted: Bool }
+
+// The higher wins. Under `reach_next`, whole strides are the furthest from landing.
+fn Row.rank(self, course: Course) -> (Bool, Bool) {
+  (not @wraps, @is_counted == (course.goal == :reach))
+}
+
+// The best row so far for each length, and the number of lengths that could still get a better one.
+type Search { lengths: Bounds, best: List<Row?>, unsettled: Int }
+  where best.size == Int(lengths.high) + 1
+
+fn Search.try_all(edit self, course: Course, after: Values) {
+  distance = in_inputs(course.distance, after)
+  inputs = inputs_of(distance)
+
+  // An input that moves the start and the limit together, as the row's address does, can put them
+  // wherever there's room.
+  var headroom = in_inputs(course.headroom, after)
+  if not inputs.has_all(inputs_of(headroom)) { headroom = Formula.of_word(0xffff) }
+
+  traced = Course { ..course, distance, headroom }
+  if inputs.is_empty() {
+    return @try_one(traced, Inputs { swept: 0, value: 0, held: 0 })
+  }
+
+  for held in held_values.first_items(if inputs.size == 1 { 1 } else { held_values.size }) {
+    for swept in inputs.keys().first_items(max_swept) {
+      for value in Word(0)..=0xffff {
+        if @unsettled == 0 { return }
+        @try_one(traced, Inputs { swept, value, held })
+      }
+    }
+  }
+}
+
+fn Search.try_one(edit self, course: Course, inputs: Inputs) {
+  (distance, wraps) = inputs.evaluate(course.distance)
+  length = Int(distance).ceil_div(course.stride)
+  if length < @lengths.low or length > @lengths.high { return }
+
+  // A counter that wraps doesn't stop here, though it has got past its limit.
+  travel = length * course.stride
+  if travel > inputs.evaluate(course.headroom).0 { return }
+
+  row = Row { wraps, is_counted: travel == distance }
+  if @best[length] is some(known) and known.rank(course) >= row.rank(course) { return }
+  @best[length] = row
+  if row.rank(course) == (true, true) { @unsettled -= 1 }
+}
+
+// The input that's `swept` has this value, and every other is `held`.
+data Inputs { swept: RealRegister, value: Word, held: Word }
+
+// A formula's value, and whether any of its multiples wrap.
+// allow(deep-input): the analysis limits the size of formulas
+fn Inputs.evaluate(self, value: Formula) -> (Word, Bool) {
+  var sum = 0, wraps = false
+  for term in value.terms {
+    invariant -words < sum < words
+
+    (factor, has_wrapped) = @evaluate_atom(term.atom)
+    sum += Int(i16.wrap(term.coefficient)) * factor
+    wraps = wraps or has_wrapped or sum.abs() >= words
+    sum %= words
+  }
+
+  (Word.wrap(sum + value.constant), wraps)
+}
+
+fn Inputs.evaluate_atom(self, atom: Atom) -> (Word, Bool) {
+  match atom {
+    :register(input) => (if input == @swept { @value } else { @held }, false)
+    :computed(op, left, right) => {
+      ((a, a_wraps), (b, b_wraps)) = (@evaluate(left), @evaluate(right))
+      (op.apply(a, b), a_wraps or b_wraps or (op == :mul and Int(a) * b >= words))
+    }
+  }
+}
+
+// allow(deep-input): the analysis limits the size of formulas
+fn inputs_of(value: Formula) -> Set<RealRegister> {
+  var found = Set<RealRegister>()
+  for term in value.terms {
+    match term.atom {
+      :register(input) => _ = found.add(input)
+      :computed(_, left, right) => found.add_all(inputs_of(left).union(inputs_of(right)))
+    }
+  }
+
+  found
+}
+
+// The value is in terms of the registers as the setup leaves them, each of which `after` has.
+fn in_inputs(value: Formula, after: Values) -> Formula {
+  var total = Formula.of_word(value.constant)
+  for term in value.terms {
+    total = total.plus_times(term.coefficient, match term.atom {
+      :register(register) if after.registers.get(register) is some(some(held)) => held.start
+      else => Formula.of_atom(term.atom)
+    })
+  }
+
+  total
+}
+
+// What the registers hold after the setup, in terms of its inputs. Those are the registers that it
+// starts with, and the results that have no formula, such as loads. Each of those borrows a
+// register's number, from the top. If two inputs share one, they're only tried with equal values.
+fn run(setup: [Instruction]) -> Values {
+  proved require isa.use_only(setup, isa.max_registers)
+
+  var values = Values {
+    registers: List.filled_by(
+      isa.max_registers,
+      register => some(Steady.fixed(Formula.of_atom(:register(RealRegister(register))))),
+    ),
+  }
+
+  var borrowed: RealRegister = 0
+  for instruction in setup {
+    values.advance(instruction)
+    if instruction.written() is some(register) and values.registers[register] is none {
+      borrowed = (borrowed - 1).floor_mod(isa.max_registers)
+      input = Formula.of_atom(:register(borrowed))
+      byte = Formula.apply(:bit_and, input, Formula.of_word(0xff))
+      values.registers[register] =
+        Steady.fixed(if instruction is :load(:byte, _, _) { byte } else { input })
+    }
+  }
+
+  values
+}
