@@ -1,0 +1,41 @@
+// A setup that bounds the row's length lets the pass rule out wrapping, however the loop is tested.
+
+import ../isa { Code, Word }
+import ../machine { Machine }
+import ../tighten { Limits }
+import ./model { compare }
+import ./rows { checked, from_lines, registers_for, usual }
+
+const bound = "min r1, r1, 4096 / "
+const inset = "min r1, r1, 4096 / max r1, r1, 4 / mov r2, 4 / while r2 != r1 / shl r3, r2, 2 / stb [r0 + r3], 255 / add r2, r2, 1 / end"
+const back = "min r1, r1, 4096 / sub r2, r1, 1 / while r2 != -1 / shl r3, r2, 2 / stb [r0 + r3], 255 / sub r2, r2, 1 / end"
+
+// Checks the code against the model on one row, and counts its accesses.
+fn accesses_for(text: Str, code: Code, r1: Word, r6: Word = 30_000) -> Int {
+  registers = registers_for(r1, r6)
+  expect compare(from_lines(text), code, registers, 65_535) == :same
+
+  var camera = Machine { ..Machine.new(usual.registers), registers }, accesses = 0
+  _ = camera.watch(code, 1_000_000, _ => accesses += 1)
+  accesses
+}
+
+test "a bounded row gets its exit test rewritten, wherever its counter starts and stops" {
+  (text, longest) = each((inset, 4092), (back, 4096))
+  (cap, trip_size) = each((32, 34), (1, 3))
+  tightened = checked(text, Limits { ..usual, copies: cap })
+  expect tightened.exit_test == :rewritten and tightened.dropped_counters == [2]
+  expect tightened.copies == cap and tightened.trip_size == trip_size
+  for r1 in [Word(4096), 65_535] { expect accesses_for(text, tightened.code, r1) == longest }
+}
+
+test "a row that isn't bounded keeps its exit test" {
+  (text, r1, pixels) = each(
+    (inset.replace(bound, ""), 20_000, 19_996),
+    (back.replace(bound, ""), 20_000, 20_000),
+    (inset.replace("max r1, r1, 4 / ", ""), 3, 65_535),
+  )
+  tightened = checked(text)
+  expect tightened.exit_test == :pointers_might_wrap
+  expect accesses_for(text, tightened.code, Word(r1)) == pixels
+}
