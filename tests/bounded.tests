@@ -4,11 +4,13 @@ import ../isa { Code, Word }
 import ../machine { Machine }
 import ../tighten { Limits }
 import ./model { compare }
-import ./rows { checked, from_lines, registers_for, usual }
+import ./rows { checked, from_lines, instructions_for, registers_for, usual }
 
 const bound = "min r1, r1, 4096 / "
 const inset = "min r1, r1, 4096 / max r1, r1, 4 / mov r2, 4 / while r2 != r1 / shl r3, r2, 2 / stb [r0 + r3], 255 / add r2, r2, 1 / end"
 const back = "min r1, r1, 4096 / sub r2, r1, 1 / while r2 != -1 / shl r3, r2, 2 / stb [r0 + r3], 255 / sub r2, r2, 1 / end"
+const packed = "min r1, r1, 4096 / mul r1, r1, 3 / mov r2, 0 / while r2 != r1 / shr r3, r2, 1 / ldb r3, [r0 + r3] / add r4, r4, r3 / add r2, r2, 3 / end keep r4"
+const unpack = "min r1, r1, 4096 / add r1, r1, r6 / mov r2, 0 / while r6 < r1 / mul r3, r2, 3 / shr r3, r3, 1 / ldb r3, [r0 + r3] / stb [r6], r3 / add r6, r6, 1 / add r2, r2, 1 / end"
 
 // Checks the code against the model on one row, and counts its accesses.
 fn accesses_for(text: Str, code: Code, r1: Word, r6: Word = 30_000) -> Int {
@@ -38,4 +40,23 @@ test "a row that isn't bounded keeps its exit test" {
   tightened = checked(text)
   expect tightened.exit_test == :pointers_might_wrap
   expect accesses_for(text, tightened.code, Word(r1)) == pixels
+}
+
+test "a bounded row of packed pixels gets whole groups" {
+  (text, accesses) = each((packed, 4096), (unpack, 2 * 4096))
+  tightened = checked(text)
+  expect tightened.instructions_per_pixel() <= 2.2
+  expect instructions_for(tightened.code, 640) <= 1400
+  for r1 in [Word(4096), 65_535] { expect accesses_for(text, tightened.code, r1) == accesses }
+}
+
+test "a row whose end wraps past its start is still empty" {
+  code = checked(unpack).code
+  expect accesses_for(unpack, code, 640, r6: 64_895) == 2 * 640
+  expect accesses_for(unpack, code, 640, r6: 64_896) == 0
+}
+
+test "a packed row that isn't bounded is still right when its counter wraps" {
+  text = packed.replace(bound, "")
+  expect accesses_for(text, checked(text).code, 30_000) == 30_000
 }
