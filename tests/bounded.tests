@@ -1,8 +1,9 @@
 // A setup that bounds the row's length lets the pass rule out wrapping, however the loop is tested.
 
+import random
 import ../isa { Code, Word }
 import ../machine { Machine }
-import ../tighten { Limits }
+import ../tighten { Limits, Tightened, tighten }
 import ./model { compare }
 import ./rows { checked, from_lines, instructions_for, registers_for, usual }
 
@@ -59,4 +60,57 @@ test "a row whose end wraps past its start is still empty" {
 test "a packed row that isn't bounded is still right when its counter wraps" {
   text = packed.replace(bound, "")
   expect accesses_for(text, checked(text).code, 30_000) == 30_000
+}
+
+// One of the ways to take r2 through a row of at most 4,096 pixels, as far as its `while`.
+data Head { text: Text, step: Int }
+
+fn draw_head(edit rng: random.Rng) -> Head {
+  length = [
+    "min r1, r1, 4096",
+    "and r1, r1, 4095",
+    "stw [r6], r1 / ldw r1, [r6] / min r1, r1, 4096",
+    "stb [r6], r1 / ldb r1, [r6]",
+  ][rng.below(4)]
+  (stride, skipped) = ([1, 1, 2, 3, 5][rng.below(5)], rng.below(5))
+  (scale, near) = ("mul r1, r1, {stride}", stride * skipped)
+  distance = if rng.chance(0.5) {
+    "max r1, r1, {skipped} / {scale}"
+  } else {
+    "{scale} / max r1, r1, {near}"
+  }
+
+  (up, down) = if rng.chance(0.5) { ("!=", "!=") } else { ("<", ">") }
+  (ends, direction) = match rng.below(6) {
+    0 => ("{distance} / mov r2, {near} / while r2 {up} r1", 1)
+    1 => ("{distance} / add r1, r1, {-near} / mov r2, 0 / while r2 {up} r1", 1)
+    2 => ("{scale} / mov r2, r0 / add r1, r1, r2 / while r2 {up} r1", 1)
+    3 => ("{distance} / mov r2, r1 / while r2 {down} {near}", -1)
+    4 => ("{scale} / add r2, r0, r1 / while r2 {down} r0", -1)
+    else => ("{scale} / sub r2, r1, {stride} / while r2 != {-stride}", -1)
+  }
+
+  Head { text: "mov r5, 0 / {length} / {ends}", step: direction * stride }
+}
+
+// r5 numbers the pixels, and the body leaves an offset in r3.
+fn Head.tightened(self, body: Str, r1: Word) -> Tightened {
+  text = "{@text} / {body} / stb [r0 + r3], 0 / add r5, r5, 1 / add r2, r2, {@step} / end"
+  tightened = tighten(from_lines(text), usual)
+  _ = accesses_for(text, tightened.code, r1)
+  tightened
+}
+
+test "however a bounded row is written, the pass knows that nothing in it wraps" (seed: u64) {
+  set_time_limit(120s)
+  var rng = random.new(seed)
+  for _ in 0..3 {
+    head = draw_head(edit rng)
+    r1 = Word(rng.below(if rng.chance(0.1) { 65_536 } else { 100 }))
+    expect head.tightened("shl r3, r5, 2", r1).exit_test != :pointers_might_wrap
+
+    // That's a store for each pixel, and for each trip, a branch and up to three steps.
+    expect head.tightened("mul r3, r5, 3 / shr r3, r3, 1", r1).instructions_per_pixel()
+      <= 36.0 / 32.0
+  }
 }
