@@ -119,7 +119,7 @@ A loop gains if all of these hold:
 |-|-|
 | To be one that can be unrolled | Test a counter that has a constant step against a fixed limit. It has to move toward the limit, so count down under `r2 != -1`, and not past 0 under `r2 < r1`. |
 | A constant step, up or down, and a known start for each counter in a grouped value | Start it at a constant, as with `mov r2, 0`. For shifts and masks, it's enough to clear the bits that they shift out or split off: `and r2, r7, -2` for pairs, and `and r2, r7, -8` or `shl r2, r7, 3` for eights. You may add a constant afterward. |
-| A number that can't wrap during the row, if it's shifted or divided. One that's masked may wrap. | Under `r2 < r1` or `r2 > r1`, the counter itself needs nothing. For a multiple such as `3 * r2`, bound the limit, as with `min r1, r1, 4096`. Under `!=`, also keep the start from being past the limit, as with `mov r2, 4` and `max r1, r1, 4`. If a counter isn't the tested one and doesn't start at a constant, bound its start too, as with `and r3, r7, 4094`. |
+| A number that can't wrap during the row, if it's shifted or divided. One that's masked may wrap. | Under `r2 < r1` or `r2 > r1`, the counter itself needs nothing. For a multiple such as `3 * r2`, or a counter that isn't the tested one, bound the length, as with `min r1, r1, 4096`. Under `!=`, also keep the start from being past the limit, as with `mov r2, 4` and `max r1, r1, 4`, and keep the two a whole number of steps apart. If a counter isn't the tested one and doesn't start at a constant, bound its start too, as with `and r3, r7, 4094`. |
 | A group of at most 32 pixels, which fits the limits | Set the cap to at least one group, and leave room for a group and the tail. |
 
 Groups compete with the other forms, with row lengths or without, and are used only if they're better. If they don't fit, you get the answer without them. A loop with grouped values can take a few times as long to tighten.
@@ -135,7 +135,7 @@ Registers (up to 256) and addresses are unsigned 16-bit words that wrap. Below, 
 | `while a < b` … `end` | The loop, whose body has no branches. Also `<=`, `>`, `>=`, `==` and `!=`. The lines above it are its setup. |
 
 ## The exit test
-A pointer that steps by 4 is back where it began after 16,384 pixels, so comparing it with its final value could end a long row early. The test is rewritten only if some pointer can't come full circle, and the counter can't step over its limit and wrap. A pointer whose step is an odd constant always qualifies. For an even one, bound the length in the setup, as with `min r1, r1, 4096`. Otherwise the counter and its test stay, at one more instruction per trip, and the loop is still unrolled, unless its counter moves away from its limit and so ends the loop by wrapping.
+A pointer that steps by 4 is back where it began after 16,384 pixels, so comparing it with its final value could end a long row early. The test is rewritten only if some pointer can't come full circle, and the counter can't step over its limit and wrap. A pointer whose step is an odd constant always qualifies. For an even one, bound the length in the setup, as with `min r1, r1, 4096`. The setup may then scale it or add it to an address, and the counter may go either way. Under `!=`, the start mustn't be able to be past the limit. Otherwise the counter and its test stay, at one more instruction per trip, and the loop is still unrolled, unless its counter moves away from its limit and so ends the loop by wrapping.
 
 ## What's proved, and what isn't
 Proved of `tighten`, for every loop, all limits, any alignment and any row lengths, and for whatever the registers and memory hold when the code starts:

@@ -376,7 +376,7 @@ inline fn Tightened.rank(self, rows: Rows) -> (Int, Size, Size) {
 
 // Only a counted loop is unrolled, and no further than it can run or the processor could hold.
 fn most_copies(analysis: Analysis, chosen: Plan, limits: Limits) -> CopyCount {
-  longest_run = Int(chosen.driver?.most else 1)
+  longest_run = Int(chosen.driver?.trips.most else 1)
   actions = chosen.grouping?.groups.work.actions.size else analysis.work.actions.size
   room = isa.max_code_size / max(actions, 1) * chosen.group_size()
   min(limits.copies, max(min(longest_run, room), 1))

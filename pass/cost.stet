@@ -25,7 +25,7 @@ pub fn Rows.new(analysis: Analysis, expected: Bounds) -> Rows {
   proved require isa.use_only(analysis.source.setup, isa.max_registers)
 
   counted = analysis.trips else return Rows { lengths: expected }
-  count = counted.count.bounds(analysis.after_setup)
+  count = Bounds { low: counted.count.bounds(analysis.after_setup).low, high: counted.most }
   course = counted.course else return Rows { lengths: nearest(expected, count) }
   possible = Bounds { ..count, high: longest_row(analysis, course, count.high, expected.low) }
   lengths = nearest(expected, possible)

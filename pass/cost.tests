@@ -128,10 +128,9 @@ test "a random loop's row costs what's worked out, once it's known whether it la
     // A drawn row may overshoot its limit, and so not be the one that the pass goes by.
     var readings: List<Rows> = [rows]
     if analysis.trips is some(counted) and counted.course?.goal is some(:reach | :reach_next) {
-      most_counted = counted.count.bounds(analysis.after_setup).high
       readings = [
         Rows { ..rows, uncounted: List.filled(rows.uncounted.size, true) },
-        Rows { ..rows, uncounted: List.filled_by(rows.uncounted.size, at => at > most_counted) },
+        Rows { ..rows, uncounted: List.filled_by(rows.uncounted.size, at => at > counted.most) },
       ]
     }
 

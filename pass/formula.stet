@@ -4,8 +4,9 @@
 // apart are seen to be. Only identities that survive wraparound are used.
 
 import ../behavior { Registers }
-import ../isa { Op, Word }
+import ../isa { Op, Register, Word }
 import ./bounds { Bounds }
+import ./wrapping
 
 // A formula never mentions a virtual register.
 pub type RealRegister = Int where 0 <= it < isa.max_registers
@@ -15,6 +16,9 @@ pub data Term { coefficient: Word, atom: Atom }
 pub data Formula { terms: List<Term>, constant: Word }
 
 pub const minus_one: Word = 0xffff
+
+// Formulas can double in size with each instruction, so the pass gives up on any that outgrow this.
+pub const max_size = 64
 
 // What a formula comes to, if the setup leaves these values in the registers.
 pub spec fn Formula.value(self, registers: Registers) -> Word {
@@ -170,6 +174,84 @@ fn Atom.bounds(self, known: [Bounds]) -> Bounds {
     :register(register) => known.get(register) else bounds.any_word
     :computed(op, a, b) => Bounds.apply(op, a.bounds(known), b.bounds(known))
   }
+}
+
+// The bounds of a multiple. Here only the whole sum has to keep from wrapping, and not each of its
+// parts. So r1 - 4, which is written as r1 + 65,532, is bounded if r1 is at least 4.
+pub fn Formula.bounds_times(self, factor: Word, known: [Bounds]) -> Bounds {
+  claim every registers: Registers {
+    if bounds.hold(known, registers) { result.has(factor *% @value(registers)) }
+  }
+
+  // The sum so far is at most `width` past `low`, going round the circle of words.
+  var low = factor *% @constant, width: Word = 0
+  for at, term in @terms {
+    invariant every registers: Registers {
+      if bounds.hold(known, registers) {
+        Word.wrap(factor * (@constant + total(@terms[..at], registers)) - low) <= width
+      }
+    }
+
+    (least, most) = term.atom.extent_times(factor *% term.coefficient, known)
+    low = Word.wrap(low + least)
+    width = Word.of(width + most - least) else return bounds.any_word
+  }
+
+  bounds.unless_wrapped(low, Int(low) + width)
+}
+
+// The least and the most that a multiple adds to a sum.
+fn Atom.extent_times(self, factor: Word, known: [Bounds]) -> (Int, Int) {
+  claim -(1 << 32) <= result.0 <= 1 << 32 and -(1 << 32) <= result.1 <= 1 << 32
+
+  slope = Int(i16.wrap(factor))
+
+  // A large odd factor undoes a small one, and so divides its multiples exactly. If both operands
+  // of a `min` or a `max` are such multiples, they can be divided first.
+  if self is :computed(op, a, b) and op is :min | :max and factor % 2 == 1 {
+    divisor = Int(wrapping.inverse(factor))
+    if divisor < slope.abs() {
+      (left, right) = (a.bounds_times(factor, known), b.bounds_times(factor, known))
+      if divisor * max(left.high, right.high) > 0xffff { return (0, 0xffff) }
+      Bounds { low, high } = Bounds.apply(op, left, right)
+      return (low, high)
+    }
+  }
+
+  Bounds { low, high } = match self {
+    :register(_) => @bounds(known)
+    :computed(op, a, b) => Bounds.apply(op, a.bounds_times(1, known), b.bounds_times(1, known))
+  }
+
+  if slope < 0 { (slope * high, slope * low) } else { (slope * low, slope * high) }
+}
+
+pub fn Formula.reads(self, register: Register) -> Bool {
+  @mentions(List.filled_by(isa.max_registers, at => at == register))
+}
+
+// The formula that has `by` wherever this one has the register.
+pub fn Formula.replaced(self, register: Register, by: Formula) -> Formula {
+  claim every registers: Registers {
+    result.value(registers) == @value(registers.set(register, by.value(registers)))
+  }
+
+  var sum = Formula.of_word(@constant)
+  for at, term in @terms {
+    invariant every registers: Registers {
+      sum.value(registers)
+        == Word.wrap(@constant + total(@terms[..at], registers.set(register, by.value(registers))))
+    }
+
+    atom = match term.atom {
+      :register(other) => if other == register { by } else { Formula.of_atom(term.atom) }
+      :computed(op, a, b) => Formula.apply(op, a.replaced(register, by), b.replaced(register, by))
+    }
+
+    sum = sum.plus_times(term.coefficient, atom)
+  }
+
+  sum
 }
 
 // Whether the two have the same value in each register that's listed and isn't marked.

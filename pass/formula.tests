@@ -23,6 +23,9 @@ test "a formula has the value of the operations that built it" (start: [Word; 3]
     values[step.to] = step.op.apply(values[step.left], step.constant else values[step.right])
     expect formulas[step.to].evaluate(start) == values[step.to]
     expect formulas[step.to].bounds(limits).has(values[step.to])
+    for factor in [Word(1), minus_one, wrapping.inverse(3)] {
+      expect formulas[step.to].bounds_times(factor, limits).has(factor *% values[step.to])
+    }
   }
 }
 

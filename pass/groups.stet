@@ -204,12 +204,14 @@ fn Grid.at_top(self, analysis: Analysis, counted: Trips) -> Values? {
 fn longest_count(counted: Trips, known: [Bounds]) -> Int {
   claim -0xffff <= result <= 0xffff
   claim every base: Registers {
-    if bounds.hold(known, base) and counted.keeps_to_sweep(base) {
+    if bounds.hold(known, base)
+        and counted.count.value(base) <= counted.most
+        and counted.keeps_to_sweep(base) {
       counted.count.value(base) <= max(result, 0)
     }
   }
 
-  most = Int(counted.count.bounds(known).high)
+  most = Int(counted.most)
   Sweep { counter, furthest } = counted.sweep else return most
   Bounds { low, high } = counter.start.bounds(known)
   prove every base: Registers {

@@ -1,7 +1,7 @@
 // What the pass learns about a loop, and what it decides before it writes any code.
 
 import ../behavior { Count, Registers, State }
-import ../isa { Condition, Loop, Register, RegisterCount, Word }
+import ../isa { Condition, Instruction, Loop, Register, RegisterCount, Word }
 import ./bounds { Bounds }
 import ./formula { Formula }
 import ./groups { Grid, GroupSize, Groups }
@@ -50,9 +50,15 @@ pub spec fn Analysis.is_counted_by(self, counted: Trips, entry: State) -> Bool {
     and counted.keeps_to_sweep(entry.registers)
 }
 
+// Whether the registers are within the bounds that the setup keeps them to.
+pub spec fn Analysis.admits(self, base: Registers) -> Bool {
+  bounds.hold(@after_setup, base)
+    and (@trips is not some(counted) or counted.count.value(base) <= counted.most)
+}
+
 // Whether all that was learned is true of a run whose setup leaves this state.
 pub spec fn Analysis.is_true_of(self, entry: State) -> Bool {
-  bounds.hold(@after_setup, entry.registers)
+  @admits(entry.registers)
     and (every done: Count { @explains(entry, done.value) })
     and (@trips is not some(counted) or @is_counted_by(counted, entry))
 }
@@ -81,7 +87,7 @@ pub fn analyze(source: Loop, registers: RegisterCount) -> Analysis {
 
   after_setup = bounds.after_setup(source.setup, registers)
   top = steady.at_top(source.body, after_setup)
-  counted = count_trips(source.condition, top, after_setup)
+  counted = count_trips(source.condition, source.setup, top, after_setup)
   analysis = Analysis {
     source,
     after_setup,
@@ -91,7 +97,7 @@ pub fn analyze(source: Loop, registers: RegisterCount) -> Analysis {
   }
 
   prove every entry: State {
-    if bounds.hold(analysis.after_setup, entry.registers) { analysis.is_true_of(entry) }
+    if analysis.admits(entry.registers) { analysis.is_true_of(entry) }
   } by {
     prove top.describe(entry.registers, 0, entry.registers) by {
       first = Count { value: 0 }
@@ -108,7 +114,8 @@ pub fn analyze(source: Loop, registers: RegisterCount) -> Analysis {
   analysis
 }
 
-fn count_trips(condition: Condition, top: Values, known: [Bounds]) -> Trips? {
+fn count_trips(condition: Condition, setup: [Instruction], top: Values, known: [Bounds]) -> Trips? {
+  proved require isa.use_only(setup, isa.max_registers)
   proved require every register in condition.registers() { register < top.registers.size }
   claim every base: Registers {
     every k: Word {
@@ -128,8 +135,15 @@ fn count_trips(condition: Condition, top: Values, known: [Bounds]) -> Trips? {
     if result is some(counted) and bounds.hold(known, base) { counted.keeps_to_sweep(base) }
   }
 
+  claim every start: State {
+    base = start.run(setup).registers
+    if result is some(counted) and bounds.hold(known, base) {
+      counted.count.value(base) <= counted.most
+    }
+  }
+
   (left, right) = (try top.of(condition.left), try top.of(condition.right))
-  Comparison { left, relation: condition.relation, right }.trips(known)
+  Comparison { left, relation: condition.relation, right }.trips(setup, known)
 }
 
 pub table ExitTest    | description: Str {
@@ -152,14 +166,14 @@ pub spec fn is_distinct(value: Steady, registers: Registers, last: Word) -> Bool
 // stop.
 fn Analysis.can_count_with(self, value: Steady) -> Bool {
   claim every registers: Registers {
-    if result and @trips is some(counted) and bounds.hold(@after_setup, registers) {
+    if result and @trips is some(counted) and @admits(registers) {
       is_distinct(value, registers, counted.count.value(registers))
     }
   }
 
   @trips is some(counted)
     and value.step.as_word() is some(step)
-    and wrapping.never_repeats(step, counted.count.bounds(@after_setup).high)
+    and wrapping.never_repeats(step, counted.most)
 }
 
 fn Analysis.exit_test(self, advancing: [Steady]) -> ExitTest {
@@ -168,9 +182,8 @@ fn Analysis.exit_test(self, advancing: [Steady]) -> ExitTest {
   if advancing.any(value => @can_count_with(value)) { :rewritten } else { :pointers_might_wrap }
 }
 
-// The pointer that new exit tests compare, and the iterations that it counts, which are never more
-// than `most`.
-pub data Driver { pointer: Size, trips: Trips, most: Word }
+// The pointer that new exit tests compare, and the iterations that it counts.
+pub data Driver { pointer: Size, trips: Trips }
 
 pub data Plan {
   pointers: Pointers,
@@ -236,7 +249,7 @@ pub spec fn Analysis.provides(self, chosen: Plan) -> Bool {
 // Whether the driver can tell when each of the counted iterations has been reached.
 pub spec fn Analysis.can_drive(self, driver: Driver, all: [Pointer]) -> Bool {
   @trips == driver.trips and driver.pointer < all.size and every base: Registers {
-    if bounds.hold(@after_setup, base) {
+    if @admits(base) {
       is_distinct(all[driver.pointer].value, base, driver.trips.count.value(base))
     }
   }
@@ -317,9 +330,7 @@ pub fn Analysis.grouped_plans(self, register_count: RegisterCount) -> List<Plan>
 pub fn Analysis.plan(self, sharing: Sharing, register_count: RegisterCount) -> Plan? {
   // A test on the driver can't stop early, whichever of the counted iterations it's set to stop at.
   claim every registers: Registers {
-    if result is some(chosen)
-        and chosen.driver is some(driver)
-        and bounds.hold(@after_setup, registers) {
+    if result is some(chosen) and chosen.driver is some(driver) and @admits(registers) {
       is_distinct(
         chosen.pointers.all[driver.pointer].value,
         registers,
@@ -375,7 +386,7 @@ fn Analysis.driver(self, shared: Pointers) -> Driver? {
   counted = try @trips
   if counted.ends_by_wrapping() { return none }
   pointer = try shared.all.find_where(known => @can_count_with(known.value))
-  Driver { pointer, trips: counted, most: counted.count.bounds(@after_setup).high }
+  Driver { pointer, trips: counted }
 }
 
 // Returns none if the plan can't be unrolled, or the pointers would need too many registers.

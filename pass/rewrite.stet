@@ -25,7 +25,7 @@ pub fn write(analysis: Analysis, chosen: Plan, copies: Copies) -> Draft {
   var writer = Writer.new(analysis, chosen.pointers), loops = List<While>()
   var exit_test = analysis.source.condition, needs_tail = true
   spec var main = writer
-  if chosen.driver is some(Driver { pointer, trips, .. }) {
+  if chosen.driver is some(Driver { pointer, trips }) {
     if chosen.exit_test == :rewritten { exit_test = writer.is_short_of(pointer, trips.count) }
     if copies > 1 or chosen.grouping is not none {
       unrolled = trips.rounded_down(copies)

@@ -8,10 +8,6 @@ import ./grouped { Index }
 
 part proofs/steady
 
-// Formulas can double in size with each instruction. A value whose formulas outgrow this is left
-// for the body to compute, as if it weren't steady.
-const max_formula_size = 64
-
 // On iteration k, counting from 0, the value is start + k * step.
 pub data Steady { start: Formula, step: Formula }
 
@@ -136,7 +132,9 @@ pub fn Values.of_operation(self, op: Op, a: Operand, b: Operand) -> Steady? {
 
   (left, right) = (try @of(a), try @of(b))
   value = try (Steady.apply(op, left, right) else grouped.apply(op, left, right, @indexes))
-  if Int(value.start.size()) + value.step.size() <= max_formula_size { value } else { none }
+
+  // A larger value is left for the body to compute, as if it weren't steady.
+  if Int(value.start.size()) + value.step.size() <= formula.max_size { value } else { none }
 }
 
 // Moves past an instruction.

@@ -1,10 +1,11 @@
 // Counts a loop's iterations, allowing for wraparound.
 
-import ../behavior { Registers }
-import ../isa { Relation, Word }
+import ../behavior { Registers, State }
+import ../isa { Instruction, Relation, Word }
 import ./bounds { Bounds }
 import ./formula { Formula, minus_one }
 import ./steady { Steady }
+import ./tracing
 import ./wrapping
 
 // The loop runs at least `count` times. If `is_exact`, it then ends. Otherwise its counter might
@@ -12,6 +13,10 @@ import ./wrapping
 pub data Trips {
   count: Formula,
   is_exact: Bool,
+  // The count is never above this formula, in which a row's address cancels out.
+  ceiling: Formula,
+  // Nor is it above this, once the loop's setup has run.
+  most: Word = 0xffff,
   // Only a count that isn't exact has one. It tells how much of a row the count leaves out.
   course: Course? = none,
   sweep: Sweep? = none,
@@ -96,7 +101,15 @@ spec fn is_in_gap(gap: Word, step: Word, k: Word) -> Bool {
 }
 
 // Returns none unless it compares a counter that has a constant step with a fixed limit.
-pub fn Comparison.trips(self, known: [Bounds]) -> Trips? {
+pub fn Comparison.trips(self, setup: [Instruction], known: [Bounds]) -> Trips? {
+  proved require isa.use_only(setup, isa.max_registers)
+  claim every start: State {
+    registers = start.run(setup).registers
+    if result is some(found) and bounds.hold(known, registers) {
+      found.count.value(registers) <= found.most
+    }
+  }
+
   claim every registers: Registers {
     if result is some(found) and bounds.hold(known, registers) {
       @runs(found, registers) and found.keeps_to_sweep(registers)
@@ -109,7 +122,10 @@ pub fn Comparison.trips(self, known: [Bounds]) -> Trips? {
     Comparison { left: @right, relation: mirrored(@relation), right: @left }
   }
 
-  Trips { ..try forward.count(known), sweep: forward.sweep(known) }
+  counted = try forward.count(known)
+  traced = min(tracing.highest(counted.count, setup), tracing.highest(counted.ceiling, setup))
+  most = min(counted.count.bounds(known).high, traced)
+  Trips { ..counted, most, sweep: forward.sweep(known) }
 }
 
 table mirrored(relation: Relation) -> Relation {
@@ -123,6 +139,12 @@ table mirrored(relation: Relation) -> Relation {
 
 // The counter is on the left and its limit is on the right.
 fn Comparison.count(self, known: [Bounds]) -> Trips? {
+  claim every registers: Registers {
+    if result is some(found) {
+      found.count.value(registers) <= found.ceiling.value(registers)
+    }
+  }
+
   claim every registers: Registers {
     if result is some(found) and bounds.hold(known, registers) { @runs(found, registers) }
   }
@@ -202,13 +224,13 @@ fn cover(
   require stride > 0
 
   is_exact = (if goal == :reach { stride - 1 } else { stride }) <= room
-  distance = Formula.apply(:saturating_sub, upper, lower)
-  rounded = distance.plus(Formula.of_word(if is_exact { stride - 1 } else { 0 }))
-  course = Course { distance: upper.minus(lower), headroom, stride, goal }
+  rounding = Formula.of_word(if is_exact { stride - 1 } else { 0 })
+  (distance, distance_or_zero) = (upper.minus(lower), Formula.apply(:saturating_sub, upper, lower))
   Trips {
-    count: Formula.apply(:div, rounded, Formula.of_word(stride)),
+    count: Formula.apply(:div, distance_or_zero.plus(rounding), Formula.of_word(stride)),
     is_exact,
-    course: if is_exact { none } else { course },
+    ceiling: Formula.apply(:div, distance.plus(rounding), Formula.of_word(stride)),
+    course: if is_exact { none } else { Course { distance, headroom, stride, goal } },
   }
 }
 
@@ -234,7 +256,8 @@ fn meet(gap: Formula, step: Word) -> Trips {
   }
 
   if step % 2 == 1 {
-    return Trips { count: gap.scaled(wrapping.inverse(step)), is_exact: true }
+    count = gap.scaled(wrapping.inverse(step))
+    return Trips { count, is_exact: true, ceiling: count }
   }
 
   if step > 0x8000 { return approach(gap.scaled(minus_one), 0 -% step) }
@@ -251,9 +274,11 @@ fn approach(gap: Formula, stride: Word) -> Trips {
     }
   }
 
+  count = Formula.apply(:div, gap, Formula.of_word(stride))
   Trips {
-    count: Formula.apply(:div, gap, Formula.of_word(stride)),
+    count,
     is_exact: false,
+    ceiling: count,
     course: Course { distance: gap, headroom: Formula.of_word(0xffff), stride, goal: :meet },
   }
 }

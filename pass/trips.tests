@@ -50,7 +50,7 @@ test "the count agrees with running the counter, near both ends of the word" {
     for limit in edges {
       left = Steady { start: Formula.of_word(start), step: Formula.of_word(step) }
       right = Steady.fixed(Formula.of_word(limit))
-      trips = Comparison { left, relation, right }.trips([]) else continue
+      trips = Comparison { left, relation, right }.trips([], []) else continue
       counted = trips.count.as_word() else panic("constants fold")
       var counter = start, ran = 0
       while ran <= counted and relation.holds(counter, limit) {
