@@ -135,7 +135,7 @@ Registers (up to 256) and addresses are unsigned 16-bit words that wrap. Below, 
 | `while a < b` … `end` | The loop, whose body has no branches. Also `<=`, `>`, `>=`, `==` and `!=`. The lines above it are its setup. |
 
 ## The exit test
-A pointer that steps by 4 is back where it began after 16,384 pixels, so comparing it with its final value could end a long row early. The test is rewritten only if some pointer can't come full circle, and the counter can't step over its limit and wrap. A pointer whose step is an odd constant always qualifies. For an even one, bound the length in the setup, as with `min r1, r1, 4096`. The setup may then scale it or add it to an address, and the counter may go either way. Under `!=`, the start mustn't be able to be past the limit. Otherwise the counter and its test stay, at one more instruction per trip, and the loop is still unrolled, unless its counter moves away from its limit and so ends the loop by wrapping.
+A pointer that steps by 4 is back where it began after 16,384 pixels, so comparing it with its final value could end a long row early. The test is rewritten only if some pointer can't come full circle, and the counter can't step over its limit and wrap. A pointer whose step is an odd constant always qualifies. For an even one, bound the length in the setup, as with `min r1, r1, 4096`. The setup may then scale it or add it to an address, and the counter may go either way. Under `!=`, the start mustn't be able to be past the limit. Otherwise the counter and its test stay, at one more instruction per trip, and the loop is still unrolled, unless its counter moves away from its limit and so ends the loop by wrapping. A bounded loop may keep its test too, with the same report, if that's faster: a new test can take registers and lines of setup.
 
 ## What's proved, and what isn't
 Proved of `tighten`, for every loop, all limits, any alignment and any row lengths, and for whatever the registers and memory hold when the code starts:

@@ -48,9 +48,9 @@ pub spec fn Groups.suit(self, analysis: Analysis) -> Bool {
 }
 
 // Returns none if the loop isn't counted, has no grouped value or never runs a whole group, or if
-// the processor couldn't hold one.
-pub fn find(analysis: Analysis) -> Groups? {
-  proved require analysis.is_sound()
+// the processor couldn't hold one. The groups allow for a count of up to `most`.
+pub fn find(analysis: Analysis, most: Word) -> Groups? {
+  proved require analysis.is_sound() and analysis.counts_at_most(most)
   claim if result is some(found) { found.suit(analysis) }
 
   counted = try analysis.trips
@@ -64,7 +64,7 @@ pub fn find(analysis: Analysis) -> Groups? {
     alignments: analysis.counters.values().filter_map(value => Alignment.of(value, known, size)),
   }
 
-  top = try grid.at_top(analysis, counted)
+  top = try grid.at_top(analysis, counted, most)
   body = repeated(analysis.source.body, size)
   found = Groups { grid, work: Frozen.of(try work.carrying(analysis.work.carried, body, top)) }
   prove every start: State { found.stand_for(analysis, start.run(analysis.source.setup)) } by {
@@ -139,8 +139,8 @@ pub fn Grid.per_group(self, value: Steady) -> Steady {
 }
 
 // The registers as each group finds them.
-fn Grid.at_top(self, analysis: Analysis, counted: Trips) -> Values? {
-  proved require analysis.is_sound() and analysis.trips == counted
+fn Grid.at_top(self, analysis: Analysis, counted: Trips, most: Word) -> Values? {
+  proved require analysis.is_sound() and analysis.trips == counted and analysis.counts_at_most(most)
   claim if result is some(top) { top.registers.size == analysis.after_setup.size }
   claim every entry: State {
     every done: Count {
@@ -158,7 +158,7 @@ fn Grid.at_top(self, analysis: Analysis, counted: Trips) -> Values? {
   }
 
   known = analysis.after_setup
-  last = try Word.of(longest_count(counted, known) / @size - 1)
+  last = try Word.of(longest_count(counted, most, known) / @size - 1)
   from_zero = Index {
     value: Steady { start: Formula.of_word(0), step: Formula.of_word(1) },
     range: Bounds { low: 0, high: last },
@@ -201,17 +201,16 @@ fn Grid.at_top(self, analysis: Analysis, counted: Trips) -> Values? {
 }
 
 // The sweep can give a lower limit than the count's formula does, if that subtracts.
-fn longest_count(counted: Trips, known: [Bounds]) -> Int {
+fn longest_count(counted: Trips, most: Word, known: [Bounds]) -> Int {
   claim -0xffff <= result <= 0xffff
   claim every base: Registers {
     if bounds.hold(known, base)
-        and counted.count.value(base) <= counted.most
+        and counted.count.value(base) <= most
         and counted.keeps_to_sweep(base) {
       counted.count.value(base) <= max(result, 0)
     }
   }
 
-  most = Int(counted.most)
   Sweep { counter, furthest } = counted.sweep else return most
   Bounds { low, high } = counter.start.bounds(known)
   prove every base: Registers {

@@ -162,24 +162,23 @@ pub spec fn is_distinct(value: Steady, registers: Registers, last: Word) -> Bool
   }
 }
 
-// Whether this value is different at each of the counted iterations, so that it can tell when to
-// stop.
-fn Analysis.can_count_with(self, value: Steady) -> Bool {
+// Whether this value is different at each iteration up to `most`, so that it can tell when to stop.
+fn can_count_with(value: Steady, most: Word) -> Bool {
   claim every registers: Registers {
-    if result and @trips is some(counted) and @admits(registers) {
-      is_distinct(value, registers, counted.count.value(registers))
-    }
+    if result { is_distinct(value, registers, most) }
   }
 
-  @trips is some(counted)
-    and value.step.as_word() is some(step)
-    and wrapping.never_repeats(step, counted.most)
+  value.step.as_word() is some(step) and wrapping.never_repeats(step, most)
 }
 
-fn Analysis.exit_test(self, advancing: [Steady]) -> ExitTest {
+fn Analysis.exit_test(self, advancing: [Steady], most: Word) -> ExitTest {
   counted = @trips else return :not_counted
   if not counted.is_exact { return :counter_might_wrap }
-  if advancing.any(value => @can_count_with(value)) { :rewritten } else { :pointers_might_wrap }
+  if advancing.any(value => can_count_with(value, most)) {
+    :rewritten
+  } else {
+    :pointers_might_wrap
+  }
 }
 
 // The pointer that new exit tests compare, and the iterations that it counts.
@@ -303,11 +302,34 @@ pub spec fn Analysis.allows(self, chosen: Plan) -> Bool {
     }
 }
 
+pub spec fn Analysis.counts_at_most(self, most: Word) -> Bool {
+  every base: Registers {
+    if @trips is some(counted) and @admits(base) { counted.count.value(base) <= most }
+  }
+}
+
+// What a plan may rely on. A lower limit allows new exit tests and more pointers, but those can
+// take more registers or lines than they save. So the limit from before tracing is tried too.
+fn Analysis.count_limits(self) -> List<Word> {
+  claim every most in result { @counts_at_most(most) }
+
+  counted = @trips else return [0xffff]
+  untraced = counted.count.bounds(@after_setup).high
+  if untraced > counted.most { [counted.most, untraced] } else { [counted.most] }
+}
+
 // The plans without groups.
 pub fn Analysis.plans(self, register_count: RegisterCount) -> List<Plan> {
   claim every chosen in result { @allows(chosen) }
 
-  Sharing.all.filter_map(sharing => @plan(sharing, register_count))
+  var plans = List<Plan>()
+  for most in @count_limits() {
+    for sharing in Sharing.all {
+      plans.push_unique(@plan(sharing, most, register_count) else continue)
+    }
+  }
+
+  plans
 }
 
 // The main loop may do best with one kind of sharing, and its tail with another.
@@ -315,19 +337,24 @@ pub fn Analysis.grouped_plans(self, register_count: RegisterCount) -> List<Plan>
   proved require @is_sound()
   claim every chosen in result { @allows(chosen) }
 
-  found = groups.find(self) else return []
   var plans = List<Plan>()
-  for tail in @plans(register_count) {
-    for sharing in Sharing.all {
-      plans.push_unique(tail.in_groups(found, sharing, register_count) else continue)
+  for most in @count_limits() {
+    found = groups.find(self, most) else break
+    for tail in @plans(register_count) {
+      for sharing in Sharing.all {
+        plans.push_unique(tail.in_groups(found, sharing, register_count) else continue)
+      }
     }
   }
 
   plans
 }
 
-// Returns none if the pointers alone would need too many registers.
-pub fn Analysis.plan(self, sharing: Sharing, register_count: RegisterCount) -> Plan? {
+// The plan allows for a count of up to `most`. Returns none if the pointers alone would need too
+// many registers.
+fn Analysis.plan(self, sharing: Sharing, most: Word, register_count: RegisterCount) -> Plan? {
+  proved require @counts_at_most(most)
+
   // A test on the driver can't stop early, whichever of the counted iterations it's set to stop at.
   claim every registers: Registers {
     if result is some(chosen) and chosen.driver is some(driver) and @admits(registers) {
@@ -347,7 +374,7 @@ pub fn Analysis.plan(self, sharing: Sharing, register_count: RegisterCount) -> P
   claim if result is some(chosen) { @allows(chosen) }
 
   advancing = @work.advancing()
-  exit_test = @exit_test(advancing)
+  exit_test = @exit_test(advancing, most)
 
   var required = List<Pointer>(), final_values = Map<Register, Formula>()
   for counter, value in @counters {
@@ -378,14 +405,14 @@ pub fn Analysis.plan(self, sharing: Sharing, register_count: RegisterCount) -> P
   }
 
   shared = try pointers.share(required, advancing, sharing, register_count)
-  Plan { driver: @driver(shared), pointers: shared, exit_test, final_values }
+  Plan { driver: @driver(shared, most), pointers: shared, exit_test, final_values }
 }
 
 // A main loop with a tail does only the counted iterations, so those have to cover the row.
-fn Analysis.driver(self, shared: Pointers) -> Driver? {
+fn Analysis.driver(self, shared: Pointers, most: Word) -> Driver? {
   counted = try @trips
   if counted.ends_by_wrapping() { return none }
-  pointer = try shared.all.find_where(known => @can_count_with(known.value))
+  pointer = try shared.all.find_where(known => can_count_with(known.value, most))
   Driver { pointer, trips: counted }
 }
 

@@ -114,3 +114,17 @@ test "however a bounded row is written, the pass knows that nothing in it wraps"
       <= 36.0 / 32.0
   }
 }
+
+test "a bounded row keeps its exit test if a new one would leave no register for unrolling" {
+  text = "min r1, r1, 4096 / add r1, r1, r0 / mov r2, r0 / while r2 < r1 / shl r3, r2, 2 / ldb r3, [r0 + r3] / add r4, r4, r3 / add r5, r5, 1 / add r2, r2, 1 / end keep r0, r1, r2, r4, r5, r6, r7"
+  expect checked(text).exit_test == :rewritten
+
+  tightened = checked(text, Limits { ..usual, registers: 10 })
+  expect tightened.exit_test == :pointers_might_wrap and tightened.copies == 32
+}
+
+test "a bounded row works out a grouped value if its pointer wouldn't fit" {
+  text = "mov r5, 0 / min r1, r1, 4095 / shl r1, r1, 1 / sub r2, r1, 1 / while r2 != -1 / ldb r3, [r0 + r2] / add r4, r4, r3 / mul r3, r5, 3 / shr r3, r3, 1 / ldb r3, [r0 + r3] / add r4, r4, r3 / and r3, r5, -4 / ldb r3, [r0 + r3] / add r4, r4, r3 / add r5, r5, 1 / sub r2, r2, 1 / end keep r1, r4"
+  tightened = checked(text, Limits { registers: 9, size: 68 })
+  expect tightened.copies == 4 and tightened.trip_size == 35
+}
