@@ -128,3 +128,16 @@ test "a bounded row works out a grouped value if its pointer wouldn't fit" {
   tightened = checked(text, Limits { registers: 9, size: 68 })
   expect tightened.copies == 4 and tightened.trip_size == 35
 }
+
+test "packed pixels get groups from right to left too, under any step" {
+  // The row has an even length, so that the counter's lowest bit is known.
+  stride = each(1, 2, 3, 5)
+  (start, limit) = each(("mov r2, r1", 0), ("sub r2, r1, {stride}", -stride))
+  head = Head {
+    text: "{bound}and r1, r1, -2 / mul r1, r1, {stride} / {start} / while r2 != {limit}",
+    step: -stride,
+  }
+
+  tightened = head.tightened("mul r3, r2, 3 / shr r3, r3, 1", each(0, 2, 66, 65_535))
+  expect tightened.instructions_per_pixel() <= 36.0 / 32.0
+}
