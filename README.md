@@ -119,7 +119,7 @@ A loop gains if all of these hold:
 |-|-|
 | To be one that can be unrolled | Test a counter that has a constant step against a fixed limit. It has to move toward the limit, so count down under `r2 != -1`, and not past 0 under `r2 < r1`. |
 | A constant step, up or down, and a known start for each counter in a grouped value | Start it at a constant, as with `mov r2, 0`. For shifts and masks, it's enough to clear the bits that they shift out or split off: `and r2, r7, -2` for pairs, and `and r2, r7, -8` or `shl r2, r7, 3` for eights. You may add a constant afterward. |
-| A number that can't wrap during the row, if it's shifted or divided. One that's masked may wrap. | Under `r2 < r1` or `r2 > r1`, the counter itself needs nothing. For a multiple such as `3 * r2`, or a counter that isn't the tested one, bound the length, as with `min r1, r1, 4096`. Under `!=`, also keep the start from being past the limit, as with `mov r2, 4` and `max r1, r1, 4`, and keep the two a whole number of steps apart. If a counter isn't the tested one and doesn't start at a constant, bound its start too, as with `and r3, r7, 4094`. |
+| A number that can't wrap during the row, if it's shifted or divided. One that's masked may wrap. | Under `r2 < r1` or `r2 > r1`, the counter itself needs nothing. For a multiple such as `3 * r2`, or a counter that isn't the tested one, bound the length, as with `min r1, r1, 4096`. Under `!=`, also keep the start from being past the limit, as with `mov r2, 4` and `max r1, r1, 4`, and keep the two a whole number of steps apart. Counting down to a constant under `!=`, it's enough to bound the length. If a counter isn't the tested one and doesn't start at a constant, bound its start too, as with `and r3, r7, 4094`. |
 | A group of at most 32 pixels, which fits the limits | Set the cap to at least one group, and leave room for a group and the tail. |
 
 Groups compete with the other forms, with row lengths or without, and are used only if they're better. If they don't fit, you get the answer without them. A loop with grouped values can take a few times as long to tighten.

@@ -122,12 +122,14 @@ fn Alignment.extent(
   start = @start().bounds(known)
   travel = Int(@step) * size * last
   var low = start.low + min(travel, 0), high = start.high + max(travel, 0)
-  if sweep is some(Sweep { counter, furthest })
+  if sweep is some(Sweep { counter, earliest, furthest })
       and counter.start == @start()
       and counter.signed_step() == Int(@step) {
     // The rest of the group has to fit too.
     limit = furthest - Int(@step) * (size - 1)
-    if @step > 0 { high = min(high, limit) } else { low = max(low, limit) }
+    (lowest, highest) = if @step > 0 { (Int(earliest), limit) } else { (limit, Int(earliest)) }
+    low = max(low, lowest)
+    high = min(high, highest)
   }
 
   (low, high)

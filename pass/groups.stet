@@ -211,13 +211,12 @@ fn longest_count(counted: Trips, most: Word, known: [Bounds]) -> Int {
     }
   }
 
-  Sweep { counter, furthest } = counted.sweep else return most
+  swept = counted.sweep else return most
+  Sweep { counter, furthest, .. } = swept
   Bounds { low, high } = counter.start.bounds(known)
   prove every base: Registers {
     count = counted.count.value(base)
-    if counted.keeps_to_sweep(base) and count > 0 {
-      Sweep { counter, furthest }.holds(base, count - 1)
-    }
+    if counted.keeps_to_sweep(base) and count > 0 { swept.holds(base, count - 1) }
   }
 
   match counter.signed_step() {

@@ -132,7 +132,11 @@ fn count_trips(condition: Condition, setup: [Instruction], top: Values, known: [
   }
 
   claim every base: Registers {
-    if result is some(counted) and bounds.hold(known, base) { counted.keeps_to_sweep(base) }
+    if result is some(counted)
+        and bounds.hold(known, base)
+        and counted.count.value(base) <= counted.most {
+      counted.keeps_to_sweep(base)
+    }
   }
 
   claim every start: State {

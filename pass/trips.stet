@@ -22,13 +22,19 @@ pub data Trips {
   sweep: Sweep? = none,
 }
 
-// In the counted iterations, this counter doesn't wrap, and doesn't go past `furthest`.
-pub data Sweep { counter: Steady, furthest: Word }
+// In the counted iterations, this counter doesn't wrap, doesn't start before `earliest`, and
+// doesn't go past `furthest`.
+pub data Sweep { counter: Steady, earliest: Word, furthest: Word }
 
 pub spec fn Sweep.holds(self, registers: Registers, iteration: Int) -> Bool {
   step = @counter.signed_step() else return false
-  reached = @counter.start.value(registers) + step * iteration
-  if step > 0 { reached <= @furthest } else { reached >= @furthest }
+  start = @counter.start.value(registers)
+  reached = start + step * iteration
+  if step > 0 {
+    start >= @earliest and reached <= @furthest
+  } else {
+    start <= @earliest and reached >= @furthest
+  }
 }
 
 pub spec fn Trips.keeps_to_sweep(self, registers: Registers) -> Bool {
@@ -100,6 +106,17 @@ spec fn is_in_gap(gap: Word, step: Word, k: Word) -> Bool {
   if step < 0x8000 { step * k < gap } else { (0 -% step) * k < (0 -% gap) }
 }
 
+// Whether that many steps leave a counter under `!=` less than a step short of its limit.
+spec fn Comparison.ends_within_a_step(self, registers: Registers, count: Word) -> Bool {
+  step = @left.step.as_word() else return false
+  @relation != :not_equal
+    or is_within_a_step(@right.start.value(registers) -% @left.start.value(registers), step, count)
+}
+
+spec fn is_within_a_step(gap: Word, step: Word, count: Word) -> Bool {
+  if step <= 0x8000 { gap -% step *% count < step } else { step *% count -% gap < 0 -% step }
+}
+
 // Returns none unless it compares a counter that has a constant step with a fixed limit.
 pub fn Comparison.trips(self, setup: [Instruction], known: [Bounds]) -> Trips? {
   proved require isa.use_only(setup, isa.max_registers)
@@ -112,7 +129,8 @@ pub fn Comparison.trips(self, setup: [Instruction], known: [Bounds]) -> Trips? {
 
   claim every registers: Registers {
     if result is some(found) and bounds.hold(known, registers) {
-      @runs(found, registers) and found.keeps_to_sweep(registers)
+      @runs(found, registers)
+        and (found.count.value(registers) > found.most or found.keeps_to_sweep(registers))
     }
   }
 
@@ -125,7 +143,7 @@ pub fn Comparison.trips(self, setup: [Instruction], known: [Bounds]) -> Trips? {
   counted = try forward.count(known)
   traced = min(tracing.highest(counted.count, setup), tracing.highest(counted.ceiling, setup))
   most = min(counted.count.bounds(known).high, traced)
-  Trips { ..counted, most, sweep: forward.sweep(known) }
+  Trips { ..counted, most, sweep: forward.sweep_from_limit(most, known) else forward.sweep(known) }
 }
 
 table mirrored(relation: Relation) -> Relation {
@@ -141,7 +159,8 @@ table mirrored(relation: Relation) -> Relation {
 fn Comparison.count(self, known: [Bounds]) -> Trips? {
   claim every registers: Registers {
     if result is some(found) {
-      found.count.value(registers) <= found.ceiling.value(registers)
+      count = found.count.value(registers)
+      count <= found.ceiling.value(registers) and @ends_within_a_step(registers, count)
     }
   }
 
@@ -204,7 +223,38 @@ fn Comparison.sweep(self, known: [Bounds]) -> Sweep? {
     else => return none
   }
 
-  Sweep { counter: @left, furthest }
+  Sweep { counter: @left, earliest: if step > 0 { start.low } else { start.high }, furthest }
+}
+
+// Under `!=`, works back from the limit instead. That needs nothing of the start, which may be just
+// below 0 for an empty row, or of the step.
+fn Comparison.sweep_from_limit(self, most: Word, known: [Bounds]) -> Sweep? {
+  claim every registers: Registers {
+    every count: Word {
+      every k: Word {
+        if result is some(swept)
+            and bounds.hold(known, registers)
+            and @ends_within_a_step(registers, count)
+            and k < count <= most {
+          swept.holds(registers, k)
+        }
+      }
+    }
+  }
+
+  step = try @left.signed_step()
+  if @relation != :not_equal or step.abs() == 0x8000 { return none }
+  limit = @right.start.bounds(known)
+  longest_gap = (Int(most) + 1) * step.abs() - 1
+  (earliest, furthest) = if step > 0 {
+    (limit.low - longest_gap, limit.high - step)
+  } else {
+    (limit.high + longest_gap, limit.low - step)
+  }
+
+  // The two may be on the other side of 0 from the limit, but not from each other.
+  if earliest.floor_div(0x1_0000) != furthest.floor_div(0x1_0000) { return none }
+  Sweep { counter: @left, earliest: Word.wrap(earliest), furthest: Word.wrap(furthest) }
 }
 
 fn goal_for(is_inclusive: Bool, room: Word) -> Goal {
@@ -253,6 +303,10 @@ fn meet(gap: Formula, step: Word) -> Trips {
     every k: Word {
       if k < result.count.value(registers) { is_in_gap(gap.value(registers), step, k) }
     }
+  }
+
+  claim every registers: Registers {
+    is_within_a_step(gap.value(registers), step, result.count.value(registers))
   }
 
   if step % 2 == 1 {

@@ -31,14 +31,15 @@ fn furthest(setup: Str, condition: Str, step: Int) -> Word? {
 }
 
 test furthest {
-  "", "r0 < r1", 2                => 65_534
-  "min r1, r1, 99", "r1 >= r0", 1 => 99
-  "", "r0 > 5", -3                => 6
-  "", "r0 != 0", -2               => 1
-  "", "r0 != -1", -1              => 0
-  "", "r0 != 0", -3               => none
-  "", "r0 != r1", 1               => none
-  "", "r0 < r1", -1               => none
+  "", "r0 < r1", 2                              => 65_534
+  "min r1, r1, 99", "r1 >= r0", 1               => 99
+  "", "r0 > 5", -3                              => 6
+  "", "r0 != 0", -2                             => 2
+  "", "r0 != -1", -1                            => 0
+  "", "r0 != 0", -3                             => none
+  "min r0, r0, 9\nmul r0, r0, 3", "r0 != 0", -3 => 3
+  "", "r0 != r1", 1                             => none
+  "", "r0 < r1", -1                             => none
 }
 
 test "the count agrees with running the counter, near both ends of the word" {
