@@ -220,7 +220,8 @@ fn Atom.extent_times(self, factor: Word, known: [Bounds]) -> (Int, Int) {
 
   Bounds { low, high } = match self {
     :register(_) => @bounds(known)
-    :computed(op, a, b) => Bounds.apply(op, a.bounds_times(1, known), b.bounds_times(1, known))
+    :computed(op, a, b) =>
+      Bounds.apply_closely(op, a.bounds_times(1, known), b.bounds_times(1, known))
   }
 
   if slope < 0 { (slope * high, slope * low) } else { (slope * low, slope * high) }

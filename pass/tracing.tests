@@ -12,6 +12,9 @@ test distance_after {
   "min r1, r1, 99 / add r1, r1, r2 / add r2, r2, 1" => 65_535
   "min r1, r1, 99 / max r1, r1, 4 / mov r2, 4"      => 95
   "min r1, r1, 99 / sub r2, r0, r1 / mov r1, r0"    => 99
+  "min r1, r1, 99 / or r1, r1, 7 / mov r2, 7"       => 96
+  "max r1, r1, 9 / and r1, r1, -4 / mov r2, 8"      => 65_524
+  "max r1, r1, 9 / shr r1, r1, 1 / mov r2, 4"       => 32_763
   "min r2, r2, 99 / mov r1, 99"                     => 99
   "ldb r1, [r0] / ldw r2, [r0] / stb [r0], r1 / add r1, r1, r2" => 255
   "ldw r2, [r0] / add r1, r2, 5 / ldw r2, [r0]"     => 65_535

@@ -69,9 +69,10 @@ fn draw_head(edit rng: random.Rng) -> Head {
   length = [
     "min r1, r1, 4096",
     "and r1, r1, 4095",
+    "min r1, r1, 4095 / or r1, r1, 1",
     "stw [r6], r1 / ldw r1, [r6] / min r1, r1, 4096",
     "stb [r6], r1 / ldb r1, [r6]",
-  ][rng.below(4)]
+  ][rng.below(5)]
   (stride, skipped) = ([1, 1, 2, 3, 5][rng.below(5)], rng.below(5))
   (scale, near) = ("mul r1, r1, {stride}", stride * skipped)
   distance = if rng.chance(0.5) {
