@@ -148,3 +148,10 @@ test "a higher cap finds whole groups that suit the rows" {
   expect checked(area, limits, lengths: RowLengths(640, 640)).copies == 160
   expect checked(zoom, limits, lengths: RowLengths(0, 65_535)).copies == 198
 }
+
+test "fewer groups are used if sharing a pointer makes them faster" {
+  text = "min r1, r1, 1000 / max r1, r1, 20 / mov r2, 515 / while r2 > r1 / mul r3, r2, 3 / div r3, r3, 6 / mul r3, r3, 3 / ldb r3, [r5 + r3] / sub r2, r2, 1 / add r3, r2, 1 / and r3, r3, 1 / mul r3, r3, 3 / ldb r3, [r5 + r3] / mul r3, r2, 2 / add r3, r3, 4 / shr r3, r3, 2 / mul r3, r3, 3 / ldb r3, [r0 + r3] / end"
+  (apart, shared) = (checked(text), checked(text, Limits { registers: 24, size: 400 }))
+  expect (apart.copies, apart.trip_size) == (32, 102)
+  expect (shared.copies, shared.trip_size) == (28, 89)
+}

@@ -86,7 +86,14 @@ test "the main loop has as many groups as the cap allows, and only loads and ste
         .filled_by(32, at => at + 1)
         .first_where(pixels => values.all(value => value.advances_evenly(pixels * step)))
       else continue
-    expect tightened.copies == 32 / size * size
+    most = 32 / size * size
+
+    // Sharing a pointer between r0 and r5 saves a step, but takes a register for each offset. If
+    // those run out, fewer copies can be faster.
+    if tightened.copies != most {
+      expect tighten(source, Limits { ..limits, registers: isa.max_registers }).copies == most
+      expect tightened.trip_size * most < (values.size * (most + 2) + 2) * tightened.copies
+    }
 
     // Each value needs at most one pointer of its own, and one for the tail. The counter may stay.
     expect tightened.trip_size <= values.size * (tightened.copies + 2) + 2
