@@ -56,7 +56,7 @@ The cost of some code is all the instructions that it runs, with setup, filler, 
 So if the loop fits the limits and can have those lengths, the code costs no more than the loop does. Nor, with a cap of 32 or less, does it cost more than the code for no lengths, with the same alignment, at that cap or a lower one.
 
 The pass finds the row of each length by trying every value of the *input* that sets the distance from the counter's start to its limit, whatever arithmetic the setup does on it. An input is a register that the setup starts with, a value that it loads, or one whose formula has more than 64 terms. A row's address that's added to both ends isn't one. There are two exceptions to the promises, and neither applies if the counter can't step over its limit and wrap, or is tested by `!=`:
-- **The distance depends on several inputs.** The pass then varies just one at a time, of up to four, with the others at a few fixed values. It may miss the row that lands and go by another, or if it finds none, suppose that the last pixel goes to the tail.
+- **The distance depends on several inputs.** The pass then varies one at a time, with the others held at 65,535 or at a small value, for up to about half a million tries. It may miss the row that lands and go by another, or if it finds none, suppose that the last pixel goes to the tail.
 - **A length needs the counter to step over its limit and go round again.** The pass supposes that it lands in the end.
 
 ## Aligning the main loop

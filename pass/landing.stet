@@ -10,10 +10,10 @@ import ./trips { Course }
 
 const words = 0x1_0000
 
-// Every combination of several inputs would take far too long. So each of the first few takes every
-// value in turn, while all the others are held at each of these.
-const held_values: [Word] = [0, 1, 0x8000, 0xffff]
-const max_swept = 4
+// Every combination of several inputs would take far too long. So each takes every value in turn,
+// while all the others are held at one of these, until the tries run out.
+const held_values: List<Word> = [Word(0), 1, 0xffff] + List.filled_by(62, at => Word(at + 2))
+const max_tries = 8 * words
 
 // Says for each length, up to the longest of these, whether it's one of them and has its last
 // iteration left out. A length for which no row is found does, since that's what costs more.
@@ -45,7 +45,7 @@ fn Row.rank(self, course: Course) -> (Bool, Bool) {
 }
 
 // The best row so far for each length, and the number of lengths that could still get a better one.
-type Search { lengths: Bounds, best: List<Row?>, unsettled: Int }
+type Search { lengths: Bounds, best: List<Row?>, unsettled: Size, tries_left: Size = max_tries }
   where best.size == Int(lengths.high) + 1
 
 fn Search.try_all(edit self, course: Course, after: Values) {
@@ -63,18 +63,45 @@ fn Search.try_all(edit self, course: Course, after: Values) {
   }
 
   for held in held_values.first_items(if inputs.size == 1 { 1 } else { held_values.size }) {
-    for swept in inputs.keys().first_items(max_swept) {
-      for value in Word(0)..=0xffff {
-        if @unsettled == 0 { return }
-        @try_one(traced, Inputs { swept, value, held })
-      }
+    for swept in inputs {
+      var known = List.filled(isa.max_registers, Bounds.exactly(held))
+      @try_range(traced, Inputs { swept, value: 0, held }, 0xffff, edit known)
     }
+  }
+}
+
+// Tries the values from that of `first` to `last`, and skips whole ranges whose distances are too
+// short or too long.
+fn Search.try_range(
+  edit self,
+  course: Course,
+  first: Inputs,
+  last: Word,
+  edit known: List<Bounds>,
+) {
+  proved require first.value <= last and known.size == isa.max_registers
+  decreases last - first.value
+  claim known.size == isa.max_registers
+
+  if @unsettled == 0 or @tries_left == 0 { return }
+  @tries_left -= 1
+  known[first.swept] = Bounds { low: first.value, high: last }
+  Bounds { low, high } = course.distance.bounds_times(1, known)
+  if course.length(high) < @lengths.low or course.length(low) > @lengths.high { return }
+
+  if last - first.value < 64 {
+    for value in first.value..=last { @try_one(course, Inputs { ..first, value }) }
+    @tries_left -= min(@tries_left, 64)
+  } else {
+    middle = first.value + (last - first.value) / 2
+    @try_range(course, first, middle, edit known)
+    @try_range(course, Inputs { ..first, value: middle + 1 }, last, edit known)
   }
 }
 
 fn Search.try_one(edit self, course: Course, inputs: Inputs) {
   (distance, wraps) = inputs.evaluate(course.distance)
-  length = Int(distance).ceil_div(course.stride)
+  length = course.length(distance)
   if length < @lengths.low or length > @lengths.high { return }
 
   // A counter that wraps doesn't stop here, though it has got past its limit.
@@ -98,8 +125,9 @@ fn Inputs.evaluate(self, value: Formula) -> (Word, Bool) {
     invariant -words < sum < words
 
     (factor, has_wrapped) = @evaluate_atom(term.atom)
-    sum += Int(i16.wrap(term.coefficient)) * factor
-    wraps = wraps or has_wrapped or sum.abs() >= words
+    product = Int(i16.wrap(term.coefficient)) * factor
+    sum += product
+    wraps = wraps or has_wrapped or max(product.abs(), sum.abs()) >= words
     sum %= words
   }
 

@@ -42,6 +42,9 @@ test counted_up {
   "mov r2, 0 / shl r1, r1, 2 / shl r1, r1, r5", 2     => even
   "mov r2, 0 / min r1, r1, r5 / shl r1, r1, 1", 2     => all
   "or r2, r7, 1 / shl r1, r1, 1 / max r1, r1, 1", 2   => []
+  "and r2, r7, 14 / shl r1, r1, 4 / add r1, r1, r0 / add r2, r2, r0", 2 => all
+  // Only wrapping gives lengths of 1, 4, 7 and 10.
+  "mul r2, r7, 3 / mul r1, r1, 6", 2                  => [1, 3, 4, 6, 7, 9, 10, 12]
   "ldw r1, [r0] / ldw r2, [r0 + 2]", 4                => all
   "ldw r2, [r0] / ldb r1, [r5] / mul r1, r1, 3 / add r1, r1, r2", 2 => thirds
 }

@@ -46,6 +46,9 @@ pub spec fn Trips.keeps_to_sweep(self, registers: Registers) -> Bool {
 // can go before it wraps to the wrong side of its limit.
 pub data Course { distance: Formula, headroom: Formula, stride: Stride, goal: Goal }
 
+// The length of a row that covers this distance, and then ends.
+pub fn Course.length(self, distance: Word) -> Int { Int(distance).ceil_div(@stride) }
+
 pub type Stride = Word where it >= 1
 
 // What the counter has to do with its limit to end the loop. The distance goes up to the limit,
