@@ -5,6 +5,7 @@
 
 import ../behavior { Registers }
 import ../isa { Op, Register, Word }
+import ./arc { Arc }
 import ./bounds { Bounds }
 import ./wrapping
 
@@ -183,48 +184,35 @@ pub fn Formula.bounds_times(self, factor: Word, known: [Bounds]) -> Bounds {
     if bounds.hold(known, registers) { result.has(factor *% @value(registers)) }
   }
 
-  // The sum so far is at most `width` past `low`, going round the circle of words.
-  var low = factor *% @constant, width: Word = 0
+  var sum = Arc { low: factor *% @constant, width: 0 }
   for at, term in @terms {
     invariant every registers: Registers {
       if bounds.hold(known, registers) {
-        Word.wrap(factor * (@constant + total(@terms[..at], registers)) - low) <= width
+        sum.has(factor *% Word.wrap(@constant + total(@terms[..at], registers)))
       }
     }
 
-    (least, most) = term.atom.extent_times(factor *% term.coefficient, known)
-    low = Word.wrap(low + least)
-    width = Word.of(width + most - least) else return bounds.any_word
+    sum = sum.plus(term.atom.arc_times(factor *% term.coefficient, known))
   }
 
-  bounds.unless_wrapped(low, Int(low) + width)
+  sum.bounds()
 }
 
-// The least and the most that a multiple adds to a sum.
-fn Atom.extent_times(self, factor: Word, known: [Bounds]) -> (Int, Int) {
-  claim -(1 << 32) <= result.0 <= 1 << 32 and -(1 << 32) <= result.1 <= 1 << 32
+fn Atom.arc_times(self, factor: Word, known: [Bounds]) -> Arc {
+  claim every registers: Registers {
+    if bounds.hold(known, registers) { result.has_multiple(factor, @value(registers)) }
+  }
 
-  slope = Int(i16.wrap(factor))
+  :computed(op, a, b) = self else return Arc.scaled(@bounds(known), factor)
 
   // A large odd factor undoes a small one, and so divides its multiples exactly. If both operands
   // of a `min` or a `max` are such multiples, they can be divided first.
-  if self is :computed(op, a, b) and op is :min | :max and factor % 2 == 1 {
-    divisor = Int(wrapping.inverse(factor))
-    if divisor < slope.abs() {
-      (left, right) = (a.bounds_times(factor, known), b.bounds_times(factor, known))
-      if divisor * max(left.high, right.high) > 0xffff { return (0, 0xffff) }
-      Bounds { low, high } = Bounds.apply(op, left, right)
-      return (low, high)
-    }
+  if op is :min | :max and factor % 2 == 1 and wrapping.inverse(factor) < min(factor, 0 -% factor) {
+    (left, right) = (a.bounds_times(factor, known), b.bounds_times(factor, known))
+    return Arc.of_quotients(op, left, right, factor)
   }
 
-  Bounds { low, high } = match self {
-    :register(_) => @bounds(known)
-    :computed(op, a, b) =>
-      Bounds.apply_closely(op, a.bounds_times(1, known), b.bounds_times(1, known))
-  }
-
-  if slope < 0 { (slope * high, slope * low) } else { (slope * low, slope * high) }
+  Arc.scaled(Bounds.apply_closely(op, a.bounds_times(1, known), b.bounds_times(1, known)), factor)
 }
 
 pub fn Formula.reads(self, register: Register) -> Bool {

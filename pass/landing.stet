@@ -31,7 +31,7 @@ pub fn uncounted(course: Course, lengths: Bounds, setup: [Instruction]) -> List<
   // A counter that has to pass its limit always takes one more stride than is counted.
   if course.goal != :pass { search.try_all(course, run(setup)) }
   List.filled_by(
-    Int(lengths.high) + 1,
+    search.best.size,
     length => length >= lengths.low and not (search.best[length]?.is_counted else false),
   )
 }
@@ -100,6 +100,7 @@ fn Search.try_range(
 }
 
 fn Search.try_one(edit self, course: Course, inputs: Inputs) {
+  if @unsettled == 0 { return }
   (distance, wraps) = inputs.evaluate(course.distance)
   length = course.length(distance)
   if length < @lengths.low or length > @lengths.high { return }

@@ -8,6 +8,8 @@ import ./steady { Steady }
 import ./tracing
 import ./wrapping
 
+part proofs/trips
+
 // The loop runs at least `count` times. If `is_exact`, it then ends. Otherwise its counter might
 // step over the limit and wrap around, and only the loop's own test knows what happens next.
 pub data Trips {
@@ -62,7 +64,9 @@ pub fn Trips.known_count(self) -> Word? {
 
 // Whether the counter moves away from its limit. Its stride is then most of a circle, so the count
 // leaves out nearly all of a row.
-pub fn Trips.ends_by_wrapping(self) -> Bool { @course is some(course) and course.stride > 0x8000 }
+pub fn Trips.ends_by_wrapping(self) -> Bool {
+  not @is_exact and @course is some(course) and course.stride > 0x8000
+}
 
 // How many times the body is repeated in one trip.
 pub type Copies = Word where it >= 1
@@ -257,7 +261,26 @@ fn Comparison.sweep_from_limit(self, most: Word, known: [Bounds]) -> Sweep? {
 
   // The two may be on the other side of 0 from the limit, but not from each other.
   if earliest.floor_div(0x1_0000) != furthest.floor_div(0x1_0000) { return none }
-  Sweep { counter: @left, earliest: Word.wrap(earliest), furthest: Word.wrap(furthest) }
+  swept = Sweep { counter: @left, earliest: Word.wrap(earliest), furthest: Word.wrap(furthest) }
+  prove every registers: Registers {
+    every count: Word {
+      every k: Word {
+        if bounds.hold(known, registers)
+            and @ends_within_a_step(registers, count)
+            and k < count <= most {
+          swept.holds(registers, k)
+        }
+      }
+    }
+  } by {
+    (start, end) = (@left.start.value(registers), @right.start.value(registers))
+    gap = gap_for(start, end, step, count)
+    gap_leads_to_limit(start, end, step, count)
+    strides_fit(step.abs(), k, count, most)
+    stays_in_lap(start, end - gap, end - gap + step * k, earliest, furthest)
+  }
+
+  swept
 }
 
 fn goal_for(is_inclusive: Bool, room: Word) -> Goal {
