@@ -138,8 +138,6 @@ fn Rows.lost_trips(self, copies: Copies) -> Int {
 
   var lost = 0
   for length in Int(@lengths.low).round_up(copies)..@uncounted.size by copies {
-    invariant 0 <= lost <= length
-
     if @uncounted[length] { lost += 1 }
   }
 

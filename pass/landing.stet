@@ -123,8 +123,6 @@ data Inputs { swept: RealRegister, value: Word, held: Word }
 fn Inputs.evaluate(self, value: Formula) -> (Word, Bool) {
   var sum = 0, wraps = false
   for term in value.terms {
-    invariant -words < sum < words
-
     (factor, has_wrapped) = @evaluate_atom(term.atom)
     product = Int(i16.wrap(term.coefficient)) * factor
     sum += product

@@ -274,10 +274,8 @@ fn Comparison.sweep_from_limit(self, most: Word, known: [Bounds]) -> Sweep? {
     }
   } by {
     (start, end) = (@left.start.value(registers), @right.start.value(registers))
-    gap = gap_for(start, end, step, count)
     gap_leads_to_limit(start, end, step, count)
     strides_fit(step.abs(), k, count, most)
-    stays_in_lap(start, end - gap, end - gap + step * k, earliest, furthest)
   }
 
   swept

@@ -20,10 +20,3 @@ proof fn strides_fit(stride: Int, k: Word, count: Word, most: Word) {
   require stride >= 0 and k < count <= most
   claim 0 <= stride * k and stride * k + stride <= stride * count <= stride * most
 }
-
-// Numbers that are on the same lap wrap by the same amount.
-proof fn stays_in_lap(start: Word, first: Int, reached: Int, a: Int, b: Int) {
-  require a.floor_div(0x1_0000) == b.floor_div(0x1_0000) and (first - start) % 0x1_0000 == 0
-  require a <= first <= reached <= b or a >= first >= reached >= b
-  claim Word.wrap(a) - start == a - first and Word.wrap(b) - start == b - first
-}
