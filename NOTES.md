@@ -23,6 +23,7 @@ None.
 - A load stays even if nothing reads its value. Arithmetic that nothing reads is removed, unless the loop comes back as it stands.
 - A loop is unrolled only if its test compares a counter that has a constant step with a fixed limit, by any relation but `==`. Except under `!=`, the counter also has to move toward its limit, so a loop that ends by wrapping isn't unrolled, and gets no groups. Other loops still get stepping pointers.
 - An exit test that's reported as kept is in the tail. The unrolled trips before it compare the counter with the value at which they end, and if they cover a known length, there's no tail.
+- With no lengths, a trip has no more copies than the longest row that the setup allows, as far as the pass can tell.
 - `!=` with an even step keeps its test and its tail, even if both ends are constants.
 - With no lengths, unrolling finds the most copies that fit, up to 32, even where fewer would be a little faster. Above that it tries only some numbers, among them those that divide a known row length, so it can miss one that fits by coincidence.
 - Lengths that the pass can tell are too short or too long for my loop are left out of the cost. If that's all of them, it goes by the nearest length that isn't.

@@ -51,12 +51,13 @@ tightened = tighten.tighten(source, limits, RowLengths(20, 120))
 
 A row's length is the number of times that the loop runs its body. Where two rows of one length can cost differently, as under `<` with a step of 2, the pass takes the one whose counter lands exactly on its limit without wrapping, or else comes nearest. The other may still be slower than it was.
 
-The cost of some code is all the instructions that it runs, with setup, filler, branches and tail, on one row of each length from the shortest to the longest. The pass returns the cheapest of the loop as it stands and the forms that it can write. It tries every number of copies up to 32, in groups too where that's a whole number of them, and some above that if the cap allows. A tie goes to the shorter code, and then to fewer copies. That can take several times as long as with no lengths, but a wide range takes little longer than a single length.
+The cost of some code is all the instructions that it runs, with setup, filler, branches and tail, on one row of each length from the shortest to the longest. The pass returns the cheapest of the loop as it stands and the forms that it can write. It tries every number of copies up to 32, in groups too where that's a whole number of them, and some above that if the cap allows. A tie goes to the shorter code, and then to fewer copies. That can take several times as long as with no lengths, but a wide range usually takes little longer than a single length.
 
 So if the loop fits the limits and can have those lengths, the code costs no more than the loop does. Nor, with a cap of 32 or less, does it cost more than the code for no lengths, with the same alignment, at that cap or a lower one.
 
-The pass finds the row of each length by trying every value of the *input* that sets the distance from the counter's start to its limit, whatever arithmetic the setup does on it. An input is a register that the setup starts with, a value that it loads, or one whose formula has more than 64 terms. A row's address that's added to both ends isn't one. There are two exceptions to the promises, and neither applies if the counter can't step over its limit and wrap, or is tested by `!=`:
-- **The distance depends on several inputs.** The pass then varies one at a time, with the others held at 65,535 or at a small value, for up to about half a million tries. It may miss the row that lands and go by another, or if it finds none, suppose that the last pixel goes to the tail.
+The pass finds the row of each length by trying every value of the *input* that sets the distance from the counter's start to its limit, whatever arithmetic the setup does on it. An input is a register that the setup starts with, or a value that it loads. A row's address that's added to both ends isn't one. There are three exceptions to the promises, and none applies if the counter can't step over its limit and wrap, or is tested by `!=`:
+- **The distance depends on several inputs.** The pass then varies one at a time, with the others held at 65,535 or at a small value, for up to about half a million tries. It may miss the row that lands and go by another, or if it finds none, suppose that the last pixel goes to the tail. That search can add tens of milliseconds.
+- **The setup hides a value,** by storing it and loading it back, or in a formula of more than 64 terms. The pass takes it for an input, which could be anything.
 - **A length needs the counter to step over its limit and go round again.** The pass supposes that it lands in the end.
 
 ## Aligning the main loop
@@ -135,7 +136,9 @@ Registers (up to 256) and addresses are unsigned 16-bit words that wrap. Below, 
 | `while a < b` … `end` | The loop, whose body has no branches. Also `<=`, `>`, `>=`, `==` and `!=`. The lines above it are its setup. |
 
 ## The exit test
-A pointer that steps by 4 is back where it began after 16,384 pixels, so comparing it with its final value could end a long row early. The test is rewritten only if some pointer can't come full circle, and the counter can't step over its limit and wrap. A pointer whose step is an odd constant always qualifies. For an even one, bound the length in the setup, as with `min r1, r1, 4096`. The setup may then scale it or add it to an address, and the counter may go either way. Under `!=`, the start mustn't be able to be past the limit. Otherwise the counter and its test stay, at one more instruction per trip, and the loop is still unrolled, unless its counter moves away from its limit and so ends the loop by wrapping. A bounded loop may keep its test too, with the same report, if that's faster: a new test can take registers and lines of setup.
+A pointer that steps by 4 is back where it began after 16,384 pixels, so comparing it with its final value could end a long row early. The test is rewritten only if some pointer can't come full circle, and the counter can't step over its limit and wrap. A pointer whose step is an odd constant always qualifies. For an even one, bound the length in the setup, as with `min r1, r1, 4096`. Otherwise the counter and its test stay, at one more instruction per trip, and the loop is still unrolled, unless its counter moves away from its limit and so ends the loop by wrapping.
+
+Once the length is bounded, the setup may scale it or add it to an address, and the counter may go either way. Under `!=`, also keep the start from being past the limit, as with `mov r2, 4` and `max r1, r1, 4`. A new test can take more registers and lines of setup, so under tight limits or for short rows, such a loop may be faster with its own. It then keeps that, and reports `:pointers_might_wrap`.
 
 ## What's proved, and what isn't
 Proved of `tighten`, for every loop, all limits, any alignment and any row lengths, and for whatever the registers and memory hold when the code starts:
@@ -151,7 +154,7 @@ Proved of `tighten`, for every loop, all limits, any alignment and any row lengt
 The claims are at the top of `tighten`, and proved.stet spells out what they mean for accesses, endings and registers.
 
 Where the proof stops:
-- **A whole row isn't proved to be faster, even with lengths.** The cost in the proof is the pass's own estimate. That it matches what really runs is only tested, and it can be wrong in the two cases under "Row lengths".
+- **A whole row isn't proved to be faster, even with lengths.** The cost in the proof is the pass's own estimate. That it matches what really runs is only tested, and it can be wrong in the three cases under "Row lengths".
 - It takes behavior.stet and the operations in isa.stet as the processor's definition. When the simulator finishes a run, its registers and memory are proved to be the ones that they give. Its count of instructions, the accesses that it reports, and its match with the description above are only tested.
 - The search that gives each value a register isn't proved right. Its answer is checked on every call, by a check that's proved to catch a lost value or a register past the count. If that failed, the pass would return other code, or refuse a loop that's over the size limit. Tests look for such a failure in random loops.
 - It sets no limit on the pass's time, memory or stack. test/largest.stet runs loops of the largest size, and a test tries the deepest formulas.
@@ -159,6 +162,8 @@ Where the proof stops:
 
 The proof doesn't say that the pass saves anything. These are only tested:
 - It unrolls as far as the limits allow, and stays in the main loop for every whole trip.
+- The main loop does all of a row's pixels but at most one trip's worth, unless the counter steps over its limit and goes round again. The proved pace is only about the trips that do run.
+- A bounded row gets its exit test rewritten.
 - The loops described under "Pixels in groups" gain from them.
 - Given lengths, it chooses the cheapest form, so that the code costs no more than the code for none.
 - It accepts a loop that fits only once it's tightened.

@@ -1,4 +1,5 @@
 # Reviews
+Each review describes the commit that it names. The bugs below have since been fixed, except the second review's fourth, and the owner has settled the questions. NOTES.md has the rules.
 
 ## 2027-01-08, of a1169b5
 Two bugs, both in the choice of code for given row lengths. No returned code made a wrong access or left a wrong value.
