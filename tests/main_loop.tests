@@ -32,16 +32,21 @@ test "such a loop is aligned where it does its pixels" {
 
 // The length of a row, unless it's long, or its counter steps over the limit and goes round again.
 fn length_of(start: Word, step: Int, relation: Relation, limit: Word) -> Size? {
+  passes_from_limit: Relation = if step > 0 { :at_most } else { :at_least }
   var counter = start, has_passed = false
   for length in 0..3000 {
     if not relation.holds(counter, limit) { return length }
     if has_passed { return none }
-    has_passed = 0 < Word.wrap((Int(limit) - counter) * step.sign()) < step.abs()
+    ahead = Word.wrap((Int(limit) - counter) * step.sign())
+    has_passed = if ahead == 0 { relation == passes_from_limit } else { ahead < step.abs() }
     counter = Word.wrap(counter + step)
   }
 
   none
 }
+
+// This one lands on its limit, and its next step goes past 0.
+expect length_of(65_367, -100, :at_least, 67) is none
 
 // Runs the code as far as the end of its main loop, and counts its stores.
 fn pixels_in_main_loop(code: Code, start: Word, limit: Word) -> Int {
