@@ -157,7 +157,7 @@ Where the proof stops:
 - **A whole row isn't proved to be faster, even with lengths.** The cost in the proof is the pass's own estimate. That it matches what really runs is only tested, and it can be wrong in the three cases under "Row lengths".
 - It takes behavior.stet and the operations in isa.stet as the processor's definition. When the simulator finishes a run, its registers and memory are proved to be the ones that they give. Its count of instructions, the accesses that it reports, and its match with the description above are only tested.
 - The search that gives each value a register isn't proved right. Its answer is checked on every call, by a check that's proved to catch a lost value or a register past the count. If that failed, the pass would return other code, or refuse a loop that's over the size limit. Tests look for such a failure in random loops.
-- It sets no limit on the pass's time, memory or stack. test/largest.stet runs loops of the largest size, and a test tries the deepest formulas.
+- It sets no limit on the pass's time, memory or stack. The scripts in test/ run loops and setups of the largest size, and a test tries the deepest formulas.
 - It starts from a `Loop`, so `assembly.parse` and the printed listings are only tested.
 
 The proof doesn't say that the pass saves anything. These are only tested:

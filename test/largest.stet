@@ -38,15 +38,6 @@ fn line(shape: Shape, at: Int) -> Text {
   }
 }
 
-fn long_setups() -> Map<Text, Text> {
-  sum = List.filled_by(30, at => "add r1, r1, r{at + 3}\n").join("")
-  Map.of_pairs([
-    ("long setup", "add r1, r1, 1\n".repeat(65_000) + "xor r1, r1, 5\n".repeat(60)),
-    ("many inputs", "add r3, r3, 1\n".repeat(65_000) + sum),
-    ("many loads", "ldb r3, [r0]\nxor r1, r1, r3\n".repeat(32_500)),
-  ])
-}
-
 fn accesses(code: Code, length: Word) -> List<Access> {
   var camera = Machine.new(limits.registers), seen = List<Access>()
   for at in 0..limits.registers { camera.registers[at] = Word(at * 101) }
@@ -55,7 +46,7 @@ fn accesses(code: Code, length: Word) -> List<Access> {
   seen
 }
 
-fn check(name: Str, text: Str, length: Word, alignment: LoopAlignment = 1) {
+pub fn check(name: Str, text: Str, length: Word, alignment: LoopAlignment = 1) {
   source = assembly.parse(text)
   for lengths in [none, some(RowLengths(0, 65_535))] {
     started = Clock.monotonic()
@@ -91,12 +82,5 @@ fn main() {
   for shape in [Shape.one_store, :many_fields, :carried_chain] {
     body = List.filled_by(body_size, at => line(shape, at))
     check("{shape}, aligned", "while r2 < r1\n{body.join("\n")}\nadd r2, r2, 1\nend", 5, 16)
-  }
-
-  // The pass traces the limit through all of these setups. With lengths, it also tries each value
-  // of one input or many, for a row that lands, and there's none.
-  for name, lines in long_setups() {
-    rest = "shl r1, r1, 1\nmov r2, 1\nwhile r2 < r1\nstb [r0 + r2], 0\nadd r2, r2, 2\nend"
-    check(name, "{lines}{rest}", 300)
   }
 }
