@@ -1,10 +1,10 @@
 import random
 import ./assembly { parse }
 import ./isa { Word }
-import ./machine { Machine }
 import ./tests/trials { Trial }
 import ./tests/model { compare, row_registers }
 import ./tests/random_loops { Maker }
+import ./tests/rows { instructions }
 import ./tests/samples
 
 const roomy = Limits { registers: 16, size: 48 }
@@ -18,16 +18,11 @@ test "every sample does the same for every short row, with any number of registe
   }
 }
 
-fn steps_for(code: Code, length: Int) -> Int {
-  var processor = Machine { ..Machine.new(16), registers: row_registers(16, Word(length)) }
-  processor.run(code, max_steps: 1_000_000)
-}
-
 test "every sample runs fewer instructions, and as many per trip as is reported" {
   source = parse(each(samples.all))
   Tightened { code, copies, trip_size, .. } = tighten(source, roomy)
-  expect steps_for(code, 640) < steps_for(source.code(), 640)
-  expect steps_for(code, 640 + copies) - steps_for(code, 640) == trip_size
+  expect instructions(code, [640]) < instructions(source.code(), [640])
+  expect instructions(code, [Word(640 + copies)]) - instructions(code, [640]) == trip_size
 }
 
 fn copies_of(text: Str, registers: RegisterCount, size: CodeSize) -> Int {
@@ -48,8 +43,8 @@ test "a generous size limit doesn't leave an ordinary row to the tail" {
   source =
     parse("mov r2, 0\nwhile r2 < r1\nldb r3, [r0 + r2]\nstb [r4 + r2], r3\nadd r2, r2, 1\nend")
   limits = Limits { registers: 16, size: 4096 }
-  expect steps_for(source.code(), 640) > 4 * 640
-  expect steps_for(tighten(source, limits).code, 640) < 1400
+  expect instructions(source.code(), [640]) > 4 * 640
+  expect instructions(tighten(source, limits).code, [640]) < 1400
   expect tighten(source, Limits { ..limits, copies: 500 }).copies == 500
 }
 

@@ -2,7 +2,7 @@ import ./helpers { parse_checked }
 
 // The highest that r1 - r2 can be.
 fn distance_after(setup: Str) -> Word {
-  source = parse_checked("{setup.replace(" / ", "\n")}\nwhile r2 < r1\nend", 8)
+  source = parse_checked("{setup} / while r2 < r1 / end", 8)
   highest(Formula.of_atom(:register(1)).minus(Formula.of_atom(:register(2))), source.setup)
 }
 

@@ -5,7 +5,7 @@ import ../isa { Code, Word }
 import ../machine { Machine }
 import ../tighten { Limits, Tightened, tighten }
 import ./model { compare }
-import ./rows { checked, from_lines, instructions_for, registers_for, usual }
+import ./rows { checked, from_lines, instructions, registers_for, usual }
 
 const bound = "min r1, r1, 4096 / "
 const inset = "min r1, r1, 4096 / max r1, r1, 4 / mov r2, 4 / while r2 != r1 / shl r3, r2, 2 / stb [r0 + r3], 255 / add r2, r2, 1 / end"
@@ -47,7 +47,7 @@ test "a bounded row of packed pixels gets whole groups" {
   (text, accesses) = each((packed, 4096), (unpack, 2 * 4096))
   tightened = checked(text)
   expect tightened.instructions_per_pixel() <= 2.2
-  expect instructions_for(tightened.code, 640) <= 1400
+  expect instructions(tightened.code, [640]) <= 1400
   for r1 in [Word(4096), 65_535] { expect accesses_for(text, tightened.code, r1) == accesses }
 }
 

@@ -1,13 +1,10 @@
 // Loops whose pixels come in groups get a main loop of whole groups.
 
-import ../assembly { parse }
-import ../isa { Code, Loop, Word }
+import ../isa { Code, Word }
 import ../machine { Access, Machine }
-import ../tighten { Limits, RowLengths, Tightened, tighten }
-import ./lengths { instructions }
-import ./model { compare, row_registers }
-
-const usual = Limits { registers: 16, size: 256 }
+import ../tighten { Limits, RowLengths, tighten }
+import ./model { row_registers }
+import ./rows { checked, from_lines, instructions, span, usual }
 
 // A slash parts the lines.
 const yuyv = "mov r2, 0 / while r2 < r1 / shl r3, r2, 1 / ldb r4, [r0 + r3] / shr r3, r2, 1 / shl r3, r3, 2 / add r3, r3, r0 / ldb r5, [r3 + 3] / subs r4, r4, r5 / add r6, r6, r4 / add r2, r2, 1 / end keep r6"
@@ -16,26 +13,6 @@ const area = "mov r2, 0 / while r2 < r1 / shr r3, r2, 3 / ldb r3, [r0 + r3] / an
 const packed = "min r1, r1, 4096 / mov r2, 0 / while r2 < r1 / mul r3, r2, 3 / shr r3, r3, 1 / ldb r3, [r0 + r3] / add r4, r4, r3 / add r2, r2, 1 / end keep r4"
 const zoom = "mov r2, 0 / while r2 < r1 / and r3, r2, 1 / ldb r4, [r5 + r3] / div r3, r2, 3 / ldb r3, [r0 + r3] / subs r3, r3, r4 / stb [r6 + r2], r3 / add r2, r2, 1 / end"
 const mirror = "mov r2, 640 / while r2 > 0 / sub r2, r2, 1 / shr r3, r2, 1 / ldb r3, [r0 + r3] / stb [r6], r3 / add r6, r6, 1 / end"
-
-fn from_lines(text: Str) -> Loop { parse(text.replace(" / ", "\n")) }
-
-// Tightens a loop, and checks the code against the model on short rows and a long one.
-fn checked(
-  text: Str,
-  limits: Limits = usual,
-  r7: Word = 0,
-  lengths: RowLengths? = none,
-) -> Tightened {
-  source = from_lines(text)
-  tightened = tighten(source, limits, lengths)
-  for length in List.filled_by(100, at => Word(at)) + [640] {
-    var registers = row_registers(limits.registers, length)
-    registers[7] = r7
-    expect compare(source, tightened.code, registers, 700) == :same
-  }
-
-  tightened
-}
 
 fn accesses(code: Code, length: Word) -> List<Access> {
   var camera = Machine { ..Machine.new(16), registers: row_registers(16, length) }
@@ -138,9 +115,9 @@ test "a test that's reported as kept is there, even if groups of one need no tai
 }
 
 test "given lengths, groups compete on cost" {
-  expect instructions(checked(yuyv, lengths: RowLengths(20, 120)).code, 20, 120) <= 35_000
-  expect instructions(from_lines(yuyv).code(), 20, 120) == 70_902
-  expect instructions(checked(yuyv, lengths: RowLengths(1, 1)).code, 1, 1) <= 12
+  expect instructions(checked(yuyv, lengths: RowLengths(20, 120)).code, span(20, 120)) <= 35_000
+  expect instructions(from_lines(yuyv).code(), span(20, 120)) == 70_902
+  expect instructions(checked(yuyv, lengths: RowLengths(1, 1)).code, [1]) <= 12
 }
 
 test "a higher cap finds whole groups that suit the rows" {

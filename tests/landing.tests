@@ -4,7 +4,7 @@ import random
 import ../isa { Loop, Operand, Word }
 import ../tighten { Limits, RowLengths, tighten }
 import ./model { row_registers }
-import ./rows { checked, from_lines, instructions_for, usual }
+import ./rows { checked, from_lines, instructions, usual }
 import ./trials { Trial }
 
 // In these, the setup keeps the counter from landing.
@@ -17,7 +17,7 @@ const down =
   "mov r2, r1 / while r2 >= 1 / ldb r3, [r0 + r2] / add r4, r4, r3 / sub r2, r2, 2 / end keep r4"
 
 fn cost_for(text: Str, length: Word, r1: Word) -> Int {
-  instructions_for(checked(text, lengths: RowLengths(length, length)).code, r1)
+  instructions(checked(text, lengths: RowLengths(length, length)).code, [r1])
 }
 
 test "a row that can't land on its limit isn't left to the tail" {
@@ -35,7 +35,7 @@ test "nor do they with a larger step" {
   (step, length) = (each(Word(3), 4), each(Word(32), 640))
   text = down.replace("r2, r2, 2", "r2, r2, {step}")
   expect cost_for(text, length, step * length)
-    <= instructions_for(tighten(from_lines(text), usual).code, step * length)
+    <= instructions(tighten(from_lines(text), usual).code, [step * length])
 }
 
 // A line or two that work on r1.

@@ -1,13 +1,11 @@
 // Given row lengths, the pass returns the cheapest code for them.
 
 import ../assembly { parse }
-import ../isa { Code, Loop, Word }
-import ../machine { Machine }
+import ../isa { Loop, Word }
 import ../tighten { Limits, RowLengths, ShortestAboveLongest, Tightened, tighten }
 import ./model { compare, row_registers }
+import ./rows { from_lines, instructions, span, usual }
 import ./samples
-
-const usual = Limits { registers: 16, size: 256 }
 
 // A slash parts the lines. In each, r2 counts from 0 up to r1.
 const planes = "ldb r3, [r0 + r2] / ldb r4, [r5 + r2] / subs r3, r3, r4 / stb [r6 + r2], r3 / add r2, r2, 1 / end"
@@ -19,57 +17,46 @@ const green =
 
 const alpha = "mul r3, r2, 4 / add r3, r3, r0 / stb [r3 + 3], 255 / add r2, r2, 1 / end"
 
-fn from_lines(text: Str) -> Loop { parse(text.replace(" / ", "\n")) }
 fn row_loop(body: Str) -> Loop { from_lines("mov r2, 0 / while r2 < r1 / {body}") }
 
 fn for_rows(body: Str, shortest: Word, longest: Word, limits: Limits = usual) -> Tightened {
   tighten(row_loop(body), limits, RowLengths(shortest, longest))
 }
 
-// The instructions that run in all, with r1 at each value from `first` to `last`.
-pub fn instructions(code: Code, first: Word, last: Word) -> Int {
-  var camera = Machine.new(64), total = 0
-  for limit in first..=last {
-    camera.registers = row_registers(64, limit)
-    total += camera.run(code, max_steps: 1_000_000)
-  }
-
-  total
-}
-
 test "a short row gets code of its own, and the answer with no lengths stays" {
-  expect instructions(for_rows(planes, 31, 31).code, 31, 31) <= 134
-  expect instructions(tighten(row_loop(planes), usual).code, 31, 31) == 254
+  expect instructions(for_rows(planes, 31, 31).code, [31]) <= 134
+  expect instructions(tighten(row_loop(planes), usual).code, [31]) == 254
 }
 
 test "a range is judged by all of its rows" {
-  expect instructions(for_rows(planes, 0, 63).code, 0, 63) <= 10_096
-  expect instructions(row_loop(planes).code(), 0, 63) == 12_224
-  expect instructions(tighten(row_loop(planes), usual).code, 0, 63) == 12_544
-  expect instructions(for_rows(green, 20, 120).code, 20, 120) <= 17_362
-  expect instructions(tighten(row_loop(green), usual).code, 20, 120) == 18_688
+  expect instructions(for_rows(planes, 0, 63).code, span(0, 63)) <= 10_096
+  expect instructions(row_loop(planes).code(), span(0, 63)) == 12_224
+  expect instructions(tighten(row_loop(planes), usual).code, span(0, 63)) == 12_544
+  expect instructions(for_rows(green, 20, 120).code, span(20, 120)) <= 17_362
+  expect instructions(tighten(row_loop(green), usual).code, span(20, 120)) == 18_688
 }
 
 test "code for empty rows still handles a long one" {
   code = for_rows(planes, 0, 0).code
-  expect instructions(code, 0, 0) <= 2
+  expect instructions(code, [0]) <= 2
   expect compare(row_loop(planes), code, row_registers(16, 640), 640) == :same
 }
 
 test "one pixel doesn't pay for a long setup" {
   limits = Limits { ..usual, registers: 64 }
-  expect instructions(for_rows(column, 1, 1, limits).code, 1, 1) <= 7
-  expect instructions(tighten(row_loop(column), limits).code, 1, 1) == 41
+  start = row_registers(limits.registers, 0)
+  expect instructions(for_rows(column, 1, 1, limits).code, [1], start) <= 7
+  expect instructions(tighten(row_loop(column), limits).code, [1], start) == 41
 }
 
 test "a row's length is its number of iterations, and not its limit" {
-  expect instructions(for_rows(pairs, 31, 31).code, 62, 62) <= 71
-  expect instructions(row_loop(pairs).code(), 62, 62) == 126
-  expect instructions(tighten(row_loop(pairs), usual).code, 62, 62) == 161
+  expect instructions(for_rows(pairs, 31, 31).code, [62]) <= 71
+  expect instructions(row_loop(pairs).code(), [62]) == 126
+  expect instructions(tighten(row_loop(pairs), usual).code, [62]) == 161
 }
 
 test "a long row is as fast as it is with no lengths" {
-  expect instructions(for_rows(green, 640, 640).code, 640, 640) <= 1330
+  expect instructions(for_rows(green, 640, 640).code, [640]) <= 1330
 }
 
 test "short lengths are no promise that a pointer won't come full circle" {
@@ -110,9 +97,9 @@ test "a higher cap finds copies that suit the rows" {
 test "a higher cap costs no more than the usual one, or than no lengths" {
   limits = Limits { ..usual, copies: each(33, 100, 65_535) }
   (shortest, longest) = each((Word(0), Word(63)), (99, 101), (600, 700))
-  found = instructions(for_rows(green, shortest, longest, limits).code, shortest, longest)
-  expect found <= instructions(for_rows(green, shortest, longest).code, shortest, longest)
-  expect found <= instructions(tighten(row_loop(green), limits).code, shortest, longest)
+  found = instructions(for_rows(green, shortest, longest, limits).code, span(shortest, longest))
+  expect found <= instructions(for_rows(green, shortest, longest).code, span(shortest, longest))
+  expect found <= instructions(tighten(row_loop(green), limits).code, span(shortest, longest))
 }
 
 test "a shorter setup doesn't buy a slower trip" {

@@ -5,8 +5,8 @@ import ../isa {
   Address, Code, Condition, Instruction, Loop, Op, Operand, Register, Relation, Width, Word,
 }
 import ../tighten { Limits, RowLengths, Tightened, tighten }
-import ./aligning { first_line }
 import ./model { Cost }
+import ./rows { first_line }
 
 // `names` has the registers that the current loop may use. The first is its counter, and the second
 // is usually its limit.

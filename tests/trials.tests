@@ -6,6 +6,7 @@ import ../isa { Code, Loop, Word }
 import ../machine { Machine }
 import ../tighten { Limits, RowLengths, tighten }
 import ./model { row_registers }
+import ./rows { instructions }
 
 // In each, r2 is the counter. A larger r1 puts the limit further away.
 const setups: List<Text> = [
@@ -77,15 +78,7 @@ fn search_rows(source: Loop) -> Map<Int, Word> {
   found
 }
 
-pub fn Trial.cost(self, code: Code) -> Int {
-  var camera = Machine.new(16), total = 0
-  for value in @rows {
-    camera.registers = row_registers(16, value)
-    total += camera.run(code, 100_000)
-  }
-
-  total
-}
+pub fn Trial.cost(self, code: Code) -> Int { instructions(code, @rows, row_registers(16, 0)) }
 
 test "neither the loop nor the code for no lengths, at any cap, costs less" (seed: u64) {
   set_time_limit(120s)
