@@ -37,15 +37,15 @@ fn steps_of(setup: Str, body: Str, step: Int) -> List<Word>? {
   steps
 }
 
-const packed = "mul r3, r2, 3 / shr r3, r3, 1"
+const three_halves = "mul r3, r2, 3 / shr r3, r3, 1"
 
 test steps_of {
   "mov r2, 0", "shr r3, r2, 1", 1                                   => [1, 1]
   "mov r2, 9", "and r3, r2, 3 / shl r3, 1, r3", -1                  => [0, 0, 0, 0]
   "mov r2, 0", "div r3, r2, 3 / mul r3, r3, 3 / sub r3, r2, r3", 1  => [0, 0, 0]
-  "mov r2, 0 / min r1, r1, 21846", packed, 1                        => [3, 3]
-  "mov r2, 0 / min r1, r1, 21848", packed, 1                        => none
-  "mov r2, 0 / min r1, r1, 1", packed, 1                            => none
+  "mov r2, 0 / min r1, r1, 21846", three_halves, 1                  => [3, 3]
+  "mov r2, 0 / min r1, r1, 21848", three_halves, 1                  => none
+  "mov r2, 0 / min r1, r1, 1", three_halves, 1                      => none
   "mov r2, 4 / max r1, r1, 4", "shr r3, r2, 1", 1                   => [1, 1]
   "mov r2, 640 / min r1, r1, 640", "shr r3, r2, 1", -1              => [0xffff, 0xffff]
   "mov r2, 640 / min r1, r1, 641", "shr r3, r2, 1", -1              => none

@@ -3,11 +3,8 @@
 import ../isa { Code, LoopAlignment, Word }
 import ../tighten { Limits, RowLengths, Tightened, tighten }
 import ./rows { checked, first_line, from_lines, instructions, span, usual }
+import ./samples { green, planes, yuyv }
 
-// A slash parts the lines.
-const green = "mov r2, 0 / while r2 < r1 / mul r3, r2, 3 / add r3, r3, r0 / ldb r3, [r3 + 1] / add r4, r4, r3 / add r2, r2, 1 / end keep r4"
-const planes = "mov r2, 0 / while r2 < r1 / ldb r3, [r0 + r2] / ldb r4, [r5 + r2] / subs r3, r3, r4 / stb [r6 + r2], r3 / add r2, r2, 1 / end"
-const yuyv = "mov r2, 0 / while r2 < r1 / shl r3, r2, 1 / ldb r4, [r0 + r3] / shr r3, r2, 1 / shl r3, r3, 2 / add r3, r3, r0 / ldb r5, [r3 + 3] / subs r4, r4, r5 / add r6, r6, r4 / add r2, r2, 1 / end keep r6"
 const scan = "ldb r3, [r0] / while r3 != 0 / add r0, r0, 1 / ldb r3, [r0] / end keep r0"
 
 fn listing(code: Code) -> Text { code.lines.map(line => "{line}").join(" / ") }

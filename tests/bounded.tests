@@ -10,7 +10,7 @@ import ./rows { checked, from_lines, instructions, registers_for, usual }
 const bound = "min r1, r1, 4096 / "
 const inset = "min r1, r1, 4096 / max r1, r1, 4 / mov r2, 4 / while r2 != r1 / shl r3, r2, 2 / stb [r0 + r3], 255 / add r2, r2, 1 / end"
 const back = "min r1, r1, 4096 / sub r2, r1, 1 / while r2 != -1 / shl r3, r2, 2 / stb [r0 + r3], 255 / sub r2, r2, 1 / end"
-const packed = "min r1, r1, 4096 / mul r1, r1, 3 / mov r2, 0 / while r2 != r1 / shr r3, r2, 1 / ldb r3, [r0 + r3] / add r4, r4, r3 / add r2, r2, 3 / end keep r4"
+const by_threes = "min r1, r1, 4096 / mul r1, r1, 3 / mov r2, 0 / while r2 != r1 / shr r3, r2, 1 / ldb r3, [r0 + r3] / add r4, r4, r3 / add r2, r2, 3 / end keep r4"
 const unpack = "min r1, r1, 4096 / add r1, r1, r6 / mov r2, 0 / while r6 < r1 / mul r3, r2, 3 / shr r3, r3, 1 / ldb r3, [r0 + r3] / stb [r6], r3 / add r6, r6, 1 / add r2, r2, 1 / end"
 
 // Checks the code against the model on one row, and counts its accesses.
@@ -44,7 +44,7 @@ test "a row that isn't bounded keeps its exit test" {
 }
 
 test "a bounded row of packed pixels gets whole groups" {
-  (text, accesses) = each((packed, 4096), (unpack, 2 * 4096))
+  (text, accesses) = each((by_threes, 4096), (unpack, 2 * 4096))
   tightened = checked(text)
   expect tightened.instructions_per_pixel() <= 2.2
   expect instructions(tightened.code, [640]) <= 1400
@@ -58,7 +58,7 @@ test "a row whose end wraps past its start is still empty" {
 }
 
 test "a packed row that isn't bounded is still right when its counter wraps" {
-  text = packed.replace(bound, "")
+  text = by_threes.replace(bound, "")
   expect accesses_for(text, checked(text).code, 30_000) == 30_000
 }
 

@@ -5,9 +5,8 @@ import ../machine { Access, Machine }
 import ../tighten { Limits, RowLengths, tighten }
 import ./model { row_registers }
 import ./rows { checked, from_lines, instructions, span, usual }
+import ./samples { yuyv }
 
-// A slash parts the lines.
-const yuyv = "mov r2, 0 / while r2 < r1 / shl r3, r2, 1 / ldb r4, [r0 + r3] / shr r3, r2, 1 / shl r3, r3, 2 / add r3, r3, r0 / ldb r5, [r3 + 3] / subs r4, r4, r5 / add r6, r6, r4 / add r2, r2, 1 / end keep r6"
 const mask = "mov r2, 0 / while r2 < r1 / ldb r3, [r0 + r2] / less r3, 100, r3 / and r4, r2, 7 / shl r3, r3, r4 / shr r4, r2, 3 / ldb r5, [r6 + r4] / or r5, r5, r3 / stb [r6 + r4], r5 / add r2, r2, 1 / end"
 const area = "mov r2, 0 / while r2 < r1 / shr r3, r2, 3 / ldb r3, [r0 + r3] / and r5, r2, 7 / sub r5, 7, r5 / shr r3, r3, r5 / and r3, r3, 1 / add r4, r4, r3 / add r2, r2, 1 / end keep r4"
 const packed = "min r1, r1, 4096 / mov r2, 0 / while r2 < r1 / mul r3, r2, 3 / shr r3, r3, 1 / ldb r3, [r0 + r3] / add r4, r4, r3 / add r2, r2, 1 / end keep r4"

@@ -1,58 +1,51 @@
 // Given row lengths, the pass returns the cheapest code for them.
 
 import ../assembly { parse }
-import ../isa { Loop, Word }
+import ../isa { Word }
 import ../tighten { Limits, RowLengths, ShortestAboveLongest, Tightened, tighten }
 import ./model { compare, row_registers }
 import ./rows { from_lines, instructions, span, usual }
-import ./samples
+import ./samples { green, opaque, planes }
 
-// A slash parts the lines. In each, r2 counts from 0 up to r1.
-const planes = "ldb r3, [r0 + r2] / ldb r4, [r5 + r2] / subs r3, r3, r4 / stb [r6 + r2], r3 / add r2, r2, 1 / end"
-const column = "mul r3, r2, r7 / ldb r3, [r0 + r3] / max r4, r4, r3 / add r2, r2, 1 / end keep r4"
-const pairs = "ldb r3, [r0 + r2] / add r4, r4, r3 / add r2, r2, 2 / end keep r4"
+const column = "mov r2, 0 / while r2 < r1 / mul r3, r2, r7 / ldb r3, [r0 + r3] / max r4, r4, r3 / add r2, r2, 1 / end keep r4"
 
-const green =
-  "mul r3, r2, 3 / add r3, r3, r0 / ldb r3, [r3 + 1] / add r4, r4, r3 / add r2, r2, 1 / end keep r4"
+const every_other =
+  "mov r2, 0 / while r2 < r1 / ldb r3, [r0 + r2] / add r4, r4, r3 / add r2, r2, 2 / end keep r4"
 
-const alpha = "mul r3, r2, 4 / add r3, r3, r0 / stb [r3 + 3], 255 / add r2, r2, 1 / end"
-
-fn row_loop(body: Str) -> Loop { from_lines("mov r2, 0 / while r2 < r1 / {body}") }
-
-fn for_rows(body: Str, shortest: Word, longest: Word, limits: Limits = usual) -> Tightened {
-  tighten(row_loop(body), limits, RowLengths(shortest, longest))
+fn for_rows(text: Str, shortest: Word, longest: Word, limits: Limits = usual) -> Tightened {
+  tighten(from_lines(text), limits, RowLengths(shortest, longest))
 }
 
 test "a short row gets code of its own, and the answer with no lengths stays" {
   expect instructions(for_rows(planes, 31, 31).code, [31]) <= 134
-  expect instructions(tighten(row_loop(planes), usual).code, [31]) == 254
+  expect instructions(tighten(from_lines(planes), usual).code, [31]) == 254
 }
 
 test "a range is judged by all of its rows" {
   expect instructions(for_rows(planes, 0, 63).code, span(0, 63)) <= 10_096
-  expect instructions(row_loop(planes).code(), span(0, 63)) == 12_224
-  expect instructions(tighten(row_loop(planes), usual).code, span(0, 63)) == 12_544
+  expect instructions(from_lines(planes).code(), span(0, 63)) == 12_224
+  expect instructions(tighten(from_lines(planes), usual).code, span(0, 63)) == 12_544
   expect instructions(for_rows(green, 20, 120).code, span(20, 120)) <= 17_362
-  expect instructions(tighten(row_loop(green), usual).code, span(20, 120)) == 18_688
+  expect instructions(tighten(from_lines(green), usual).code, span(20, 120)) == 18_688
 }
 
 test "code for empty rows still handles a long one" {
   code = for_rows(planes, 0, 0).code
   expect instructions(code, [0]) <= 2
-  expect compare(row_loop(planes), code, row_registers(16, 640), 640) == :same
+  expect compare(from_lines(planes), code, row_registers(16, 640), 640) == :same
 }
 
 test "one pixel doesn't pay for a long setup" {
   limits = Limits { ..usual, registers: 64 }
   start = row_registers(limits.registers, 0)
   expect instructions(for_rows(column, 1, 1, limits).code, [1], start) <= 7
-  expect instructions(tighten(row_loop(column), limits).code, [1], start) == 41
+  expect instructions(tighten(from_lines(column), limits).code, [1], start) == 41
 }
 
 test "a row's length is its number of iterations, and not its limit" {
-  expect instructions(for_rows(pairs, 31, 31).code, [62]) <= 71
-  expect instructions(row_loop(pairs).code(), [62]) == 126
-  expect instructions(tighten(row_loop(pairs), usual).code, [62]) == 161
+  expect instructions(for_rows(every_other, 31, 31).code, [62]) <= 71
+  expect instructions(from_lines(every_other).code(), [62]) == 126
+  expect instructions(tighten(from_lines(every_other), usual).code, [62]) == 161
 }
 
 test "a long row is as fast as it is with no lengths" {
@@ -60,9 +53,9 @@ test "a long row is as fast as it is with no lengths" {
 }
 
 test "short lengths are no promise that a pointer won't come full circle" {
-  tightened = for_rows(alpha, 0, 100)
+  tightened = for_rows(opaque, 0, 100)
   expect tightened.exit_test == :pointers_might_wrap
-  expect compare(row_loop(alpha), tightened.code, row_registers(16, 20_000), 20_000) == :same
+  expect compare(from_lines(opaque), tightened.code, row_registers(16, 20_000), 20_000) == :same
 }
 
 test "the widest range is accepted, and a shortest above the longest is refused" {
@@ -99,7 +92,7 @@ test "a higher cap costs no more than the usual one, or than no lengths" {
   (shortest, longest) = each((Word(0), Word(63)), (99, 101), (600, 700))
   found = instructions(for_rows(green, shortest, longest, limits).code, span(shortest, longest))
   expect found <= instructions(for_rows(green, shortest, longest).code, span(shortest, longest))
-  expect found <= instructions(tighten(row_loop(green), limits).code, span(shortest, longest))
+  expect found <= instructions(tighten(from_lines(green), limits).code, span(shortest, longest))
 }
 
 test "a shorter setup doesn't buy a slower trip" {

@@ -8,11 +8,11 @@ import ./model { compare }
 import ./rows { checked, first_line, from_lines, instructions, registers_for, usual }
 
 // Both count down past 0.
-const mirror = "mov r5, 0 / sub r2, r1, 1 / while r2 < r1 / ldb r3, [r2 + r5] / shr r4, r5, 1 / mul r4, r4, 3 / add r4, r4, r6 / stb [r4 + 1], r3 / add r5, r5, 2 / sub r2, r2, 1 / end"
+const spread = "mov r5, 0 / sub r2, r1, 1 / while r2 < r1 / ldb r3, [r2 + r5] / shr r4, r5, 1 / mul r4, r4, 3 / add r4, r4, r6 / stb [r4 + 1], r3 / add r5, r5, 2 / sub r2, r2, 1 / end"
 const halves = "shl r1, r1, 1 / sub r2, r1, 2 / while r2 < r1 / shr r3, r2, 1 / mul r3, r3, 3 / ldb r3, [r0 + r3] / add r4, r4, r3 / sub r2, r2, 2 / end keep r4"
 
 test "a loop that ends by wrapping gets no slower, and runs at the pace that's reported" {
-  (text, most_for_640, most_for_6400) = each((mirror, 5123, 51_203), (halves, 3843, 38_403))
+  (text, most_for_640, most_for_6400) = each((spread, 5123, 51_203), (halves, 3843, 38_403))
   tightened = checked(text)
   expect compare(from_lines(text), tightened.code, registers_for(6400), 6400) == :same
 

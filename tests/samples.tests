@@ -82,3 +82,14 @@ pub const centroid = """
   """
 
 pub const all: List<Text> = [ripeness, opaque, brightest, edges, histogram, centroid]
+
+// The rest are for `rows.from_lines`, and aren't among `all`.
+
+// Adds up the green bytes of RGB pixels.
+pub const green = "mov r2, 0 / while r2 < r1 / mul r3, r2, 3 / add r3, r3, r0 / ldb r3, [r3 + 1] / add r4, r4, r3 / add r2, r2, 1 / end keep r4"
+
+// Writes one plane less another to the row at r6.
+pub const planes = "mov r2, 0 / while r2 < r1 / ldb r3, [r0 + r2] / ldb r4, [r5 + r2] / subs r3, r3, r4 / stb [r6 + r2], r3 / add r2, r2, 1 / end"
+
+// Adds up each pixel's Y less the V that it shares with its neighbor.
+pub const yuyv = "mov r2, 0 / while r2 < r1 / shl r3, r2, 1 / ldb r4, [r0 + r3] / shr r3, r2, 1 / shl r3, r3, 2 / add r3, r3, r0 / ldb r5, [r3 + 3] / subs r4, r4, r5 / add r6, r6, r4 / add r2, r2, 1 / end keep r6"
