@@ -3,7 +3,7 @@ import ./assembly { parse }
 import ./isa { Word }
 import ./tests/trials { Trial }
 import ./tests/model { compare, row_registers }
-import ./tests/random_loops { Maker }
+import ./tests/maker { Maker }
 import ./tests/rows { instructions }
 import ./tests/samples
 

@@ -1,7 +1,7 @@
 import random
 import ../machine { Machine }
 import ../tests/model { Cost }
-import ../tests/random_loops { Maker }
+import ../tests/maker { Maker }
 import ../tighten { Limits, tighten }
 import ./helpers { parse_checked }
 

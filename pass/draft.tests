@@ -1,5 +1,5 @@
 import ../assembly { parse }
-import ../tests/random_loops { Maker }
+import ../tests/maker { Maker }
 import ./plan
 import ./rewrite
 import ./trips { Copies }

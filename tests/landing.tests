@@ -2,7 +2,7 @@
 
 import random
 import ../isa { Loop, Operand, Word }
-import ../tighten { Limits, RowLengths, tighten }
+import ../tighten { RowLengths, tighten }
 import ./model { row_registers }
 import ./rows { checked, from_lines, instructions, usual }
 import ./trials { Trial }
@@ -141,10 +141,6 @@ test "after any setup, neither the loop nor the code for no lengths costs less" 
   var rng = random.new(seed)
   for _ in 0..3 {
     trial = Drawn.new(edit rng).trial(edit rng) else continue
-    found = trial.cost(tighten(trial.source, usual, trial.lengths).code)
-    expect found <= trial.cost(trial.source.code())
-    for copies in 1..=usual.copies {
-      expect found <= trial.cost(tighten(trial.source, Limits { ..usual, copies }).code)
-    }
+    trial.check_promises()
   }
 }

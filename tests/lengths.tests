@@ -1,11 +1,13 @@
 // Given row lengths, the pass returns the cheapest code for them.
 
+import random
 import ../assembly { parse }
 import ../isa { Word }
 import ../tighten { Limits, RowLengths, ShortestAboveLongest, Tightened, tighten }
 import ./model { compare, row_registers }
 import ./rows { from_lines, instructions, span, usual }
 import ./samples { green, opaque, planes }
+import ./trials { Trial }
 
 const column = "mov r2, 0 / while r2 < r1 / mul r3, r2, r7 / ldb r3, [r0 + r3] / max r4, r4, r3 / add r2, r2, 1 / end keep r4"
 
@@ -101,4 +103,18 @@ test "a shorter setup doesn't buy a slower trip" {
     "mov r7, 1 / while r2 <= r1 / mul r3, r2, 2 / stb [r3 + r2], r3 / add r2, r2, 1 / end"
   )
   expect tighten(source, Limits { ..usual, copies: 1 }, RowLengths(0, 0)).code == source.code()
+}
+
+test "neither the loop nor the code for no lengths, at any cap, costs less" (seed: u64) {
+  set_time_limit(120s)
+  var rng = random.new(seed)
+  for _ in 0..3 { Trial.draw(edit rng).check_promises() }
+}
+
+test "with an alignment too, neither of those costs less" (seed: u64) {
+  set_time_limit(120s)
+  var rng = random.new(seed)
+  var trial = Trial.draw(edit rng)
+  trial.limits.alignment = 2 + rng.below(15)
+  trial.check_promises()
 }

@@ -80,27 +80,11 @@ fn search_rows(source: Loop) -> Map<Int, Word> {
 
 pub fn Trial.cost(self, code: Code) -> Int { instructions(code, @rows, row_registers(16, 0)) }
 
-test "neither the loop nor the code for no lengths, at any cap, costs less" (seed: u64) {
-  set_time_limit(120s)
-  var rng = random.new(seed)
-  for _ in 0..3 {
-    trial = Trial.draw(edit rng)
-    found = trial.cost(tighten(trial.source, trial.limits, trial.lengths).code)
-    expect found <= trial.cost(trial.source.code())
-    for copies in 1..=trial.limits.copies {
-      expect found <= trial.cost(tighten(trial.source, Limits { ..trial.limits, copies }).code)
-    }
-  }
-}
-
-test "with an alignment too, neither of those costs less" (seed: u64) {
-  set_time_limit(120s)
-  var rng = random.new(seed)
-  trial = Trial.draw(edit rng)
-  limits = Limits { ..trial.limits, alignment: 2 + rng.below(15) }
-  found = trial.cost(tighten(trial.source, limits, trial.lengths).code)
-  expect found <= trial.cost(trial.source.code())
-  for copies in 1..=limits.copies {
-    expect found <= trial.cost(tighten(trial.source, Limits { ..limits, copies }).code)
+// Neither the loop nor the code for no lengths, at any cap, may cost less than the code for these.
+pub fn Trial.check_promises(self) {
+  found = @cost(tighten(@source, @limits, @lengths).code)
+  expect found <= @cost(@source.code())
+  for copies in 1..=@limits.copies {
+    expect found <= @cost(tighten(@source, Limits { ..@limits, copies }).code)
   }
 }
