@@ -202,6 +202,51 @@ test "an address's formula can be as deep as the limit on its size, or deeper" {
   expect compare(source, code, [7, 40, 0, 0, 0, 0, 0, 0], 40) == :same
 }
 
+// Puts in one line of filler at a time, and renumbers every branch.
+fn aligned_by_hand(code: Code, alignment: LoopAlignment) -> Code {
+  var lines = code.lines
+  loop {
+    entry = lines.find_where(line => line is :branch(_, _)) else panic("the code has a loop")
+    if (entry + 1) % alignment == 0 { return Code { lines } }
+    lines = lines.map(line => if line is :branch(test, to) { :branch(test, to + 1) } else { line })
+    lines.insert(entry, :run(:move(0, :register(0))))
+  }
+}
+
+// The loop as it stands, and every form that keeps up with it, if they fit once they're aligned.
+// `most` gives the most copies to list for a plan.
+fn every_form(
+  source: Loop,
+  limits: Limits,
+  most: fn(Analysis, Plan, Limits) -> CopyCount,
+) -> List<Tightened> {
+  if source.missing_register(limits.registers) is not none { panic("the loop fits its limits") }
+  unaligned = Limits { ..limits, alignment: 1 }
+  analysis = plan.analyze(source, limits.registers)
+  var forms: List<Tightened> = [as_it_stands(source, unaligned) else panic("the loop fits")]
+  for chosen in analysis.plans(limits.registers) + analysis.grouped_plans(limits.registers) {
+    for copies in 1..=most(analysis, chosen, limits) {
+      if copies % chosen.group_size() != 0 { continue }
+      forms.push(attempt(analysis, chosen, Copies(copies), unaligned) else continue)
+    }
+  }
+
+  forms
+    .map(form => Tightened { ..form, code: aligned_by_hand(form.code, limits.alignment) })
+    .filter(form => form.code.lines.size <= limits.size)
+    .filter(form => form.trip_size <= (source.body.size + 1) * form.copies)
+}
+
+// Unlike `most_copies`, this goes past the longest row.
+fn up_to_cap(_analysis: Analysis, chosen: Plan, limits: Limits) -> CopyCount {
+  if chosen.driver is none { 1 } else { limits.copies }
+}
+
+// The lowest should win.
+fn Trial.rank(self, form: Tightened) -> (Int, Size, Size) {
+  (@cost(form.code), form.code.lines.size, form.copies)
+}
+
 test "lengths get the cheapest form, then the shortest, then the one with fewest copies" (
   seed: u64,
 ) {
@@ -210,19 +255,8 @@ test "lengths get the cheapest form, then the shortest, then the one with fewest
   for _ in 0..3 {
     trial = Trial.draw(edit rng)
     Trial { source, limits, lengths, .. } = trial
-    analysis = plan.analyze(source, limits.registers)
-    var ranks: List<(Int, Int, Int)> = [(trial.cost(source.code()), source.code().lines.size, 1)]
-    for chosen in analysis.plans(limits.registers) + analysis.grouped_plans(limits.registers) {
-      for copies in 1..=if chosen.driver is none { 1 } else { limits.copies } {
-        if copies % chosen.group_size() != 0 { continue }
-        form = attempt(analysis, chosen, Copies(copies), limits) else continue
-        if form.trip_size > (source.body.size + 1) * copies { continue }
-        ranks.push((trial.cost(form.code), form.code.lines.size, copies))
-      }
-    }
-
-    found = tighten(source, limits, lengths)
-    expect ranks.min() == (trial.cost(found.code), found.code.lines.size, found.copies)
+    ranks = every_form(source, limits, up_to_cap).map(form => trial.rank(form))
+    expect ranks.min() == trial.rank(tighten(source, limits, lengths))
   }
 }
 
@@ -236,35 +270,6 @@ test "groups never make a loop run more instructions" (seed: u64) {
   expect trial.cost(tighten(source, limits, lengths).code) <= trial.cost(ungrouped.code)
 }
 
-// Puts in one line of filler at a time, and renumbers every branch.
-fn aligned_by_hand(code: Code, alignment: LoopAlignment) -> Code {
-  var lines = code.lines
-  loop {
-    entry = lines.find_where(line => line is :branch(_, _)) else panic("the code has a loop")
-    if (entry + 1) % alignment == 0 { return Code { lines } }
-    lines = lines.map(line => if line is :branch(test, to) { :branch(test, to + 1) } else { line })
-    lines.insert(entry, :run(:move(0, :register(0))))
-  }
-}
-
-// The loop as it stands, and every form that keeps up with it, if they fit once they're aligned.
-fn aligned_forms(source: Loop, limits: Limits) -> List<Tightened> {
-  if source.missing_register(limits.registers) is not none { panic("the loop fits its limits") }
-  unaligned = Limits { ..limits, alignment: 1 }
-  analysis = plan.analyze(source, limits.registers)
-  var forms: List<Tightened> = [as_it_stands(source, unaligned) else panic("the loop fits")]
-  for chosen in analysis.plans(limits.registers) + analysis.grouped_plans(limits.registers) {
-    for copies in 1..=min(limits.copies, most_copies(analysis, chosen, limits)) {
-      if copies % chosen.group_size() != 0 { continue }
-      forms.push(attempt(analysis, chosen, Copies(copies), unaligned) else continue)
-    }
-  }
-
-  forms
-    .map(form => Tightened { ..form, code: aligned_by_hand(form.code, limits.alignment) })
-    .filter(form => form.code.lines.size <= limits.size and form.keeps_up_with(source))
-}
-
 test "lengths get the cheapest form with its filler, unless the loop is cheaper with none" (
   seed: u64,
 ) {
@@ -273,9 +278,9 @@ test "lengths get the cheapest form with its filler, unless the loop is cheaper 
   trial = Trial.draw(edit rng)
   limits = Limits { ..trial.limits, alignment: 2 + rng.below(15) }
   plain = trial.source.code()
-  best = aligned_forms(trial.source, limits)
+  best = every_form(trial.source, limits, most_copies)
     .filter(form => trial.cost(form.code) <= trial.cost(plain))
-    .min_by(form => (trial.cost(form.code), form.code.lines.size, form.copies))
+    .min_by(form => trial.rank(form))
   expect tighten(trial.source, limits, trial.lengths).code == (best?.code else plain)
 }
 
@@ -290,7 +295,7 @@ test "with no lengths, a loop is left unaligned only if no aligned form fits" (s
       alignment: 2 + rng.below(15),
     }
 
-    forms = aligned_forms(source, limits)
+    forms = every_form(source, limits, most_copies)
     found = tighten(source, limits)
     expect if forms.is_empty() { found.code == source.code() } else { forms.has(found) }
   }
