@@ -4,7 +4,7 @@ import ./isa { Word }
 import ./tests/trials { Trial }
 import ./tests/model { compare, row_registers }
 import ./tests/maker { Maker }
-import ./tests/rows { instructions }
+import ./tests/rows { checked, from_lines, instructions, usual }
 import ./tests/samples
 
 const roomy = Limits { registers: 16, size: 48 }
@@ -103,11 +103,37 @@ test "a loop with nothing to gain comes back as it was" {
   expect tighten(source, roomy).code == source.code()
 }
 
+test "such a loop keeps even the arithmetic that nothing reads" {
+  text = "mov r3, 1 / while r3 != 0 / mul r9, r2, 3 / ldb r3, [r2 + r8] / add r2, r2, 1 / add r8, r8, 3 / end keep r2, r8"
+  tightened = checked(text)
+  expect tightened.code == from_lines(text).code() and tightened.code.lines.size == 7
+  expect (tightened.exit_test, tightened.copies, tightened.trip_size) == (:loop_unchanged, 1, 5)
+}
+
 test "a loop that can't fit is refused" {
   source = parse(samples.ripeness)
   expect tighten(source, Limits { registers: 6, size: 48 }) fails :no_such_register(6)
   expect tighten(Loop { ..source, keep: [16] }, roomy) fails :no_such_register(16)
   expect tighten(source, Limits { registers: 16, size: each(0, 5) }) fails :too_large
+}
+
+fn refusal(limits: Limits, lengths: (Word, Word)? = none) -> Text {
+  {
+    expected = if lengths is some((low, high)) { some(RowLengths(low, high)) } else { none }
+    _ = tighten(from_lines(samples.every_other), limits, expected)
+  } catch e {
+    return "{e}"
+  }
+
+  panic("the call is refused")
+}
+
+test "a refusal says what's wrong" {
+  expect refusal(Limits { ..usual, registers: 4 })
+    == "the loop names r4, which is past the register count"
+  expect refusal(Limits { ..usual, size: 3 })
+    == "the loop is over the size limit, even when it's tightened"
+  expect refusal(usual, (64, 63)) == "the shortest row, 64, is above the longest, 63"
 }
 
 fn exit_test_of(text: Str) -> ExitTest { tighten(parse(text), roomy).exit_test }

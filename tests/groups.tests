@@ -131,3 +131,20 @@ test "fewer groups are used if sharing a pointer makes them faster" {
   expect (apart.copies, apart.trip_size) == (32, 102)
   expect (shared.copies, shared.trip_size) == (28, 89)
 }
+
+test "a counter that's cleared by xor has no known start" {
+  (start, trip_size, for_640) = each(("mov r2, 0", 67, 1346), ("xor r2, r2, r2", 129, 2588))
+  tightened = checked(
+    "{start} / while r2 < r1 / shr r3, r2, 3 / ldb r3, [r0 + r3] / add r4, r4, r3 / add r2, r2, 1 / end keep r4"
+  )
+  expect (tightened.copies, tightened.trip_size) == (32, trip_size)
+  expect instructions(tightened.code, [640]) == for_640
+}
+
+test "a group of more than 32 pixels loses the smaller groups too" {
+  (bits, trip_size) = each((5, 132), (6, 225))
+  tightened = checked(
+    "mov r2, 0 / while r2 < r1 / shr r3, r2, 1 / ldb r3, [r0 + r3] / add r4, r4, r3 / shr r3, r2, {bits} / ldb r3, [r0 + r3] / add r4, r4, r3 / add r2, r2, 1 / end keep r4"
+  )
+  expect (tightened.copies, tightened.trip_size) == (32, trip_size)
+}

@@ -5,14 +5,11 @@ import ../assembly { parse }
 import ../isa { Word }
 import ../tighten { Limits, RowLengths, ShortestAboveLongest, Tightened, tighten }
 import ./model { compare, row_registers }
-import ./rows { from_lines, instructions, span, usual }
-import ./samples { green, opaque, planes }
+import ./rows { checked, from_lines, instructions, span, usual }
+import ./samples { every_other, green, opaque, planes }
 import ./trials { Trial }
 
 const column = "mov r2, 0 / while r2 < r1 / mul r3, r2, r7 / ldb r3, [r0 + r3] / max r4, r4, r3 / add r2, r2, 1 / end keep r4"
-
-const every_other =
-  "mov r2, 0 / while r2 < r1 / ldb r3, [r0 + r2] / add r4, r4, r3 / add r2, r2, 2 / end keep r4"
 
 fn for_rows(text: Str, shortest: Word, longest: Word, limits: Limits = usual) -> Tightened {
   tighten(from_lines(text), limits, RowLengths(shortest, longest))
@@ -48,6 +45,13 @@ test "a row's length is its number of iterations, and not its limit" {
   expect instructions(for_rows(every_other, 31, 31).code, [62]) <= 71
   expect instructions(from_lines(every_other).code(), [62]) == 126
   expect instructions(tighten(from_lines(every_other), usual).code, [62]) == 161
+}
+
+test "of two rows of one length, the pass goes by the one that lands on its limit" {
+  tightened = checked(every_other, lengths: RowLengths(32, 32))
+  expect (tightened.copies, tightened.trip_size) == (32, 67)
+  expect instructions(tightened.code, [64]) == 73
+  expect instructions(tightened.code, [63]) == 166
 }
 
 test "a long row is as fast as it is with no lengths" {

@@ -21,6 +21,15 @@ test "a loop that ends by wrapping gets no slower, and runs at the pace that's r
   expect (F64(long - short) / 5760.0 - tightened.instructions_per_pixel()).abs() <= 0.05
 }
 
+test "such a loop still gets a stepping pointer" {
+  text = "sub r2, r1, 1 / while r2 < r1 / mul r3, r2, 3 / add r3, r3, r0 / ldb r3, [r3 + 1] / add r4, r4, r3 / sub r2, r2, 1 / end keep r4"
+  tightened = checked(text)
+  expect (tightened.copies, tightened.trip_size, tightened.code.lines.size) == (1, 5, 10)
+  expect tightened.exit_test == :counter_might_wrap
+  expect instructions(tightened.code, [640]) == 3205
+  expect instructions(from_lines(text).code(), [640]) == 3842
+}
+
 test "such a loop is aligned where it does its pixels" {
   code = checked(halves, Limits { ..usual, alignment: 8 }).code
   expect instructions(code, [640]) <= 3848

@@ -93,3 +93,7 @@ pub const planes = "mov r2, 0 / while r2 < r1 / ldb r3, [r0 + r2] / ldb r4, [r5 
 
 // Adds up each pixel's Y less the V that it shares with its neighbor.
 pub const yuyv = "mov r2, 0 / while r2 < r1 / shl r3, r2, 1 / ldb r4, [r0 + r3] / shr r3, r2, 1 / shl r3, r3, 2 / add r3, r3, r0 / ldb r5, [r3 + 3] / subs r4, r4, r5 / add r6, r6, r4 / add r2, r2, 1 / end keep r6"
+
+// Its counter steps over an odd limit.
+pub const every_other =
+  "mov r2, 0 / while r2 < r1 / ldb r3, [r0 + r2] / add r4, r4, r3 / add r2, r2, 2 / end keep r4"
