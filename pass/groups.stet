@@ -3,12 +3,12 @@
 
 import ../behavior { Count, Registers, State }
 import ../isa { Instruction, Register, Word }
-import ./alignment { Alignment }
 import ./bounds { Bounds }
 import ./formula { Formula }
-import ./grouped { Divisor, Index, Line }
 import ./low_bits { LowBits }
 import ./plan { Analysis }
+import ./residue { Residue }
+import ./splitting { Divisor, Index, Linear }
 import ./steady { Steady, Values }
 import ./trips { Sweep, Trips }
 import ./work { Work }
@@ -20,10 +20,10 @@ const max_size = 32
 pub type GroupSize = Word where 1 <= it <= max_size
 
 // How a row is cut into groups. The first group begins at the row's first pixel, wherever that is.
-pub data Grid { size: GroupSize, alignments: List<Alignment> }
+pub data Grid { size: GroupSize, residues: List<Residue> }
 
 pub spec fn Grid.holds(self, base: Registers) -> Bool {
-  every aligned in @alignments { aligned.holds(base, @size) }
+  every residue in @residues { residue.holds(base, @size) }
 }
 
 // The work is for all the pixels of a group, and its values advance once for each group.
@@ -61,7 +61,7 @@ pub fn find(analysis: Analysis, most: Word) -> Groups? {
 
   grid = Grid {
     size,
-    alignments: analysis.counters.values().filter_map(value => Alignment.of(value, known, size)),
+    residues: analysis.counters.values().filter_map(value => Residue.of(value, known, size)),
   }
 
   top = try grid.at_top(analysis, counted, most)
@@ -91,7 +91,7 @@ fn size_for(analysis: Analysis, known: [LowBits]) -> GroupSize? {
   var size: GroupSize? = none
   for action in analysis.work.actions {
     :compute(op, _, :steady(a), :steady(b)) = action else continue
-    (split, number) = grouped.as_split(op, a, b) else continue
+    (split, number) = splitting.as_split(op, a, b) else continue
     step = number.signed_step() else continue
     if not has_known_remainder(number, split.divisor, analysis.counters, known) { continue }
     period = split.divisor / step.gcd(split.divisor)
@@ -112,7 +112,7 @@ fn has_known_remainder(
   term = number.start.terms.first() else return true
   term.atom is :register(register)
     and counters.get(register) is some(counter)
-    and Line.between(counter, number) is not none
+    and Linear.between(counter, number) is not none
     and known.get(register) is some(LowBits { count, .. })
     and count > 0
     and Int(i16.wrap(term.coefficient)) * (1 << count) % divisor == 0
@@ -127,12 +127,12 @@ pub fn Grid.per_group(self, value: Steady) -> Steady {
   }
 
   var start = value.start
-  for aligned in @alignments {
+  for residue in @residues {
     invariant every base: Registers {
       if @holds(base) { start.value(base) == value.start.value(base) }
     }
 
-    start = aligned.restate(start)
+    start = residue.restate(start)
   }
 
   Steady { start, step: value.step.scaled(@size) }
@@ -165,7 +165,7 @@ fn Grid.at_top(self, analysis: Analysis, counted: Trips, most: Word) -> Values? 
   }
 
   each_pixel = steady.at_top(analysis.source.body, known)
-  others = @alignments.map(aligned => aligned.index(@size, last, known, counted.sweep))
+  others = @residues.map(residue => residue.index(@size, last, known, counted.sweep))
   top = Values {
     registers: each_pixel.registers.map(value => some(@per_group(try value))),
     indexes: [from_zero] + others,

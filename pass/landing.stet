@@ -24,7 +24,7 @@ pub fn uncounted(course: Course, lengths: Bounds, setup: [Instruction]) -> List<
   if course.goal == :meet or lengths.low > lengths.high { return [] }
   var search = Search {
     lengths,
-    best: List<Row?>.filled(Int(lengths.high) + 1, none),
+    best: List<Landing?>.filled(Int(lengths.high) + 1, none),
     unsettled: Int(lengths.high) - lengths.low + 1,
   }
 
@@ -36,16 +36,16 @@ pub fn uncounted(course: Course, lengths: Bounds, setup: [Instruction]) -> List<
   )
 }
 
-// `wraps` is whether the setup's multiples have to wrap to give it.
-data Row { wraps: Bool, is_counted: Bool }
+// How one row ends. `wraps` is whether the setup's multiples have to wrap to give that row.
+data Landing { wraps: Bool, is_counted: Bool }
 
 // The higher wins. Under `reach_next`, whole strides are the furthest from landing.
-fn Row.rank(self, course: Course) -> (Bool, Bool) {
+fn Landing.rank(self, course: Course) -> (Bool, Bool) {
   (not @wraps, @is_counted == (course.goal == :reach))
 }
 
 // The best row so far for each length, and the number of lengths that could still get a better one.
-type Search { lengths: Bounds, best: List<Row?>, unsettled: Size, tries_left: Size = max_tries }
+type Search { lengths: Bounds, best: List<Landing?>, unsettled: Size, tries_left: Size = max_tries }
   where best.size == Int(lengths.high) + 1
 
 fn Search.try_all(edit self, course: Course, after: Values) {
@@ -109,10 +109,10 @@ fn Search.try_one(edit self, course: Course, inputs: Inputs) {
   travel = length * course.stride
   if travel > inputs.evaluate(course.headroom).0 { return }
 
-  row = Row { wraps, is_counted: travel == distance }
-  if @best[length] is some(known) and known.rank(course) >= row.rank(course) { return }
-  @best[length] = row
-  if row.rank(course) == (true, true) { @unsettled -= 1 }
+  found = Landing { wraps, is_counted: travel == distance }
+  if @best[length] is some(known) and known.rank(course) >= found.rank(course) { return }
+  @best[length] = found
+  if found.rank(course) == (true, true) { @unsettled -= 1 }
 }
 
 // The input that's `swept` has this value, and every other is `held`.

@@ -4,7 +4,7 @@ import ../behavior { Count, Registers, State }
 import ../isa { Instruction, Line, Op, Operand, Register, Word }
 import ./bounds { Bounds }
 import ./formula { Formula, RealRegister, agree_unless }
-import ./grouped { Index }
+import ./splitting { Index }
 
 part proofs/steady
 
@@ -131,7 +131,7 @@ pub fn Values.of_operation(self, op: Op, a: Operand, b: Operand) -> Steady? {
   }
 
   (left, right) = (try @of(a), try @of(b))
-  value = try (Steady.apply(op, left, right) else grouped.apply(op, left, right, @indexes))
+  value = try (Steady.apply(op, left, right) else splitting.apply(op, left, right, @indexes))
 
   // A larger value is left for the body to compute, as if it weren't steady.
   if Int(value.start.size()) + value.step.size() <= formula.max_size { value } else { none }

@@ -84,10 +84,10 @@ fn value_of(operand: Operand, registers: [Word]) -> Word {
 }
 
 // A short row, and how far its counter comes from landing on its limit.
-data Row { r1: Word, length: Int, miss: Int }
+data ShortRow { r1: Word, length: Int, miss: Int }
 
 // Returns none if the row is long, or its counter wraps.
-fn Drawn.row(self, r1: Word) -> Row? {
+fn Drawn.row(self, r1: Word) -> ShortRow? {
   var registers = row_registers(8, r1)
   for instruction in @source.setup {
     match instruction {
@@ -104,7 +104,7 @@ fn Drawn.row(self, r1: Word) -> Row? {
   for length in 0..=40 {
     if not relation.holds(counter, limit) {
       landing = if relation.holds(limit, limit) { counter - @step } else { Int(counter) }
-      return Row { r1, length, miss: (landing - limit).abs() }
+      return ShortRow { r1, length, miss: (landing - limit).abs() }
     }
 
     counter = try Word.of(counter + @step)
@@ -115,7 +115,7 @@ fn Drawn.row(self, r1: Word) -> Row? {
 
 // Takes a few neighboring lengths, and the row of each that comes nearest to landing.
 fn Drawn.trial(self, edit rng: random.Rng) -> Trial? {
-  var nearest = Map<Int, Row>()
+  var nearest = Map<Int, ShortRow>()
   for r1 in Word(0)..1000 {
     row = @row(r1) else continue
     if nearest.get(row.length) is some(known) and known.miss <= row.miss { continue }

@@ -1,6 +1,6 @@
-// The arithmetic behind splitting a line.
+// The arithmetic behind splitting a linear function.
 
-part of grouped
+part of splitting
 
 proof fn masks_divide(power: Word, number: Word) {
   require is_power_of_two(power)
@@ -17,7 +17,7 @@ proof fn divides_as(number: Int, divisor: Divisor, quotient: Int, remainder: Int
   claim number / divisor == quotient and number % divisor == remainder
 }
 
-proof fn Line.is_exactly(self, slope: Int, intercept: Int, x: Word) {
+proof fn Linear.is_exactly(self, slope: Int, intercept: Int, x: Word) {
   require @factor == Word.wrap(slope) and @offset == Word.wrap(intercept)
   require 0 <= slope * x + intercept < words
   claim @at(x) == slope * x + intercept

@@ -7,7 +7,7 @@ import ./bounds { Bounds }
 import ./formula { Formula }
 import ./steady { Steady }
 
-part proofs/grouped
+part proofs/splitting
 
 const words = 0x1_0000
 
@@ -88,19 +88,19 @@ pub fn apply(op: Op, a: Steady, b: Steady, indexes: [Index]) -> Steady? {
 
   (split, number) = try as_split(op, a, b)
   for index in indexes {
-    line = Line.between(index.value, number) else continue
-    if line.split(split, index.range) is some(found) { return found.of(index.value) }
+    linear = Linear.between(index.value, number) else continue
+    if linear.split(split, index.range) is some(found) { return found.of(index.value) }
   }
 
   none
 }
 
-// Takes x to factor * x + offset.
-pub data Line { factor: Word, offset: Word }
+// The function that takes x to factor * x + offset.
+pub data Linear { factor: Word, offset: Word }
 
-pub spec fn Line.at(self, x: Word) -> Word { @factor *% x +% @offset }
+pub spec fn Linear.at(self, x: Word) -> Word { @factor *% x +% @offset }
 
-pub fn Line.of(self, x: Steady) -> Steady {
+pub fn Linear.of(self, x: Steady) -> Steady {
   claim every base: Registers {
     every k: Word { result.at(base, k) == @at(x.at(base, k)) }
   }
@@ -111,23 +111,23 @@ pub fn Line.of(self, x: Steady) -> Steady {
   }
 }
 
-// Finds the line that takes x to y, if x either starts at an atom or counts up from 0 by 1.
-pub fn Line.between(x: Steady, y: Steady) -> Line? {
+// Finds the function that takes x to y, if x either starts at an atom or counts up from 0 by 1.
+pub fn Linear.between(x: Steady, y: Steady) -> Linear? {
   claim every base: Registers {
     every k: Word {
-      if result is some(line) { y.at(base, k) == line.at(x.at(base, k)) }
+      if result is some(linear) { y.at(base, k) == linear.at(x.at(base, k)) }
     }
   }
 
   factor = y.start.terms.first()?.coefficient else y.step.constant
-  line = Line { factor, offset: y.start.constant }
-  if line.of(x) == y { line } else { none }
+  linear = Linear { factor, offset: y.start.constant }
+  if linear.of(x) == y { linear } else { none }
 }
 
-// The line that gives the split of this one's result, for any x in the range.
-fn Line.split(self, split: Split, range: Bounds) -> Line? {
+// The function that gives the split of this one's result, for any x in the range.
+fn Linear.split(self, split: Split, range: Bounds) -> Linear? {
   claim every x: Word {
-    if result is some(line) and range.has(x) { line.at(x) == split.of(@at(x)) }
+    if result is some(linear) and range.has(x) { linear.at(x) == split.of(@at(x)) }
   }
 
   if split.kept == :quotient { return @divided(split.divisor, range) }
@@ -138,16 +138,16 @@ fn Line.split(self, split: Split, range: Bounds) -> Line? {
   prove every x: Word { @at(x) % split.divisor == remainder }
 
   if split.kept == :remainder {
-    Line { factor: 0, offset: remainder }
+    Linear { factor: 0, offset: remainder }
   } else {
-    Line { ..self, offset: @offset - remainder }
+    Linear { ..self, offset: @offset - remainder }
   }
 }
 
-// Returns none if the line wraps within the range, since its quotient would jump there.
-fn Line.divided(self, divisor: Divisor, range: Bounds) -> Line? {
+// Returns none if the function wraps within the range, since its quotient would jump there.
+fn Linear.divided(self, divisor: Divisor, range: Bounds) -> Linear? {
   claim every x: Word {
-    if result is some(line) and range.has(x) { line.at(x) == @at(x) / divisor }
+    if result is some(linear) and range.has(x) { linear.at(x) == @at(x) / divisor }
   }
 
   slope = Int(i16.wrap(@factor))
@@ -156,13 +156,13 @@ fn Line.divided(self, divisor: Divisor, range: Bounds) -> Line? {
   intercept = first - slope * range.low
   if not 0 <= slope * range.high + intercept < words { return none }
   (factor, offset) = (slope / divisor, intercept.floor_div(divisor))
-  line = Line { factor: Word.wrap(factor), offset: Word.wrap(offset) }
+  linear = Linear { factor: Word.wrap(factor), offset: Word.wrap(offset) }
   prove every x: Word {
-    if range.has(x) { line.at(x) == @at(x) / divisor }
+    if range.has(x) { linear.at(x) == @at(x) / divisor }
   } by {
     @is_exactly(slope, intercept, x)
     divides_as(@at(x), divisor, factor * x + offset, intercept - offset * divisor)
   }
 
-  line
+  linear
 }

@@ -1,6 +1,6 @@
-// Why an aligned counter's units stay in their range.
+// Why the units of a counter with a known residue stay in their range.
 
-part of alignment
+part of residue
 
 proof fn keeps_remainder(known: LowBits, value: Word, unit: Divisor) {
   require known.has(value) and (1 << min(known.count, 15)) % Int(unit) == 0
@@ -11,7 +11,7 @@ proof fn keeps_remainder(known: LowBits, value: Word, unit: Divisor) {
 }
 
 // The counter at a group's first pixel, if words didn't wrap.
-spec fn Alignment.reached(self, base: Registers, size: GroupSize, group: Word) -> Int {
+spec fn Residue.reached(self, base: Registers, size: GroupSize, group: Word) -> Int {
   base.get(@counter) + Int(@step) * size * group
 }
 

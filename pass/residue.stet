@@ -5,27 +5,27 @@ import ../behavior { Registers, State }
 import ../isa { Word }
 import ./bounds { Bounds }
 import ./formula { Formula, RealRegister }
-import ./grouped { Divisor, Index, Line }
 import ./groups { GroupSize }
 import ./low_bits { LowBits }
+import ./splitting { Divisor, Index, Linear }
 import ./steady { Steady }
 import ./trips { Sweep }
 
-part proofs/alignment
+part proofs/residue
 
 // At the first pixel of each group, the counter is `remainder` past a multiple of `unit`.
-pub data Alignment { counter: RealRegister, step: i16, unit: Divisor, remainder: Word }
+pub data Residue { counter: RealRegister, step: i16, unit: Divisor, remainder: Word }
 
-pub spec fn Alignment.starts_right(self, base: Registers) -> Bool {
+pub spec fn Residue.starts_right(self, base: Registers) -> Bool {
   base.get(@counter) % @unit == @remainder
 }
 
-pub spec fn Alignment.holds(self, base: Registers, size: GroupSize) -> Bool {
+pub spec fn Residue.holds(self, base: Registers, size: GroupSize) -> Bool {
   @starts_right(base) and Int(@step) * size % @unit == 0
 }
 
 // Returns none unless the value starts at a register with known low bits, and has a constant step.
-pub fn Alignment.of(value: Steady, known: [LowBits], size: GroupSize) -> Alignment? {
+pub fn Residue.of(value: Steady, known: [LowBits], size: GroupSize) -> Residue? {
   claim every base: Registers {
     if result is some(found) and low_bits.hold(known, base) { found.holds(base, size) }
   }
@@ -41,15 +41,15 @@ pub fn Alignment.of(value: Steady, known: [LowBits], size: GroupSize) -> Alignme
     keeps_remainder(known[counter], base.get(counter), unit)
   }
 
-  Alignment { counter, step: i16(step), unit, remainder: example % unit }
+  Residue { counter, step: i16(step), unit, remainder: example % unit }
 }
 
-fn Alignment.start(self) -> Formula { Formula.of_atom(:register(@counter)) }
+fn Residue.start(self) -> Formula { Formula.of_atom(:register(@counter)) }
 
-fn Alignment.units(self) -> Formula { Formula.apply(:div, @start(), Formula.of_word(@unit)) }
+fn Residue.units(self) -> Formula { Formula.apply(:div, @start(), Formula.of_word(@unit)) }
 
 // The same value, with the counter's start written in units.
-pub fn Alignment.restate(self, value: Formula) -> Formula {
+pub fn Residue.restate(self, value: Formula) -> Formula {
   claim every base: Registers {
     if @starts_right(base) { result.value(base) == value.value(base) }
   }
@@ -60,7 +60,7 @@ pub fn Alignment.restate(self, value: Formula) -> Formula {
 }
 
 // Numbers the groups by the counter's whole units. Its range covers the groups up to `last`.
-pub fn Alignment.index(self, size: GroupSize, last: Word, known: [Bounds], sweep: Sweep?) -> Index {
+pub fn Residue.index(self, size: GroupSize, last: Word, known: [Bounds], sweep: Sweep?) -> Index {
   claim every base: Registers {
     every group: Word {
       if @holds(base, size)
@@ -101,13 +101,7 @@ pub fn Alignment.index(self, size: GroupSize, last: Word, known: [Bounds], sweep
 }
 
 // The lowest and highest that the counter could be as a group begins, if words didn't wrap.
-fn Alignment.extent(
-  self,
-  size: GroupSize,
-  last: Word,
-  known: [Bounds],
-  sweep: Sweep?,
-) -> (Int, Int) {
+fn Residue.extent(self, size: GroupSize, last: Word, known: [Bounds], sweep: Sweep?) -> (Int, Int) {
   claim -(1 << 38) <= result.0 <= 1 << 38 and -(1 << 38) <= result.1 <= 1 << 38
   claim every base: Registers {
     every group: Word {
