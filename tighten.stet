@@ -5,11 +5,13 @@ pub module
 
 import ./behavior { State }
 import ./isa { Code, CodeSize, Loop, LoopAlignment, Register, RegisterCount, Word }
+import ./pass/analysis { Analysis, analyze }
 import ./pass/bounds { Bounds }
 import ./pass/cost { Rows }
 import ./pass/draft { Draft, While }
+import ./pass/dropped
 import ./pass/groups { GroupSize }
-import ./pass/plan { Analysis, Plan }
+import ./pass/plan { Plan }
 import ./pass/proofs/layout
 import ./pass/rewrite
 import ./pass/setup
@@ -110,7 +112,7 @@ pub fn tighten(source: Loop, limits: Limits, lengths: RowLengths? = none) -> Tig
 
   // Given lengths, its code costs no more than it does, by the pass's own estimate.
   claim if succeeds and fits(source.code(), limits) and lengths is some(expected) {
-    rows = expected.rows(plan.analyze(source, limits.registers))
+    rows = expected.rows(analyze(source, limits.registers))
     result.cost(rows) <= rows.cost(source.code(), 1)
   }
 
@@ -122,7 +124,7 @@ pub fn tighten(source: Loop, limits: Limits, lengths: RowLengths? = none) -> Tig
 
   // Groups never make the answer worse.
   claim if source.uses_only(limits.registers) {
-    analysis = plan.analyze(source, limits.registers)
+    analysis = analyze(source, limits.registers)
     rows = lengths?.rows(analysis)
     aligned = without_groups(analysis, limits, rows)
     if or_unaligned(aligned, source, limits, rows) is some(ungrouped) {
@@ -135,10 +137,10 @@ pub fn tighten(source: Loop, limits: Limits, lengths: RowLengths? = none) -> Tig
   }
 
   prove if fits(source.code(), limits) { has_room_for(source, limits) }
-  analysis = plan.analyze(source, limits.registers)
+  analysis = analyze(source, limits.registers)
   rows = lengths?.rows(analysis)
   ungrouped = without_groups(analysis, limits, rows)
-  aligned = best_of(analysis, analysis.grouped_plans(limits.registers), limits, rows, ungrouped)
+  aligned = best_of(analysis, plan.grouped(analysis, limits.registers), limits, rows, ungrouped)
   answer = or_unaligned(aligned, source, limits, rows) else fail :too_large
   prove if has_room_for(source, limits) and lengths is some(expected) {
     answer.cost(expected.rows(analysis)) <= expected.rows(analysis).cost(source.code(), 1)
@@ -160,7 +162,7 @@ fn without_groups(analysis: Analysis, limits: Limits, rows: Rows?) -> Tightened?
   claim is_acceptable(result, source, limits)
 
   unchanged = as_it_stands(analysis.source, limits)
-  best_of(analysis, analysis.plans(limits.registers), limits, rows, unchanged)
+  best_of(analysis, plan.ungrouped(analysis, limits.registers), limits, rows, unchanged)
 }
 
 // A loop that fits is never refused, and never made to cost more. If filler would do either, the
@@ -227,7 +229,7 @@ fn best_of(
   rows: Rows?,
   known: Tightened?,
 ) -> Tightened? {
-  proved require analysis.is_sound() and every chosen in plans { analysis.allows(chosen) }
+  proved require analysis.is_sound() and every chosen in plans { plan.allows(analysis, chosen) }
   proved require is_acceptable(known, analysis.source, limits)
   claim is_acceptable(result, analysis.source, limits)
   claim if known is some(earlier) { result is some(found) and found.is_no_worse(earlier, rows) }
@@ -315,7 +317,7 @@ fn cheapest(
   rows: Rows,
   known: Tightened?,
 ) -> Tightened? {
-  proved require analysis.is_sound() and every chosen in plans { analysis.allows(chosen) }
+  proved require analysis.is_sound() and every chosen in plans { plan.allows(analysis, chosen) }
   proved require is_acceptable(known, analysis.source, limits)
   claim is_acceptable(result, analysis.source, limits)
   claim if known is some(earlier) { result is some(found) and found.is_no_worse(earlier, rows) }
@@ -385,7 +387,7 @@ fn most_copies(analysis: Analysis, chosen: Plan, limits: Limits) -> CopyCount {
 // Finds the most copies that fit. Trying each of thousands would be too slow, so it starts with a
 // binary search. That begins at the top, which often fits.
 fn unroll(analysis: Analysis, chosen: Plan, limits: Limits) -> Tightened? {
-  proved require analysis.is_well_formed() and analysis.allows(chosen)
+  proved require analysis.is_well_formed() and plan.allows(analysis, chosen)
   proved require every start: State { analysis.is_true_of(start.run(analysis.source.setup)) }
   claim if result is some(found) { found.is_right(analysis.source, limits) }
 
@@ -431,7 +433,7 @@ fn unroll(analysis: Analysis, chosen: Plan, limits: Limits) -> Tightened? {
 fn attempt(analysis: Analysis, chosen: Plan, copies: Copies, limits: Limits) -> Tightened? {
   require copies <= limits.copies and (copies == 1 or chosen.driver is not none)
   require copies % chosen.group_size() == 0
-  proved require analysis.is_well_formed() and analysis.allows(chosen)
+  proved require analysis.is_well_formed() and plan.allows(analysis, chosen)
   proved require every start: State { analysis.is_true_of(start.run(analysis.source.setup)) }
   claim if result is some(found) { found.is_right(analysis.source, limits) }
 
@@ -455,7 +457,7 @@ fn attempt(analysis: Analysis, chosen: Plan, copies: Copies, limits: Limits) -> 
     code,
     copies,
     trip_size: fitted.loops[0].body.size + 1,
-    dropped_counters: analysis.dropped_counters(chosen),
+    dropped_counters: dropped.counters(analysis, chosen),
     exit_test: chosen.exit_test,
   }
 }

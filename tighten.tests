@@ -1,11 +1,11 @@
 import random
 import ./assembly { parse }
 import ./isa { Word }
-import ./tests/trials { Trial }
-import ./tests/model { compare, row_registers }
 import ./tests/maker { Maker }
+import ./tests/model { compare, row_registers }
 import ./tests/rows { checked, from_lines, instructions, usual }
 import ./tests/samples
+import ./tests/trials { Trial }
 
 const roomy = Limits { registers: 16, size: 48 }
 
@@ -248,9 +248,10 @@ fn every_form(
 ) -> List<Tightened> {
   if source.missing_register(limits.registers) is not none { panic("the loop fits its limits") }
   unaligned = Limits { ..limits, alignment: 1 }
-  analysis = plan.analyze(source, limits.registers)
+  analysis = analyze(source, limits.registers)
   var forms: List<Tightened> = [as_it_stands(source, unaligned) else panic("the loop fits")]
-  for chosen in analysis.plans(limits.registers) + analysis.grouped_plans(limits.registers) {
+  for chosen in plan.ungrouped(analysis, limits.registers)
+      + plan.grouped(analysis, limits.registers) {
     for copies in 1..=most(analysis, chosen, limits) {
       if copies % chosen.group_size() != 0 { continue }
       forms.push(attempt(analysis, chosen, Copies(copies), unaligned) else continue)
@@ -291,7 +292,7 @@ test "groups never make a loop run more instructions" (seed: u64) {
   var rng = random.new(seed)
   trial = Trial.draw(edit rng)
   Trial { source, limits, lengths, .. } = trial
-  analysis = plan.analyze(source, limits.registers)
+  analysis = analyze(source, limits.registers)
   ungrouped = without_groups(analysis, limits, lengths.rows(analysis)) else panic("the loop fits")
   expect trial.cost(tighten(source, limits, lengths).code) <= trial.cost(ungrouped.code)
 }

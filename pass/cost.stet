@@ -2,9 +2,9 @@
 // have closed forms, so that a wide range takes little longer than a single length.
 
 import ../isa { Code, Word }
+import ./analysis { Analysis }
 import ./bounds { Bounds }
 import ./landing
-import ./plan { Analysis }
 import ./trips { Copies, Course, Stride }
 
 part proofs/cost

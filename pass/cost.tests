@@ -1,8 +1,9 @@
 import random
 import ../machine { Machine }
-import ../tests/model { Cost }
 import ../tests/maker { Maker }
+import ../tests/model { Cost }
 import ../tighten { Limits, tighten }
+import ./analysis { analyze }
 import ./helpers { parse_checked }
 
 // A loop whose counter is r2. It runs n times if r1 starts as `base + scale * n`.
@@ -64,7 +65,7 @@ fn Family.check(self, body: Str, lengths: Bounds, cap: Int) {
   tightened = tighten(source, Limits { registers: 8, size: 256, copies: cap })
   var simulated = 0
   for length in lengths.low..=lengths.high { simulated += @simulate_row(tightened.code, length) }
-  rows = Rows.new(plan.analyze(source, 8), lengths)
+  rows = Rows.new(analyze(source, 8), lengths)
   expect (@head, rows.cost(tightened.code, Copies(tightened.copies))) == (@head, simulated)
 }
 
@@ -94,7 +95,7 @@ test "the cost of any range is what the simulator counts" (seed: u64) {
 
 fn lengths_judged(head: Str, step: Int, low: Word, high: Word) -> (Word, Word) {
   source = parse_checked("{head}\nadd r2, r2, {step}\nend", 8)
-  judged = Rows.new(plan.analyze(source, 8), Bounds { low, high }).lengths
+  judged = Rows.new(analyze(source, 8), Bounds { low, high }).lengths
   (judged.low, judged.high)
 }
 
@@ -121,7 +122,7 @@ test "a random loop's row costs what's worked out, once it's known whether it la
     Cost { iterations, instructions } =
       model.report(source, tightened.code, registers, 70_000).ended else continue
     length = Word.of(iterations) else continue
-    analysis = plan.analyze(source, limits.registers)
+    analysis = analyze(source, limits.registers)
     rows = Rows.new(analysis, Bounds.exactly(length))
     expect rows.lengths == Bounds.exactly(length)
 

@@ -1,5 +1,6 @@
 import ../assembly { parse }
 import ../tests/maker { Maker }
+import ./analysis { analyze }
 import ./plan
 import ./rewrite
 import ./trips { Copies }
@@ -95,8 +96,8 @@ test "the check accepts all the homes that are found for random loops" (seed: u6
     source = maker.source()
     count = maker.limits(source).registers
     if source.missing_register(count) is not none { panic("the loop fits its limits") }
-    analysis = plan.analyze(source, count)
-    for chosen in analysis.plans(count) + analysis.grouped_plans(count) {
+    analysis = analyze(source, count)
+    for chosen in plan.ungrouped(analysis, count) + plan.grouped(analysis, count) {
       for groups in 1..=if chosen.driver is none { 1 } else { 3 } {
         var written = rewrite.write(analysis, chosen, Copies(groups * chosen.group_size()))
         written.prune_setup()

@@ -3,10 +3,11 @@
 
 import ../behavior { Count, Registers, State }
 import ../isa { Instruction, Register, Word }
+import ./analysis { Analysis }
 import ./bounds { Bounds }
 import ./formula { Formula }
 import ./low_bits { LowBits }
-import ./plan { Analysis }
+import ./plan
 import ./residue { Residue }
 import ./splitting { Divisor, Index, Linear }
 import ./steady { Steady, Values }
@@ -50,7 +51,7 @@ pub spec fn Groups.suit(self, analysis: Analysis) -> Bool {
 // Returns none if the loop isn't counted, has no grouped value or never runs a whole group, or if
 // the processor couldn't hold one. The groups allow for a count of up to `most`.
 pub fn find(analysis: Analysis, most: Word) -> Groups? {
-  proved require analysis.is_sound() and analysis.counts_at_most(most)
+  proved require analysis.is_sound() and plan.counts_at_most(analysis, most)
   claim if result is some(found) { found.suit(analysis) }
 
   counted = try analysis.trips
@@ -140,7 +141,9 @@ pub fn Grid.per_group(self, value: Steady) -> Steady {
 
 // The registers as each group finds them.
 fn Grid.at_top(self, analysis: Analysis, counted: Trips, most: Word) -> Values? {
-  proved require analysis.is_sound() and analysis.trips == counted and analysis.counts_at_most(most)
+  proved require analysis.is_sound()
+    and analysis.trips == counted
+    and plan.counts_at_most(analysis, most)
   claim if result is some(top) { top.registers.size == analysis.after_setup.size }
   claim every entry: State {
     every done: Count {

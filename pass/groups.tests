@@ -1,9 +1,10 @@
+import ./analysis { analyze }
 import ./helpers { parse_checked }
 
 // The body leaves a value in r3, which is then stored. A slash parts the lines.
 fn groups_of(setup: Str, body: Str, step: Int) -> Groups? {
   text = "{setup} / while r2 != r1 / {body} / stw [r0], r3 / add r2, r2, {step} / end"
-  analysis = plan.analyze(parse_checked(text, 8), 8)
+  analysis = analyze(parse_checked(text, 8), 8)
   find(analysis, try analysis.trips?.most)
 }
 

@@ -1,11 +1,11 @@
+import ./analysis { analyze }
 import ./helpers { parse_checked }
-import ./plan
 
 // The lengths from 1 to 12 whose rows are counted in full.
 fn counted(setup: Str, condition: Str, step: Int) -> List<Int> {
   text = "{setup} / while {condition} / add r2, r2, {step} / end"
   source = parse_checked(text, 8)
-  course = plan.analyze(source, 8).trips?.course else panic("the count isn't exact")
+  course = analyze(source, 8).trips?.course else panic("the count isn't exact")
   left_out = uncounted(course, Bounds { low: 1, high: 12 }, source.setup)
   List.filled_by(12, at => at + 1).filter(length => not left_out[length])
 }

@@ -2,9 +2,10 @@
 
 import ../behavior { Count, Meeting, Registers, State, run_loop }
 import ../isa { Address, Condition, Instruction, Operand, Register, Word }
+import ./analysis { Analysis }
 import ./draft { Draft, While, first_virtual }
 import ./formula { Formula }
-import ./plan { Analysis, Driver, Grouping, Plan }
+import ./plan { Driver, Grouping, Plan }
 import ./pointers { Pointers }
 import ./setup { Setup }
 import ./steady { Steady }
@@ -18,7 +19,7 @@ part proofs/trip, proofs/grouped_trip, proofs/rewrite
 pub fn write(analysis: Analysis, chosen: Plan, copies: Copies) -> Draft {
   require copies == 1 or chosen.driver is not none
   require copies % chosen.group_size() == 0
-  proved require analysis.is_well_formed() and analysis.allows(chosen)
+  proved require analysis.is_well_formed() and plan.allows(analysis, chosen)
   proved require every start: State { analysis.is_true_of(start.run(analysis.source.setup)) }
   claim result.replaces(analysis.source, copies)
 
@@ -129,7 +130,7 @@ type Writer {
   }
 
 fn Writer.new(analysis: Analysis, shared: Pointers) -> Writer {
-  proved require analysis.is_well_formed() and analysis.has_counters(shared.all)
+  proved require analysis.is_well_formed() and plan.has_counters(analysis, shared.all)
   proved require shared.routes_are_right() and plan.has_routes(analysis.work, shared)
   claim result.body.is_empty() and result.temporaries.is_empty()
   claim identical(result.work, analysis.work) and identical(result.pointers, shared)

@@ -1,9 +1,9 @@
+import ./analysis { analyze }
 import ./helpers { parse_checked }
-import ./plan
 
 fn trips_of(setup: Str, condition: Str, update: Str) -> Trips? {
   source = parse_checked("{setup}\nwhile {condition}\n{update}\nend", 8)
-  plan.analyze(source, 8).trips
+  analyze(source, 8).trips
 }
 
 fn is_exact(setup: Str, condition: Str, update: Str) -> Bool? {

@@ -162,7 +162,7 @@ spec fn Job.has_loops(self, entry: State) -> Bool {
 
 spec fn Job.is_assembled(self) -> Bool {
   @analysis.is_well_formed()
-    and @analysis.allows(@chosen)
+    and plan.allows(@analysis, @chosen)
     and @copies % @chosen.group_size() == 0
     and identical(@writer.work, @analysis.work)
     and identical(@writer.pointers, @chosen.pointers)
