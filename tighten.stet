@@ -325,7 +325,7 @@ fn cheapest(
   must_keep_up = has_room_for(analysis.source, limits)
   var best = known
   for chosen in plans {
-    var most = most_copies(analysis, chosen, limits)
+    var most = most_copies(chosen, limits)
     if most > usual_copies {
       most = max(unroll(analysis, chosen, limits)?.copies else 0, usual_copies)
     }
@@ -377,9 +377,9 @@ inline fn Tightened.rank(self, rows: Rows) -> (Int, Size, Size) {
 }
 
 // Only a counted loop is unrolled, and no further than it can run or the processor could hold.
-fn most_copies(analysis: Analysis, chosen: Plan, limits: Limits) -> CopyCount {
+fn most_copies(chosen: Plan, limits: Limits) -> CopyCount {
   longest_run = Int(chosen.driver?.trips.most else 1)
-  actions = chosen.grouping?.groups.work.actions.size else analysis.work.actions.size
+  actions = chosen.main_loop().groups.work.actions.size
   room = isa.max_code_size / max(actions, 1) * chosen.group_size()
   min(limits.copies, max(min(longest_run, room), 1))
 }
@@ -393,7 +393,7 @@ fn unroll(analysis: Analysis, chosen: Plan, limits: Limits) -> Tightened? {
 
   // The search counts groups, which are single pixels unless the plan has larger ones.
   size = chosen.group_size()
-  most = most_copies(analysis, chosen, limits) / size
+  most = most_copies(chosen, limits) / size
   var low = 1, high = most
   var best: Tightened? = none, count = high
   while low <= high {
@@ -416,7 +416,7 @@ fn unroll(analysis: Analysis, chosen: Plan, limits: Limits) -> Tightened? {
   length = chosen.driver?.trips.known_count()
   for more_groups in low..=most {
     more = more_groups * size
-    tail_might_fit = best is not none or chosen.grouping is not none
+    tail_might_fit = best is not none or chosen.each_group is not none
     needs_tail = length is not some(pixels) or pixels % more != 0
     if needs_tail and (not tail_might_fit or more > usual_copies) { continue }
     if attempt(analysis, chosen, Copies(more), limits) is some(candidate) {

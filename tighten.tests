@@ -244,7 +244,7 @@ fn aligned_by_hand(code: Code, alignment: LoopAlignment) -> Code {
 fn every_form(
   source: Loop,
   limits: Limits,
-  most: fn(Analysis, Plan, Limits) -> CopyCount,
+  most: fn(Plan, Limits) -> CopyCount,
 ) -> List<Tightened> {
   if source.missing_register(limits.registers) is not none { panic("the loop fits its limits") }
   unaligned = Limits { ..limits, alignment: 1 }
@@ -252,7 +252,7 @@ fn every_form(
   var forms: List<Tightened> = [as_it_stands(source, unaligned) else panic("the loop fits")]
   for chosen in plan.ungrouped(analysis, limits.registers)
       + plan.grouped(analysis, limits.registers) {
-    for copies in 1..=most(analysis, chosen, limits) {
+    for copies in 1..=most(chosen, limits) {
       if copies % chosen.group_size() != 0 { continue }
       forms.push(attempt(analysis, chosen, Copies(copies), unaligned) else continue)
     }
@@ -265,7 +265,7 @@ fn every_form(
 }
 
 // Unlike `most_copies`, this goes past the longest row.
-fn up_to_cap(_analysis: Analysis, chosen: Plan, limits: Limits) -> CopyCount {
+fn up_to_cap(chosen: Plan, limits: Limits) -> CopyCount {
   if chosen.driver is none { 1 } else { limits.copies }
 }
 

@@ -11,7 +11,7 @@ pub data Analysis {
   source: Loop,
   after_setup: List<Bounds>,
   counters: Map<Register, Steady>,
-  work: Work,
+  work: Frozen<Work>,
   trips: Trips?,
 }
 
@@ -88,7 +88,7 @@ pub fn analyze(source: Loop, registers: RegisterCount) -> Analysis {
     source,
     after_setup,
     counters: top.counters(),
-    work: work.extract(source, top),
+    work: Frozen.of(work.extract(source, top)),
     trips: counted,
   }
 

@@ -8,10 +8,11 @@ import ./pointers { Pointer }
 // A counter stays if it's a pointer itself, or a new pointer has its values. Each new pointer
 // stands for one counter at most.
 pub fn counters(analysis: Analysis, chosen: Plan) -> List<Register> {
-  var unused = chosen.grouping?.pointers.all else chosen.pointers.all
+  main = chosen.main_loop()
+  var unused = copy main.pointers.all
   var dropped = List<Register>()
   for counter, each_pixel in analysis.counters {
-    value = chosen.grouping?.groups.grid.per_group(each_pixel) else each_pixel
+    value = main.groups.grid.per_group(each_pixel)
     if unused.has(Pointer { value, counter }) { continue }
     if unused.find(Pointer { value, counter: none }) is some(at) {
       _ = unused.remove(at)

@@ -30,6 +30,11 @@ pub spec fn Grid.holds(self, base: Registers) -> Bool {
 // The work is for all the pixels of a group, and its values advance once for each group.
 pub data Groups { grid: Grid, work: Frozen<Work> }
 
+// The loop's own work, in which each pixel is a group.
+pub fn Groups.single(analysis: Analysis) -> Groups {
+  Groups { grid: Grid { size: 1, residues: [] }, work: analysis.work }
+}
+
 // Whether the work does what the loop does, for each whole group that the loop is sure to run.
 pub spec fn Groups.stand_for(self, analysis: Analysis, entry: State) -> Bool {
   @grid.holds(entry.registers) and analysis.trips is some(counted) and every done: Count {

@@ -51,23 +51,28 @@ fn exit_test_for(analysis: Analysis, advancing: [Steady], most: Word) -> ExitTes
 // The pointer that new exit tests compare, and the iterations that it counts.
 pub data Driver { pointer: Size, trips: Trips }
 
+// One loop of the new code: its work, and the pointers that advance from one group to the next.
+pub data LoopPlan { pointers: Pointers, groups: Groups }
+
 pub data Plan {
-  pointers: Pointers,
+  // The tail does this. So does the main loop, unless there are groups.
+  each_pixel: LoopPlan,
+  // Its first pointers are those of `each_pixel`, so that the tail finds them where the main loop
+  // leaves them.
+  each_group: LoopPlan? = none,
   exit_test: ExitTest,
   driver: Driver?,
   // The counters that later code reads, and that are given their final values without being
   // stepped.
   final_values: Map<Register, Formula>,
-  // With this, the main loop does whole groups. Otherwise it repeats what the tail does.
-  grouping: Grouping? = none,
 }
 
-// These pointers advance from group to group. The first of them are the plan's own, so that the
-// tail finds those where the main loop leaves them.
-pub data Grouping { groups: Groups, pointers: Pointers }
+pub fn Plan.main_loop(self) -> read LoopPlan {
+  if @each_group is some(in_groups) { in_groups } else { @each_pixel }
+}
 
 // The main loop's copies are a multiple of this.
-pub fn Plan.group_size(self) -> GroupSize { @grouping?.groups.grid.size else 1 }
+pub fn Plan.group_size(self) -> GroupSize { @main_loop().groups.grid.size }
 
 pub spec fn counts_at_most(analysis: Analysis, most: Word) -> Bool {
   every base: Registers {
@@ -163,7 +168,12 @@ fn plan_for(
   }
 
   shared = try pointers.share(required, advancing, sharing, register_count)
-  Plan { driver: driver_for(analysis, shared, most), pointers: shared, exit_test, final_values }
+  Plan {
+    driver: driver_for(analysis, shared, most),
+    each_pixel: LoopPlan { pointers: shared, groups: Groups.single(analysis) },
+    exit_test,
+    final_values,
+  }
 }
 
 // A main loop with a tail does only the counted iterations, so those have to cover the row.
@@ -188,8 +198,11 @@ pub fn Plan.in_groups(
   }
 
   if @driver is none { return none }
-  required =
-    @pointers.all.map(pointer => Pointer { ..pointer, value: found.grid.per_group(pointer.value) })
+  required = @each_pixel.pointers.all.map(pointer => Pointer {
+    ..pointer,
+    value: found.grid.per_group(pointer.value),
+  })
+
   shared = try pointers.share(required, found.work.advancing(), sharing, register_count)
-  Plan { ..self, grouping: Grouping { groups: found, pointers: shared } }
+  Plan { ..self, each_group: LoopPlan { pointers: shared, groups: found } }
 }

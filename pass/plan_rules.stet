@@ -34,12 +34,13 @@ pub spec fn ends_with(analysis: Analysis, counter: Register, last: Formula) -> B
 
 // No counter that's read is lost: it's either stepped, or given its final value.
 pub spec fn provides(analysis: Analysis, chosen: Plan) -> Bool {
-  has_counters(analysis, chosen.pointers.all)
+  has_counters(analysis, chosen.each_pixel.pointers.all)
     and (every counter, last in chosen.final_values {
-      ends_with(analysis, counter, last) and not is_stepped(chosen.pointers.all, counter)
+      ends_with(analysis, counter, last) and not is_stepped(chosen.each_pixel.pointers.all, counter)
     })
     and every counter: Register {
-      if analysis.counters.has(counter) and not is_stepped(chosen.pointers.all, counter) {
+      if analysis.counters.has(counter)
+          and not is_stepped(chosen.each_pixel.pointers.all, counter) {
         not is_tested(analysis, chosen.exit_test, counter)
           and (chosen.final_values.has(counter) or not analysis.source.keep.has(counter))
       }
@@ -72,7 +73,7 @@ pub spec fn follows(in_groups: Pointer, pointer: Pointer, grid: Grid) -> Bool {
   }
 }
 
-pub spec fn Grouping.builds_on(self, each_pixel: Work, own: [Pointer]) -> Bool {
+pub spec fn LoopPlan.builds_on(self, each_pixel: Work, own: [Pointer]) -> Bool {
   identical(@groups.work.carried, each_pixel.carried)
     and (every register: Register {
       if work.needs(@groups.work.actions, register) { each_pixel.carried.has(register) }
@@ -88,15 +89,16 @@ pub spec fn Grouping.builds_on(self, each_pixel: Work, own: [Pointer]) -> Bool {
 // All that the new loop needs of a plan.
 pub spec fn allows(analysis: Analysis, chosen: Plan) -> Bool {
   provides(analysis, chosen)
-    and chosen.pointers.routes_are_right()
-    and has_routes(analysis.work, chosen.pointers)
-    and (if chosen.grouping is some(grouping) {
+    and identical(chosen.each_pixel.groups, Groups.single(analysis))
+    and chosen.each_pixel.pointers.routes_are_right()
+    and has_routes(analysis.work, chosen.each_pixel.pointers)
+    and (if chosen.each_group is some(each_group) {
       chosen.driver is not none
-        and grouping.groups.suit(analysis)
-        and grouping.builds_on(analysis.work, chosen.pointers.all)
+        and each_group.groups.suit(analysis)
+        and each_group.builds_on(analysis.work, chosen.each_pixel.pointers.all)
     })
     and if chosen.driver is some(driver) {
-      can_drive(analysis, driver, chosen.pointers.all)
+      can_drive(analysis, driver, chosen.each_pixel.pointers.all)
         and (driver.trips.is_exact or chosen.exit_test != :rewritten)
     } else {
       chosen.exit_test != :rewritten

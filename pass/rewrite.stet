@@ -5,7 +5,7 @@ import ../isa { Address, Condition, Instruction, Operand, Register, Word }
 import ./analysis { Analysis }
 import ./draft { Draft, While, first_virtual }
 import ./formula { Formula }
-import ./plan { Driver, Grouping, Plan }
+import ./plan { Driver, LoopPlan, Plan }
 import ./pointers { Pointers }
 import ./setup { Setup }
 import ./steady { Steady }
@@ -23,17 +23,17 @@ pub fn write(analysis: Analysis, chosen: Plan, copies: Copies) -> Draft {
   proved require every start: State { analysis.is_true_of(start.run(analysis.source.setup)) }
   claim result.replaces(analysis.source, copies)
 
-  var writer = Writer.new(analysis, chosen.pointers), loops = List<While>()
+  var writer = Writer.new(analysis, chosen.each_pixel.pointers), loops = List<While>()
   var exit_test = analysis.source.condition, needs_tail = true
   spec var main = writer
   if chosen.driver is some(Driver { pointer, trips }) {
     if chosen.exit_test == :rewritten { exit_test = writer.is_short_of(pointer, trips.count) }
-    if copies > 1 or chosen.grouping is not none {
+    if copies > 1 or chosen.each_group is not none {
       unrolled = trips.rounded_down(copies)
       does_every_pixel = copies == 1 and trips.is_exact
       condition = if does_every_pixel { exit_test } else { writer.is_short_of(pointer, unrolled) }
-      if chosen.grouping is some(grouping) {
-        var inner = writer.for_groups(grouping)
+      if chosen.each_group is some(each_group) {
+        var inner = writer.for_groups(each_group)
         loops.push(While { condition, body: inner.trip(copies / chosen.group_size()) })
         inner.return_to(edit writer)
         spec main = inner
@@ -42,7 +42,7 @@ pub fn write(analysis: Analysis, chosen: Plan, copies: Copies) -> Draft {
         spec main = writer
       }
 
-      prove main.serves(analysis, chosen) and writer.hosts(main)
+      prove main.serves(chosen) and writer.hosts(main)
       needs_tail = not (trips.is_exact and unrolled == trips.count)
     }
   }
@@ -303,15 +303,15 @@ fn Writer.trip(edit self, copies: Copies) -> List<Instruction> {
 }
 
 // A writer whose iterations are groups, and whose setup goes on from this one's.
-fn Writer.for_groups(self, grouping: Grouping) -> Writer {
-  from grouping
-  proved require grouping.builds_on(@work, @pointers.all)
+fn Writer.for_groups(self, each_group: LoopPlan) -> Writer {
+  from each_group
+  proved require each_group.builds_on(@work, @pointers.all)
   claim result.body.is_empty() and result.temporaries.is_empty() and result.branches_from(self)
-  claim identical(result.work, grouping.groups.work)
-    and identical(result.pointers, grouping.pointers)
+  claim identical(result.work, each_group.groups.work)
+    and identical(result.pointers, each_group.pointers)
 
   var ahead = @setup, pointer_registers = @pointer_registers
-  for at in @pointers.all.size..grouping.pointers.all.size {
+  for at in @pointers.all.size..each_group.pointers.all.size {
     invariant pointer_registers.size == at and ahead.extends(@setup)
     invariant every index, register in pointer_registers {
       (every earlier in 0..index { pointer_registers[earlier] != register })
@@ -326,8 +326,8 @@ fn Writer.for_groups(self, grouping: Grouping) -> Writer {
   }
 
   Writer {
-    work: grouping.groups.work,
-    pointers: grouping.pointers,
+    work: each_group.groups.work,
+    pointers: each_group.pointers,
     pointer_registers,
     setup: ahead,
   }

@@ -44,12 +44,9 @@ spec fn Writer.shares_pointers(self, inner: Writer) -> Bool {
 }
 
 // Whether this is the writer of the plan's main loop.
-spec fn Writer.serves(self, analysis: Analysis, chosen: Plan) -> Bool {
-  if chosen.grouping is some(grouping) {
-    identical(@work, grouping.groups.work) and identical(@pointers, grouping.pointers)
-  } else {
-    identical(@work, analysis.work) and identical(@pointers, chosen.pointers)
-  }
+spec fn Writer.serves(self, chosen: Plan) -> Bool {
+  identical(@work, chosen.main_loop().groups.work)
+    and identical(@pointers, chosen.main_loop().pointers)
 }
 
 // Whether the main writer's iteration `group` is where the tail's writer has done `done`.
@@ -67,18 +64,16 @@ spec fn Job.is_at_group(self, entry: State, group: Int, now: State) -> Bool {
 }
 
 proof fn Job.groups_are_level(self, start: State, group: Int, done: Int) {
-  require @is_assembled()
-    and @analysis.is_true_of(@entry(start))
-    and @main.serves(@analysis, @chosen)
+  require @is_assembled() and @analysis.is_true_of(@entry(start)) and @main.serves(@chosen)
   require group >= 0 and done == group * @chosen.group_size() and done <= @count(@entry(start))
   claim @is_level(@entry(start), group, done)
 
   entry = @entry(start)
-  if @chosen.grouping is some(grouping) {
+  if @chosen.each_group is some(each_group) {
     (groups, pixels) = (Count { value: group }, Count { value: done })
     prove @analysis.explains(entry, pixels.value)
-    prove grouping.groups.stand_for(@analysis, entry)
-    prove grouping.groups.work.after(entry, groups.value)
+    prove each_group.groups.stand_for(@analysis, entry)
+    prove each_group.groups.work.after(entry, groups.value)
       .agrees(@analysis.state(entry, done), @writer.work.carried)
     prove Word.wrap(group) *% @chosen.group_size() == Word.wrap(done)
   }

@@ -106,7 +106,7 @@ spec fn Job.count(self, entry: State) -> Int {
   if @chosen.driver is some(driver) { driver.trips.count.value(entry.registers) } else { 0 }
 }
 
-spec fn Job.is_unrolled(self) -> Bool { @copies > 1 or @chosen.grouping is not none }
+spec fn Job.is_unrolled(self) -> Bool { @copies > 1 or @chosen.each_group is not none }
 
 spec fn Job.groups_per_trip(self) -> Int { @copies / @chosen.group_size() }
 
@@ -119,7 +119,7 @@ spec fn Job.unrolled(self, entry: State) -> Int {
 
 spec fn Job.is_main(self, main: While, entry: State) -> Bool {
   @writer.hosts(@main)
-    and @main.serves(@analysis, @chosen)
+    and @main.serves(@chosen)
     and @main.advances(main.body, @groups_per_trip())
     and @is_main_test(main.condition, entry)
 }
@@ -165,7 +165,7 @@ spec fn Job.is_assembled(self) -> Bool {
     and plan.allows(@analysis, @chosen)
     and @copies % @chosen.group_size() == 0
     and identical(@writer.work, @analysis.work)
-    and identical(@writer.pointers, @chosen.pointers)
+    and identical(@writer.pointers, @chosen.each_pixel.pointers)
     and @written.setup == @analysis.source.setup + @added
     and @written.keep == @analysis.source.keep
     and every register: Register {
@@ -236,7 +236,7 @@ proof fn Job.has_value(self, entry: State, done: Int, now: State) {
   claim every register: Register {
     if @analysis.is_observed(register)
         and (not @analysis.counters.has(register)
-          or plan.is_stepped(@chosen.pointers.all, register)) {
+          or plan.is_stepped(@chosen.each_pixel.pointers.all, register)) {
       now.registers.get(register) == @analysis.state(entry, done).registers.get(register)
     }
   }
