@@ -27,7 +27,7 @@ pub fn Rows.new(analysis: Analysis, expected: Bounds) -> Rows {
   counted = analysis.trips else return Rows { lengths: expected }
   count = Bounds { low: counted.count.bounds(analysis.after_setup).low, high: counted.most }
   course = counted.course else return Rows { lengths: nearest(expected, count) }
-  possible = Bounds { ..count, high: longest_row(analysis, course, count.high, expected.low) }
+  possible = Bounds { ..count, high: longest_judged(analysis, course, count.high, expected.low) }
   lengths = nearest(expected, possible)
 
   // No count is below its bounds, and a row that wraps is taken to land on its limit.
@@ -53,9 +53,10 @@ fn nearest(expected: Bounds, possible: Bounds) -> Bounds {
 // The most strides that a counter can take without wrapping.
 fn lap_of(stride: Stride) -> Word { 0xffff / stride }
 
-// Rows that wrap count if they follow on from those that don't, or if no others are expected. If
-// there's a gap before them, the loop has only a few of their lengths.
-fn longest_row(analysis: Analysis, course: Course, most_counted: Word, shortest: Word) -> Word {
+// The longest length to include in the cost. A count that isn't exact can leave out a row's last
+// iteration, and whole laps. Rows that wrap count if they follow on from those that don't, or if no
+// others are expected. If there's a gap before them, the loop has only a few of their lengths.
+fn longest_judged(analysis: Analysis, course: Course, most_counted: Word, shortest: Word) -> Word {
   lap = lap_of(course.stride)
   unwrapped = if course.goal == :meet or most_counted >= lap {
     most_counted

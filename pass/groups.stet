@@ -3,15 +3,15 @@
 
 import ../behavior { Count, Registers, State }
 import ../isa { Instruction, Register, Word }
+import ./allowance { Allowance }
 import ./analysis { Analysis }
 import ./bounds { Bounds }
 import ./formula { Formula }
 import ./low_bits { LowBits }
-import ./plan
 import ./residue { Residue }
 import ./splitting { Divisor, Index, Linear }
 import ./steady { Steady, Values }
-import ./trips { Sweep, Trips }
+import ./trips { Trips }
 import ./work { Work }
 
 part proofs/groups
@@ -54,9 +54,9 @@ pub spec fn Groups.suit(self, analysis: Analysis) -> Bool {
 }
 
 // Returns none if the loop isn't counted, has no grouped value or never runs a whole group, or if
-// the processor couldn't hold one. The groups allow for a count of up to `most`.
-pub fn find(analysis: Analysis, most: Word) -> Groups? {
-  proved require analysis.is_sound() and plan.counts_at_most(analysis, most)
+// the processor couldn't hold one.
+pub fn find(analysis: Analysis, allowance: Allowance) -> Groups? {
+  proved require analysis.is_sound() and allowance.covers(analysis)
   claim if result is some(found) { found.suit(analysis) }
 
   counted = try analysis.trips
@@ -70,7 +70,7 @@ pub fn find(analysis: Analysis, most: Word) -> Groups? {
     residues: analysis.counters.values().filter_map(value => Residue.of(value, known, size)),
   }
 
-  top = try grid.at_top(analysis, counted, most)
+  top = try grid.at_top(analysis, counted, allowance)
   body = repeated(analysis.source.body, size)
   found = Groups { grid, work: Frozen.of(try work.carrying(analysis.work.carried, body, top)) }
   prove every start: State { found.stand_for(analysis, start.run(analysis.source.setup)) } by {
@@ -145,10 +145,8 @@ pub fn Grid.per_group(self, value: Steady) -> Steady {
 }
 
 // The registers as each group finds them.
-fn Grid.at_top(self, analysis: Analysis, counted: Trips, most: Word) -> Values? {
-  proved require analysis.is_sound()
-    and analysis.trips == counted
-    and plan.counts_at_most(analysis, most)
+fn Grid.at_top(self, analysis: Analysis, counted: Trips, allowance: Allowance) -> Values? {
+  proved require analysis.is_sound() and analysis.trips == counted and allowance.covers(analysis)
   claim if result is some(top) { top.registers.size == analysis.after_setup.size }
   claim every entry: State {
     every done: Count {
@@ -166,7 +164,7 @@ fn Grid.at_top(self, analysis: Analysis, counted: Trips, most: Word) -> Values? 
   }
 
   known = analysis.after_setup
-  last = try Word.of(longest_count(counted, most, known) / @size - 1)
+  last = try allowance.last_group(@size, counted, known)
   from_zero = Index {
     value: Steady { start: Formula.of_word(0), step: Formula.of_word(1) },
     range: Bounds { low: 0, high: last },
@@ -206,32 +204,6 @@ fn Grid.at_top(self, analysis: Analysis, counted: Trips, most: Word) -> Values? 
   }
 
   top
-}
-
-// The sweep can give a lower limit than the count's formula does, if that subtracts.
-fn longest_count(counted: Trips, most: Word, known: [Bounds]) -> Int {
-  claim -0xffff <= result <= 0xffff
-  claim every base: Registers {
-    if bounds.hold(known, base)
-        and counted.count.value(base) <= most
-        and counted.keeps_to_sweep(base) {
-      counted.count.value(base) <= max(result, 0)
-    }
-  }
-
-  swept = counted.sweep else return most
-  Sweep { counter, furthest, .. } = swept
-  Bounds { low, high } = counter.start.bounds(known)
-  prove every base: Registers {
-    count = counted.count.value(base)
-    if counted.keeps_to_sweep(base) and count > 0 { swept.holds(base, count - 1) }
-  }
-
-  match counter.signed_step() {
-    some(step) if step > 0 => min(most, (Int(furthest) - low) / step + 1)
-    some(step) if step < 0 => min(most, (Int(high) - furthest) / -step + 1)
-    else => most
-  }
 }
 
 fn repeated(body: [Instruction], times: GroupSize) -> List<Instruction> {

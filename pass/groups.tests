@@ -5,7 +5,7 @@ import ./helpers { parse_checked }
 fn groups_of(setup: Str, body: Str, step: Int) -> Groups? {
   text = "{setup} / while r2 != r1 / {body} / stw [r0], r3 / add r2, r2, {step} / end"
   analysis = analyze(parse_checked(text, 8), 8)
-  find(analysis, try analysis.trips?.most)
+  find(analysis, Allowance.choices(analysis)[0])
 }
 
 fn size_of(body: Str, step: Int) -> Word? { groups_of("mov r2, 5", body, step)?.grid.size }

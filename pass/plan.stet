@@ -2,6 +2,7 @@
 
 import ../behavior { Registers }
 import ../isa { Register, RegisterCount, Word }
+import ./allowance { Allowance, is_distinct }
 import ./analysis { Analysis }
 import ./formula { Formula }
 import ./groups { Grid, GroupSize, Groups }
@@ -9,7 +10,6 @@ import ./pointers { Pointer, Pointers, Sharing }
 import ./steady { Steady }
 import ./trips { Trips }
 import ./work { Work }
-import ./wrapping
 
 part plan_rules
 
@@ -21,27 +21,10 @@ pub table ExitTest    | description: Str {
   loop_unchanged      | "kept with the rest of the loop, since nothing better fits the limits"
 }
 
-pub spec fn is_distinct(value: Steady, registers: Registers, last: Word) -> Bool {
-  every later: Word {
-    every earlier: Word {
-      if earlier < later <= last { value.at(registers, earlier) != value.at(registers, later) }
-    }
-  }
-}
-
-// Whether this value is different at each iteration up to `most`, so that it can tell when to stop.
-fn can_count_with(value: Steady, most: Word) -> Bool {
-  claim every registers: Registers {
-    if result { is_distinct(value, registers, most) }
-  }
-
-  value.step.as_word() is some(step) and wrapping.never_repeats(step, most)
-}
-
-fn exit_test_for(analysis: Analysis, advancing: [Steady], most: Word) -> ExitTest {
+fn exit_test_for(analysis: Analysis, advancing: [Steady], allowance: Allowance) -> ExitTest {
   counted = analysis.trips else return :not_counted
   if not counted.is_exact { return :counter_might_wrap }
-  if advancing.any(value => can_count_with(value, most)) {
+  if advancing.any(value => allowance.can_count_with(value)) {
     :rewritten
   } else {
     :pointers_might_wrap
@@ -74,32 +57,14 @@ pub fn Plan.main_loop(self) -> read LoopPlan {
 // The main loop's copies are a multiple of this.
 pub fn Plan.group_size(self) -> GroupSize { @main_loop().groups.grid.size }
 
-pub spec fn counts_at_most(analysis: Analysis, most: Word) -> Bool {
-  every base: Registers {
-    if analysis.trips is some(counted) and analysis.admits(base) {
-      counted.count.value(base) <= most
-    }
-  }
-}
-
-// What a plan may rely on. A lower limit allows new exit tests and more pointers, but those can
-// take more registers or lines than they save. So the limit from before tracing is tried too.
-fn count_limits(analysis: Analysis) -> List<Word> {
-  claim every most in result { counts_at_most(analysis, most) }
-
-  counted = analysis.trips else return [0xffff]
-  untraced = counted.count.bounds(analysis.after_setup).high
-  if untraced > counted.most { [counted.most, untraced] } else { [counted.most] }
-}
-
 // The plans without groups.
 pub fn ungrouped(analysis: Analysis, register_count: RegisterCount) -> List<Plan> {
   claim every chosen in result { allows(analysis, chosen) }
 
   var plans = List<Plan>()
-  for most in count_limits(analysis) {
+  for allowance in Allowance.choices(analysis) {
     for sharing in Sharing.all {
-      plans.push_unique(plan_for(analysis, sharing, most, register_count) else continue)
+      plans.push_unique(plan_for(analysis, sharing, allowance, register_count) else continue)
     }
   }
 
@@ -112,8 +77,8 @@ pub fn grouped(analysis: Analysis, register_count: RegisterCount) -> List<Plan> 
   claim every chosen in result { allows(analysis, chosen) }
 
   var plans = List<Plan>()
-  for most in count_limits(analysis) {
-    found = groups.find(analysis, most) else break
+  for allowance in Allowance.choices(analysis) {
+    found = groups.find(analysis, allowance) else break
     for tail in ungrouped(analysis, register_count) {
       for sharing in Sharing.all {
         plans.push_unique(tail.in_groups(found, sharing, register_count) else continue)
@@ -124,19 +89,18 @@ pub fn grouped(analysis: Analysis, register_count: RegisterCount) -> List<Plan> 
   plans
 }
 
-// The plan allows for a count of up to `most`. Returns none if the pointers alone would need too
-// many registers.
+// Returns none if the pointers alone would need too many registers.
 fn plan_for(
   analysis: Analysis,
   sharing: Sharing,
-  most: Word,
+  allowance: Allowance,
   register_count: RegisterCount,
 ) -> Plan? {
-  proved require counts_at_most(analysis, most)
+  proved require allowance.covers(analysis)
   claim if result is some(chosen) { allows(analysis, chosen) }
 
   advancing = analysis.work.advancing()
-  exit_test = exit_test_for(analysis, advancing, most)
+  exit_test = exit_test_for(analysis, advancing, allowance)
 
   var required = List<Pointer>(), final_values = Map<Register, Formula>()
   for counter, value in analysis.counters {
@@ -169,7 +133,7 @@ fn plan_for(
 
   shared = try pointers.share(required, advancing, sharing, register_count)
   Plan {
-    driver: driver_for(analysis, shared, most),
+    driver: driver_for(analysis, shared, allowance),
     each_pixel: LoopPlan { pointers: shared, groups: Groups.single(analysis) },
     exit_test,
     final_values,
@@ -177,10 +141,10 @@ fn plan_for(
 }
 
 // A main loop with a tail does only the counted iterations, so those have to cover the row.
-fn driver_for(analysis: Analysis, shared: Pointers, most: Word) -> Driver? {
+fn driver_for(analysis: Analysis, shared: Pointers, allowance: Allowance) -> Driver? {
   counted = try analysis.trips
   if counted.ends_by_wrapping() { return none }
-  pointer = try shared.all.find_where(known => can_count_with(known.value, most))
+  pointer = try shared.all.find_where(known => allowance.can_count_with(known.value))
   Driver { pointer, trips: counted }
 }
 

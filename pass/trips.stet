@@ -15,13 +15,11 @@ part proofs/trips
 pub data Trips {
   count: Formula,
   is_exact: Bool,
-  // The count is never above this formula, in which a row's address cancels out.
-  ceiling: Formula,
-  // Nor is it above this, once the loop's setup has run.
-  most: Word = 0xffff,
+  // How long a row can be: the count is never above this, once the loop's setup has run.
+  most: Word,
   // Only a count that isn't exact has one. It tells how much of a row the count leaves out.
-  course: Course? = none,
-  sweep: Sweep? = none,
+  course: Course?,
+  sweep: Sweep?,
 }
 
 // In the counted iterations, this counter doesn't wrap, doesn't start before `earliest`, and
@@ -36,6 +34,23 @@ pub spec fn Sweep.holds(self, registers: Registers, iteration: Int) -> Bool {
     start >= @earliest and reached <= @furthest
   } else {
     start <= @earliest and reached >= @furthest
+  }
+}
+
+// The most iterations that fit between the counter's start and `furthest`.
+pub fn Sweep.room(self, known: [Bounds]) -> Int {
+  claim -0xffff <= result <= 0x1_0000
+  claim every registers: Registers {
+    every k: Word {
+      if bounds.hold(known, registers) and @holds(registers, k) { k < result }
+    }
+  }
+
+  Bounds { low, high } = @counter.start.bounds(known)
+  match @counter.signed_step() {
+    some(step) if step > 0 => (Int(@furthest) - low) / step + 1
+    some(step) if step < 0 => (Int(high) - @furthest) / -step + 1
+    else => 0x1_0000
   }
 }
 
@@ -87,11 +102,10 @@ pub spec fn Comparison.holds(self, registers: Registers, iteration: Word) -> Boo
   @relation.holds(@left.at(registers, iteration), @right.at(registers, iteration))
 }
 
-pub spec fn Comparison.runs(self, trips: Trips, registers: Registers) -> Bool {
-  count = trips.count.value(registers)
+pub spec fn Comparison.runs(self, count: Word, is_exact: Bool, registers: Registers) -> Bool {
   (every k: Word {
     if k < count { @holds(registers, k) }
-  }) and not (trips.is_exact and @holds(registers, count))
+  }) and not (is_exact and @holds(registers, count))
 }
 
 // Whether that many steps cover less than the way from the counter's start to its limit.
@@ -136,7 +150,7 @@ pub fn Comparison.trips(self, setup: [Instruction], known: [Bounds]) -> Trips? {
 
   claim every registers: Registers {
     if result is some(found) and bounds.hold(known, registers) {
-      @runs(found, registers)
+      @runs(found.count.value(registers), found.is_exact, registers)
         and (found.count.value(registers) > found.most or found.keeps_to_sweep(registers))
     }
   }
@@ -147,10 +161,34 @@ pub fn Comparison.trips(self, setup: [Instruction], known: [Bounds]) -> Trips? {
     Comparison { left: @right, relation: mirrored(@relation), right: @left }
   }
 
-  counted = try forward.count(known)
-  traced = min(tracing.highest(counted.count, setup), tracing.highest(counted.ceiling, setup))
-  most = min(counted.count.bounds(known).high, traced)
-  Trips { ..counted, most, sweep: forward.sweep_from_limit(most, known) else forward.sweep(known) }
+  tally = try forward.count(known)
+  most = tally.highest(setup, known)
+  Trips {
+    count: tally.count,
+    is_exact: tally.is_exact,
+    most,
+    course: tally.course,
+    sweep: forward.sweep_from_limit(most, known) else forward.sweep(known),
+  }
+}
+
+// What the comparison alone says of the trips. The count stops at 0 if the counter starts past its
+// limit. `unclamped` wraps there instead, so it's never less, and a row's address cancels out of
+// it.
+data Tally { count: Formula, unclamped: Formula, is_exact: Bool, course: Course? = none }
+
+// Each of the three bounds is right, and each is the lowest for some setups.
+fn Tally.highest(self, setup: [Instruction], known: [Bounds]) -> Word {
+  proved require isa.use_only(setup, isa.max_registers)
+  claim every start: State {
+    registers = start.run(setup).registers
+    if bounds.hold(known, registers) and @count.value(registers) <= @unclamped.value(registers) {
+      @count.value(registers) <= result
+    }
+  }
+
+  traced = min(tracing.highest(@count, setup), tracing.highest(@unclamped, setup))
+  min(@count.bounds(known).high, traced)
 }
 
 table mirrored(relation: Relation) -> Relation {
@@ -163,16 +201,18 @@ table mirrored(relation: Relation) -> Relation {
 }
 
 // The counter is on the left and its limit is on the right.
-fn Comparison.count(self, known: [Bounds]) -> Trips? {
+fn Comparison.count(self, known: [Bounds]) -> Tally? {
   claim every registers: Registers {
     if result is some(found) {
       count = found.count.value(registers)
-      count <= found.ceiling.value(registers) and @ends_within_a_step(registers, count)
+      count <= found.unclamped.value(registers) and @ends_within_a_step(registers, count)
     }
   }
 
   claim every registers: Registers {
-    if result is some(found) and bounds.hold(known, registers) { @runs(found, registers) }
+    if result is some(found) and bounds.hold(known, registers) {
+      @runs(found.count.value(registers), found.is_exact, registers)
+    }
   }
 
   claim every registers: Registers {
@@ -294,22 +334,22 @@ fn cover(
   stride: Word,
   goal: Goal,
   room: Word,
-) -> Trips {
+) -> Tally {
   require stride > 0
 
   is_exact = (if goal == :reach { stride - 1 } else { stride }) <= room
   rounding = Formula.of_word(if is_exact { stride - 1 } else { 0 })
   (distance, distance_or_zero) = (upper.minus(lower), Formula.apply(:saturating_sub, upper, lower))
-  Trips {
+  Tally {
     count: Formula.apply(:div, distance_or_zero.plus(rounding), Formula.of_word(stride)),
     is_exact,
-    ceiling: Formula.apply(:div, distance.plus(rounding), Formula.of_word(stride)),
+    unclamped: Formula.apply(:div, distance.plus(rounding), Formula.of_word(stride)),
     course: if is_exact { none } else { Course { distance, headroom, stride, goal } },
   }
 }
 
 // An odd step visits every word, so it always meets the limit. An even one may miss it.
-fn meet(gap: Formula, step: Word) -> Trips {
+fn meet(gap: Formula, step: Word) -> Tally {
   require step > 0
   claim every registers: Registers {
     every k: Word {
@@ -335,7 +375,7 @@ fn meet(gap: Formula, step: Word) -> Trips {
 
   if step % 2 == 1 {
     count = gap.scaled(wrapping.inverse(step))
-    return Trips { count, is_exact: true, ceiling: count }
+    return Tally { count, is_exact: true, unclamped: count }
   }
 
   if step > 0x8000 { return approach(gap.scaled(minus_one), 0 -% step) }
@@ -343,7 +383,7 @@ fn meet(gap: Formula, step: Word) -> Trips {
 }
 
 // Counts the whole strides that fit in the gap.
-fn approach(gap: Formula, stride: Word) -> Trips {
+fn approach(gap: Formula, stride: Word) -> Tally {
   require stride > 0
   claim not result.is_exact
   claim every registers: Registers {
@@ -353,10 +393,10 @@ fn approach(gap: Formula, stride: Word) -> Trips {
   }
 
   count = Formula.apply(:div, gap, Formula.of_word(stride))
-  Trips {
+  Tally {
     count,
     is_exact: false,
-    ceiling: count,
+    unclamped: count,
     course: Course { distance: gap, headroom: Formula.of_word(0xffff), stride, goal: :meet },
   }
 }
