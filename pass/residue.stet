@@ -9,7 +9,7 @@ import ./groups { GroupSize }
 import ./low_bits { LowBits }
 import ./splitting { Divisor, Index, Linear }
 import ./steady { Steady }
-import ./trips { Sweep }
+import ./sweep { Sweep }
 
 part proofs/residue
 

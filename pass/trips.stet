@@ -5,10 +5,9 @@ import ../isa { Instruction, Relation, Word }
 import ./bounds { Bounds }
 import ./formula { Formula, minus_one }
 import ./steady { Steady }
+import ./sweep { Sweep }
 import ./tracing
 import ./wrapping
-
-part proofs/trips
 
 // The loop runs at least `count` times. If `is_exact`, it then ends. Otherwise its counter might
 // step over the limit and wrap around, and only the loop's own test knows what happens next.
@@ -20,38 +19,6 @@ pub data Trips {
   // Only a count that isn't exact has one. It tells how much of a row the count leaves out.
   course: Course?,
   sweep: Sweep?,
-}
-
-// In the counted iterations, this counter doesn't wrap, doesn't start before `earliest`, and
-// doesn't go past `furthest`.
-pub data Sweep { counter: Steady, earliest: Word, furthest: Word }
-
-pub spec fn Sweep.holds(self, registers: Registers, iteration: Int) -> Bool {
-  step = @counter.signed_step() else return false
-  start = @counter.start.value(registers)
-  reached = start + step * iteration
-  if step > 0 {
-    start >= @earliest and reached <= @furthest
-  } else {
-    start <= @earliest and reached >= @furthest
-  }
-}
-
-// The most iterations that fit between the counter's start and `furthest`.
-pub fn Sweep.room(self, known: [Bounds]) -> Int {
-  claim -0xffff <= result <= 0x1_0000
-  claim every registers: Registers {
-    every k: Word {
-      if bounds.hold(known, registers) and @holds(registers, k) { k < result }
-    }
-  }
-
-  Bounds { low, high } = @counter.start.bounds(known)
-  match @counter.signed_step() {
-    some(step) if step > 0 => (Int(@furthest) - low) / step + 1
-    some(step) if step < 0 => (Int(high) - @furthest) / -step + 1
-    else => 0x1_0000
-  }
 }
 
 pub spec fn Trips.keeps_to_sweep(self, registers: Registers) -> Bool {
@@ -109,7 +76,7 @@ pub spec fn Comparison.runs(self, count: Word, is_exact: Bool, registers: Regist
 }
 
 // Whether that many steps cover less than the way from the counter's start to its limit.
-spec fn Comparison.is_on_the_way(self, registers: Registers, k: Word) -> Bool {
+pub spec fn Comparison.is_on_the_way(self, registers: Registers, k: Word) -> Bool {
   step = @left.step.as_word() else return false
   (start, limit) = (@left.start.value(registers), @right.start.value(registers))
   match @relation {
@@ -128,13 +95,13 @@ spec fn is_in_gap(gap: Word, step: Word, k: Word) -> Bool {
 }
 
 // Whether that many steps leave a counter under `!=` less than a step short of its limit.
-spec fn Comparison.ends_within_a_step(self, registers: Registers, count: Word) -> Bool {
+pub spec fn Comparison.ends_within_a_step(self, registers: Registers, count: Word) -> Bool {
   step = @left.step.as_word() else return false
   @relation != :not_equal
     or is_within_a_step(@right.start.value(registers) -% @left.start.value(registers), step, count)
 }
 
-spec fn is_within_a_step(gap: Word, step: Word, count: Word) -> Bool {
+pub spec fn is_within_a_step(gap: Word, step: Word, count: Word) -> Bool {
   if step <= 0x8000 { gap -% step *% count < step } else { step *% count -% gap < 0 -% step }
 }
 
@@ -168,7 +135,7 @@ pub fn Comparison.trips(self, setup: [Instruction], known: [Bounds]) -> Trips? {
     is_exact: tally.is_exact,
     most,
     course: tally.course,
-    sweep: forward.sweep_from_limit(most, known) else forward.sweep(known),
+    sweep: Sweep.of(forward, most, known),
   }
 }
 
@@ -243,82 +210,6 @@ fn Comparison.count(self, known: [Bounds]) -> Tally? {
     :not_equal => meet(limit.minus(start), step)
     :equal => none
   }
-}
-
-// The counter is on the left and its limit is on the right.
-fn Comparison.sweep(self, known: [Bounds]) -> Sweep? {
-  claim every registers: Registers {
-    every k: Word {
-      if result is some(swept) and bounds.hold(known, registers) and @is_on_the_way(registers, k) {
-        swept.holds(registers, k)
-      }
-    }
-  }
-
-  step = try @left.signed_step()
-  (start, limit) = (@left.start.bounds(known), @right.start.bounds(known))
-
-  // Under `!=`, a larger odd step may go round several times before it meets its limit.
-  if @relation == :not_equal and step % 2 != 0 and step.abs() > 1 { return none }
-  furthest = match (@relation, step.sign()) {
-    (:at_most, 1) => limit.high
-    (:less, 1) => limit.high -% 1
-    (:not_equal, 1) if start.high <= limit.low or limit.high == 0 => limit.high -% 1
-    (:at_least, -1) => limit.low
-    (:greater, -1) => limit.low +% 1
-    (:not_equal, -1) if start.low >= limit.high or limit.low == 0xffff => limit.low +% 1
-    else => return none
-  }
-
-  Sweep { counter: @left, earliest: if step > 0 { start.low } else { start.high }, furthest }
-}
-
-// Under `!=`, works back from the limit instead. That needs nothing of the start, which may be just
-// below 0 for an empty row, or of the step.
-fn Comparison.sweep_from_limit(self, most: Word, known: [Bounds]) -> Sweep? {
-  claim every registers: Registers {
-    every count: Word {
-      every k: Word {
-        if result is some(swept)
-            and bounds.hold(known, registers)
-            and @ends_within_a_step(registers, count)
-            and k < count <= most {
-          swept.holds(registers, k)
-        }
-      }
-    }
-  }
-
-  step = try @left.signed_step()
-  if @relation != :not_equal or step.abs() == 0x8000 { return none }
-  limit = @right.start.bounds(known)
-  longest_gap = (Int(most) + 1) * step.abs() - 1
-  (earliest, furthest) = if step > 0 {
-    (limit.low - longest_gap, limit.high - step)
-  } else {
-    (limit.high + longest_gap, limit.low - step)
-  }
-
-  // The two may be on the other side of 0 from the limit, but not from each other.
-  if earliest.floor_div(0x1_0000) != furthest.floor_div(0x1_0000) { return none }
-  swept = Sweep { counter: @left, earliest: Word.wrap(earliest), furthest: Word.wrap(furthest) }
-  prove every registers: Registers {
-    every count: Word {
-      every k: Word {
-        if bounds.hold(known, registers)
-            and @ends_within_a_step(registers, count)
-            and k < count <= most {
-          swept.holds(registers, k)
-        }
-      }
-    }
-  } by {
-    (start, end) = (@left.start.value(registers), @right.start.value(registers))
-    gap_leads_to_limit(start, end, step, count)
-    strides_fit(step.abs(), k, count, most)
-  }
-
-  swept
 }
 
 fn goal_for(is_inclusive: Bool, room: Word) -> Goal {

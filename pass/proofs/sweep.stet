@@ -1,6 +1,6 @@
 // Why a counter under `!=` stays between the two ends that are worked out from its limit.
 
-part of trips
+part of sweep
 
 // How far the counter has to go, if words didn't wrap. It's negative if the counter goes down.
 spec fn gap_for(start: Word, limit: Word, step: Int, count: Word) -> Int {
