@@ -38,27 +38,6 @@ pub fn Bounds.apply(op: Op, a: Bounds, b: Bounds) -> Bounds {
   }
 }
 
-// The same, but closer for a right shift or a mask of the lowest bits, which keep values in order.
-pub fn Bounds.apply_closely(op: Op, a: Bounds, b: Bounds) -> Bounds {
-  claim every x: Word {
-    every y: Word {
-      if a.has(x) and b.has(y) { result.has(op.apply(x, y)) }
-    }
-  }
-
-  keeps_order = match op {
-    :shift_right => true
-    :bit_and => is_lowest_bits(~b.low)
-    :bit_or => is_lowest_bits(b.low)
-    else => false
-  }
-
-  if not keeps_order or b.low != b.high { return Bounds.apply(op, a, b) }
-  Bounds { low: op.apply(a.low, b.low), high: op.apply(a.high, b.low) }
-}
-
-fn is_lowest_bits(mask: Word) -> Bool { (mask & (mask +% 1)) == 0 }
-
 pub fn unless_wrapped(low: Int, high: Int) -> Bounds {
   Bounds { low: Word.of(low) else return any_word, high: Word.of(high) else return any_word }
 }

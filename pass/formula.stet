@@ -5,9 +5,7 @@
 
 import ../behavior { Registers }
 import ../isa { Op, Register, Word }
-import ./arc { Arc }
 import ./bounds { Bounds }
-import ./wrapping
 
 // A formula never mentions a virtual register.
 pub type RealRegister = Int where 0 <= it < isa.max_registers
@@ -26,11 +24,11 @@ pub spec fn Formula.value(self, registers: Registers) -> Word {
   Word.wrap(@constant + total(@terms, registers))
 }
 
-spec fn total(terms: [Term], registers: Registers) -> Int {
+pub spec fn total(terms: [Term], registers: Registers) -> Int {
   terms.sum(term => term.coefficient * term.atom.value(registers))
 }
 
-spec fn Atom.value(self, registers: Registers) -> Word {
+pub spec fn Atom.value(self, registers: Registers) -> Word {
   match self {
     :register(register) => registers.get(register)
     :computed(op, a, b) => op.apply(a.value(registers), b.value(registers))
@@ -145,7 +143,8 @@ pub fn Formula.size(self) -> u8 {
   count
 }
 
-// A register that isn't `known` may hold anything.
+// A register that isn't `known` may hold anything. For a formula that was traced through the setup,
+// use close_bounds.stet instead.
 pub fn Formula.bounds(self, known: [Bounds]) -> Bounds {
   claim every registers: Registers {
     if bounds.hold(known, registers) { result.has(@value(registers)) }
@@ -166,7 +165,7 @@ pub fn Formula.bounds(self, known: [Bounds]) -> Bounds {
   sum
 }
 
-fn Atom.bounds(self, known: [Bounds]) -> Bounds {
+pub fn Atom.bounds(self, known: [Bounds]) -> Bounds {
   claim every registers: Registers {
     if bounds.hold(known, registers) { result.has(@value(registers)) }
   }
@@ -175,44 +174,6 @@ fn Atom.bounds(self, known: [Bounds]) -> Bounds {
     :register(register) => known.get(register) else bounds.any_word
     :computed(op, a, b) => Bounds.apply(op, a.bounds(known), b.bounds(known))
   }
-}
-
-// The bounds of a multiple. Here only the whole sum has to keep from wrapping, and not each of its
-// parts. So r1 - 4, which is written as r1 + 65,532, is bounded if r1 is at least 4.
-pub fn Formula.bounds_times(self, factor: Word, known: [Bounds]) -> Bounds {
-  claim every registers: Registers {
-    if bounds.hold(known, registers) { result.has(factor *% @value(registers)) }
-  }
-
-  var sum = Arc { low: factor *% @constant, width: 0 }
-  for at, term in @terms {
-    invariant every registers: Registers {
-      if bounds.hold(known, registers) {
-        sum.has(factor *% Word.wrap(@constant + total(@terms[..at], registers)))
-      }
-    }
-
-    sum = sum.plus(term.atom.arc_times(factor *% term.coefficient, known))
-  }
-
-  sum.bounds()
-}
-
-fn Atom.arc_times(self, factor: Word, known: [Bounds]) -> Arc {
-  claim every registers: Registers {
-    if bounds.hold(known, registers) { result.has_multiple(factor, @value(registers)) }
-  }
-
-  :computed(op, a, b) = self else return Arc.scaled(@bounds(known), factor)
-
-  // A large odd factor undoes a small one, and so divides its multiples exactly. If both operands
-  // of a `min` or a `max` are such multiples, they can be divided first.
-  if op is :min | :max and factor % 2 == 1 and wrapping.inverse(factor) < min(factor, 0 -% factor) {
-    (left, right) = (a.bounds_times(factor, known), b.bounds_times(factor, known))
-    return Arc.of_quotients(op, left, right, factor)
-  }
-
-  Arc.scaled(Bounds.apply_closely(op, a.bounds_times(1, known), b.bounds_times(1, known)), factor)
 }
 
 pub fn Formula.reads(self, register: Register) -> Bool {

@@ -1,3 +1,6 @@
+import ./close_bounds
+import ./wrapping
+
 type Slot = Int where 0 <= it < 3
 
 fn Formula.evaluate(self, registers: [Word]) -> Word {
@@ -24,7 +27,7 @@ test "a formula has the value of the operations that built it" (start: [Word; 3]
     expect formulas[step.to].evaluate(start) == values[step.to]
     expect formulas[step.to].bounds(limits).has(values[step.to])
     for factor in [Word(1), minus_one, wrapping.inverse(3)] {
-      expect formulas[step.to].bounds_times(factor, limits).has(factor *% values[step.to])
+      expect close_bounds.of(formulas[step.to], limits, factor).has(factor *% values[step.to])
     }
   }
 }

@@ -4,6 +4,7 @@
 
 import ../isa { Instruction, Word }
 import ./bounds { Bounds }
+import ./close_bounds
 import ./formula { Atom, Formula, RealRegister }
 import ./steady { Steady, Values }
 import ./trips { Course }
@@ -86,7 +87,7 @@ fn Search.try_range(
   if @unsettled == 0 or @tries_left == 0 { return }
   @tries_left -= 1
   known[first.swept] = Bounds { low: first.value, high: last }
-  Bounds { low, high } = course.distance.bounds_times(1, known)
+  Bounds { low, high } = close_bounds.of(course.distance, known)
   if course.length(high) < @lengths.low or course.length(low) > @lengths.high { return }
 
   if last - first.value < 64 {

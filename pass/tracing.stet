@@ -4,6 +4,7 @@
 import ../behavior { State }
 import ../isa { Instruction, Operand, Word }
 import ./bounds
+import ./close_bounds
 import ./formula { Formula, RealRegister }
 
 // The value is in terms of the registers as the setup leaves them.
@@ -28,7 +29,7 @@ pub fn highest(value: Formula, setup: [Instruction]) -> Word {
     done -= 1
   }
 
-  traced.bounds_times(1, bounds.after_setup(setup[..done], isa.max_registers)).high
+  close_bounds.of(traced, bounds.after_setup(setup[..done], isa.max_registers)).high
 }
 
 // What an instruction writes, unless that comes from memory.

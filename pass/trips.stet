@@ -144,7 +144,7 @@ pub fn Comparison.trips(self, setup: [Instruction], known: [Bounds]) -> Trips? {
 // it.
 data Tally { count: Formula, unclamped: Formula, is_exact: Bool, course: Course? = none }
 
-// Each of the three bounds is right, and each is the lowest for some setups.
+// Either formula may trace to the lower bound, and neither is sure to beat the registers' own.
 fn Tally.highest(self, setup: [Instruction], known: [Bounds]) -> Word {
   proved require isa.use_only(setup, isa.max_registers)
   claim every start: State {
