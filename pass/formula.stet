@@ -47,6 +47,10 @@ pub fn Formula.of_atom(take atom: Atom) -> Formula {
   Formula { terms: [Term { coefficient: 1, atom }], constant: 0 }
 }
 
+pub fn Formula.of_register(register: RealRegister) -> Formula {
+  Formula.of_atom(:register(register))
+}
+
 pub fn Formula.as_word(self) -> Word? {
   claim if result is some(word) {
     every registers: Registers { @value(registers) == word }
@@ -180,22 +184,36 @@ pub fn Formula.reads(self, register: Register) -> Bool {
   @mentions(List.filled_by(isa.max_registers, at => at == register))
 }
 
-// The formula that has `by` wherever this one has the register.
-pub fn Formula.replaced(self, register: Register, by: Formula) -> Formula {
-  claim every registers: Registers {
-    result.value(registers) == @value(registers.set(register, by.value(registers)))
+// Whether `after` holds what these formulas come to, given `before`.
+pub spec fn leads_to(
+  by: pure fn(RealRegister) -> Formula,
+  before: Registers,
+  after: Registers,
+) -> Bool {
+  every register: RealRegister { after.get(register) == by(register).value(before) }
+}
+
+// The formula that has `by(register)` wherever this one has a register.
+pub fn Formula.replaced(self, by: pure fn(RealRegister) -> Formula) -> Formula {
+  claim every before: Registers {
+    every after: Registers {
+      if leads_to(by, before, after) { result.value(before) == @value(after) }
+    }
   }
 
   var sum = Formula.of_word(@constant)
   for at, term in @terms {
-    invariant every registers: Registers {
-      sum.value(registers)
-        == Word.wrap(@constant + total(@terms[..at], registers.set(register, by.value(registers))))
+    invariant every before: Registers {
+      every after: Registers {
+        if leads_to(by, before, after) {
+          sum.value(before) == Word.wrap(@constant + total(@terms[..at], after))
+        }
+      }
     }
 
     atom = match term.atom {
-      :register(other) => if other == register { by } else { Formula.of_atom(term.atom) }
-      :computed(op, a, b) => Formula.apply(op, a.replaced(register, by), b.replaced(register, by))
+      :register(register) => by(register)
+      :computed(op, a, b) => Formula.apply(op, a.replaced(by), b.replaced(by))
     }
 
     sum = sum.plus_times(term.coefficient, atom)

@@ -5,16 +5,24 @@
 import ../isa { Instruction, Word }
 import ./bounds { Bounds }
 import ./close_bounds
-import ./formula { Atom, Formula, RealRegister }
-import ./steady { Steady, Values }
+import ./formula { Atom, Formula }
+import ./tracing { SetupInput }
 import ./trips { Course }
 
 const words = 0x1_0000
 
 // Every combination of several inputs would take far too long. So each takes every value in turn,
-// while all the others are held at one of these, until the tries run out.
+// while all the others are held at one of these, until the tries run out. The first three let the
+// varied input through unchanged: 0 in a sum or a `max`, 1 in a product, and 65,535 in a `min` or a
+// mask. Going on up to 63 covers every shift, and every remainder of a stride of up to 64.
 const held_values: List<Word> = [Word(0), 1, 0xffff] + List.filled_by(62, at => Word(at + 2))
+
+// This keeps a search with several inputs to tens of milliseconds. One input never reaches it.
 const max_tries = 8 * words
+
+// A range of this many values is tried one by one. Bounding a range is slower than trying a value,
+// so halving it further would save little.
+const batch_size = 64
 
 // Says for each length, up to the longest of these, whether it's one of them and has its last
 // iteration left out. A length for which no row is found does, since that's what costs more.
@@ -23,18 +31,32 @@ pub fn uncounted(course: Course, lengths: Bounds, setup: [Instruction]) -> List<
   claim result.size <= words
 
   if course.goal == :meet or lengths.low > lengths.high { return [] }
-  var search = Search {
+  var survey = Survey {
     lengths,
     best: List<Landing?>.filled(Int(lengths.high) + 1, none),
     unsettled: Int(lengths.high) - lengths.low + 1,
   }
 
   // A counter that has to pass its limit always takes one more stride than is counted.
-  if course.goal != :pass { search.try_all(course, run(setup)) }
+  if course.goal != :pass { survey.try_all(traced(course, setup)) }
   List.filled_by(
-    search.best.size,
-    length => length >= lengths.low and not (search.best[length]?.is_counted else false),
+    survey.best.size,
+    length => length >= lengths.low and not (survey.best[length]?.is_counted else false),
   )
+}
+
+// The same course, in terms of the setup's inputs.
+fn traced(course: Course, setup: [Instruction]) -> Course {
+  proved require isa.use_only(setup, isa.max_registers)
+
+  after = tracing.in_inputs(setup)
+  distance = course.distance.replaced(register => after[register])
+  headroom = course.headroom.replaced(register => after[register])
+
+  // An input that moves the start and the limit together, as the row's address does, can put them
+  // wherever there's room.
+  can_move = not inputs_of(distance).has_all(inputs_of(headroom))
+  Course { ..course, distance, headroom: if can_move { Formula.of_word(0xffff) } else { headroom } }
 }
 
 // How one row ends. `wraps` is whether the setup's multiples have to wrap to give that row.
@@ -46,34 +68,27 @@ fn Landing.rank(self, course: Course) -> (Bool, Bool) {
 }
 
 // The best row so far for each length, and the number of lengths that could still get a better one.
-type Search { lengths: Bounds, best: List<Landing?>, unsettled: Size, tries_left: Size = max_tries }
+type Survey { lengths: Bounds, best: List<Landing?>, unsettled: Size, tries_left: Size = max_tries }
   where best.size == Int(lengths.high) + 1
 
-fn Search.try_all(edit self, course: Course, after: Values) {
-  distance = in_inputs(course.distance, after)
-  inputs = inputs_of(distance)
-
-  // An input that moves the start and the limit together, as the row's address does, can put them
-  // wherever there's room.
-  var headroom = in_inputs(course.headroom, after)
-  if not inputs.has_all(inputs_of(headroom)) { headroom = Formula.of_word(0xffff) }
-
-  traced = Course { ..course, distance, headroom }
+fn Survey.try_all(edit self, course: Course) {
+  inputs = inputs_of(course.distance)
   if inputs.is_empty() {
-    return @try_one(traced, Inputs { swept: 0, value: 0, held: 0 })
+    return @try_one(course, Inputs { varied: 0, value: 0, held: 0 })
   }
 
+  // A single input leaves no others to hold.
   for held in held_values.first_items(if inputs.size == 1 { 1 } else { held_values.size }) {
-    for swept in inputs {
+    for varied in inputs {
       var known = List.filled(isa.max_registers, Bounds.exactly(held))
-      @try_range(traced, Inputs { swept, value: 0, held }, 0xffff, edit known)
+      @try_range(course, Inputs { varied, value: 0, held }, 0xffff, edit known)
     }
   }
 }
 
 // Tries the values from that of `first` to `last`, and skips whole ranges whose distances are too
 // short or too long.
-fn Search.try_range(
+fn Survey.try_range(
   edit self,
   course: Course,
   first: Inputs,
@@ -86,13 +101,13 @@ fn Search.try_range(
 
   if @unsettled == 0 or @tries_left == 0 { return }
   @tries_left -= 1
-  known[first.swept] = Bounds { low: first.value, high: last }
+  known[first.varied] = Bounds { low: first.value, high: last }
   Bounds { low, high } = close_bounds.of(course.distance, known)
   if course.length(high) < @lengths.low or course.length(low) > @lengths.high { return }
 
-  if last - first.value < 64 {
+  if last - first.value < batch_size {
     for value in first.value..=last { @try_one(course, Inputs { ..first, value }) }
-    @tries_left -= min(@tries_left, 64)
+    @tries_left -= min(@tries_left, batch_size)
   } else {
     middle = first.value + (last - first.value) / 2
     @try_range(course, first, middle, edit known)
@@ -100,7 +115,7 @@ fn Search.try_range(
   }
 }
 
-fn Search.try_one(edit self, course: Course, inputs: Inputs) {
+fn Survey.try_one(edit self, course: Course, inputs: Inputs) {
   if @unsettled == 0 { return }
   (distance, wraps) = inputs.evaluate(course.distance)
   length = course.length(distance)
@@ -116,8 +131,8 @@ fn Search.try_one(edit self, course: Course, inputs: Inputs) {
   if found.rank(course) == (true, true) { @unsettled -= 1 }
 }
 
-// The input that's `swept` has this value, and every other is `held`.
-data Inputs { swept: RealRegister, value: Word, held: Word }
+// The input that's `varied` has this value, and every other is `held`.
+data Inputs { varied: SetupInput, value: Word, held: Word }
 
 // A formula's value, and whether any of its multiples wrap.
 // allow(deep-input): the analysis limits the size of formulas
@@ -136,7 +151,7 @@ fn Inputs.evaluate(self, value: Formula) -> (Word, Bool) {
 
 fn Inputs.evaluate_atom(self, atom: Atom) -> (Word, Bool) {
   match atom {
-    :register(input) => (if input == @swept { @value } else { @held }, false)
+    :register(input) => (if input == @varied { @value } else { @held }, false)
     :computed(op, left, right) => {
       ((a, a_wraps), (b, b_wraps)) = (@evaluate(left), @evaluate(right))
       (op.apply(a, b), a_wraps or b_wraps or (op == :mul and Int(a) * b >= words))
@@ -145,8 +160,8 @@ fn Inputs.evaluate_atom(self, atom: Atom) -> (Word, Bool) {
 }
 
 // allow(deep-input): the analysis limits the size of formulas
-fn inputs_of(value: Formula) -> Set<RealRegister> {
-  var found = Set<RealRegister>()
+fn inputs_of(value: Formula) -> Set<SetupInput> {
+  var found = Set<SetupInput>()
   for term in value.terms {
     match term.atom {
       :register(input) => _ = found.add(input)
@@ -155,45 +170,4 @@ fn inputs_of(value: Formula) -> Set<RealRegister> {
   }
 
   found
-}
-
-// The value is in terms of the registers as the setup leaves them, each of which `after` has.
-fn in_inputs(value: Formula, after: Values) -> Formula {
-  var total = Formula.of_word(value.constant)
-  for term in value.terms {
-    total = total.plus_times(term.coefficient, match term.atom {
-      :register(register) if after.registers.get(register) is some(some(held)) => held.start
-      else => Formula.of_atom(term.atom)
-    })
-  }
-
-  total
-}
-
-// What the registers hold after the setup, in terms of its inputs. Those are the registers that it
-// starts with, and the results that have no formula, such as loads. Each of those borrows a
-// register's number, from the top. If two inputs share one, they're only tried with equal values.
-fn run(setup: [Instruction]) -> Values {
-  proved require isa.use_only(setup, isa.max_registers)
-
-  var values = Values {
-    registers: List.filled_by(
-      isa.max_registers,
-      register => some(Steady.fixed(Formula.of_atom(:register(RealRegister(register))))),
-    ),
-  }
-
-  var borrowed: RealRegister = 0
-  for instruction in setup {
-    values.advance(instruction)
-    if instruction.written() is some(register) and values.registers[register] is none {
-      borrowed = (borrowed - 1).floor_mod(isa.max_registers)
-      input = Formula.of_atom(:register(borrowed))
-      byte = Formula.apply(:bit_and, input, Formula.of_word(0xff))
-      values.registers[register] =
-        Steady.fixed(if instruction is :load(:byte, _, _) { byte } else { input })
-    }
-  }
-
-  values
 }

@@ -44,7 +44,7 @@ pub fn Residue.of(value: Steady, known: [LowBits], size: GroupSize) -> Residue? 
   Residue { counter, step: i16(step), unit, remainder: example % unit }
 }
 
-fn Residue.start(self) -> Formula { Formula.of_atom(:register(@counter)) }
+fn Residue.start(self) -> Formula { Formula.of_register(@counter) }
 
 fn Residue.units(self) -> Formula { Formula.apply(:div, @start(), Formula.of_word(@unit)) }
 

@@ -273,9 +273,5 @@ fn formula_for(register: RealRegister, known: Bounds) -> Formula {
     if known.has(registers.get(register)) { result.value(registers) == registers.get(register) }
   }
 
-  if known.low == known.high {
-    Formula.of_word(known.low)
-  } else {
-    Formula.of_atom(:register(register))
-  }
+  if known.low == known.high { Formula.of_word(known.low) } else { Formula.of_register(register) }
 }
