@@ -1,0 +1,147 @@
+// Chooses the best of the forms that the plans give, and the loop as it stands.
+
+part of tighten
+
+fn RowLengths.rows(self, analysis: Analysis) -> Rows {
+  proved require isa.use_only(analysis.source.setup, isa.max_registers)
+
+  Rows.new(analysis, Bounds { low: @shortest, high: @longest })
+}
+
+fn without_groups(analysis: Analysis, limits: Limits, rows: Rows?) -> Tightened? {
+  spec source = analysis.source
+
+  proved require analysis.is_sound() and source.uses_only(limits.registers)
+  claim is_acceptable(result, source, limits)
+
+  unchanged = as_it_stands(analysis.source, limits)
+  best_of(analysis, plan.ungrouped(analysis, limits.registers), limits, rows, unchanged)
+}
+
+// A loop that fits is never refused, and never made to cost more. If filler would do either, the
+// loop comes back without any.
+fn or_unaligned(aligned: Tightened?, source: Loop, limits: Limits, rows: Rows?) -> Tightened? {
+  proved require source.uses_only(limits.registers) and is_acceptable(aligned, source, limits)
+  claim if has_room_for(source, limits) {
+    result is some(answer)
+      and if rows is some(expected) { answer.cost(expected) <= expected.cost(source.code(), 1) }
+  } else {
+    result == aligned
+  }
+
+  claim if aligned is some(found) { result is some(answer) and answer.is_no_worse(found, rows) }
+  claim if result is some(answer) and aligned != answer {
+    answer.is_plain(source) and answer.code == source.code()
+  }
+
+  plain = as_it_stands(source, Limits { ..limits, alignment: 1 }) else return aligned
+  found = aligned else return plain
+  if rows is some(expected) and found.cost(expected) > plain.cost(expected) { plain } else { found }
+}
+
+// Whether the loop fits as it stands, with no filler.
+fn has_room_for(source: Loop, limits: Limits) -> Bool {
+  source.setup.size + source.body.size + 2 <= limits.size
+}
+
+// Returns `known` unless one of the plans gives something better.
+fn best_of(
+  analysis: Analysis,
+  plans: [Plan],
+  limits: Limits,
+  rows: Rows?,
+  known: Tightened?,
+) -> Tightened? {
+  proved require analysis.is_sound() and every chosen in plans { plan.allows(analysis, chosen) }
+  proved require is_acceptable(known, analysis.source, limits)
+  claim is_acceptable(result, analysis.source, limits)
+  claim if known is some(earlier) { result is some(found) and found.is_no_worse(earlier, rows) }
+
+  if rows is some(expected) { return cheapest(analysis, plans, limits, expected, known) }
+  must_keep_up = has_room_for(analysis.source, limits)
+  var best = known
+  for chosen in plans {
+    candidate = unroll(analysis, chosen, limits) else continue
+
+    // There may be no leader to beat, if the loop fits and its filler doesn't.
+    if must_keep_up and not candidate.keeps_up_with(analysis.source) { continue }
+    if best is some(leader) and not candidate.beats(leader) { continue }
+
+    // The leader keeps up with `known`, so whatever beats it does too.
+    proof if best is some(leader) and known is some(earlier) {
+      no_slower(candidate, leader, earlier.trip_size, earlier.copies)
+    }
+
+    best = candidate
+  }
+
+  best
+}
+
+// A loop that fits with its filler has to get an aligned answer. If it fits without, any answer has
+// to keep up with it.
+spec fn is_acceptable(answer: Tightened?, source: Loop, limits: Limits) -> Bool {
+  found = answer else return not has_room_to_align(source, limits)
+  found.is_right(source, limits)
+    and (found.keeps_up_with(source) or not has_room_for(source, limits))
+}
+
+// The one with fewer instructions per pixel wins, or else the shorter one.
+fn Tightened.beats(self, other: Tightened) -> Bool {
+  (@trip_size * other.copies, @code.lines.size) < (other.trip_size * @copies, other.code.lines.size)
+}
+
+proof fn no_slower(winner: Tightened, loser: Tightened, trip_size: Int, copies: Size) {
+  require loser.copies >= 1 and winner.trip_size * loser.copies <= loser.trip_size * winner.copies
+  claim if loser.trip_size * copies <= trip_size * loser.copies {
+    winner.trip_size * copies <= trip_size * winner.copies
+  }
+}
+
+fn cheapest(
+  analysis: Analysis,
+  plans: [Plan],
+  limits: Limits,
+  rows: Rows,
+  known: Tightened?,
+) -> Tightened? {
+  proved require analysis.is_sound() and every chosen in plans { plan.allows(analysis, chosen) }
+  proved require is_acceptable(known, analysis.source, limits)
+  claim is_acceptable(result, analysis.source, limits)
+  claim if known is some(earlier) { result is some(found) and found.is_no_worse(earlier, rows) }
+
+  must_keep_up = has_room_for(analysis.source, limits)
+  var best = known
+  for chosen in plans {
+    var most = most_copies(chosen, limits)
+    if most > usual_copies {
+      most = max(unroll(analysis, chosen, limits)?.copies else 0, usual_copies)
+    }
+
+    for copies in copies_to_try(rows, most, chosen.group_size()) {
+      candidate = attempt(analysis, chosen, copies, limits) else continue
+
+      // A shorter setup can pay for a slower trip on short rows, but longer ones may come.
+      if must_keep_up and not candidate.keeps_up_with(analysis.source) { continue }
+      if best is some(leader) and leader.rank(rows) <= candidate.rank(rows) { continue }
+      best = candidate
+    }
+  }
+
+  best
+}
+
+fn Tightened.keeps_up_with(self, source: Loop) -> Bool {
+  @trip_size <= i128(source.body.size + 1) * @copies
+}
+
+fn Tightened.cost(self, rows: Rows) -> Int {
+  require @code.lines.size <= isa.max_code_size and 1 <= @copies <= 65_535
+
+  rows.cost(@code, Copies(@copies))
+}
+
+// The lowest wins.
+inline fn Tightened.rank(self, rows: Rows) -> (Int, Size, Size) {
+  (@cost(rows), @code.lines.size, @copies)
+}
