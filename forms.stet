@@ -122,10 +122,22 @@ fn unroll(analysis: Analysis, chosen: Plan, limits: Limits) -> Tightened? {
   best
 }
 
-// That's every whole number of groups up to the usual cap. Writing each of thousands would be too
-// slow, so above it, it's the most, and one number for each halving of that.
-fn copies_to_try(rows: Rows, most: CopyCount, size: GroupSize) -> List<Copies> {
-  claim every copies in result { copies <= most and copies % size == 0 }
+// The numbers of copies that might suit these rows. That's every whole number of groups up to the
+// usual cap. Writing each of thousands would be too slow, so above it, it's the most that fit, and
+// one number for each halving of that.
+fn copies_to_try(analysis: Analysis, chosen: Plan, limits: Limits, rows: Rows) -> List<Copies> {
+  proved require analysis.is_sound() and plan.allows(analysis, chosen)
+  claim every copies in result {
+    copies <= limits.copies and copies % chosen.group_size() == 0
+  }
+
+  claim every copies in result { copies == 1 or chosen.driver is not none }
+
+  size = chosen.group_size()
+  var most = most_copies(chosen, limits)
+  if most > usual_copies {
+    most = max(unroll(analysis, chosen, limits)?.copies else 0, usual_copies)
+  }
 
   usual = usual_copies / size
   var tried = List<Copies>(), high = most / size

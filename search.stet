@@ -57,25 +57,56 @@ fn best_of(
   claim is_acceptable(result, analysis.source, limits)
   claim if known is some(earlier) { result is some(found) and found.is_no_worse(earlier, rows) }
 
-  if rows is some(expected) { return cheapest(analysis, plans, limits, expected, known) }
-  must_keep_up = has_room_for(analysis.source, limits)
+  source = analysis.source
   var best = known
   for chosen in plans {
-    candidate = unroll(analysis, chosen, limits) else continue
-
-    // There may be no leader to beat, if the loop fits and its filler doesn't.
-    if must_keep_up and not candidate.keeps_up_with(analysis.source) { continue }
-    if best is some(leader) and not candidate.beats(leader) { continue }
-
-    // The leader keeps up with `known`, so whatever beats it does too.
-    proof if best is some(leader) and known is some(earlier) {
-      no_slower(candidate, leader, earlier.trip_size, earlier.copies)
+    if rows is some(expected) {
+      for copies in copies_to_try(analysis, chosen, limits, expected) {
+        best = better_of(best, attempt(analysis, chosen, copies, limits), source, limits, rows)
+      }
+    } else {
+      // With no rows to go by, a plan is judged by its longest trip.
+      best = better_of(best, unroll(analysis, chosen, limits), source, limits, rows)
     }
-
-    best = candidate
   }
 
   best
+}
+
+// The best so far wins a tie.
+fn better_of(
+  take best: Tightened?,
+  take form: Tightened?,
+  source: Loop,
+  limits: Limits,
+  rows: Rows?,
+) -> Tightened? {
+  proved require is_acceptable(best, source, limits)
+  proved require form is not some(candidate) or candidate.is_right(source, limits)
+  claim is_acceptable(result, source, limits)
+  claim every earlier: Tightened {
+    if old best is some(leader) and leader.is_no_worse(earlier, rows) {
+      result is some(found) and found.is_no_worse(earlier, rows)
+    }
+  }
+
+  candidate = form else return best
+
+  // A shorter setup can pay for a slower trip on short rows, but longer ones may come. And there
+  // may be no leader to beat, if the loop fits and its filler doesn't.
+  if has_room_for(source, limits) and not candidate.keeps_up_with(source) { return best }
+  if best is some(leader) and not candidate.beats(leader, rows) { return best }
+  prove every earlier: Tightened {
+    if best is some(leader) and leader.is_no_worse(earlier, rows) {
+      candidate.is_no_worse(earlier, rows)
+    }
+  } by {
+    if best is some(leader) and rows is none {
+      no_slower(candidate, leader, earlier.trip_size, earlier.copies)
+    }
+  }
+
+  candidate
 }
 
 // A loop that fits with its filler has to get an aligned answer. If it fits without, any answer has
@@ -86,9 +117,15 @@ spec fn is_acceptable(answer: Tightened?, source: Loop, limits: Limits) -> Bool 
     and (found.keeps_up_with(source) or not has_room_for(source, limits))
 }
 
-// The one with fewer instructions per pixel wins, or else the shorter one.
-fn Tightened.beats(self, other: Tightened) -> Bool {
-  (@trip_size * other.copies, @code.lines.size) < (other.trip_size * @copies, other.code.lines.size)
+// Given rows, the cheaper one wins, then the shorter, and then the one with fewer copies. Otherwise
+// it's the one with fewer instructions per pixel, and then the shorter.
+fn Tightened.beats(self, other: Tightened, rows: Rows?) -> Bool {
+  (size, other_size) = (@code.lines.size, other.code.lines.size)
+  if rows is some(expected) {
+    (@cost(expected), size, @copies) < (other.cost(expected), other_size, other.copies)
+  } else {
+    (@trip_size * other.copies, size) < (other.trip_size * @copies, other_size)
+  }
 }
 
 proof fn no_slower(winner: Tightened, loser: Tightened, trip_size: Int, copies: Size) {
@@ -96,39 +133,6 @@ proof fn no_slower(winner: Tightened, loser: Tightened, trip_size: Int, copies: 
   claim if loser.trip_size * copies <= trip_size * loser.copies {
     winner.trip_size * copies <= trip_size * winner.copies
   }
-}
-
-fn cheapest(
-  analysis: Analysis,
-  plans: [Plan],
-  limits: Limits,
-  rows: Rows,
-  known: Tightened?,
-) -> Tightened? {
-  proved require analysis.is_sound() and every chosen in plans { plan.allows(analysis, chosen) }
-  proved require is_acceptable(known, analysis.source, limits)
-  claim is_acceptable(result, analysis.source, limits)
-  claim if known is some(earlier) { result is some(found) and found.is_no_worse(earlier, rows) }
-
-  must_keep_up = has_room_for(analysis.source, limits)
-  var best = known
-  for chosen in plans {
-    var most = most_copies(chosen, limits)
-    if most > usual_copies {
-      most = max(unroll(analysis, chosen, limits)?.copies else 0, usual_copies)
-    }
-
-    for copies in copies_to_try(rows, most, chosen.group_size()) {
-      candidate = attempt(analysis, chosen, copies, limits) else continue
-
-      // A shorter setup can pay for a slower trip on short rows, but longer ones may come.
-      if must_keep_up and not candidate.keeps_up_with(analysis.source) { continue }
-      if best is some(leader) and leader.rank(rows) <= candidate.rank(rows) { continue }
-      best = candidate
-    }
-  }
-
-  best
 }
 
 fn Tightened.keeps_up_with(self, source: Loop) -> Bool {
@@ -139,9 +143,4 @@ fn Tightened.cost(self, rows: Rows) -> Int {
   require @code.lines.size <= isa.max_code_size and 1 <= @copies <= 65_535
 
   rows.cost(@code, Copies(@copies))
-}
-
-// The lowest wins.
-inline fn Tightened.rank(self, rows: Rows) -> (Int, Size, Size) {
-  (@cost(rows), @code.lines.size, @copies)
 }
