@@ -69,7 +69,8 @@ fn attempt(analysis: Analysis, chosen: Plan, copies: Copies, limits: Limits) -> 
   }
 }
 
-// Only a counted loop is unrolled, and no further than it can run or the processor could hold.
+// Only a counted loop is unrolled, and no further than it can run or the processor could hold. The
+// actions include moves that allocation may remove, so a huge body can get fewer copies than fit.
 fn most_copies(chosen: Plan, limits: Limits) -> CopyCount {
   longest_run = Int(chosen.driver?.trips.most else 1)
   actions = chosen.main_loop().groups.work.actions.size
@@ -77,17 +78,35 @@ fn most_copies(chosen: Plan, limits: Limits) -> CopyCount {
   min(limits.copies, max(min(longest_run, room), 1))
 }
 
-// Finds the most copies that fit. Trying each of thousands would be too slow, so it starts with a
-// binary search. That begins at the top, which often fits.
+// Finds the most copies that fit. More copies nearly always take more room, so a binary search gets
+// close, and leaves only the few larger numbers that could still fit.
 fn unroll(analysis: Analysis, chosen: Plan, limits: Limits) -> Tightened? {
-  proved require analysis.is_well_formed() and plan.allows(analysis, chosen)
-  proved require every start: State { analysis.is_true_of(start.run(analysis.source.setup)) }
+  proved require analysis.is_sound() and plan.allows(analysis, chosen)
   claim if result is some(found) { found.is_right(analysis.source, limits) }
 
-  // The search counts groups, which are single pixels unless the plan has larger ones.
   size = chosen.group_size()
-  most = most_copies(chosen, limits) / size
-  var low = 1, high = most
+  var best = bisect(analysis, chosen, limits)
+  for count in (best?.copies else 0) / size + 1..=most_copies(chosen, limits) / size {
+    copies = Copies(count * size)
+    if not might_fit_anyway(chosen, copies, has_fitted: best is not none) { continue }
+    if attempt(analysis, chosen, copies, limits) is some(candidate) {
+      best = candidate
+    } else if copies > usual_copies {
+      // Each of these is slow to write, so the first that doesn't fit ends the search.
+      break
+    }
+  }
+
+  best
+}
+
+// A binary search on the number of groups. It begins at the top, which often fits.
+fn bisect(analysis: Analysis, chosen: Plan, limits: Limits) -> Tightened? {
+  proved require analysis.is_sound() and plan.allows(analysis, chosen)
+  claim if result is some(found) { found.is_right(analysis.source, limits) }
+
+  size = chosen.group_size()
+  var low = 1, high = most_copies(chosen, limits) / size
   var best: Tightened? = none, count = high
   while low <= high {
     decreases high - low + 1
@@ -103,23 +122,17 @@ fn unroll(analysis: Analysis, chosen: Plan, limits: Limits) -> Tightened? {
     count = (low + high) / 2
   }
 
-  // More copies can fit where fewer didn't. They need no tail if they divide a known length. And if
-  // a tail might fit, their last trip may end at a value that's in a register. It can't if a single
-  // copy without groups didn't.
-  length = chosen.driver?.trips.known_count()
-  for more_groups in low..=most {
-    more = more_groups * size
-    tail_might_fit = best is not none or chosen.each_group is not none
-    needs_tail = length is not some(pixels) or pixels % more != 0
-    if needs_tail and (not tail_might_fit or more > usual_copies) { continue }
-    if attempt(analysis, chosen, Copies(more), limits) is some(candidate) {
-      best = candidate
-    } else if more > usual_copies {
-      break
-    }
-  }
-
   best
+}
+
+// Whether this many copies could fit where fewer didn't. `has_fitted` is whether any number has.
+fn might_fit_anyway(chosen: Plan, copies: Copies, has_fitted: Bool) -> Bool {
+  // They need no tail if they divide a known length.
+  if chosen.driver?.trips.known_count() is some(length) and length % copies == 0 { return true }
+
+  // Their last trip may end at a value that's already in a register. That's no help unless a tail
+  // fits, and it can't if a single copy without groups didn't.
+  copies <= usual_copies and (has_fitted or chosen.each_group is not none)
 }
 
 // The numbers of copies that might suit these rows. That's every whole number of groups up to the
