@@ -85,7 +85,9 @@ fn better_of(
   proved require form is not some(candidate) or candidate.is_right(source, limits)
   claim is_acceptable(result, source, limits)
   claim every earlier: Tightened {
-    if old best is some(leader) and leader.is_no_worse(earlier, rows) {
+    if old best is some(leader)
+        and earlier.is_right(source, limits)
+        and leader.is_no_worse(earlier, rows) {
       result is some(found) and found.is_no_worse(earlier, rows)
     }
   }
@@ -97,7 +99,9 @@ fn better_of(
   if has_room_for(source, limits) and not candidate.keeps_up_with(source) { return best }
   if best is some(leader) and not candidate.beats(leader, rows) { return best }
   prove every earlier: Tightened {
-    if best is some(leader) and leader.is_no_worse(earlier, rows) {
+    if best is some(leader)
+        and earlier.is_right(source, limits)
+        and leader.is_no_worse(earlier, rows) {
       candidate.is_no_worse(earlier, rows)
     }
   } by {

@@ -45,14 +45,16 @@ pub fn highest(value: Formula, setup: [Instruction]) -> Word {
 // the unknowns of a formula from `in_inputs`, so they're numbered as its registers would be.
 pub type SetupInput = RealRegister
 
+pub type RegisterValues = List<Formula> where it.size == isa.max_registers
+
 // What each register holds after the setup. The value that a register starts with is the input with
 // its number. Other inputs are numbered down from the top, since few loops use those registers. Two
 // that do get the same number are taken to be equal.
-pub fn in_inputs(setup: [Instruction]) -> List<Formula> {
+pub fn in_inputs(setup: [Instruction]) -> RegisterValues {
   proved require isa.use_only(setup, isa.max_registers)
-  claim result.size == isa.max_registers
 
-  var values = List.filled_by(isa.max_registers, at => Formula.of_register(SetupInput(at)))
+  var values: RegisterValues =
+    List.filled_by(isa.max_registers, at => Formula.of_register(SetupInput(at)))
   var latest: SetupInput = 0
   for instruction in setup {
     register = instruction.written() else continue
