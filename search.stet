@@ -98,18 +98,6 @@ fn better_of(
   // may be no leader to beat, if the loop fits and its filler doesn't.
   if has_room_for(source, limits) and not candidate.keeps_up_with(source) { return best }
   if best is some(leader) and not candidate.beats(leader, rows) { return best }
-  prove every earlier: Tightened {
-    if best is some(leader)
-        and earlier.is_right(source, limits)
-        and leader.is_no_worse(earlier, rows) {
-      candidate.is_no_worse(earlier, rows)
-    }
-  } by {
-    if best is some(leader) and rows is none {
-      no_slower(candidate, leader, earlier.trip_size, earlier.copies)
-    }
-  }
-
   candidate
 }
 
@@ -129,13 +117,6 @@ fn Tightened.beats(self, other: Tightened, rows: Rows?) -> Bool {
     (@cost(expected), size, @copies) < (other.cost(expected), other_size, other.copies)
   } else {
     (@trip_size * other.copies, size) < (other.trip_size * @copies, other_size)
-  }
-}
-
-proof fn no_slower(winner: Tightened, loser: Tightened, trip_size: Int, copies: Size) {
-  require loser.copies >= 1 and winner.trip_size * loser.copies <= loser.trip_size * winner.copies
-  claim if loser.trip_size * copies <= trip_size * loser.copies {
-    winner.trip_size * copies <= trip_size * winner.copies
   }
 }
 

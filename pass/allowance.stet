@@ -63,13 +63,6 @@ pub fn Allowance.last_group(self, size: GroupSize, counted: Trips, known: [Bound
     }
   }
 
-  prove every base: Registers {
-    count = counted.count.value(base)
-    if counted.sweep is some(swept) and counted.keeps_to_sweep(base) and count > 0 {
-      swept.holds(base, count - 1)
-    }
-  }
-
   room = counted.sweep?.room(known) else 0xffff
   Word.of(min(@iterations, room) / size - 1)
 }

@@ -115,9 +115,7 @@ fn Draft.read_after_setup(self) -> Set<Register> {
   claim every each_loop in @loops { each_loop.reads_only(result) }
 
   var live = Set.of(@keep)
-  for index, each_loop in @loops {
-    invariant every earlier in @loops[..index] { earlier.reads_only(live) }
-
+  for each_loop in @loops {
     spec before = live
     for at, instruction in each_loop.body {
       invariant every register: Register {

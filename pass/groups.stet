@@ -192,8 +192,6 @@ fn Grid.at_top(self, analysis: Analysis, counted: Trips, allowance: Allowance) -
   } by {
     (base, group) = (entry.registers, Word.wrap(done.value))
     pixels = Count { value: done.value * @size }
-    prove group == done.value and group <= last
-    prove group * @size + @size - 1 < counted.count.value(base)
     prove counted.sweep is not some(swept) or swept.holds(base, group * @size + @size - 1)
     prove every index in top.indexes { index.holds(base, group) }
     prove each_pixel.describe(

@@ -26,13 +26,9 @@ pub fn rename(written: Draft, homes: [Register], count: RegisterCount) -> Draft?
       and stages.size == at
       and tenants.of_home.size == count
       and tenants.homes == homes
-    invariant every index in 0..at {
-      stages[index].repeats(written.loops[index], loops[index]) and loops[index].uses_only(count)
-    }
 
     // Each loop starts with no more in place than the one before it kept.
     invariant is_chain(stages + [tenants])
-    invariant first.leads_to((stages + [tenants])[0], written.setup, setup)
 
     loops.push(try tenants.each_trip(each_loop))
     spec stages = stages + [tenants]

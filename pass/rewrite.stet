@@ -70,10 +70,7 @@ pub fn write(analysis: Analysis, chosen: Plan, copies: Copies) -> Draft {
   }
 
   // Together, those say that each loop has the right test and the right body.
-  prove every entry: State { job.has_loops(entry) } by {
-    prove if job.is_unrolled() { job.is_main(written.loops[0], entry) }
-    prove if needs_tail { job.is_tail(written.loops[written.loops.size - 1], entry) }
-  }
+  prove every entry: State { job.has_loops(entry) }
 
   proof job.is_right()
   written

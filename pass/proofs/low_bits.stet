@@ -45,19 +45,20 @@ spec fn keeps_low_bits(op: Op, a: LowBits, b: LowBits, x: Word, y: Word) -> Bool
   agree(op.apply(x, y), op.apply(a.example, b.example), count_after(op, a, b))
 }
 
-// One proof by bits for all the operations would be too large.
+// One proof by bits for all the operations would be too large. Even an empty arm helps, by giving
+// its operation a case of its own.
 proof fn results_agree(op: Op, a: LowBits, b: LowBits, x: Word, y: Word) {
   require a.has(x) and b.has(y)
   claim keeps_low_bits(op, a, b, x, y)
 
   match op {
     :mul => products_agree(a, b, x, y, count_after(op, a, b))
-    :bit_and => { prove keeps_low_bits(:bit_and, a, b, x, y) by bits }
+    :bit_and => {}
     :bit_or => { prove keeps_low_bits(:bit_or, a, b, x, y) by bits }
     :shift_left => { prove keeps_low_bits(:shift_left, a, b, x, y) by bits }
-    :shift_right => { prove keeps_low_bits(:shift_right, a, b, x, y) by bits }
-    :min => { prove keeps_low_bits(:min, a, b, x, y) by bits }
-    :max => { prove keeps_low_bits(:max, a, b, x, y) by bits }
+    :shift_right => {}
+    :min => {}
+    :max => {}
     :saturating_sub => { prove keeps_low_bits(:saturating_sub, a, b, x, y) by bits }
     :add | :sub | :bit_xor | :div | :less => {}
   }
