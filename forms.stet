@@ -81,7 +81,8 @@ fn most_copies(chosen: Plan, limits: Limits) -> CopyCount {
 // Finds the most copies that fit. More copies nearly always take more room, so a binary search gets
 // close, and leaves only the few larger numbers that could still fit.
 fn unroll(analysis: Analysis, chosen: Plan, limits: Limits) -> Tightened? {
-  proved require analysis.is_sound() and plan.allows(analysis, chosen)
+  proved require analysis.is_well_formed() and plan.allows(analysis, chosen)
+  proved require every start: State { analysis.is_true_of(start.run(analysis.source.setup)) }
   claim if result is some(found) { found.is_right(analysis.source, limits) }
 
   size = chosen.group_size()
@@ -102,7 +103,8 @@ fn unroll(analysis: Analysis, chosen: Plan, limits: Limits) -> Tightened? {
 
 // A binary search on the number of groups. It begins at the top, which often fits.
 fn bisect(analysis: Analysis, chosen: Plan, limits: Limits) -> Tightened? {
-  proved require analysis.is_sound() and plan.allows(analysis, chosen)
+  proved require analysis.is_well_formed() and plan.allows(analysis, chosen)
+  proved require every start: State { analysis.is_true_of(start.run(analysis.source.setup)) }
   claim if result is some(found) { found.is_right(analysis.source, limits) }
 
   size = chosen.group_size()
@@ -135,22 +137,19 @@ fn might_fit_anyway(chosen: Plan, copies: Copies, has_fitted: Bool) -> Bool {
   copies <= usual_copies and (has_fitted or chosen.each_group is not none)
 }
 
-// The numbers of copies that might suit these rows. That's every whole number of groups up to the
-// usual cap. Writing each of thousands would be too slow, so above it, it's the most that fit, and
-// one number for each halving of that.
-fn copies_to_try(analysis: Analysis, chosen: Plan, limits: Limits, rows: Rows) -> List<Copies> {
+// Given rows, each number up to the usual cap is tried anyway, so only a higher cap needs a search.
+fn most_to_try(analysis: Analysis, chosen: Plan, limits: Limits) -> CopyCount {
   proved require analysis.is_sound() and plan.allows(analysis, chosen)
-  claim every copies in result {
-    copies <= limits.copies and copies % chosen.group_size() == 0
-  }
 
-  claim every copies in result { copies == 1 or chosen.driver is not none }
+  most = most_copies(chosen, limits)
+  if most <= usual_copies { return most }
+  max(unroll(analysis, chosen, limits)?.copies else 0, usual_copies)
+}
 
-  size = chosen.group_size()
-  var most = most_copies(chosen, limits)
-  if most > usual_copies {
-    most = max(unroll(analysis, chosen, limits)?.copies else 0, usual_copies)
-  }
+// That's every whole number of groups up to the usual cap. Writing each of thousands would be too
+// slow, so above it, it's the most, and one number for each halving of that.
+fn copies_to_try(rows: Rows, most: CopyCount, size: GroupSize) -> List<Copies> {
+  claim every copies in result { copies <= most and copies % size == 0 }
 
   usual = usual_copies / size
   var tried = List<Copies>(), high = most / size

@@ -61,7 +61,8 @@ fn best_of(
   var best = known
   for chosen in plans {
     if rows is some(expected) {
-      for copies in copies_to_try(analysis, chosen, limits, expected) {
+      most = most_to_try(analysis, chosen, limits)
+      for copies in copies_to_try(expected, most, chosen.group_size()) {
         best = better_of(best, attempt(analysis, chosen, copies, limits), source, limits, rows)
       }
     } else {
